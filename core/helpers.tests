@@ -1,0 +1,16 @@
+import ./options { Choice, Options }
+
+// Reads choices such as "Cor=Azul Voltagem=127V".
+pub fn choices(text: Str) -> List<Choice> {
+  text.words().map(word => {
+    (option, value) = word.cut('=')
+    Choice { option, value: value else panic("a choice has an =") }
+  })
+}
+
+pub fn fan_options() -> Options {
+  var fan = Options()
+  fan.add("Cor", ["Branco", "Preto", "Azul"])
+  fan.add("Voltagem", ["127V", "220V"])
+  fan
+}

@@ -1,0 +1,24 @@
+// Why a call was refused. A case's name is the code that the Go caller gets.
+
+pub type Problem =
+  | bad_name(Text)
+  | duplicate_name(Text)
+  | unknown_option(Text)
+  | unknown_value(option: Text, value: Text)
+  | repeated_option(Text)
+  | last_value(Text)
+  | bad_order
+
+pub Problem is Shown {
+  fn text(self) -> Text {
+    match self {
+      :bad_name(name) => "the name \"{name}\" is blank, or wasn't valid UTF-8"
+      :duplicate_name(name) => "the name \"{name}\" is already in use"
+      :unknown_option(name) => "there's no option \"{name}\""
+      :unknown_value(option, value) => "the option \"{option}\" has no value \"{value}\""
+      :repeated_option(name) => "the option \"{name}\" is chosen twice"
+      :last_value(name) => "the option \"{name}\" needs at least one value"
+      :bad_order => "a new order has to list every name exactly once"
+    }
+  }
+}
