@@ -14,3 +14,7 @@ pub fn fan_options() -> Options {
   fan.add("Voltagem", ["127V", "220V"])
   fan
 }
+
+pub fn spell(named: [Choice]) -> Text {
+  named.map(choice => "{choice.option}={choice.value}").join(" ")
+}

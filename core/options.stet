@@ -152,6 +152,8 @@ pub fn Options.labels(self) -> Labels {
   Labels { places }
 }
 
+pub fn Labels.same_option(self, a: ValueId, b: ValueId) -> Bool { @places[a].0 == @places[b].0 }
+
 // Returns the choices in the order that their options are displayed.
 pub fn Labels.choices(self, ids: [ValueId]) -> List<Choice> {
   ids.sorted_by(id => @places[id].0).map(id => @places[id].1)

@@ -1,0 +1,68 @@
+import ./helpers { choices, fan_options, spell }
+
+fn excluding(fan: Options, rules: [Text]) -> Exclusions {
+  var excluded = Exclusions()
+  for rule in rules { excluded.add(fan.combination_of(choices(rule))) }
+  excluded
+}
+
+fn spell_all(fan: Options, combinations: [Combination]) -> List<Text> {
+  combinations.map(combination => spell(fan.labels().choices(combination)))
+}
+
+test "a rule excludes each combination that has all of its values" {
+  fan = fan_options()
+  excluded = excluding(fan, ["Cor=Preto", "Voltagem=220V Cor=Azul"])
+  expect spell_all(fan, excluded.valid_combinations(fan))
+    == ["Cor=Branco Voltagem=127V", "Cor=Branco Voltagem=220V", "Cor=Azul Voltagem=127V"]
+}
+
+test "with no options there's one combination, unless everything is excluded" {
+  expect Exclusions().valid_combinations(Options()) == [[]]
+  expect excluding(Options(), [""]).valid_combinations(Options()).is_empty()
+}
+
+test "a rule is lifted only as it was written" {
+  fan = fan_options()
+  var excluded = excluding(fan, ["Cor=Preto"])
+  expect not excluded.lift(fan.combination_of(choices("Cor=Preto Voltagem=127V")))
+  expect excluded.lift(fan.combination_of(choices("Cor=Preto")))
+  expect excluded.valid_combinations(fan).size == 6
+}
+
+test "a merged value is excluded only where both were" {
+  var fan = fan_options()
+  fan.add("Pás", ["3", "6"])
+  var excluded = excluding(fan, ["Cor=Azul Voltagem=220V", "Cor=Preto Pás=6", "Cor=Branco Pás=3"])
+  black = fan.id_of("Cor", "Preto")
+  excluded.merge([fan.id_of("Cor", "Azul"), black], black, fan.labels())
+  expect spell_all(fan, excluded.rules.keys())
+    == ["Cor=Branco Pás=3", "Cor=Preto Voltagem=220V Pás=6"]
+}
+
+test "without an option, what's left excluded is what was excluded for all of its values" {
+  fan = fan_options()
+  rules: List<Text> = [
+    "Cor=Azul Voltagem=127V",
+    "Cor=Azul Voltagem=220V",
+    "Cor=Preto Voltagem=220V",
+  ]
+  var excluded = excluding(fan, rules)
+  excluded.merge(fan.list[1].values.map(value => value.id), none, fan.labels())
+  expect spell_all(fan, excluded.rules.keys()) == ["Cor=Azul"]
+}
+
+test "merging leaves no rule that another one covers" {
+  var fan = fan_options()
+  fan.add("Pás", ["3", "6"])
+  var excluded = excluding(fan, [
+    "Cor=Azul Pás=3",
+    "Cor=Azul Voltagem=220V",
+    "Cor=Preto Pás=3",
+    "Cor=Preto Voltagem=220V",
+  ])
+  black = fan.id_of("Cor", "Preto")
+  excluded.merge([fan.id_of("Cor", "Azul"), black], black, fan.labels())
+  expect spell_all(fan, excluded.rules.keys()).sorted()
+    == ["Cor=Preto Pás=3", "Cor=Preto Voltagem=220V"]
+}
