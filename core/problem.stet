@@ -8,6 +8,11 @@ pub type Problem =
   | repeated_option(Text)
   | last_value(Text)
   | bad_order
+  | unknown_variant(Int)
+  | repeated_variant(Int)
+  | bad_resolution(variant: Int, into: Int)
+  | too_much_stock(Int)
+  | out_of_ids
 
 pub Problem is Shown {
   fn text(self) -> Text {
@@ -19,6 +24,12 @@ pub Problem is Shown {
       :repeated_option(name) => "the option \"{name}\" is chosen twice"
       :last_value(name) => "the option \"{name}\" needs at least one value"
       :bad_order => "a new order has to list every name exactly once"
+      :unknown_variant(id) => "there's no variant {id}"
+      :repeated_variant(id) => "variant {id} is given twice"
+      :bad_resolution(variant, into) =>
+        "variant {variant} doesn't collide with {into}, or another resolution keeps a different one"
+      :too_much_stock(id) => "the stock of variant {id} wouldn't fit in 64 bits"
+      :out_of_ids => "the next identifier wouldn't fit in 64 bits"
     }
   }
 }

@@ -1,0 +1,130 @@
+// A product's variants, and what becomes of their identifiers and stock when they're rearranged.
+
+import ./options { Combination }
+import ./problem { Problem }
+
+pub type VariantId = Int
+pub type Stock = Int where it >= 0
+
+pub data Variant { id: VariantId, values: Combination, stock: Stock }
+
+// The variants are in order of their identifiers, which is also oldest first.
+pub type Matrix { pub readonly variants: List<Variant>, pub readonly next_id: VariantId }
+
+// The seller's word that `variant` may collapse into `into`, which keeps its identifier.
+pub data Resolution { variant: VariantId, into: VariantId, stock: StockHandling }
+pub type StockHandling = transfer | write_off
+
+// `into` is the variant that this one collapsed into, if any.
+pub data Retired { variant: Variant, into: VariantId?, written_off: Stock }
+
+// `unresolved` has each stocked variant that would collapse without the seller's word. The plan
+// can only be carried out if there are none.
+pub data Plan { after: Matrix, retired: List<Retired>, unresolved: List<VariantId> }
+
+// A product without options has one variant.
+pub fn Matrix.new() -> Matrix {
+  Matrix { variants: [Variant { id: 1, values: [], stock: 0 }], next_id: 2 }
+}
+
+pub fn Matrix.position(self, id: VariantId) -> Size {
+  at = @variants.partition_point(variant => variant.id < id)
+  if at == @variants.size or @variants[at].id != id { fail Problem.unknown_variant(id) }
+  at
+}
+
+pub fn Matrix.set_stock(edit self, id: VariantId, stock: Stock) {
+  @variants[@position(id)].stock = stock
+}
+
+// Moves each variant to the combination at the same position in `places`, or retires it if that's
+// none. Each of the `valid` combinations that's left empty gets a new variant.
+pub fn Matrix.plan(
+  self,
+  places: [Combination?],
+  valid: [Combination],
+  resolutions: [Resolution],
+) -> Plan {
+  require places.size == @variants.size
+
+  keepers = @keepers(places, resolutions)
+  stock = @stock_after(resolutions)
+  resolved = Set.of(resolutions.map(resolution => resolution.variant))
+
+  var variants = List<Variant>(), retired = List<Retired>(), unresolved = List<VariantId>()
+  for at, variant in @variants {
+    values = places[at] else {
+      retired.push(Retired { variant, into: none, written_off: stock[at] })
+      continue
+    }
+
+    keeper = keepers[values]
+    if keeper == variant.id {
+      variants.push(Variant { id: variant.id, values, stock: stock[at] })
+    } else {
+      retired.push(Retired { variant, into: keeper, written_off: stock[at] })
+      if variant.stock > 0 and not resolved.has(variant.id) { unresolved.push(variant.id) }
+    }
+  }
+
+  var after = Matrix { variants, next_id: @next_id }
+  after.fill(valid)
+  Plan { after, retired, unresolved }
+}
+
+// Says which variant keeps each combination: the one that the seller chose, or else the oldest
+// with stock, or else the oldest.
+fn Matrix.keepers(
+  self,
+  places: [Combination?],
+  resolutions: [Resolution],
+) -> Map<Combination, VariantId> {
+  var keepers = Map<Combination, VariantId>(), is_stocked = Set<Combination>()
+  for at, variant in @variants {
+    place = places[at] else continue
+    if not keepers.has(place) or (variant.stock > 0 and not is_stocked.has(place)) {
+      keepers[place] = variant.id
+    }
+
+    if variant.stock > 0 { is_stocked.add(place) }
+  }
+
+  for resolution in resolutions {
+    if places[@position(resolution.into)] is some(place) { keepers[place] = resolution.into }
+  }
+
+  var seen = Set<VariantId>()
+  for Resolution { variant, into, .. } in resolutions {
+    if not seen.add(variant) { fail Problem.repeated_variant(variant) }
+    place = places[@position(variant)] else fail Problem.bad_resolution(variant, into)
+    if variant == into or keepers.get(place) != into { fail Problem.bad_resolution(variant, into) }
+  }
+
+  keepers
+}
+
+// Returns each variant's stock, once the transfers are made.
+fn Matrix.stock_after(self, resolutions: [Resolution]) -> List<Stock> {
+  var stock = @variants.map(variant => variant.stock)
+  for resolution in resolutions {
+    if resolution.stock is :write_off { continue }
+    source = @position(resolution.variant)
+    target = @position(resolution.into)
+    units = stock[source]
+    stock[source] = 0
+    stock[target] =
+      stock[target].checked_add(units) else fail Problem.too_much_stock(resolution.into)
+  }
+
+  stock
+}
+
+fn Matrix.fill(edit self, valid: [Combination]) {
+  var taken = Set.of(@variants.map(variant => variant.values))
+  for values in valid {
+    if not taken.add(values) { continue }
+    id = @next_id
+    @next_id = id.checked_add(1) else fail Problem.out_of_ids
+    @variants.push(Variant { id, values, stock: 0 })
+  }
+}
