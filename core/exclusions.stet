@@ -11,10 +11,11 @@ pub fn Exclusions.new() -> Exclusions { Exclusions {} }
 
 pub fn Exclusions.add(edit self, rule: Combination) { @rules.add(rule) }
 
-// Returns false if there was no such rule.
-pub fn Exclusions.lift(edit self, rule: Combination) -> Bool {
-  if not @rules.has(rule) { return false }
-  @rules.retain(other => other != rule)
+// Returns false, and lifts nothing, if one of them isn't a rule.
+pub fn Exclusions.lift(edit self, rules: [Combination]) -> Bool {
+  lifted = Set.of(rules)
+  if not @rules.has_all(lifted) { return false }
+  @rules.retain(rule => not lifted.has(rule))
   true
 }
 

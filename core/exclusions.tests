@@ -25,8 +25,8 @@ test "with no options there's one combination, unless everything is excluded" {
 test "a rule is lifted only as it was written" {
   fan = fan_options()
   var excluded = excluding(fan, ["Cor=Preto"])
-  expect not excluded.lift(fan.combination_of(choices("Cor=Preto Voltagem=127V")))
-  expect excluded.lift(fan.combination_of(choices("Cor=Preto")))
+  expect not excluded.lift([fan.combination_of(choices("Cor=Preto Voltagem=127V"))])
+  expect excluded.lift([fan.combination_of(choices("Cor=Preto"))])
   expect excluded.valid_combinations(fan).size == 6
 }
 

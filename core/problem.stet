@@ -8,6 +8,8 @@ pub type Problem =
   | repeated_option(Text)
   | last_value(Text)
   | bad_order
+  | merge_into_itself(Text)
+  | not_excluded
   | unknown_variant(Int)
   | repeated_variant(Int)
   | bad_resolution(variant: Int, into: Int)
@@ -24,6 +26,9 @@ pub Problem is Shown {
       :repeated_option(name) => "the option \"{name}\" is chosen twice"
       :last_value(name) => "the option \"{name}\" needs at least one value"
       :bad_order => "a new order has to list every name exactly once"
+      :merge_into_itself(name) => "the value \"{name}\" can't be merged into itself"
+      :not_excluded =>
+        "only an exclusion that the listing has, with the same choices, can be lifted"
       :unknown_variant(id) => "there's no variant {id}"
       :repeated_variant(id) => "variant {id} is given twice"
       :bad_resolution(variant, into) =>
