@@ -1,5 +1,7 @@
 import ./edits { AddOption, Edit, MergeValues, Rules }
 import ./options { Choice, Options }
+import ./product { Change, Product, StockLevel }
+import ./report { NamedVariant }
 
 // Reads choices such as "Cor=Azul Voltagem=127V".
 pub fn choices(text: Str) -> List<Choice> {
@@ -10,10 +12,10 @@ pub fn choices(text: Str) -> List<Choice> {
 }
 
 pub fn fan_options() -> Options {
-  var fan = Options()
-  fan.add("Cor", ["Branco", "Preto", "Azul"])
-  fan.add("Voltagem", ["127V", "220V"])
-  fan
+  var options = Options()
+  options.add("Cor", ["Branco", "Preto", "Azul"])
+  options.add("Voltagem", ["127V", "220V"])
+  options
 }
 
 pub fn spell(named: [Choice]) -> Text {
@@ -31,3 +33,25 @@ pub fn merge(option: Str, value: Str, into: Str) -> Edit {
 
 pub fn exclude(rule: Str) -> Edit { :exclude(Rules { combinations: [choices(rule)] }) }
 pub fn allow(rule: Str) -> Edit { :allow(Rules { combinations: [choices(rule)] }) }
+
+pub fn spell_variant(variant: NamedVariant) -> Text {
+  "{variant.id} {spell(variant.choices)} x{variant.stock}"
+}
+
+pub fn edited(product: Product, edits: [Edit]) -> Product {
+  product.apply(Change { edits }).product
+}
+
+// Gives the first level to variant 1, the second to variant 2 and so on.
+pub fn stocked(product: Product, levels: [Int]) -> Product {
+  product.with_stock(List.filled_by(levels.size, i => StockLevel {
+    variant: i + 1,
+    stock: levels[i],
+  }))
+}
+
+// Variants 1 to 3 are Branco, Preto and Azul at 127V, and 4 to 6 are the same at 220V.
+pub fn fan(levels: [Int]) -> Product {
+  in_colors = edited(Product(), [add_option("Cor", ["Branco", "Preto", "Azul"])])
+  stocked(edited(in_colors, [add_option("Voltagem", ["127V", "220V"])]), levels)
+}

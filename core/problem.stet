@@ -10,6 +10,9 @@ pub type Problem =
   | bad_order
   | merge_into_itself(Text)
   | not_excluded
+  | nothing_left
+  | collision(List<Int>)
+  | negative_stock(Int)
   | unknown_variant(Int)
   | repeated_variant(Int)
   | bad_resolution(variant: Int, into: Int)
@@ -29,6 +32,10 @@ pub Problem is Shown {
       :merge_into_itself(name) => "the value \"{name}\" can't be merged into itself"
       :not_excluded =>
         "only an exclusion that the listing has, with the same choices, can be lifted"
+      :nothing_left => "every combination would be excluded"
+      :collision(ids) =>
+        "the stocked variants {ids} would collapse into others, and need resolutions"
+      :negative_stock(id) => "the stock of variant {id} can't be negative"
       :unknown_variant(id) => "there's no variant {id}"
       :repeated_variant(id) => "variant {id} is given twice"
       :bad_resolution(variant, into) =>

@@ -1,0 +1,70 @@
+// One product, and the changes that its seller makes. Each change returns a new product, so one
+// that's refused partway leaves nothing behind.
+
+import ./edits { Draft, Edit }
+import ./exclusions { Exclusions }
+import ./matrix { Matrix, Plan, Resolution, Stock, VariantId }
+import ./options { Options }
+import ./problem { Problem }
+import ./report { Report }
+
+pub type Product {
+  pub readonly options: Options,
+  pub readonly excluded: Exclusions,
+  pub readonly matrix: Matrix,
+}
+
+// The edits are made in order, and collisions are judged once, after the last.
+pub data Change { edits: List<Edit> = [], resolutions: List<Resolution> = [] }
+
+pub data Applied { product: Product, report: Report }
+pub data StockLevel { variant: VariantId, stock: Int }
+
+pub fn Product.new() -> Product {
+  Product { options: Options(), excluded: Exclusions(), matrix: Matrix() }
+}
+
+pub fn Product.preview(self, change: Change) -> Report {
+  draft = @draft(change.edits)
+  @report(draft, @plan(draft, change.resolutions))
+}
+
+pub fn Product.apply(self, change: Change) -> Applied {
+  draft = @draft(change.edits)
+  plan = @plan(draft, change.resolutions)
+  if not plan.unresolved.is_empty() { fail Problem.collision(plan.unresolved) }
+
+  report = @report(draft, plan)
+  product = Product { options: draft.options, excluded: draft.excluded, matrix: plan.after }
+  Applied { product, report }
+}
+
+// If a variant is given twice, the later level wins.
+pub fn Product.with_stock(self, levels: [StockLevel]) -> Product {
+  var matrix = @matrix
+  for level in levels {
+    stock = Stock.of(level.stock) else fail Problem.negative_stock(level.variant)
+    matrix.set_stock(level.variant, stock)
+  }
+
+  Product { options: @options, excluded: @excluded, matrix }
+}
+
+fn Product.draft(self, edits: [Edit]) -> Draft {
+  places = @matrix.variants.map(variant => some(variant.values))
+  var draft = Draft { options: @options, excluded: @excluded, places }
+  for step in edits { draft.apply(step, @matrix) }
+  draft
+}
+
+fn Product.plan(self, draft: Draft, resolutions: [Resolution]) -> Plan {
+  valid = draft.excluded.valid_combinations(draft.options)
+
+  // An exclusion with no choices, as a broken feed might send, would retire the whole listing.
+  if valid.is_empty() { fail Problem.nothing_left }
+  @matrix.plan(draft.places, valid, resolutions)
+}
+
+fn Product.report(self, draft: Draft, plan: Plan) -> Report {
+  Report.of(@matrix, draft.places, plan, @options.labels(), draft.options.labels())
+}

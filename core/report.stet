@@ -1,0 +1,67 @@
+// What a change does to a product's variants, in the seller's own names.
+
+import ./matrix { Matrix, Plan, Variant, VariantId }
+import ./options { Choice, Combination, Labels }
+
+pub data NamedVariant { id: VariantId, choices: List<Choice> = [], stock: Int }
+
+// Each existing variant is in exactly one of `survive`, `retire` and an unresolved collision.
+pub data Report {
+  survive: List<NamedVariant> = [],
+  appear: List<NamedVariant> = [],
+  retire: List<Retirement> = [],
+  collide: List<Collision> = [],
+}
+
+// `variant` is as it was before the change.
+pub data Retirement { variant: NamedVariant, into: VariantId?, written_off: Int }
+
+// The `variants`, as they were before the change, would all become `choices`. `kept` is the one
+// that survives, or none while the seller has yet to resolve it.
+pub data Collision { choices: List<Choice>, variants: List<NamedVariant>, kept: VariantId? }
+
+pub fn named(variant: Variant, labels: Labels) -> NamedVariant {
+  NamedVariant { id: variant.id, choices: labels.choices(variant.values), stock: variant.stock }
+}
+
+// `plan` is what came of moving the variants of `before` to `places`.
+pub fn Report.of(
+  before: Matrix,
+  places: [Combination?],
+  plan: Plan,
+  old_labels: Labels,
+  labels: Labels,
+) -> Report {
+  var arrivals = Map<Combination, List<Size>>()
+  for at, place in places {
+    if place is some(values) { arrivals.get_or_insert(values, []).push(at) }
+  }
+
+  unresolved = Set.of(plan.unresolved)
+  var report = Report {}, undecided = Set<VariantId>()
+  for variant in plan.after.variants {
+    positions = arrivals.get(variant.values) else {
+      report.appear.push(named(variant, labels))
+      continue
+    }
+
+    ids = positions.map(at => before.variants[at].id)
+    is_settled = not ids.any(id => unresolved.has(id))
+    if is_settled { report.survive.push(named(variant, labels)) } else { undecided.extend(ids) }
+    if positions.size > 1 {
+      report.collide.push(Collision {
+        choices: labels.choices(variant.values),
+        variants: positions.map(at => named(before.variants[at], old_labels)),
+        kept: if is_settled { variant.id } else { none },
+      })
+    }
+  }
+
+  for retired in plan.retired {
+    if undecided.has(retired.variant.id) { continue }
+    variant = named(retired.variant, old_labels)
+    report.retire.push(Retirement { variant, into: retired.into, written_off: retired.written_off })
+  }
+
+  report
+}
