@@ -27,6 +27,26 @@ pub fn Matrix.new() -> Matrix {
   Matrix { variants: [Variant { id: 1, values: [], stock: 0 }], next_id: 2 }
 }
 
+// Takes up variants that already have identifiers, in any order.
+pub fn Matrix.restore(stored: [Variant], next_id: VariantId) -> Matrix {
+  var variants = List<Variant>(), taken = Set<Combination>()
+  for variant in stored.sorted_by(each => each.id) {
+    id = variant.id
+    if not 1 <= id < next_id {
+      fail Problem.bad_listing("{id} isn't from 1 to below next_id")
+    }
+
+    if variants.last() is some(last) and last.id >= id { fail Problem.repeated_variant(id) }
+    if not taken.add(variant.values) {
+      fail Problem.bad_listing("variant {id} has the same choices as another")
+    }
+
+    variants.push(variant)
+  }
+
+  Matrix { variants, next_id }
+}
+
 pub fn Matrix.position(self, id: VariantId) -> Size {
   at = @variants.partition_point(variant => variant.id < id)
   if at == @variants.size or @variants[at].id != id { fail Problem.unknown_variant(id) }

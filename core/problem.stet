@@ -18,6 +18,7 @@ pub type Problem =
   | bad_resolution(variant: Int, into: Int)
   | too_much_stock(Int)
   | out_of_ids
+  | bad_listing(Text)
 
 pub Problem is Shown {
   fn text(self) -> Text {
@@ -42,6 +43,7 @@ pub Problem is Shown {
         "variant {variant} doesn't collide with {into}, or another resolution keeps a different one"
       :too_much_stock(id) => "the stock of variant {id} wouldn't fit in 64 bits"
       :out_of_ids => "the next identifier wouldn't fit in 64 bits"
+      :bad_listing(why) => "the listing is inconsistent: {why}"
     }
   }
 }

@@ -24,6 +24,25 @@ pub fn Product.new() -> Product {
   Product { options: Options(), excluded: Exclusions(), matrix: Matrix() }
 }
 
+// Fails unless the variants are exactly the combinations that aren't excluded.
+pub fn Product.restore(
+  take options: Options,
+  take excluded: Exclusions,
+  take matrix: Matrix,
+) -> Product {
+  valid = Set.of(excluded.valid_combinations(options))
+  if valid.is_empty() { fail Problem.nothing_left }
+  if matrix.variants.first_where(variant => not valid.has(variant.values)) is some(stray) {
+    fail Problem.bad_listing("variant {stray.id} is excluded, or lacks a choice")
+  }
+
+  if matrix.variants.size != valid.size {
+    fail Problem.bad_listing("{valid.size} combinations have only {matrix.variants.size} variants")
+  }
+
+  Product { options, excluded, matrix }
+}
+
 pub fn Product.preview(self, change: Change) -> Report {
   draft = @draft(change.edits)
   @report(draft, @plan(draft, change.resolutions))

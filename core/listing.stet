@@ -1,0 +1,46 @@
+// A whole product in the seller's own names, for the service to store and to put in its feeds.
+
+import ./exclusions { Exclusions }
+import ./matrix { Matrix, Stock, Variant, VariantId }
+import ./options { Choice, Options }
+import ./problem { Problem }
+import ./product { Product }
+import ./report { NamedVariant, named }
+
+// `next_id` has to be stored too, since it's all that keeps a retired identifier from being reused.
+pub data Listing {
+  options: List<NamedOption> = [],
+  excluded: List<List<Choice>> = [],
+  variants: List<NamedVariant> = [],
+  next_id: VariantId,
+}
+
+pub data NamedOption { name: Text, values: List<Text> = [] }
+
+pub fn Listing.of(product: Product) -> Listing {
+  labels = product.options.labels()
+  options = product.options.list.map(option => {
+    NamedOption { name: option.name, values: option.values.map(value => value.name) }
+  })
+
+  // They're sorted because the order of merged rules depends on ValueIds, which a reload changes.
+  var excluded = product.excluded.rules.keys().map(rule => labels.choices(rule))
+  excluded.sort_by(rule => rule.map(choice => (choice.option, choice.value)))
+
+  variants = product.matrix.variants.map(variant => named(variant, labels))
+  Listing { options, excluded, variants, next_id: product.matrix.next_id }
+}
+
+// Checks everything, since a listing may have been damaged or put together by the service.
+pub fn Listing.load(self) -> Product {
+  var options = Options(), excluded = Exclusions()
+  for option in @options { options.add(option.name, option.values) }
+  for rule in @excluded { excluded.add(options.combination_of(rule)) }
+
+  variants = @variants.map(variant => {
+    stock = Stock.of(variant.stock) else fail Problem.negative_stock(variant.id)
+    Variant { id: variant.id, values: options.combination_of(variant.choices), stock }
+  })
+
+  Product.restore(options, excluded, Matrix.restore(variants, @next_id))
+}
