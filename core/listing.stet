@@ -1,5 +1,6 @@
 // A whole product in the seller's own names, for the service to store and to put in its feeds.
 
+import json { Json }
 import ./exclusions { Exclusions }
 import ./matrix { Matrix, Stock, Variant, VariantId }
 import ./options { Choice, Options }
@@ -14,6 +15,8 @@ pub data Listing {
   variants: List<NamedVariant> = [],
   next_id: VariantId,
 }
+
+pub Listing is Json { is_saved = true }
 
 pub data NamedOption { name: Text, values: List<Text> = [] }
 

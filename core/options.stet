@@ -3,6 +3,7 @@
 // Callers speak in names, and everything else in the library speaks in ValueIds. Names and display
 // order are kept only here, so changing them can't touch a variant.
 
+import json { Json }
 import unicode
 import ./problem { Problem }
 
@@ -13,7 +14,7 @@ pub type ValueId = distinct Int
 pub type Combination = List<ValueId>
 
 // One value of one option, by name.
-pub data Choice { option: Text, value: Text }
+pub data Choice is Json { option: Text, value: Text }
 
 pub data Value { id: ValueId, name: Text }
 

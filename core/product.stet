@@ -1,6 +1,7 @@
 // One product, and the changes that its seller makes. Each change returns a new product, so one
 // that's refused partway leaves nothing behind.
 
+import json { Json }
 import ./edits { Draft, Edit }
 import ./exclusions { Exclusions }
 import ./matrix { Matrix, Plan, Resolution, Stock, VariantId }
@@ -15,10 +16,10 @@ pub type Product {
 }
 
 // The edits are made in order, and collisions are judged once, after the last.
-pub data Change { edits: List<Edit> = [], resolutions: List<Resolution> = [] }
+pub data Change is Json { edits: List<Edit> = [], resolutions: List<Resolution> = [] }
 
 pub data Applied { product: Product, report: Report }
-pub data StockLevel { variant: VariantId, stock: Int }
+pub data StockLevel is Json { variant: VariantId, stock: Int }
 
 pub fn Product.new() -> Product {
   Product { options: Options(), excluded: Exclusions(), matrix: Matrix() }

@@ -1,12 +1,13 @@
 // What a change does to a product's variants, in the seller's own names.
 
+import json { Json }
 import ./matrix { Matrix, Plan, Variant, VariantId }
 import ./options { Choice, Combination, Labels }
 
 pub data NamedVariant { id: VariantId, choices: List<Choice> = [], stock: Int }
 
 // Each existing variant is in exactly one of `survive`, `retire` and an unresolved collision.
-pub data Report {
+pub data Report is Json {
   survive: List<NamedVariant> = [],
   appear: List<NamedVariant> = [],
   retire: List<Retirement> = [],

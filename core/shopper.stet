@@ -1,15 +1,16 @@
 // What a shopper can still buy, given the choices that they've made so far.
 
+import json { Json }
 import ./matrix { Variant }
 import ./options { Choice, Option, Options, Value, ValueId }
 import ./product { Product }
 import ./report { NamedVariant, named }
 
 // The values of one option that a shopper may pick, in display order.
-pub data Offer { option: Text, values: List<Text> }
+pub data Offer is Json { option: Text, values: List<Text> }
 
 // `differs` has the variant's own choice for each option where it isn't what the shopper asked for.
-pub data Nearest { variant: NamedVariant, differs: List<Choice> }
+pub data Nearest is Json { variant: NamedVariant, differs: List<Choice> }
 
 // Returns an offer for each option. Picking a value of an option that's already chosen replaces
 // that choice, so those offers say what the shopper can switch to.
