@@ -1,0 +1,2 @@
+#include "native/variants_rt.c"
+#include "native/variants_try.c"

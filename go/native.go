@@ -1,0 +1,161 @@
+package variants
+
+// #cgo LDFLAGS: ${SRCDIR}/native/libvariants.a
+// #include <stdlib.h>
+// #include "native/variants.h"
+import "C"
+
+import (
+	_ "embed"
+	"encoding/json"
+	"fmt"
+	"runtime"
+	"sync/atomic"
+	"unsafe"
+)
+
+// Go's build cache doesn't look at an archive in LDFLAGS. This makes it notice a new one.
+//
+//go:embed native/libvariants.a
+var _ string
+
+// DefaultMemoryLimit is the most bytes that one call may use, until SetMemoryLimit is called.
+const DefaultMemoryLimit = 1 << 30
+
+var memoryLimit atomic.Uint64
+
+func init() { memoryLimit.Store(DefaultMemoryLimit) }
+
+// SetMemoryLimit sets the most bytes that one call may use, or no limit if it's 0. Each option
+// multiplies the variants, so a few lines from a seller could otherwise fill the machine's memory.
+func SetMemoryLimit(bytes uint64) { memoryLimit.Store(bytes) }
+
+// Each call gets a new heap, so one that's stopped can't damage the product that it was reading.
+// The library keeps pointers to a heap, which is why it's in C's memory.
+type heap = C.variants_Heap
+
+type status = C.variants_TryStatus
+
+func newHeap() *heap {
+	h := (*heap)(C.calloc(1, C.sizeof_variants_Heap))
+	if h == nil {
+		panic("variants: out of memory")
+	}
+	h.limit = C.size_t(memoryLimit.Load())
+	return h
+}
+
+func freeHeap(h *heap) {
+	C.variants_free_heap(h)
+	C.free(unsafe.Pointer(h))
+}
+
+// A version is one state of a product, with the heap that holds it. It's never changed.
+type version struct {
+	heap    *heap
+	product C.variants_Product
+}
+
+func (v *version) free() { freeHeap(v.heap) }
+
+// run makes a call, and says why if it was stopped.
+func run(call func() status) error {
+	// The reason belongs to the thread.
+	runtime.LockOSThread()
+	defer runtime.UnlockOSThread()
+
+	switch call() {
+	case C.variants_RETURNED:
+		return nil
+	case C.variants_OUT_OF_MEMORY:
+		return &Error{TooLarge, "the call ran out of memory (see SetMemoryLimit)"}
+	default:
+		return &Error{Internal, C.GoString(C.variants_stopped())}
+	}
+}
+
+// encode is only given this package's types, which all have a JSON form.
+func encode(value any) C.variants_Bytes {
+	data, err := json.Marshal(value)
+	if err != nil {
+		panic(err)
+	}
+	return C.variants_Bytes{data: (*C.uint8_t)(unsafe.SliceData(data)), size: C.size_t(len(data))}
+}
+
+func borrow(text *C.variants_Text) []byte {
+	return unsafe.Slice((*byte)(unsafe.Pointer(text.data)), text.size)
+}
+
+func decode(text *C.variants_Text, into any) error {
+	if err := json.Unmarshal(borrow(text), into); err != nil {
+		return &Error{Internal, fmt.Sprint("can't read the library's answer: ", err)}
+	}
+	return nil
+}
+
+func refusal(union unsafe.Pointer) error {
+	refused := (*C.variants_Refusal)(union)
+	return &Error{Code(borrow(&refused.code)), string(borrow(&refused.message))}
+}
+
+// build gives a call a heap, which is kept only if the call leaves a product in it.
+func build(call func(*version) error) (*version, error) {
+	v := &version{heap: newHeap()}
+	if err := call(v); err != nil {
+		v.free()
+		return nil, err
+	}
+	return v, nil
+}
+
+func buildOrRefuse(call func(*heap, *C.variants_ProductOrRefusal) status) (*version, error) {
+	return build(func(v *version) error {
+		var result C.variants_ProductOrRefusal
+		if err := run(func() status { return call(v.heap, &result) }); err != nil {
+			return err
+		}
+		if result.kind != C.variants_ProductOrRefusal_ok {
+			return refusal(unsafe.Pointer(&result.anon0))
+		}
+		v.product = *(*C.variants_Product)(unsafe.Pointer(&result.anon0))
+		return nil
+	})
+}
+
+func create() (*version, error) {
+	return build(func(v *version) error {
+		return run(func() status { return C.variants_try_create(v.heap, &v.product) })
+	})
+}
+
+func load(listing Listing) (*version, error) {
+	return buildOrRefuse(func(h *heap, result *C.variants_ProductOrRefusal) status {
+		return C.variants_try_load(h, encode(listing), result)
+	})
+}
+
+func (v *version) withStock(levels []StockLevel) (*version, error) {
+	return buildOrRefuse(func(h *heap, result *C.variants_ProductOrRefusal) status {
+		return C.variants_try_with_stock(h, &v.product, encode(list(levels)), result)
+	})
+}
+
+func (v *version) save() (listing Listing, err error) {
+	h := newHeap()
+	defer freeHeap(h)
+
+	var text C.variants_Text
+	if err = run(func() status { return C.variants_try_save(h, &v.product, &text) }); err == nil {
+		err = decode(&text, &listing)
+	}
+	return listing, err
+}
+
+// list keeps a nil slice from being written as null.
+func list[T any](items []T) []T {
+	if items == nil {
+		return []T{}
+	}
+	return items
+}

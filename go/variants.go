@@ -1,0 +1,120 @@
+// Package variants keeps a product's options and their valid combinations, and preserves each
+// variant's identifier as the seller edits them.
+package variants
+
+import (
+	"runtime"
+	"sync"
+)
+
+// ID identifies a variant within its product. It's never 0, and is never given out twice.
+type ID int64
+
+// Choice is one value of one option. Names are matched without regard to case or outer spaces.
+type Choice struct {
+	Option string `json:"option"`
+	Value  string `json:"value"`
+}
+
+// Option has its values in display order.
+type Option struct {
+	Name   string   `json:"name"`
+	Values []string `json:"values,omitempty"`
+}
+
+// Variant has a choice for each option, in display order.
+type Variant struct {
+	ID      ID       `json:"id"`
+	Choices []Choice `json:"choices,omitempty"`
+	Stock   int64    `json:"stock"`
+}
+
+// Listing is all of a product's state. Store the whole of it, since NextID is what keeps a retired
+// identifier from being reused.
+type Listing struct {
+	Options  []Option   `json:"options,omitempty"`
+	Excluded [][]Choice `json:"excluded,omitempty"`
+	Variants []Variant  `json:"variants,omitempty"`
+	NextID   ID         `json:"next_id"`
+}
+
+// StockLevel says how many units of a variant there are.
+type StockLevel struct {
+	Variant ID    `json:"variant"`
+	Stock   int64 `json:"stock"`
+}
+
+// Product comes from New or Load. Any number of goroutines may use it at once, and each call that
+// changes it is atomic. Close it when you're done, since Go's collector doesn't see how large it is.
+type Product struct {
+	mutex   sync.RWMutex
+	current *version // nil once it's closed
+	cleanup runtime.Cleanup
+}
+
+// New returns a product with no options, and so one variant, whose ID is 1.
+func New() (*Product, error) { return open(create()) }
+
+// Load checks a listing, and returns its product.
+func Load(listing Listing) (*Product, error) { return open(load(listing)) }
+
+// Listing returns the product's state, for storage and feeds.
+func (p *Product) Listing() (Listing, error) { return read(p, (*version).save) }
+
+// SetStock sets all of the levels or none. It copies the product, so pass a feed's levels together.
+func (p *Product) SetStock(levels ...StockLevel) error {
+	return p.update(func(v *version) (*version, error) { return v.withStock(levels) })
+}
+
+// Close frees the product. Later calls fail with Closed.
+func (p *Product) Close() {
+	p.mutex.Lock()
+	defer p.mutex.Unlock()
+	p.replace(nil)
+}
+
+func open(first *version, err error) (*Product, error) {
+	if err != nil {
+		return nil, err
+	}
+	p := &Product{}
+	p.replace(first)
+	return p, nil
+}
+
+// replace needs the only access to p.
+func (p *Product) replace(next *version) {
+	if p.current != nil {
+		p.cleanup.Stop()
+		p.current.free()
+	}
+	p.current = next
+	if next != nil {
+		p.cleanup = runtime.AddCleanup(p, (*version).free, next)
+	}
+}
+
+func errClosed() error { return &Error{Closed, "the product is closed"} }
+
+func read[T any](p *Product, call func(*version) (T, error)) (T, error) {
+	p.mutex.RLock()
+	defer p.mutex.RUnlock()
+	if p.current == nil {
+		var zero T
+		return zero, errClosed()
+	}
+	return call(p.current)
+}
+
+func (p *Product) update(call func(*version) (*version, error)) error {
+	p.mutex.Lock()
+	defer p.mutex.Unlock()
+	if p.current == nil {
+		return errClosed()
+	}
+	next, err := call(p.current)
+	if err == nil {
+		p.replace(next)
+	}
+	return err
+}
