@@ -141,6 +141,50 @@ func (v *version) withStock(levels []StockLevel) (*version, error) {
 	})
 }
 
+func (v *version) apply(change Change, report *Report) (*version, error) {
+	return build(func(next *version) error {
+		var result C.variants_ChangedOrRefusal
+		err := run(func() status {
+			return C.variants_try_apply(next.heap, &v.product, encode(change), &result)
+		})
+		if err != nil {
+			return err
+		}
+		if result.kind != C.variants_ChangedOrRefusal_ok {
+			return refusal(unsafe.Pointer(&result.anon0))
+		}
+
+		changed := (*C.variants_Changed)(unsafe.Pointer(&result.anon0))
+		next.product = changed.product
+		if err := decode(&changed.report, report); err != nil {
+			return err
+		}
+		return run(func() status { return C.variants_try_drop_Text(next.heap, &changed.report) })
+	})
+}
+
+// ask makes a call that only reads, and decodes its answer.
+func ask[T any](call func(*heap, *C.variants_TextOrRefusal) status) (answer T, err error) {
+	h := newHeap()
+	defer freeHeap(h)
+
+	var result C.variants_TextOrRefusal
+	if err = run(func() status { return call(h, &result) }); err != nil {
+		return answer, err
+	}
+	if result.kind != C.variants_TextOrRefusal_ok {
+		return answer, refusal(unsafe.Pointer(&result.anon0))
+	}
+	err = decode((*C.variants_Text)(unsafe.Pointer(&result.anon0)), &answer)
+	return answer, err
+}
+
+func (v *version) preview(change Change) (Report, error) {
+	return ask[Report](func(h *heap, result *C.variants_TextOrRefusal) status {
+		return C.variants_try_preview(h, &v.product, encode(change), result)
+	})
+}
+
 func (v *version) save() (listing Listing, err error) {
 	h := newHeap()
 	defer freeHeap(h)

@@ -1,0 +1,134 @@
+package variants
+
+import "encoding/json"
+
+// Change is applied as a whole or not at all. Its edits are made in order, each using the names
+// that the earlier ones left, and collisions are judged after the last.
+type Change struct {
+	Edits       []Edit       `json:"edits,omitempty"`
+	Resolutions []Resolution `json:"resolutions,omitempty"`
+}
+
+// Edit comes from one of the functions below.
+type Edit struct {
+	kind   string
+	fields fields
+}
+
+type fields = map[string]any
+
+// MarshalJSON writes the form that the library reads.
+func (e Edit) MarshalJSON() ([]byte, error) { return json.Marshal(fields{e.kind: e.fields}) }
+
+// Exception gives one existing variant its own value of a new option.
+type Exception struct {
+	Variant ID     `json:"variant"`
+	Value   string `json:"value"`
+}
+
+// AddOption adds an option. The variants that are already on sale keep their identifiers and stock,
+// and get the value existing, apart from the exceptions.
+func AddOption(option string, values []string, existing string, exceptions ...Exception) Edit {
+	return Edit{"add_option", fields{
+		"option": option, "values": list(values), "existing": existing, "exceptions": list(exceptions),
+	}}
+}
+
+// RemoveOption removes an option. Variants that differed only in it collide.
+func RemoveOption(option string) Edit { return Edit{"remove_option", fields{"option": option}} }
+
+// RenameOption gives an option a name that no other has.
+func RenameOption(option, to string) Edit {
+	return Edit{"rename_option", fields{"option": option, "to": to}}
+}
+
+// ReorderOptions takes every option's name, in the new display order.
+func ReorderOptions(order ...string) Edit {
+	return Edit{"reorder_options", fields{"order": list(order)}}
+}
+
+// AddValue adds a value at the end of an option. Its variants appear with no stock.
+func AddValue(option, value string) Edit {
+	return Edit{"add_value", fields{"option": option, "value": value}}
+}
+
+// RemoveValue retires each variant that has the value, even if it has stock.
+func RemoveValue(option, value string) Edit {
+	return Edit{"remove_value", fields{"option": option, "value": value}}
+}
+
+// RenameValue gives a value a name that no other of its option has.
+func RenameValue(option, value, to string) Edit {
+	return Edit{"rename_value", fields{"option": option, "value": value, "to": to}}
+}
+
+// ReorderValues takes every value of the option, in the new display order.
+func ReorderValues(option string, order ...string) Edit {
+	return Edit{"reorder_values", fields{"option": option, "order": list(order)}}
+}
+
+// MergeValues replaces value with into. Variants that differed only in those two collide.
+func MergeValues(option, value, into string) Edit {
+	return Edit{"merge_values", fields{"option": option, "value": value, "into": into}}
+}
+
+// Exclude retires each variant that has all the choices of one of the combinations, even if it has
+// stock, and keeps such variants from appearing later. A combination may leave options out.
+func Exclude(combinations ...[]Choice) Edit {
+	return Edit{"exclude", fields{"combinations": list(combinations)}}
+}
+
+// Allow lifts exclusions, each of which has to be in Listing.Excluded.
+func Allow(combinations ...[]Choice) Edit {
+	return Edit{"allow", fields{"combinations": list(combinations)}}
+}
+
+// Resolution is the seller's word that Variant may collapse into Into, which survives.
+type Resolution struct {
+	Variant ID            `json:"variant"`
+	Into    ID            `json:"into"`
+	Stock   StockHandling `json:"stock"`
+}
+
+// StockHandling says what becomes of a collapsed variant's stock. It has no default.
+type StockHandling string
+
+const (
+	Transfer StockHandling = "transfer" // add it to the survivor's
+	WriteOff StockHandling = "write_off"
+)
+
+// Report says what a change does. Each existing variant is in exactly one of Survive, Retire and an
+// unresolved collision.
+type Report struct {
+	Survive []Variant    `json:"survive"` // as they are after the change
+	Appear  []Variant    `json:"appear"`
+	Retire  []Retirement `json:"retire"`
+	Collide []Collision  `json:"collide"`
+}
+
+// Retirement is a variant that goes out of use.
+type Retirement struct {
+	Variant    Variant `json:"variant"`     // as it was before the change
+	Into       ID      `json:"into"`        // the variant that it collapsed into, or 0
+	WrittenOff int64   `json:"written_off"` // the units that leave the listing with it
+}
+
+// Collision is several variants that would all have the same choices.
+type Collision struct {
+	Choices  []Choice  `json:"choices"`
+	Variants []Variant `json:"variants"` // as they were before the change
+	Kept     ID        `json:"kept"`     // the survivor, or 0 until the seller resolves it
+}
+
+// Preview says what Apply would do now, and changes nothing.
+func (p *Product) Preview(change Change) (Report, error) {
+	return read(p, func(v *version) (Report, error) { return v.preview(change) })
+}
+
+// Apply makes the change, or fails with UnresolvedCollision if that needs the seller's word. Stock
+// may have moved since a preview, so update feeds from this report.
+func (p *Product) Apply(change Change) (report Report, err error) {
+	err = p.update(func(v *version) (*version, error) { return v.apply(change, &report) })
+	return report, err
+}
