@@ -185,6 +185,18 @@ func (v *version) preview(change Change) (Report, error) {
 	})
 }
 
+func (v *version) available(selection []Choice) ([]Offer, error) {
+	return ask[[]Offer](func(h *heap, result *C.variants_TextOrRefusal) status {
+		return C.variants_try_available(h, &v.product, encode(list(selection)), result)
+	})
+}
+
+func (v *version) nearest(selection []Choice) (*Nearest, error) {
+	return ask[*Nearest](func(h *heap, result *C.variants_TextOrRefusal) status {
+		return C.variants_try_nearest(h, &v.product, encode(list(selection)), result)
+	})
+}
+
 func (v *version) save() (listing Listing, err error) {
 	h := newHeap()
 	defer freeHeap(h)
