@@ -1,0 +1,30 @@
+package main
+
+func Example() {
+	main()
+	// Output:
+	// List a fan in three colors
+	//   survives #1 Branco (0 in stock)
+	//   appears  #2 Preto (0 in stock)
+	//   appears  #3 Grafite (0 in stock)
+	// Add a voltage, with no Grafite at 220V
+	//   survives #1 Branco 127V (5 in stock)
+	//   survives #2 Preto 127V (3 in stock)
+	//   survives #3 Grafite 127V (2 in stock)
+	//   appears  #4 Branco 220V (0 in stock)
+	//   appears  #5 Preto 220V (0 in stock)
+	// Merge Grafite into Preto
+	//   refused: the stocked variants [3] would collapse into others, and need resolutions
+	//   the seller moves the stock of #3 to #2
+	//   survives #1 Branco 127V (5 in stock)
+	//   survives #2 Preto 127V (5 in stock)
+	//   survives #4 Branco 220V (0 in stock)
+	//   survives #5 Preto 220V (0 in stock)
+	//   retires  #3 Grafite 127V (2 in stock), 0 written off
+	// A shopper picks Preto
+	//   Cor: Branco, Preto
+	//   Voltagem: 127V
+	// An old link asks for Preto at 220V
+	//   nearest #2 Preto 127V (5 in stock)
+	//   but its Voltagem is 127V
+}
