@@ -1,0 +1,60 @@
+package variants
+
+import (
+	"flag"
+	"testing"
+	"time"
+)
+
+var lastOptionSize = flag.Int("thousands", 20, "thousands of combinations in the large listing (even)")
+
+// A feed excludes half of the combinations, one by one.
+func TestLargeListing(t *testing.T) {
+	timed := func(name string, work func()) {
+		start := time.Now()
+		work()
+		t.Log(name, time.Since(start))
+	}
+
+	p := must(New())
+	defer p.Close()
+	var change Change
+	for _, name := range []string{"A", "B", "C"} {
+		change.Edits = append(change.Edits, AddOption(name, numbered(10), "0"))
+	}
+	change.Edits = append(change.Edits, AddOption("D", numbered(*lastOptionSize), "0"))
+	var all []Variant
+	timed("add options", func() { all = must(p.Apply(change)).Appear })
+
+	var excluded [][]Choice
+	levels := []StockLevel{{1, 1}}
+	for _, variant := range all {
+		if variant.ID%2 == 0 {
+			excluded = append(excluded, variant.Choices)
+		} else {
+			levels = append(levels, StockLevel{variant.ID, 1})
+		}
+	}
+	timed("exclude", func() { equal(t, len(must(p.Apply(edits(Exclude(excluded...)))).Retire), len(excluded)) })
+	timed("set stock", func() { equal(t, p.SetStock(levels...), nil) })
+	timed("available", func() { equal(t, len(must(p.Available(Choice{"A", "9"}))[3].Values), *lastOptionSize/2) })
+	timed("nearest", func() { equal(t, must(p.Nearest(Choice{"D", "3"})).Differs, []Choice{{"D", "2"}}) })
+	timed("store and load", func() { must(Load(must(p.Listing()))).Close() })
+
+	removal := edits(RemoveOption("A"))
+	timed("preview", func() {
+		for _, collision := range must(p.Preview(removal)).Collide {
+			for _, other := range collision.Variants[1:] {
+				removal.Resolutions = append(removal.Resolutions, Resolution{other.ID, collision.Variants[0].ID, Transfer})
+			}
+		}
+	})
+	timed("remove an option", func() { must(p.Apply(removal)) })
+
+	listing := must(p.Listing())
+	equal(t, len(listing.Variants), len(levels)/10)
+	equal(t, len(listing.Excluded), len(excluded)/10)
+	for _, variant := range listing.Variants {
+		equal(t, variant.Stock, 10)
+	}
+}
