@@ -15,17 +15,75 @@ pub data Nearest is Json { variant: NamedVariant, differs: List<Choice> }
 // Returns an offer for each option. Picking a value of an option that's already chosen replaces
 // that choice, so those offers say what the shopper can switch to.
 pub fn available(product: Product, selection: [Choice]) -> List<Offer> {
-  chosen = product.options.ids_of(selection)
-  product.options.list.map(option => {
-    values = available_values(option, product.matrix.variants, chosen)
+  offers(product.options.list, product.matrix.variants, product.options.ids_of(selection))
+}
+
+// Whether there's a variant in stock for a shopper who picks this value next.
+spec fn leads_to_stock(
+  option: Option,
+  value: Value,
+  variants: [Variant],
+  chosen: [ValueId],
+) -> Bool {
+  any variant in variants {
+    variant.stock > 0 and variant.values.has(value.id) and every id in chosen {
+      variant.values.has(id) or any replaced in option.values { replaced.id == id }
+    }
+  }
+}
+
+fn offers(options: [Option], variants: [Variant], chosen: [ValueId]) -> List<Offer> {
+  claim result.size == options.size
+  claim every at, option in options { result[at].option == option.name }
+
+  // Every choice that's offered leads to stock.
+  claim every at, option in options {
+    every name in result[at].values {
+      any value in option.values {
+        value.name == name and leads_to_stock(option, value, variants, chosen)
+      }
+    }
+  }
+
+  // No choice that leads to stock is hidden.
+  claim every at, option in options {
+    every value in option.values {
+      if leads_to_stock(option, value, variants, chosen) { result[at].values.has(value.name) }
+    }
+  }
+
+  options.map(option => {
+    values = available_values(option, variants, chosen)
     Offer { option: option.name, values: values.map(value => value.name) }
   })
 }
 
+spec fn is_candidate(variant: Variant, wanted: [ValueId]) -> Bool {
+  variant.stock > 0 and every id in wanted { variant.values.has(id) }
+}
+
 fn available_values(option: Option, variants: [Variant], chosen: [ValueId]) -> List<Value> {
+  claim every value in result {
+    option.values.has(value) and leads_to_stock(option, value, variants, chosen)
+  }
+
+  claim every value in option.values {
+    if leads_to_stock(option, value, variants, chosen) { result.has(value) }
+  }
+
   others = chosen.filter(id => not option.has(id))
   var reachable = Set<ValueId>()
-  for variant in variants {
+  for at, variant in variants {
+    invariant every id in reachable {
+      any seen in variants { is_candidate(seen, others) and seen.values.has(id) }
+    }
+
+    invariant every seen in variants[..at] {
+      if is_candidate(seen, others) {
+        every id in seen.values { reachable.has(id) }
+      }
+    }
+
     if variant.stock > 0 and others.all(id => variant.values.has(id)) {
       reachable.extend(variant.values)
     }
@@ -52,9 +110,19 @@ pub fn nearest(product: Product, selection: [Choice]) -> Nearest? {
 // first, then to the closest values in display order (M before XL, for a shopper who wanted S), and
 // then to the oldest.
 fn nearest_variant(options: Options, variants: [Variant], chosen: [ValueId]) -> Variant? {
+  claim (result is none) == every variant in variants { variant.stock == 0 }
+  claim if result is some(best) { best.stock > 0 and variants.has(best) }
+  claim if result is some(best) {
+    every other in variants {
+      if other.stock > 0 {
+        chosen.count(id => other.values.has(id)) <= chosen.count(id => best.values.has(id))
+      }
+    }
+  }
+
   in_stock = variants.filter(variant => variant.stock > 0)
-  fewest = try in_stock.map(variant => misses(variant, chosen)).min()
-  tied = in_stock.filter(variant => misses(variant, chosen) == fewest)
+  most = choices_kept(try in_stock.max_by(variant => choices_kept(variant, chosen)), chosen)
+  tied = in_stock.filter(variant => choices_kept(variant, chosen) == most)
 
   steps = steps_from(options, chosen)
   tied.min_by(variant => {
@@ -62,8 +130,8 @@ fn nearest_variant(options: Options, variants: [Variant], chosen: [ValueId]) -> 
   })
 }
 
-fn misses(variant: Variant, chosen: [ValueId]) -> Int {
-  chosen.count(id => not variant.values.has(id))
+fn choices_kept(variant: Variant, chosen: [ValueId]) -> Int {
+  chosen.count(id => variant.values.has(id))
 }
 
 // Says how far each value is from its option's chosen one, or 0 if there's no choice yet.
