@@ -10,6 +10,20 @@ pub data Variant { id: VariantId, values: Combination, stock: Stock }
 
 // The variants are in order of their identifiers, which is also oldest first.
 pub type Matrix { pub readonly variants: List<Variant>, pub readonly next_id: VariantId }
+  claim is_in_order(@variants) and are_distinct(@variants)
+  claim every variant in @variants { variant.id < @next_id }
+
+spec fn is_in_order(variants: [Variant]) -> Bool {
+  every j in 0..variants.size {
+    every i in 0..j { variants[i].id < variants[j].id }
+  }
+}
+
+spec fn are_distinct(variants: [Variant]) -> Bool {
+  every j in 0..variants.size {
+    every i in 0..j { variants[i].values != variants[j].values }
+  }
+}
 
 // The seller's word that `variant` may collapse into `into`, which keeps its identifier.
 pub data Resolution { variant: VariantId, into: VariantId, stock: StockHandling }
@@ -31,6 +45,9 @@ pub fn Matrix.new() -> Matrix {
 pub fn Matrix.restore(stored: [Variant], next_id: VariantId) -> Matrix {
   var variants = List<Variant>(), taken = Set<Combination>()
   for variant in stored.sorted_by(each => each.id) {
+    invariant is_in_order(variants) and are_distinct(variants)
+    invariant every done in variants { done.id < next_id and taken.has(done.values) }
+
     id = variant.id
     if not 1 <= id < next_id {
       fail Problem.bad_listing("{id} isn't from 1 to below next_id")
@@ -48,6 +65,8 @@ pub fn Matrix.restore(stored: [Variant], next_id: VariantId) -> Matrix {
 }
 
 pub fn Matrix.position(self, id: VariantId) -> Size {
+  claim if succeeds { result < @variants.size and @variants[result].id == id }
+
   at = @variants.partition_point(variant => variant.id < id)
   if at == @variants.size or @variants[at].id != id { fail Problem.unknown_variant(id) }
   at
@@ -67,12 +86,28 @@ pub fn Matrix.plan(
 ) -> Plan {
   require places.size == @variants.size
 
+  // An identifier stays with its variant, or else has never been used.
+  claim if succeeds { result.after.next_id >= @next_id }
+  claim if succeeds {
+    every variant in result.after.variants {
+      variant.id >= @next_id or has_moved(@variants, places, variant)
+    }
+  }
+
   keepers = @keepers(places, resolutions)
   stock = @stock_after(resolutions)
   resolved = Set.of(resolutions.map(resolution => resolution.variant))
 
   var variants = List<Variant>(), retired = List<Retired>(), unresolved = List<VariantId>()
   for at, variant in @variants {
+    invariant is_in_order(variants) and are_distinct(variants)
+    invariant every kept in variants {
+      keepers.get(kept.values) == kept.id
+        and has_moved(@variants, places, kept)
+        and kept.id < @next_id
+        and (at == @variants.size or kept.id < @variants[at].id)
+    }
+
     values = places[at] else {
       retired.push(Retired { variant, into: none, written_off: stock[at] })
       continue
@@ -90,6 +125,12 @@ pub fn Matrix.plan(
   var after = Matrix { variants, next_id: @next_id }
   after.fill(valid)
   Plan { after, retired, unresolved }
+}
+
+spec fn has_moved(before: [Variant], places: [Combination?], variant: Variant) -> Bool {
+  any at in 0..min(before.size, places.size) {
+    before[at].id == variant.id and places[at] == variant.values
+  }
 }
 
 // Says which variant keeps each combination: the one that the seller chose, or else the oldest
@@ -140,8 +181,20 @@ fn Matrix.stock_after(self, resolutions: [Resolution]) -> List<Stock> {
 }
 
 fn Matrix.fill(edit self, valid: [Combination]) {
+  spec size = old @variants.size
+
+  claim @next_id >= old @next_id and @variants.size >= size and @variants[..size] == old @variants
+  claim every added in @variants[size..] { added.id >= old @next_id and added.stock == 0 }
+
   var taken = Set.of(@variants.map(variant => variant.values))
   for values in valid {
+    invariant is_in_order(@variants) and are_distinct(@variants)
+    invariant every variant in @variants { variant.id < @next_id and taken.has(variant.values) }
+    invariant @next_id >= old @next_id
+      and @variants.size >= size
+      and @variants[..size] == old @variants
+    invariant every added in @variants[size..] { added.id >= old @next_id and added.stock == 0 }
+
     if not taken.add(values) { continue }
     id = @next_id
     @next_id = id.checked_add(1) else fail Problem.out_of_ids

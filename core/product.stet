@@ -50,6 +50,14 @@ pub fn Product.preview(self, change: Change) -> Report {
 }
 
 pub fn Product.apply(self, change: Change) -> Applied {
+  // A retired identifier never comes back.
+  claim if succeeds { result.product.matrix.next_id >= @matrix.next_id }
+  claim if succeeds {
+    every after in result.product.matrix.variants {
+      after.id >= @matrix.next_id or any before in @matrix.variants { before.id == after.id }
+    }
+  }
+
   draft = @draft(change.edits)
   plan = @plan(draft, change.resolutions)
   if not plan.unresolved.is_empty() { fail Problem.collision(plan.unresolved) }
