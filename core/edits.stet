@@ -18,6 +18,12 @@ pub type Edit =
   | exclude(Rules)
   | allow(Rules)
 
+pub spec fn is_cosmetic(step: Edit) -> Bool {
+  step is :rename_option(_) | :rename_value(_) | :reorder_options(_) | :reorder_values(_)
+}
+
+pub spec fn is_withdrawal(step: Edit) -> Bool { step is :remove_value(_) | :exclude(_) }
+
 // The variants that are already on sale get the value `existing`, apart from the `exceptions`.
 pub data AddOption {
   option: Text,
@@ -40,8 +46,16 @@ pub data Rules { combinations: List<List<Choice>> = [] }
 // reached, or none for one that's retired. Several may share a place until the edits are over.
 pub data Draft { options: Options, excluded: Exclusions, places: List<Combination?> }
 
+pub spec fn all_placed(places: [Combination?]) -> Bool {
+  every place in places { place is not none }
+}
+
 // `matrix` is the one that the draft started from. A draft is no use after a failure.
 pub fn Draft.apply(edit self, step: Edit, matrix: Matrix) {
+  claim @places.size == old @places.size
+  claim if is_cosmetic(step) { @places == old @places }
+  claim if not is_withdrawal(step) and all_placed(old @places) { all_placed(@places) }
+
   match step {
     :add_option(added) => @add_option(added, matrix)
     :remove_option(removed) => @remove_option(removed.option)

@@ -94,6 +94,39 @@ pub fn Matrix.plan(
     }
   }
 
+  // A variant that has a place to itself keeps its identifier.
+  claim if succeeds {
+    every at, variant in @variants {
+      if is_alone(places, at) {
+        any kept in result.after.variants { kept.id == variant.id and places[at] == kept.values }
+      }
+    }
+  }
+
+  // Two stocked variants share a place only by the seller's word.
+  claim if succeeds and result.unresolved.is_empty() {
+    every j, second in @variants {
+      every i, first in @variants {
+        if i != j
+            and places[i] is not none
+            and places[i] == places[j]
+            and first.stock > 0
+            and second.stock > 0 {
+          resolutions.any(word => word.variant == first.id or word.variant == second.id)
+        }
+      }
+    }
+  }
+
+  // Without that word, each stocked variant that has a place is still there, with its own stock.
+  claim if succeeds and result.unresolved.is_empty() and resolutions.is_empty() {
+    every at, variant in @variants {
+      if variant.stock > 0 and places[at] is not none {
+        has_unchanged_stock(result.after.variants, variant)
+      }
+    }
+  }
+
   keepers = @keepers(places, resolutions)
   stock = @stock_after(resolutions)
   resolved = Set.of(resolutions.map(resolution => resolution.variant))
@@ -106,6 +139,18 @@ pub fn Matrix.plan(
         and has_moved(@variants, places, kept)
         and kept.id < @next_id
         and (at == @variants.size or kept.id < @variants[at].id)
+    }
+
+    invariant every i in 0..at {
+      if places[i] is some(values) {
+        if keepers.get(values) == @variants[i].id {
+          any kept in variants {
+            kept.id == @variants[i].id and kept.values == values and kept.stock == stock[i]
+          }
+        } else {
+          @variants[i].stock == 0 or resolved.has(@variants[i].id) or not unresolved.is_empty()
+        }
+      }
     }
 
     values = places[at] else {
@@ -133,6 +178,16 @@ spec fn has_moved(before: [Variant], places: [Combination?], variant: Variant) -
   }
 }
 
+spec fn is_alone(places: [Combination?], at: Int) -> Bool {
+  0 <= at < places.size
+    and places[at] is not none
+    and every other in 0..places.size { other == at or places[other] != places[at] }
+}
+
+pub spec fn has_unchanged_stock(variants: [Variant], variant: Variant) -> Bool {
+  any kept in variants { kept.id == variant.id and kept.stock == variant.stock }
+}
+
 // Says which variant keeps each combination: the one that the seller chose, or else the oldest
 // with stock, or else the oldest.
 fn Matrix.keepers(
@@ -140,8 +195,12 @@ fn Matrix.keepers(
   places: [Combination?],
   resolutions: [Resolution],
 ) -> Map<Combination, VariantId> {
+  claim if succeeds { are_at_their_places(result, @variants, places) }
+
   var keepers = Map<Combination, VariantId>(), is_stocked = Set<Combination>()
   for at, variant in @variants {
+    invariant are_at_their_places(keepers, @variants, places)
+
     place = places[at] else continue
     if not keepers.has(place) or (variant.stock > 0 and not is_stocked.has(place)) {
       keepers[place] = variant.id
@@ -151,6 +210,8 @@ fn Matrix.keepers(
   }
 
   for resolution in resolutions {
+    invariant are_at_their_places(keepers, @variants, places)
+
     if places[@position(resolution.into)] is some(place) { keepers[place] = resolution.into }
   }
 
@@ -164,8 +225,23 @@ fn Matrix.keepers(
   keepers
 }
 
+spec fn are_at_their_places(
+  keepers: Map<Combination, VariantId>,
+  variants: [Variant],
+  places: [Combination?],
+) -> Bool {
+  every place, id in keepers {
+    any at in 0..min(variants.size, places.size) { variants[at].id == id and places[at] == place }
+  }
+}
+
 // Returns each variant's stock, once the transfers are made.
 fn Matrix.stock_after(self, resolutions: [Resolution]) -> List<Stock> {
+  claim if succeeds { result.size == @variants.size }
+  claim if succeeds and resolutions.is_empty() {
+    every at, variant in @variants { result[at] == variant.stock }
+  }
+
   var stock = @variants.map(variant => variant.stock)
   for resolution in resolutions {
     if resolution.stock is :write_off { continue }

@@ -2,9 +2,9 @@
 // that's refused partway leaves nothing behind.
 
 import json { Json }
-import ./edits { Draft, Edit }
+import ./edits { Draft, Edit, all_placed, is_cosmetic, is_withdrawal }
 import ./exclusions { Exclusions }
-import ./matrix { Matrix, Plan, Resolution, Stock, VariantId }
+import ./matrix { Matrix, Plan, Resolution, Stock, VariantId, has_unchanged_stock }
 import ./options { Options }
 import ./problem { Problem }
 import ./report { Report }
@@ -50,6 +50,25 @@ pub fn Product.preview(self, change: Change) -> Report {
 }
 
 pub fn Product.apply(self, change: Change) -> Applied {
+  // Renaming and reordering leave each identifier on the same values.
+  claim if succeeds and every step in change.edits { is_cosmetic(step) } {
+    every before in @matrix.variants {
+      any after in result.product.matrix.variants {
+        after.id == before.id and after.values == before.values
+      }
+    }
+  }
+
+  // Unless the seller withdraws or resolves something, no stocked variant goes or changes its
+  // stock.
+  claim if succeeds
+      and change.resolutions.is_empty()
+      and every step in change.edits { not is_withdrawal(step) } {
+    every before in @matrix.variants {
+      if before.stock > 0 { has_unchanged_stock(result.product.matrix.variants, before) }
+    }
+  }
+
   // A retired identifier never comes back.
   claim if succeeds { result.product.matrix.next_id >= @matrix.next_id }
   claim if succeeds {
@@ -79,6 +98,15 @@ pub fn Product.with_stock(self, levels: [StockLevel]) -> Product {
 }
 
 fn Product.draft(self, edits: [Edit]) -> Draft {
+  claim if succeeds { result.places.size == @matrix.variants.size }
+  claim if succeeds and every step in edits { is_cosmetic(step) } {
+    every at, variant in @matrix.variants { result.places[at] == variant.values }
+  }
+
+  claim if succeeds and every step in edits { not is_withdrawal(step) } {
+    all_placed(result.places)
+  }
+
   places = @matrix.variants.map(variant => some(variant.values))
   var draft = Draft { options: @options, excluded: @excluded, places }
   for step in edits { draft.apply(step, @matrix) }
