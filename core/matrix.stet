@@ -127,6 +127,12 @@ pub fn Matrix.plan(
     }
   }
 
+  // Every unit is still in stock, or is written off.
+  claim if succeeds {
+    total_stock(result.after.variants) + result.retired.sum(gone => gone.written_off)
+      == total_stock(@variants)
+  }
+
   keepers = @keepers(places, resolutions)
   stock = @stock_after(resolutions)
   resolved = Set.of(resolutions.map(resolution => resolution.variant))
@@ -152,6 +158,8 @@ pub fn Matrix.plan(
         }
       }
     }
+
+    invariant total_stock(variants) + retired.sum(gone => gone.written_off) == stock[..at].sum()
 
     values = places[at] else {
       retired.push(Retired { variant, into: none, written_off: stock[at] })
@@ -187,6 +195,8 @@ spec fn is_alone(places: [Combination?], at: Int) -> Bool {
 pub spec fn has_unchanged_stock(variants: [Variant], variant: Variant) -> Bool {
   any kept in variants { kept.id == variant.id and kept.stock == variant.stock }
 }
+
+pub spec fn total_stock(variants: [Variant]) -> Int { variants.sum(variant => variant.stock) }
 
 // Says which variant keeps each combination: the one that the seller chose, or else the oldest
 // with stock, or else the oldest.
@@ -237,7 +247,10 @@ spec fn are_at_their_places(
 
 // Returns each variant's stock, once the transfers are made.
 fn Matrix.stock_after(self, resolutions: [Resolution]) -> List<Stock> {
-  claim if succeeds { result.size == @variants.size }
+  claim if succeeds {
+    result.size == @variants.size and result.sum() == total_stock(@variants)
+  }
+
   claim if succeeds and resolutions.is_empty() {
     every at, variant in @variants { result[at] == variant.stock }
   }
@@ -261,6 +274,7 @@ fn Matrix.fill(edit self, valid: [Combination]) {
 
   claim @next_id >= old @next_id and @variants.size >= size and @variants[..size] == old @variants
   claim every added in @variants[size..] { added.id >= old @next_id and added.stock == 0 }
+  claim total_stock(@variants) == total_stock(old @variants)
 
   var taken = Set.of(@variants.map(variant => variant.values))
   for values in valid {
@@ -270,6 +284,7 @@ fn Matrix.fill(edit self, valid: [Combination]) {
       and @variants.size >= size
       and @variants[..size] == old @variants
     invariant every added in @variants[size..] { added.id >= old @next_id and added.stock == 0 }
+    invariant total_stock(@variants) == total_stock(old @variants)
 
     if not taken.add(values) { continue }
     id = @next_id

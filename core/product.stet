@@ -4,7 +4,7 @@
 import json { Json }
 import ./edits { Draft, Edit, all_placed, is_cosmetic, is_withdrawal }
 import ./exclusions { Exclusions }
-import ./matrix { Matrix, Plan, Resolution, Stock, VariantId, has_unchanged_stock }
+import ./matrix { Matrix, Plan, Resolution, Stock, VariantId, has_unchanged_stock, total_stock }
 import ./options { Options }
 import ./problem { Problem }
 import ./report { Report }
@@ -67,6 +67,12 @@ pub fn Product.apply(self, change: Change) -> Applied {
     every before in @matrix.variants {
       if before.stock > 0 { has_unchanged_stock(result.product.matrix.variants, before) }
     }
+  }
+
+  // Every unit is still in stock, or the report says that it's written off.
+  claim if succeeds {
+    total_stock(result.product.matrix.variants) + result.report.retire.sum(gone => gone.written_off)
+      == total_stock(@matrix.variants)
   }
 
   // A retired identifier never comes back.

@@ -33,6 +33,10 @@ pub fn Report.of(
   old_labels: Labels,
   labels: Labels,
 ) -> Report {
+  claim if plan.unresolved.is_empty() {
+    result.retire.sum(gone => gone.written_off) == plan.retired.sum(gone => gone.written_off)
+  }
+
   var arrivals = Map<Combination, List<Size>>()
   for at, place in places {
     if place is some(values) { arrivals.get_or_insert(values, []).push(at) }
