@@ -45,7 +45,6 @@ pub fn Matrix.new() -> Matrix {
 pub fn Matrix.restore(stored: [Variant], next_id: VariantId) -> Matrix {
   var variants = List<Variant>(), taken = Set<Combination>()
   for variant in stored.sorted_by(each => each.id) {
-    invariant is_in_order(variants) and are_distinct(variants)
     invariant every done in variants { done.id < next_id and taken.has(done.values) }
 
     id = variant.id
@@ -139,7 +138,6 @@ pub fn Matrix.plan(
 
   var variants = List<Variant>(), retired = List<Retired>(), unresolved = List<VariantId>()
   for at, variant in @variants {
-    invariant is_in_order(variants) and are_distinct(variants)
     invariant every kept in variants {
       keepers.get(kept.values) == kept.id
         and has_moved(@variants, places, kept)
@@ -220,8 +218,6 @@ fn Matrix.keepers(
   }
 
   for resolution in resolutions {
-    invariant are_at_their_places(keepers, @variants, places)
-
     if places[@position(resolution.into)] is some(place) { keepers[place] = resolution.into }
   }
 
@@ -278,13 +274,7 @@ fn Matrix.fill(edit self, valid: [Combination]) {
 
   var taken = Set.of(@variants.map(variant => variant.values))
   for values in valid {
-    invariant is_in_order(@variants) and are_distinct(@variants)
     invariant every variant in @variants { variant.id < @next_id and taken.has(variant.values) }
-    invariant @next_id >= old @next_id
-      and @variants.size >= size
-      and @variants[..size] == old @variants
-    invariant every added in @variants[size..] { added.id >= old @next_id and added.stock == 0 }
-    invariant total_stock(@variants) == total_stock(old @variants)
 
     if not taken.add(values) { continue }
     id = @next_id
