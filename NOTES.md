@@ -13,3 +13,20 @@
 5. My listing has a variant for every combination that I haven't excluded, and for no other.
 6. Every choice that I'm offered as a shopper leads to a variant in stock, and none that does is hidden.
 7. The nearest variant is in stock, and no other in stock keeps more of my choices.
+
+## Other rules
+- Identifiers count up from 1 within each product, and new ones are given in display order.
+- Names that differ only in case, outer spaces or how an accent is encoded are the same name. Accents count.
+- A name can't be blank, or have U+FFFD, which is what Go makes of text that isn't UTF-8.
+- Renaming to a name that's in use is refused. It's never taken for a merge.
+- An option always has a value, and a product always has a variant. A product with no options has exactly one.
+- A change's edits are made in order, and collisions are judged after the last. An excluded variant retires at once, so a later edit in the same change doesn't bring it back.
+- A collision with at most one stocked variant needs no resolution. That one survives, or else the oldest. A resolution can choose another.
+- A resolution that fits no collision, or contradicts another, is refused.
+- An exclusion may leave options out, and then also covers values and options that are added later. It goes when one of its values is removed.
+- After a merge, or the removal of an option, a combination is excluded only if all that it came from were.
+- `Allow` lifts an exclusion only as the listing has it, and another exclusion may still cover the same variants.
+- New variants have no stock. If one `SetStock` gives a variant twice, the later level wins.
+- An option that the shopper has already chosen is offered the values that they could switch to.
+- A selection that names an unknown option or value is refused, as after a rename.
+- A tie for nearest goes to the variant that keeps the choices listed first, then to the closest values in display order, and then to the oldest.
