@@ -104,17 +104,7 @@ pub fn Matrix.plan(
 
   // Two stocked variants share a place only by the seller's word.
   claim if succeeds and result.unresolved.is_empty() {
-    every j, second in @variants {
-      every i, first in @variants {
-        if i != j
-            and places[i] is not none
-            and places[i] == places[j]
-            and first.stock > 0
-            and second.stock > 0 {
-          resolutions.any(word => word.variant == first.id or word.variant == second.id)
-        }
-      }
-    }
+    collapse_by_consent(@variants, places, resolutions)
   }
 
   // Without that word, each stocked variant that has a place is still there, with its own stock.
@@ -188,6 +178,24 @@ spec fn is_alone(places: [Combination?], at: Int) -> Bool {
   0 <= at < places.size
     and places[at] is not none
     and every other in 0..places.size { other == at or places[other] != places[at] }
+}
+
+pub spec fn collapse_by_consent(
+  variants: [Variant],
+  places: [Combination?],
+  resolutions: [Resolution],
+) -> Bool {
+  every j, second in variants {
+    every i, first in variants {
+      if i != j
+          and places.get(i) is some(some(_))
+          and places.get(i) == places.get(j)
+          and first.stock > 0
+          and second.stock > 0 {
+        resolutions.any(word => word.variant == first.id or word.variant == second.id)
+      }
+    }
+  }
 }
 
 pub spec fn has_unchanged_stock(variants: [Variant], variant: Variant) -> Bool {

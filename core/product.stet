@@ -4,7 +4,9 @@
 import json { Json }
 import ./edits { Draft, Edit, all_placed, is_cosmetic, is_withdrawal }
 import ./exclusions { Exclusions }
-import ./matrix { Matrix, Plan, Resolution, Stock, VariantId, has_unchanged_stock, total_stock }
+import ./matrix {
+  Matrix, Plan, Resolution, Stock, VariantId, collapse_by_consent, has_unchanged_stock, total_stock,
+}
 import ./options { Options }
 import ./problem { Problem }
 import ./report { Report }
@@ -57,6 +59,11 @@ pub fn Product.apply(self, change: Change) -> Applied {
         after.id == before.id and after.values == before.values
       }
     }
+  }
+
+  // Two stocked variants are never collapsed into one without a resolution.
+  claim if succeeds {
+    collapse_by_consent(@matrix.variants, @draft(change.edits).places, change.resolutions)
   }
 
   // Unless the seller withdraws or resolves something, no stocked variant goes or changes its
