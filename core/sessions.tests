@@ -13,6 +13,7 @@ import ./options { Choice }
 import ./product { Change, Product, StockLevel }
 import ./report { NamedVariant, Report }
 import ./shopper
+import ./typing { is_among, option_names, read_choices, read_edit, retyped, value_names }
 
 fn picks_of(choices: [Choice]) -> Picks { Map.of(choices, choice => (choice.option, choice.value)) }
 
@@ -29,45 +30,66 @@ fn shuffled<T: Owned>(edit rng: random.Rng, take items: List<T>) -> List<T> {
   items
 }
 
+fn all_retyped(edit rng: random.Rng, names: [Text]) -> List<Text> {
+  shuffled(edit rng, copy names).map(name => retyped(edit rng, name))
+}
+
+fn retyped_choices(edit rng: random.Rng, choices: [Choice]) -> List<Choice> {
+  shuffled(edit rng, copy choices).map(choice => Choice {
+    option: retyped(edit rng, choice.option),
+    value: retyped(edit rng, choice.value),
+  })
+}
+
 fn some_choices(edit rng: random.Rng, model: Model) -> List<Choice> {
-  options = shuffled(edit rng, model.options).filter(_ => rng.below(3) > 0)
-  options.map(option => Choice { option: option.name, value: shuffled(edit rng, option.values)[0] })
+  choices = model.options
+    .filter(_ => rng.below(3) > 0)
+    .map(option => Choice { option: option.name, value: shuffled(edit rng, option.values)[0] })
+  retyped_choices(edit rng, choices)
 }
 
 // Returns a valid edit, or none if the kind that it drew isn't possible. Few names are used, so
 // they're often used again.
 fn some_edit(edit rng: random.Rng, model: Model) -> Edit? {
-  names = shuffled(edit rng, model.options.map(option => option.name))
-  new_name = shuffled(edit rng, ["A", "B", "C", "D"]).filter(name => not names.has(name))[0]
+  names = all_retyped(edit rng, model.options.map(option => option.name))
+  new_name = all_retyped(edit rng, option_names).filter(name => not is_among(name, names))[0]
   kind = rng.below(16)
   if kind < 3 {
     if names.size == 3 { return none }
+    values = all_retyped(edit rng, value_names).first_items(3).map(name => name)
     exceptions = model.rows
       .filter(_ => rng.below(4) == 0)
-      .map(row => Exception { variant: row.id, value: "c" })
-    return :add_option(AddOption {
-      option: new_name,
-      values: ["a", "b", "c"],
-      existing: "b",
-      exceptions,
-    })
+      .map(row => Exception { variant: row.id, value: all_retyped(edit rng, values)[0] })
+    existing = all_retyped(edit rng, values)[0]
+    return :add_option(AddOption { option: new_name, values, existing, exceptions })
   }
 
   chosen = try rng.choice(model.options)
-  option = chosen.name
-  values = shuffled(edit rng, chosen.values)
+  option = retyped(edit rng, chosen.name)
+  values = all_retyped(edit rng, chosen.values)
   value = values[0]
-  unused = shuffled(edit rng, ["a", "b", "c", "d"]).filter(name => not values.has(name)).get(0)
+  unused = all_retyped(edit rng, value_names).filter(name => not is_among(name, values)).get(0)
+  is_respelling = rng.below(4) == 0
   match kind {
     3 => :remove_option(RemoveOption { option })
-    4 => :rename_option(RenameOption { option, to: new_name })
+    4 => :rename_option(RenameOption {
+      option,
+      to: if is_respelling { retyped(edit rng, option) } else { new_name },
+    })
     5 => :reorder_options(ReorderOptions { order: names })
     6 | 7 => :add_value(OptionValue { option, value: try unused })
     8 => :remove_value(OptionValue { option, value: try values.get(1) })
-    9 => :rename_value(RenameValue { option, value, to: try unused })
+    9 => :rename_value(RenameValue {
+      option,
+      value,
+      to: if is_respelling { retyped(edit rng, value) } else { try unused },
+    })
     10 => :reorder_values(ReorderValues { option, order: values })
     11 => merge(option, value, try values.get(1))
-    12 => :allow(Rules { combinations: [choices_of(try rng.choice(model.rules))] })
+    12 => {
+      rule = choices_of(try rng.choice(model.rules))
+      :allow(Rules { combinations: [retyped_choices(edit rng, rule)] })
+    }
     else => :exclude(Rules {
       combinations: [some_choices(edit rng, model), some_choices(edit rng, model)],
     })
@@ -115,7 +137,8 @@ fn check_report(report: Report, before: Model, moved: [Row], after: Model) {
     == collisions
 }
 
-fn check_shopper(product: Product, model: Model, selection: [Choice]) {
+fn check_shopper(product: Product, model: Model, typed: [Choice]) {
+  selection = read_choices(model, typed)
   wanted = picks_of(selection)
   in_stock = model.rows.filter(row => row.stock > 0)
   offers = model.options.map(option => {
@@ -125,7 +148,7 @@ fn check_shopper(product: Product, model: Model, selection: [Choice]) {
     shopper.Offer { option: option.name, values }
   })
 
-  expect shopper.available(product, selection) == offers
+  expect shopper.available(product, typed) == offers
 
   best = in_stock.min_by(row => {
     missed = selection.map(choice => row.picks[choice.option] != choice.value)
@@ -137,7 +160,7 @@ fn check_shopper(product: Product, model: Model, selection: [Choice]) {
     (missed.count(is_missed => is_missed), missed, steps, row.id)
   })
 
-  found = shopper.nearest(product, selection)
+  found = shopper.nearest(product, typed)
   expect found.map(nearest => row_of(nearest.variant)) == best
   if found is some(nearest) {
     expect nearest.differs
@@ -149,7 +172,7 @@ fn try_a_change(edit rng: random.Rng, edit product: Product, edit model: Model) 
   var next = model, change = Change {}
   for _ in 0..1 + rng.below(3) {
     step = some_edit(edit rng, next) else continue
-    next.change(step)
+    next.change(read_edit(next, step))
     change.edits.push(step)
   }
 
