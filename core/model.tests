@@ -3,6 +3,7 @@
 import ./edits { Edit }
 import ./listing { NamedOption }
 import ./matrix { Resolution }
+import ./options { Choice }
 
 // From an option's name to a value's.
 pub type Picks = Map<Text, Text>
@@ -14,6 +15,10 @@ pub data Model {
   rules: List<Picks> = [],
   rows: List<Row> = [Row { id: 1, picks: Map(), stock: 0 }],
   next_id: Int = 2,
+}
+
+pub fn picks_of(choices: [Choice]) -> Picks {
+  Map.of(choices, choice => (choice.option, choice.value))
 }
 
 pub fn has_all(picks: Picks, wanted: Picks) -> Bool {
@@ -89,13 +94,11 @@ pub fn Model.change(edit self, step: Edit) {
       @replace_value(e.option, e.value, e.into)
     }
     :exclude(e) => for choices in e.combinations {
-      rule = Map.of(choices, choice => (choice.option, choice.value))
+      rule = picks_of(choices)
       @rules.push_unique(rule)
       @rows.retain(row => not has_all(row.picks, rule))
     }
-    :allow(e) => for choices in e.combinations {
-      @rules.retain(rule => rule != Map.of(choices, choice => (choice.option, choice.value)))
-    }
+    :allow(e) => for choices in e.combinations { @rules.retain(rule => rule != picks_of(choices)) }
   }
 }
 
@@ -123,9 +126,31 @@ fn Model.pool_rules(edit self, option: Str, values: [Text], into: Str?) {
   }
 }
 
-// Leaves one row for each valid combination. Returns false if the change has to be refused.
-pub fn Model.settle(edit self, resolutions: [Resolution]) -> Bool {
-  var settled = List<Row>()
+// Returns the code of each fault in the resolutions. `ids` has the variants that there were before
+// the change.
+pub fn Model.faults(self, resolutions: [Resolution], ids: [Int]) -> List<Text> {
+  var faults = List<Text>()
+  for Resolution { variant, into, .. } in resolutions {
+    if not ids.has(variant) or not ids.has(into) { faults.push("unknown_variant") }
+    if resolutions.count(other => other.variant == variant) > 1 { faults.push("repeated_variant") }
+
+    place = @rows.first_where(row => row.id == variant)?.picks
+    rivals = @rows.filter(row => row.picks == place).map(row => row.id)
+    is_contradicted = resolutions.any(other => other.into != into and rivals.has(other.into))
+    if ids.has(variant)
+        and ids.has(into)
+        and (variant == into or not rivals.has(into) or is_contradicted) {
+      faults.push("bad_resolution")
+    }
+  }
+
+  faults
+}
+
+// Leaves one row for each valid combination. Returns the stocked variants that still need a
+// resolution.
+pub fn Model.settle(edit self, resolutions: [Resolution]) -> List<Int> {
+  var settled = List<Row>(), unresolved = List<Int>()
   for picks in @valid() {
     rivals = @rows.filter(row => row.picks == picks)
     chosen = rivals.first_where(row => resolutions.any(resolution => resolution.into == row.id))
@@ -137,7 +162,11 @@ pub fn Model.settle(edit self, resolutions: [Resolution]) -> Bool {
 
     for row in rivals {
       if row.id == keeper.id or row.stock == 0 { continue }
-      word = resolutions.first_where(resolution => resolution.variant == row.id) else return false
+      word = resolutions.first_where(resolution => resolution.variant == row.id) else {
+        unresolved.push(row.id)
+        continue
+      }
+
       if word.stock is :transfer { keeper.stock += row.stock }
     }
 
@@ -145,5 +174,5 @@ pub fn Model.settle(edit self, resolutions: [Resolution]) -> Bool {
   }
 
   @rows = settled.sorted_by(row => row.id)
-  true
+  unresolved.sorted()
 }

@@ -1,4 +1,4 @@
-// Long runs of random changes, compared with the model after each one.
+// Long runs of random calls, some of them wrong, compared with the model after each one.
 
 import random
 import ./edits {
@@ -6,16 +6,15 @@ import ./edits {
   ReorderValues, Rules,
 }
 import ./helpers { merge }
-import ./listing { Listing }
+import ./listing { Listing, NamedOption }
 import ./matrix { Resolution }
-import ./model { Model, Picks, Row, has_all, with_pick, without }
+import ./model { Model, Picks, Row, has_all, picks_of, with_pick }
 import ./options { Choice }
+import ./problem { Problem }
 import ./product { Change, Product, StockLevel }
 import ./report { NamedVariant, Report }
 import ./shopper
-import ./typing { is_among, option_names, read_choices, read_edit, retyped, value_names }
-
-fn picks_of(choices: [Choice]) -> Picks { Map.of(choices, choice => (choice.option, choice.value)) }
+import ./typing { Refused, is_among, mistyped, option_names, read_choices, read_edit, value_names }
 
 fn choices_of(picks: Picks) -> List<Choice> {
   picks.map((option, value) => Choice { option, value })
@@ -30,65 +29,87 @@ fn shuffled<T: Owned>(edit rng: random.Rng, take items: List<T>) -> List<T> {
   items
 }
 
-fn all_retyped(edit rng: random.Rng, names: [Text]) -> List<Text> {
-  shuffled(edit rng, copy names).map(name => retyped(edit rng, name))
+// Now and then, leaves the last item out or gives the first twice.
+fn miscopied<T: Copy + Owned>(edit rng: random.Rng, items: [T]) -> List<T> {
+  var copied = shuffled(edit rng, copy items)
+  slip = rng.below(30)
+  if slip == 0 { _ = copied.pop() }
+  if slip == 1 and items.size > 0 { copied.push(items[0]) }
+  copied
 }
 
-fn retyped_choices(edit rng: random.Rng, choices: [Choice]) -> List<Choice> {
-  shuffled(edit rng, copy choices).map(choice => Choice {
-    option: retyped(edit rng, choice.option),
-    value: retyped(edit rng, choice.value),
+fn typed_one(edit rng: random.Rng, names: [Text]) -> Text {
+  mistyped(edit rng, names[rng.below(names.size)])
+}
+
+fn typed_all(edit rng: random.Rng, names: [Text]) -> List<Text> {
+  miscopied(edit rng, names).map(name => mistyped(edit rng, name))
+}
+
+// Now and then, it's a name that's in use.
+fn typed_new(edit rng: random.Rng, pool: [Text], in_use: [Text]) -> Text {
+  unused = pool.filter(name => not is_among(name, in_use))
+  typed_one(edit rng, if unused.is_empty() or rng.below(5) == 0 { pool } else { unused })
+}
+
+fn typed_choices(edit rng: random.Rng, choices: [Choice]) -> List<Choice> {
+  miscopied(edit rng, choices).map(choice => Choice {
+    option: mistyped(edit rng, choice.option),
+    value: mistyped(edit rng, choice.value),
   })
+}
+
+// Now and then, it's any identifier, including ones that are retired or not yet given.
+fn typed_id(edit rng: random.Rng, id: Int, model: Model) -> Int {
+  if rng.below(40) == 0 { rng.below(model.next_id + 1) } else { id }
 }
 
 fn some_choices(edit rng: random.Rng, model: Model) -> List<Choice> {
   choices = model.options
     .filter(_ => rng.below(3) > 0)
     .map(option => Choice { option: option.name, value: shuffled(edit rng, option.values)[0] })
-  retyped_choices(edit rng, choices)
+  typed_choices(edit rng, choices)
 }
 
-// Returns a valid edit, or none if the kind that it drew isn't possible. Few names are used, so
-// they're often used again.
+fn some_option(edit rng: random.Rng, model: Model) -> AddOption {
+  values = shuffled(edit rng, value_names).first_items(1 + rng.below(3)).map(name => name)
+  exceptions = miscopied(edit rng, model.rows.filter(_ => rng.below(4) == 0)).map(row => Exception {
+    variant: typed_id(edit rng, row.id, model),
+    value: typed_one(edit rng, values),
+  })
+
+  AddOption {
+    option: typed_new(edit rng, option_names, model.options.map(option => option.name)),
+    values: typed_all(edit rng, values),
+    existing: typed_one(edit rng, values),
+    exceptions,
+  }
+}
+
+// Returns an edit that's usually valid, or none if the kind that it drew isn't possible. Few names
+// are used, so they're often used again.
 fn some_edit(edit rng: random.Rng, model: Model) -> Edit? {
-  names = all_retyped(edit rng, model.options.map(option => option.name))
-  new_name = all_retyped(edit rng, option_names).filter(name => not is_among(name, names))[0]
+  names = model.options.map(option => option.name)
   kind = rng.below(16)
   if kind < 3 {
-    if names.size == 3 { return none }
-    values = all_retyped(edit rng, value_names).first_items(3).map(name => name)
-    exceptions = model.rows
-      .filter(_ => rng.below(4) == 0)
-      .map(row => Exception { variant: row.id, value: all_retyped(edit rng, values)[0] })
-    existing = all_retyped(edit rng, values)[0]
-    return :add_option(AddOption { option: new_name, values, existing, exceptions })
+    return if names.size == 3 { none } else { :add_option(some_option(edit rng, model)) }
   }
 
-  chosen = try rng.choice(model.options)
-  option = retyped(edit rng, chosen.name)
-  values = all_retyped(edit rng, chosen.values)
-  value = values[0]
-  unused = all_retyped(edit rng, value_names).filter(name => not is_among(name, values)).get(0)
-  is_respelling = rng.below(4) == 0
+  NamedOption { name, values } = try rng.choice(model.options)
+  option = mistyped(edit rng, name)
+  value = typed_one(edit rng, values)
   match kind {
     3 => :remove_option(RemoveOption { option })
-    4 => :rename_option(RenameOption {
-      option,
-      to: if is_respelling { retyped(edit rng, option) } else { new_name },
-    })
-    5 => :reorder_options(ReorderOptions { order: names })
-    6 | 7 => :add_value(OptionValue { option, value: try unused })
-    8 => :remove_value(OptionValue { option, value: try values.get(1) })
-    9 => :rename_value(RenameValue {
-      option,
-      value,
-      to: if is_respelling { retyped(edit rng, value) } else { try unused },
-    })
-    10 => :reorder_values(ReorderValues { option, order: values })
-    11 => merge(option, value, try values.get(1))
-    12 => {
+    4 => :rename_option(RenameOption { option, to: typed_new(edit rng, option_names, names) })
+    5 => :reorder_options(ReorderOptions { order: typed_all(edit rng, names) })
+    6 | 7 => :add_value(OptionValue { option, value: typed_new(edit rng, value_names, values) })
+    8 => :remove_value(OptionValue { option, value })
+    9 => :rename_value(RenameValue { option, value, to: typed_new(edit rng, value_names, values) })
+    10 => :reorder_values(ReorderValues { option, order: typed_all(edit rng, values) })
+    11 | 12 => merge(option, value, typed_new(edit rng, values, [value]))
+    13 => {
       rule = choices_of(try rng.choice(model.rules))
-      :allow(Rules { combinations: [retyped_choices(edit rng, rule)] })
+      :allow(Rules { combinations: [typed_choices(edit rng, rule)] })
     }
     else => :exclude(Rules {
       combinations: [some_choices(edit rng, model), some_choices(edit rng, model)],
@@ -96,18 +117,34 @@ fn some_edit(edit rng: random.Rng, model: Model) -> Edit? {
   }
 }
 
-// Resolves most collisions, and sometimes only part of one.
-fn some_resolutions(edit rng: random.Rng, rows: [Row]) -> List<Resolution> {
-  ranked = shuffled(edit rng, copy rows)
-  rows.filter_map(row => {
-    into = (try ranked.first_where(other => other.picks == row.picks)).id
-    if into == row.id or rng.below(8) == 0 { return none }
+// Resolves most collisions, and sometimes only part of one. Some resolutions fit no collision, and
+// some contradict others.
+fn some_resolutions(edit rng: random.Rng, model: Model) -> List<Resolution> {
+  ranked = shuffled(edit rng, model.rows)
+  resolutions = model.rows.filter_map(row => {
+    rivals = ranked.filter(other => other.picks == row.picks)
+    into = rivals[if rng.below(20) == 0 { rivals.size - 1 } else { 0 }].id
+    if (into == row.id and rng.below(100) > 0) or rng.below(8) == 0 { return none }
     Resolution {
-      variant: row.id,
-      into,
+      variant: typed_id(edit rng, row.id, model),
+      into: typed_id(edit rng, into, model),
       stock: if rng.below(2) == 0 { :transfer } else { :write_off },
     }
   })
+
+  miscopied(edit rng, resolutions)
+}
+
+fn code_of(call: fn() fails Problem) -> Text {
+  call() catch problem { return problem.name }
+  "accepted"
+}
+
+// The calls may give any one of the `codes`, since nothing says which fault is reported first.
+fn expect_refusal(product: Product, change: Change, codes: [Text]) -> Text {
+  code = code_of(() => { _ = product.apply(change) })
+  expect codes.has(code) and code_of(() => { _ = product.preview(change) }) == code
+  code
 }
 
 // `moved` has the rows after the edits, before their collisions were settled.
@@ -138,7 +175,12 @@ fn check_report(report: Report, before: Model, moved: [Row], after: Model) {
 }
 
 fn check_shopper(product: Product, model: Model, typed: [Choice]) {
-  selection = read_choices(model, typed)
+  selection = read_choices(model, typed) catch refused {
+    expect code_of(() => { _ = shopper.available(product, typed) }) == refused.code
+    expect code_of(() => { _ = shopper.nearest(product, typed) }) == refused.code
+    return
+  }
+
   wanted = picks_of(selection)
   in_stock = model.rows.filter(row => row.stock > 0)
   offers = model.options.map(option => {
@@ -168,46 +210,73 @@ fn check_shopper(product: Product, model: Model, typed: [Choice]) {
   }
 }
 
-fn try_a_change(edit rng: random.Rng, edit product: Product, edit model: Model) {
+// Returns the code of the refusal, or "accepted".
+fn try_a_change(edit rng: random.Rng, edit product: Product, edit model: Model) -> Text {
+  ids = model.rows.map(row => row.id)
   var next = model, change = Change {}
   for _ in 0..1 + rng.below(3) {
     step = some_edit(edit rng, next) else continue
-    next.change(read_edit(next, step))
     change.edits.push(step)
+    next.change(read_edit(next, step, ids)) catch refused {
+      return expect_refusal(product, change, [refused.code])
+    }
   }
 
-  moved = next.rows
-  if rng.below(3) > 0 { change.resolutions = some_resolutions(edit rng, moved) }
+  if next.valid().is_empty() { return expect_refusal(product, change, ["nothing_left"]) }
 
-  if next.valid().is_empty() {
-    expect product.apply(change) fails :nothing_left
-  } else if next.settle(change.resolutions) {
+  if rng.below(3) > 0 { change.resolutions = some_resolutions(edit rng, next) }
+  faults = next.faults(change.resolutions, ids)
+  if not faults.is_empty() { return expect_refusal(product, change, faults) }
+
+  moved = next.rows
+  unresolved = next.settle(change.resolutions)
+  if unresolved.is_empty() {
     applied = product.apply(change)
     expect product.preview(change) == applied.report
     check_report(applied.report, model, moved, next)
     product = applied.product
     model = next
+    "accepted"
   } else {
-    expect product.apply(change) fails :collision(_)
+    expect product.apply(change) fails Problem.collision(unresolved)
     report = product.preview(change)
     undecided = report.collide.filter(c => c.kept is none).flat_map(c => c.variants)
     listed = report.survive + report.retire.map(gone => gone.variant) + undecided
-    expect not undecided.is_empty()
-    expect listed.map(variant => variant.id).sorted() == model.rows.map(row => row.id)
+    expect unresolved.all(id => undecided.any(variant => variant.id == id))
+    expect listed.map(variant => variant.id).sorted() == ids
+    "collision"
   }
 }
 
-test "a product agrees with the model through a long session" (seed: u32) {
-  set_time_limit(120s)
-  var rng = random.new(seed), product = Product(), model = Model {}
-  for _ in 0..40 {
-    try_a_change(edit rng, edit product, edit model)
+fn try_stock_levels(edit rng: random.Rng, edit product: Product, edit model: Model) {
+  levels = miscopied(edit rng, model.rows.filter(_ => rng.below(3) == 0)).map(row => StockLevel {
+    variant: typed_id(edit rng, row.id, model),
+    stock: if rng.below(60) == 0 { -1 } else { rng.below(3) },
+  })
 
-    for edit row in model.rows {
-      if rng.below(3) > 0 { continue }
-      row.stock = rng.below(3)
-      product = product.with_stock([StockLevel { variant: row.id, stock: row.stock }])
-    }
+  var faults = List<Text>()
+  for level in levels {
+    if level.stock < 0 { faults.push("negative_stock") }
+    if not model.rows.any(row => row.id == level.variant) { faults.push("unknown_variant") }
+  }
+
+  if not faults.is_empty() {
+    expect faults.has(code_of(() => { _ = product.with_stock(levels) }))
+    return
+  }
+
+  product = product.with_stock(levels)
+  for edit row in model.rows {
+    row.stock = levels.last_where(level => level.variant == row.id)?.stock else row.stock
+  }
+}
+
+// Returns how each change ended.
+fn run_session(seed: u32) -> List<Text> {
+  var rng = random.new(seed), product = Product(), model = Model {}, endings = List<Text>()
+  for _ in 0..80 {
+    endings.push(try_a_change(edit rng, edit product, edit model))
+    try_stock_levels(edit rng, edit product, edit model)
 
     listing = Listing.of(product)
     expect listing.options == model.options and listing.next_id == model.next_id
@@ -218,4 +287,24 @@ test "a product agrees with the model through a long session" (seed: u32) {
     check_shopper(product, model, some_choices(edit rng, model))
     if rng.below(4) == 0 { product = listing.load() }
   }
+
+  endings
+}
+
+test "a product agrees with the model through a long session" (seed: u32) {
+  set_time_limit(120s)
+  _ = run_session(seed)
+}
+
+test "the sessions reach each way of refusing a change, and still accept most" {
+  set_time_limit(120s)
+  endings = List.filled_by(30, seed => run_session(u32(seed))).join([])
+  codes = """
+    bad_name bad_order bad_resolution collision duplicate_name last_value merge_into_itself
+    not_excluded nothing_left repeated_option repeated_variant unknown_option unknown_value
+    unknown_variant
+    """
+
+  expect codes.words().filter(code => not endings.has(code)).is_empty()
+  expect endings.count(ending => ending == "accepted") > endings.size / 2
 }

@@ -1,5 +1,5 @@
-// Names as people type them, and the model's own way of reading them. It calls none of the library,
-// and knows only the letters and spaces that are used here.
+// Names as people type them, and the model's own way of reading or refusing them. It calls none of
+// the library, and knows only the letters and spaces that are used here.
 
 import random
 import ./edits {
@@ -7,7 +7,7 @@ import ./edits {
   ReorderOptions, ReorderValues, Rules,
 }
 import ./listing { NamedOption }
-import ./model { Model }
+import ./model { Model, picks_of }
 import ./options { Choice }
 
 // Some differ only by an accent, and one is in both lists.
@@ -30,7 +30,7 @@ pub fn is_among(typed: Str, names: [Text]) -> Bool {
 }
 
 // Returns some way of typing the same name.
-pub fn retyped(edit rng: random.Rng, name: Str) -> Text {
+fn retyped(edit rng: random.Rng, name: Str) -> Text {
   if rng.below(3) == 0 { return name }
   var typed = plain(name)
   for (letter, capital) in accents {
@@ -46,68 +46,119 @@ pub fn retyped(edit rng: random.Rng, name: Str) -> Text {
   spaces[rng.below(5)] + typed + spaces[rng.below(5)]
 }
 
+// Like `retyped`, but now and then returns another name, or one that's no name at all.
+pub fn mistyped(edit rng: random.Rng, name: Str) -> Text {
+  if rng.below(40) > 0 { return retyped(edit rng, name) }
+  wrong = option_names + value_names + ["", " \u{A0}", "Ma\u{FFFD}a"]
+  retyped(edit rng, wrong[rng.below(wrong.size)])
+}
+
+// The model's answer to a call that the library has to refuse.
+pub data Refused { code: Text }
+
+fn refuse_if(is_wrong: Bool, code: Str) {
+  if is_wrong { fail Refused { code } }
+}
+
+fn new_name(typed: Str, in_use: [Text]) -> Text {
+  refuse_if(shown(typed) == "" or typed.contains("\u{FFFD}"), "bad_name")
+  refuse_if(is_among(typed, in_use), "duplicate_name")
+  shown(typed)
+}
+
 fn option_named(model: Model, typed: Str) -> NamedOption {
   model.options.first_where(option => plain(option.name) == plain(typed))
-    else panic("the steps name real options")
+    else fail Refused { code: "unknown_option" }
 }
 
 fn value_named(values: [Text], typed: Str) -> Text {
-  values.first_where(value => plain(value) == plain(typed)) else panic("the steps name real values")
+  values.first_where(value => plain(value) == plain(typed))
+    else fail Refused { code: "unknown_value" }
+}
+
+fn new_order(order: [Text], names: [Text]) -> List<Text> {
+  refuse_if(order.sorted() != names.sorted(), "bad_order")
+  copy order
 }
 
 pub fn read_choices(model: Model, typed: [Choice]) -> List<Choice> {
-  typed.map(choice => {
+  var choices = List<Choice>()
+  for choice in typed {
     option = option_named(model, choice.option)
-    Choice { option: option.name, value: value_named(option.values, choice.value) }
-  })
+    refuse_if(choices.any(earlier => earlier.option == option.name), "repeated_option")
+    choices.push(Choice { option: option.name, value: value_named(option.values, choice.value) })
+  }
+
+  choices
 }
 
-// Returns the edit with each name as the listing has it, or will have it.
-pub fn read_edit(model: Model, typed: Edit) -> Edit {
+// Returns the edit with each name as the listing has it, or will have it. `ids` has the variants
+// that there were before the change.
+pub fn read_edit(model: Model, typed: Edit, ids: [Int]) -> Edit {
+  names = model.options.map(option => option.name)
   match typed {
-    :add_option(e) => {
-      values = e.values.map(value => shown(value))
-      :add_option(AddOption {
-        option: shown(e.option),
-        values,
-        existing: value_named(values, e.existing),
-        exceptions: e.exceptions.map(own => Exception {
-          ..own,
-          value: value_named(values, own.value),
-        }),
-      })
-    }
+    :add_option(e) => :add_option(read_new_option(names, e, ids))
     :remove_option(e) => :remove_option(RemoveOption { option: option_named(model, e.option).name })
-    :rename_option(e) =>
-      :rename_option(RenameOption { option: option_named(model, e.option).name, to: shown(e.to) })
-    :reorder_options(e) => :reorder_options(ReorderOptions {
-      order: e.order.map(name => option_named(model, name).name),
-    })
-    :add_value(e) =>
-      :add_value(OptionValue { option: option_named(model, e.option).name, value: shown(e.value) })
+    :rename_option(e) => {
+      option = option_named(model, e.option).name
+      to = new_name(e.to, names.filter(name => name != option))
+      :rename_option(RenameOption { option, to })
+    }
+    :reorder_options(e) => {
+      order = e.order.map(name => option_named(model, name).name)
+      :reorder_options(ReorderOptions { order: new_order(order, names) })
+    }
+    :add_value(e) => {
+      NamedOption { name: option, values } = option_named(model, e.option)
+      :add_value(OptionValue { option, value: new_name(e.value, values) })
+    }
     :remove_value(e) => {
       NamedOption { name: option, values } = option_named(model, e.option)
-      :remove_value(OptionValue { option, value: value_named(values, e.value) })
+      value = value_named(values, e.value)
+      refuse_if(values == [value], "last_value")
+      :remove_value(OptionValue { option, value })
     }
     :rename_value(e) => {
       NamedOption { name: option, values } = option_named(model, e.option)
-      :rename_value(RenameValue { option, value: value_named(values, e.value), to: shown(e.to) })
+      value = value_named(values, e.value)
+      to = new_name(e.to, values.filter(name => name != value))
+      :rename_value(RenameValue { option, value, to })
     }
     :reorder_values(e) => {
       NamedOption { name: option, values } = option_named(model, e.option)
-      :reorder_values(ReorderValues {
-        option,
-        order: e.order.map(name => value_named(values, name)),
-      })
+      order = e.order.map(name => value_named(values, name))
+      :reorder_values(ReorderValues { option, order: new_order(order, values) })
     }
     :merge_values(e) => {
       NamedOption { name: option, values } = option_named(model, e.option)
       value = value_named(values, e.value)
-      :merge_values(MergeValues { option, value, into: value_named(values, e.into) })
+      into = value_named(values, e.into)
+      refuse_if(value == into, "merge_into_itself")
+      :merge_values(MergeValues { option, value, into })
     }
     :exclude(e) => :exclude(read_rules(model, e))
-    :allow(e) => :allow(read_rules(model, e))
+    :allow(e) => {
+      rules = read_rules(model, e)
+      refuse_if(rules.combinations.any(rule => not model.rules.has(picks_of(rule))), "not_excluded")
+      :allow(rules)
+    }
   }
+}
+
+fn read_new_option(names: [Text], typed: AddOption, ids: [Int]) -> AddOption {
+  option = new_name(typed.option, names)
+  refuse_if(typed.values.is_empty(), "last_value")
+  var values = List<Text>(), exceptions = List<Exception>()
+  for value in typed.values { values.push(new_name(value, values)) }
+
+  existing = value_named(values, typed.existing)
+  for Exception { variant, value } in typed.exceptions {
+    refuse_if(not ids.has(variant), "unknown_variant")
+    refuse_if(exceptions.any(earlier => earlier.variant == variant), "repeated_variant")
+    exceptions.push(Exception { variant, value: value_named(values, value) })
+  }
+
+  AddOption { option, values, existing, exceptions }
 }
 
 fn read_rules(model: Model, typed: Rules) -> Rules {
