@@ -20,7 +20,18 @@ pub Listing is Json { is_saved = true }
 
 pub data NamedOption { name: Text, values: List<Text> = [] }
 
+// The listing has the product's identifiers in the same order, with their stock, and its `next_id`.
+pub spec fn has_ids_and_stock(listing: Listing, matrix: Matrix) -> Bool {
+  listing.next_id == matrix.next_id
+    and listing.variants.size == matrix.variants.size
+    and every at, variant in matrix.variants {
+      listing.variants[at].id == variant.id and listing.variants[at].stock == variant.stock
+    }
+}
+
 pub fn Listing.of(product: Product) -> Listing {
+  claim has_ids_and_stock(result, product.matrix)
+
   labels = product.options.labels()
   options = product.options.list.map(option => {
     NamedOption { name: option.name, values: option.values.map(value => value.name) }
@@ -36,6 +47,22 @@ pub fn Listing.of(product: Product) -> Listing {
 
 // Checks everything, since a listing may have been damaged or put together by the service.
 pub fn Listing.load(self) -> Product {
+  claim if succeeds {
+    result.matrix.next_id == @next_id
+      and result.matrix.variants.size == @variants.size
+      and every stored in @variants {
+        any variant in result.matrix.variants {
+          variant.id == stored.id and variant.stock == stored.stock
+        }
+      }
+  }
+
+  claim if succeeds and every j in 0..@variants.size {
+    every i in 0..j { @variants[i].id < @variants[j].id }
+  } {
+    has_ids_and_stock(self, result.matrix)
+  }
+
   var options = Options(), excluded = Exclusions()
   for option in @options { options.add(option.name, option.values) }
   for rule in @excluded { excluded.add(options.combination_of(rule)) }

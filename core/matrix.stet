@@ -43,8 +43,14 @@ pub fn Matrix.new() -> Matrix {
 
 // Takes up variants that already have identifiers, in any order.
 pub fn Matrix.restore(stored: [Variant], next_id: VariantId) -> Matrix {
+  claim if succeeds {
+    result.next_id == next_id and result.variants == stored.sorted_by(each => each.id)
+  }
+
   var variants = List<Variant>(), taken = Set<Combination>()
-  for variant in stored.sorted_by(each => each.id) {
+  sorted = stored.sorted_by(each => each.id)
+  for at, variant in sorted {
+    invariant variants == sorted[..at]
     invariant every done in variants { done.id < next_id and taken.has(done.values) }
 
     id = variant.id
@@ -64,6 +70,7 @@ pub fn Matrix.restore(stored: [Variant], next_id: VariantId) -> Matrix {
 }
 
 pub fn Matrix.position(self, id: VariantId) -> Size {
+  claim succeeds == any variant in @variants { variant.id == id }
   claim if succeeds { result < @variants.size and @variants[result].id == id }
 
   at = @variants.partition_point(variant => variant.id < id)
@@ -72,6 +79,12 @@ pub fn Matrix.position(self, id: VariantId) -> Size {
 }
 
 pub fn Matrix.set_stock(edit self, id: VariantId, stock: Stock) {
+  claim succeeds == any variant in old @variants { variant.id == id }
+  claim @next_id == old @next_id and @variants.size == old @variants.size
+  claim every at, before in old @variants {
+    @variants[at] == if before.id == id { Variant { ..before, stock } } else { before }
+  }
+
   @variants[@position(id)].stock = stock
 }
 

@@ -33,6 +33,10 @@ pub fn Product.restore(
   take excluded: Exclusions,
   take matrix: Matrix,
 ) -> Product {
+  claim if succeeds {
+    identical(result.options, options) and result.matrix == matrix
+  }
+
   valid = Set.of(excluded.valid_combinations(options))
   if valid.is_empty() { fail Problem.nothing_left }
   if matrix.variants.first_where(variant => not valid.has(variant.values)) is some(stray) {
@@ -101,13 +105,45 @@ pub fn Product.apply(self, change: Change) -> Applied {
 
 // If a variant is given twice, the later level wins.
 pub fn Product.with_stock(self, levels: [StockLevel]) -> Product {
+  claim succeeds == every level in levels {
+    level.stock >= 0 and any variant in @matrix.variants { variant.id == level.variant }
+  }
+
+  claim if succeeds {
+    identical(result.options, @options)
+      and identical(result.excluded, @excluded)
+      and is_restocked(@matrix, result.matrix, levels)
+  }
+
   var matrix = @matrix
-  for level in levels {
+  for at, level in levels {
+    invariant is_restocked(@matrix, matrix, levels[..at])
+
     stock = Stock.of(level.stock) else fail Problem.negative_stock(level.variant)
     matrix.set_stock(level.variant, stock)
   }
 
   Product { options: @options, excluded: @excluded, matrix }
+}
+
+// Nothing has changed but the stock of the variants that `levels` names.
+spec fn is_restocked(before: Matrix, after: Matrix, levels: [StockLevel]) -> Bool {
+  after.next_id == before.next_id
+    and after.variants.size == before.variants.size
+    and every at, variant in before.variants {
+      after.variants[at].id == variant.id
+        and after.variants[at].values == variant.values
+        and after.variants[at].stock == latest_level(levels, variant.id, variant.stock)
+    }
+}
+
+spec fn latest_level(levels: [StockLevel], id: VariantId, otherwise: Int) -> Int {
+  last = levels.last() else return otherwise
+  if last.variant == id {
+    last.stock
+  } else {
+    latest_level(levels[..levels.size - 1], id, otherwise)
+  }
 }
 
 fn Product.draft(self, edits: [Edit]) -> Draft {
