@@ -129,6 +129,23 @@ pub fn Matrix.plan(
     }
   }
 
+  // A variant that has a place goes only to the one that keeps that place, and if it has stock,
+  // only by a resolution that names them both.
+  claim if succeeds and result.unresolved.is_empty() {
+    every at, variant in @variants {
+      if places[at] is some(place) {
+        any kept in result.after.variants {
+          kept.values == place and kept.id < @next_id and may_become(variant, kept.id, resolutions)
+        }
+      }
+    }
+  }
+
+  claim if succeeds { follows(resolutions, result.after.variants) }
+  claim if succeeds {
+    has_stock_from(result.after.variants, @variants, resolutions)
+  }
+
   // Every unit is still in stock, or is written off.
   claim if succeeds {
     total_stock(result.after.variants) + result.retired.sum(gone => gone.written_off)
@@ -160,6 +177,11 @@ pub fn Matrix.plan(
       }
     }
 
+    invariant has_stock_from(variants, @variants, resolutions)
+    invariant every i in 0..at {
+      if places[i] is some(values) { keepers.has(values) }
+    }
+
     invariant total_stock(variants) + retired.sum(gone => gone.written_off) == stock[..at].sum()
 
     values = places[at] else {
@@ -176,8 +198,25 @@ pub fn Matrix.plan(
     }
   }
 
+  prove every place, id in keepers {
+    any kept in variants { kept.id == id and kept.values == place }
+  }
+
+  prove every at, variant in @variants {
+    if places[at] is some(place) and unresolved.is_empty() {
+      keepers.get(place) is some(id) and may_become(variant, id, resolutions)
+    }
+  }
+
+  spec survivors = variants
   var after = Matrix { variants, next_id: @next_id }
   after.fill(valid)
+  prove every kept in survivors { after.variants.has(kept) }
+  prove every word in resolutions { word.into < @next_id }
+  prove every added in after.variants[survivors.size..] {
+    stock_of(@variants, added.id) == 0 and transferred(@variants, resolutions, added.id) == 0
+  }
+
   Plan { after, retired, unresolved }
 }
 
@@ -211,6 +250,36 @@ pub spec fn collapse_by_consent(
   }
 }
 
+pub spec fn may_become(variant: Variant, kept: VariantId, resolutions: [Resolution]) -> Bool {
+  kept == variant.id
+    or variant.stock == 0
+    or any word in resolutions { word.variant == variant.id and word.into == kept }
+}
+
+// Each resolution's `into` is still there, and its `variant` is gone.
+pub spec fn follows(resolutions: [Resolution], after: [Variant]) -> Bool {
+  every word in resolutions {
+    (any kept in after { kept.id == word.into }) and every kept in after { kept.id != word.variant }
+  }
+}
+
+// Each variant has the stock that it had, if any, and what the resolutions transfer to it.
+pub spec fn has_stock_from(after: [Variant], before: [Variant], resolutions: [Resolution]) -> Bool {
+  every kept in after {
+    kept.stock == stock_of(before, kept.id) + transferred(before, resolutions, kept.id)
+  }
+}
+
+spec fn stock_of(variants: [Variant], id: VariantId) -> Int {
+  variants.first_where(variant => variant.id == id)?.stock else 0
+}
+
+spec fn transferred(variants: [Variant], resolutions: [Resolution], into: VariantId) -> Int {
+  resolutions.sum(word => {
+    if word.into == into and word.stock is :transfer { stock_of(variants, word.variant) } else { 0 }
+  })
+}
+
 pub spec fn has_unchanged_stock(variants: [Variant], variant: Variant) -> Bool {
   any kept in variants { kept.id == variant.id and kept.stock == variant.stock }
 }
@@ -225,6 +294,10 @@ fn Matrix.keepers(
   resolutions: [Resolution],
 ) -> Map<Combination, VariantId> {
   claim if succeeds { are_at_their_places(result, @variants, places) }
+  claim if succeeds { are_independent(resolutions) }
+  claim if succeeds {
+    every word in resolutions { is_carried_out(word, result, @variants, places) }
+  }
 
   var keepers = Map<Combination, VariantId>(), is_stocked = Set<Combination>()
   for at, variant in @variants {
@@ -243,13 +316,41 @@ fn Matrix.keepers(
   }
 
   var seen = Set<VariantId>()
-  for Resolution { variant, into, .. } in resolutions {
+  for at, Resolution { variant, into, .. } in resolutions {
+    invariant every word in resolutions[..at] {
+      seen.has(word.variant) and is_carried_out(word, keepers, @variants, places)
+    }
+
+    invariant every j in 0..at {
+      every i in 0..j { resolutions[i].variant != resolutions[j].variant }
+    }
+
     if not seen.add(variant) { fail Problem.repeated_variant(variant) }
     place = places[@position(variant)] else fail Problem.bad_resolution(variant, into)
     if variant == into or keepers.get(place) != into { fail Problem.bad_resolution(variant, into) }
   }
 
   keepers
+}
+
+// No variant goes twice, and none that goes is another's survivor.
+spec fn are_independent(resolutions: [Resolution]) -> Bool {
+  every i, a in resolutions {
+    every j, b in resolutions { a.variant != b.into and (i == j or a.variant != b.variant) }
+  }
+}
+
+spec fn is_carried_out(
+  word: Resolution,
+  keepers: Map<Combination, VariantId>,
+  variants: [Variant],
+  places: [Combination?],
+) -> Bool {
+  word.variant != word.into and any at in 0..min(variants.size, places.size) {
+    variants[at].id == word.variant
+      and places[at] is some(place)
+      and keepers.get(place) == word.into
+  }
 }
 
 spec fn are_at_their_places(
@@ -272,8 +373,14 @@ fn Matrix.stock_after(self, resolutions: [Resolution]) -> List<Stock> {
     every at, variant in @variants { result[at] == variant.stock }
   }
 
+  claim if succeeds and are_independent(resolutions) {
+    has_transfers(result, @variants, resolutions)
+  }
+
   var stock = @variants.map(variant => variant.stock)
-  for resolution in resolutions {
+  for at, resolution in resolutions {
+    invariant if are_independent(resolutions) { has_transfers(stock, @variants, resolutions[..at]) }
+
     if resolution.stock is :write_off { continue }
     source = @position(resolution.variant)
     target = @position(resolution.into)
@@ -284,6 +391,13 @@ fn Matrix.stock_after(self, resolutions: [Resolution]) -> List<Stock> {
   }
 
   stock
+}
+
+spec fn has_transfers(stock: [Stock], variants: [Variant], resolutions: [Resolution]) -> Bool {
+  stock.size == variants.size and every at, variant in variants {
+    resolutions.any(word => word.variant == variant.id)
+      or stock[at] == variant.stock + transferred(variants, resolutions, variant.id)
+  }
 }
 
 fn Matrix.fill(edit self, valid: [Combination]) {

@@ -5,7 +5,8 @@ import json { Json }
 import ./edits { Draft, Edit, all_placed, is_cosmetic, is_withdrawal }
 import ./exclusions { Exclusions }
 import ./matrix {
-  Matrix, Plan, Resolution, Stock, VariantId, collapse_by_consent, has_unchanged_stock, total_stock,
+  Matrix, Plan, Resolution, Stock, VariantId, collapse_by_consent, follows, has_stock_from,
+  has_unchanged_stock, total_stock,
 }
 import ./options { Options }
 import ./problem { Problem }
@@ -78,6 +79,12 @@ pub fn Product.apply(self, change: Change) -> Applied {
     every before in @matrix.variants {
       if before.stock > 0 { has_unchanged_stock(result.product.matrix.variants, before) }
     }
+  }
+
+  // Each resolution is carried out, and no other stock moves.
+  claim if succeeds { follows(change.resolutions, result.product.matrix.variants) }
+  claim if succeeds {
+    has_stock_from(result.product.matrix.variants, @matrix.variants, change.resolutions)
   }
 
   // Every unit is still in stock, or the report says that it's written off.
