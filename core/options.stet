@@ -18,43 +18,227 @@ pub data Choice is Json { option: Text, value: Text }
 
 pub data Value { id: ValueId, name: Text }
 
+// What a name is compared by. Names that have the same key are the same name.
+pub type NameKey = Text
+
+pub fn key_of(name: Str) -> NameKey { unicode.name_key(unicode.trim(name)) }
+
+// A Choice as the seller means it, however it's spelled.
+pub data Meaning { option: NameKey, value: NameKey }
+
+pub spec fn meaning(option: Str, value: Str) -> Meaning {
+  Meaning { option: key_of(option), value: key_of(value) }
+}
+
 pub type Option {
   pub readonly name: Text,
   pub readonly values: List<Value> = [],
-  key: Text,
-  ids_by_key: Map<Text, ValueId> = Map(),
+  key: NameKey,
+  ids_by_key: Map<NameKey, ValueId> = Map(),
 }
+  claim @key == key_of(@name)
+  claim every j, b in @values {
+    every i, a in @values { i == j or a.id != b.id }
+  }
+  claim every value in @values { @ids_by_key.get(key_of(value.name)) == value.id }
+  claim every key, id in @ids_by_key {
+    any value in @values { value.id == id and key_of(value.name) == key }
+  }
 
 pub type Options { pub readonly list: List<Option> = [], values_made: Int = 0 }
+  claim every option in @list {
+    not option.values.is_empty() and every value in option.values { Int(value.id) < @values_made }
+  }
+  claim every j, b in @list {
+    every i, a in @list { i == j or are_apart(a, b) }
+  }
+
+spec fn are_apart(a: Option, b: Option) -> Bool {
+  a.key != b.key and every x in a.values {
+    every y in b.values { x.id != y.id }
+  }
+}
+
+// The names that the seller sees for a value, or none if there's no such value.
+pub spec fn Options.meaning_of(self, id: ValueId) -> Meaning? {
+  opaque
+
+  claim every option in @list {
+    every value in option.values {
+      if value.id == id { result == meaning(option.name, value.name) }
+    }
+  }
+
+  claim result is none or any option in @list {
+    any value in option.values { value.id == id }
+  }
+
+  option = try @list.first_where(option => option.values.any(value => value.id == id))
+  meaning(option.name, (try option.values.first_where(value => value.id == id)).name)
+}
+
+pub spec fn Options.option_of(self, id: ValueId) -> NameKey? { @meaning_of(id)?.option }
+
+pub spec fn Options.has_option(self, key: NameKey) -> Bool {
+  any id: ValueId { @option_of(id) == key }
+}
+
+// No two values have the same names.
+pub proof fn meanings_differ(options: Options) {
+  claim every a: ValueId {
+    every b: ValueId {
+      if options.meaning_of(a) is not none and options.meaning_of(a) == options.meaning_of(b) {
+        a == b
+      }
+    }
+  }
+}
 
 pub fn Options.new() -> Options { Options {} }
 
-// Returns the key that a new name will be compared by.
-fn key_for_new(name: Str) -> Text {
+// Returns a new name as it will be shown.
+fn tidied(name: Str) -> Text {
+  claim if succeeds { key_of(result) == key_of(name) }
+
   // Go turns each byte that isn't UTF-8 into U+FFFD, so the names in a Latin-1 feed would be saved
   // with their accented letters lost.
   if unicode.trim(name).is_empty() or name.contains("\u{FFFD}") { fail Problem.bad_name(name) }
-  unicode.name_key(name)
+  unicode.trim(name)
 }
 
 pub fn Option.id_of(self, name: Str) -> ValueId {
-  @ids_by_key.get(unicode.name_key(name)) else fail Problem.unknown_value(@name, name)
+  @ids_by_key.get(key_of(name)) else fail Problem.unknown_value(@name, name)
 }
 
 pub fn Option.has(self, id: ValueId) -> Bool { @values.any(value => value.id == id) }
 
-// Returns an option's position in `list`.
-pub fn Options.find(self, name: Str) -> Size {
-  key = unicode.name_key(name)
-  @list.find_where(option => option.key == key) else fail Problem.unknown_option(name)
+fn Option.add(edit self, id: ValueId, name: Str) {
+  proved require every value in @values { value.id != id }
+  claim @name == old @name
+  claim @values
+    == if succeeds { old @values + [Value { id, name: tidied(name) }] } else { old @values }
+
+  value = Value { id, name: tidied(name) }
+  key = key_of(name)
+  if @ids_by_key.has(key) { fail Problem.duplicate_name(name) }
+
+  @values.push(value)
+  @ids_by_key[key] = id
 }
 
-pub fn Options.id_of(self, option: Str, value: Str) -> ValueId { @list[@find(option)].id_of(value) }
+fn Option.remove(edit self, id: ValueId) {
+  claim @name == old @name and @values == (old @values).filter(value => value.id != id)
+
+  @values.retain(value => value.id != id)
+  @ids_by_key.retain((_, other) => other != id)
+}
+
+fn Option.rename(edit self, name: Str, new_name: Str) {
+  claim @name == old @name and @values.size == old @values.size
+  claim if fails { @values == old @values }
+  claim if succeeds {
+    every at, before in old @values {
+      @values[at].id == before.id
+        and key_of(@values[at].name)
+          == if key_of(before.name) == key_of(name) {
+            key_of(new_name)
+          } else {
+            key_of(before.name)
+          }
+    }
+  }
+
+  id = @id_of(name)
+  shown = tidied(new_name)
+  key = key_of(new_name)
+  if @ids_by_key.get(key) is some(owner) and owner != id { fail Problem.duplicate_name(new_name) }
+
+  at = @values.find_where(value => value.id == id) else panic("each key is a value's")
+  @values[at].name = shown
+  @ids_by_key.retain((_, other) => other != id)
+  @ids_by_key[key] = id
+}
+
+fn Option.reorder(edit self, names: [Text]) {
+  claim @name == old @name and has_same_items(@values, old @values)
+
+  positions = Map.of_pairs(List.filled_by(@values.size, at => (@values[at].id, at)))
+  order = names.map(name => Size(positions[@id_of(name)]))
+  check_order(order, @values.size)
+  @values = order.map(at => @values[at])
+}
+
+pub spec fn has_same_items<T: Exact>(a: [T], b: [T]) -> Bool {
+  (every x in a {
+    any y in b { identical(x, y) }
+  })
+    and every y in b {
+      any x in a { identical(x, y) }
+    }
+}
+
+// Fails unless `order` has each position exactly once.
+fn check_order(order: [Size], size: Size) {
+  claim if succeeds {
+    order.size == size
+      and (every j, b in order {
+        b < size and every i, a in order { i == j or a != b }
+      })
+      and every at in 0..size { order.has(at) }
+  }
+
+  var is_listed = List.filled(size, false)
+  for i, at in order {
+    invariant is_listed.size == size
+    invariant every j in 0..i {
+      order[j] < size and is_listed[order[j]] and every k in 0..j { order[k] != order[j] }
+    }
+
+    invariant every k in 0..size {
+      if is_listed[k] { order.has(k) }
+    }
+
+    if is_listed[at] { fail Problem.bad_order }
+    is_listed[at] = true
+  }
+
+  if order.size != size or is_listed.has(false) { fail Problem.bad_order }
+}
+
+// Returns an option's position in `list`.
+pub fn Options.find(self, name: Str) -> Size {
+  claim if succeeds {
+    result < @list.size and key_of(@list[result].name) == key_of(name)
+  }
+
+  claim succeeds == @has_option(key_of(name))
+
+  key = key_of(name)
+  at = @list.find_where(option => option.key == key) else fail Problem.unknown_option(name)
+  prove @option_of(@list[at].values[0].id) == key
+  at
+}
+
+pub fn Options.id_of(self, option: Str, value: Str) -> ValueId {
+  claim if succeeds { @meaning_of(result) == meaning(option, value) }
+  claim if fails {
+    every id: ValueId { @meaning_of(id) != meaning(option, value) }
+  }
+
+  @list[@find(option)].id_of(value)
+}
 
 // Returns the value that each choice names, in the order given.
 pub fn Options.ids_of(self, choices: [Choice]) -> List<ValueId> {
+  claim if succeeds { @are_named(result, choices) }
+
   var ids = List<ValueId>(), is_chosen = List.filled(@list.size, false)
-  for choice in choices {
+  for done, choice in choices {
+    invariant @are_named(ids, choices[..done]) and is_chosen.size == @list.size
+    invariant every at, option in @list {
+      is_chosen[at] or every earlier in choices[..done] { key_of(earlier.option) != option.key }
+    }
+
     at = @find(choice.option)
     if is_chosen[at] { fail Problem.repeated_option(choice.option) }
     is_chosen[at] = true
@@ -64,85 +248,175 @@ pub fn Options.ids_of(self, choices: [Choice]) -> List<ValueId> {
   ids
 }
 
-pub fn Options.combination_of(self, choices: [Choice]) -> Combination { @ids_of(choices).sorted() }
-
-pub fn Options.add(edit self, name: Str, values: [Text]) {
-  key = key_for_new(name)
-  if @list.any(option => option.key == key) { fail Problem.duplicate_name(name) }
-  if values.is_empty() { fail Problem.last_value(name) }
-
-  @list.push(Option { name: unicode.trim(name), key })
-  for value in values { @add_value(name, value) }
+// Each choice names the value at the same position, and they're all of different options.
+pub spec fn Options.are_named(self, ids: [ValueId], choices: [Choice]) -> Bool {
+  ids.size == choices.size and every j, choice in choices {
+    @meaning_of(ids[j]) == meaning(choice.option, choice.value)
+      and every i in 0..j { key_of(choices[i].option) != key_of(choice.option) }
+  }
 }
 
-pub fn Options.remove(edit self, name: Str) -> Option { @list.remove(@find(name)) }
+pub fn Options.combination_of(self, choices: [Choice]) -> Combination {
+  claim if succeeds { @is_combination(result) and @spells(choices, result) }
+
+  @ids_of(choices).sorted()
+}
+
+pub spec fn is_ascending(ids: [ValueId]) -> Bool {
+  every j in 0..ids.size {
+    every i in 0..j { ids[i] < ids[j] }
+  }
+}
+
+// They're sorted values that exist, and no two are of the same option.
+pub spec fn Options.is_combination(self, ids: [ValueId]) -> Bool {
+  is_ascending(ids) and every a in ids {
+    @meaning_of(a) is not none and every b in ids { a == b or @option_of(a) != @option_of(b) }
+  }
+}
+
+// The choices name just these values, in any order.
+pub spec fn Options.spells(self, choices: [Choice], ids: [ValueId]) -> Bool {
+  choices.size == ids.size
+    and (every choice in choices {
+      any id in ids { @meaning_of(id) == meaning(choice.option, choice.value) }
+    })
+    and every id in ids {
+      any choice in choices { @meaning_of(id) == meaning(choice.option, choice.value) }
+    }
+}
+
+pub fn Options.add(edit self, name: Str, values: [Text]) {
+  claim if succeeds {
+    every id: ValueId {
+      (old self).option_of(id) != key_of(name)
+        and (@meaning_of(id) == (old self).meaning_of(id)
+          or ((old self).meaning_of(id) is none and @option_of(id) == key_of(name)))
+    }
+  }
+
+  var option = Option { name: tidied(name), key: key_of(name) }
+  if @list.any(other => other.key == option.key) { fail Problem.duplicate_name(name) }
+  if values.is_empty() { fail Problem.last_value(name) }
+
+  for at, value in values {
+    invariant option.values.size == at and option.key == key_of(name)
+    invariant every added in option.values { @values_made <= Int(added.id) < @values_made + at }
+
+    option.add(ValueId(@values_made + at), value)
+  }
+
+  @values_made += values.size
+  @list.push(option)
+}
+
+pub fn Options.remove(edit self, name: Str) -> Option {
+  claim if succeeds {
+    not result.values.is_empty() and every id: ValueId {
+      result.has(id) == ((old self).option_of(id) == key_of(name))
+        and @meaning_of(id) == if result.has(id) { none } else { (old self).meaning_of(id) }
+    }
+  }
+
+  @list.remove(@find(name))
+}
 
 pub fn Options.rename(edit self, name: Str, new_name: Str) {
+  claim if succeeds {
+    every id: ValueId {
+      if (old self).meaning_of(id) is some(was) and was.option == key_of(name) {
+        @meaning_of(id) == Meaning { option: key_of(new_name), value: was.value }
+      } else {
+        @meaning_of(id) == (old self).meaning_of(id) and @option_of(id) != key_of(new_name)
+      }
+    }
+  }
+
+  claim if succeeds { (old self).has_option(key_of(name)) }
+
   at = @find(name)
-  key = key_for_new(new_name)
+  shown = tidied(new_name)
+  key = key_of(new_name)
   if key != @list[at].key and @list.any(option => option.key == key) {
     fail Problem.duplicate_name(new_name)
   }
 
-  @list[at].name = unicode.trim(new_name)
+  @list[at].name = shown
   @list[at].key = key
 }
 
 pub fn Options.reorder(edit self, names: [Text]) {
+  claim every id: ValueId { @meaning_of(id) == (old self).meaning_of(id) }
+
   order = names.map(name => @find(name))
-  if order.size != @list.size or Set.of(order).size != order.size { fail Problem.bad_order }
+  check_order(order, @list.size)
   @list = order.map(at => @list[at])
 }
 
-pub fn Options.add_value(edit self, option_name: Str, name: Str) {
-  edit option = @list[@find(option_name)]
-  key = key_for_new(name)
-  if option.ids_by_key.has(key) { fail Problem.duplicate_name(name) }
+pub fn Options.add_value(edit self, option: Str, name: Str) {
+  claim if succeeds { (old self).has_option(key_of(option)) }
 
-  id = ValueId(@values_made)
+  claim if succeeds {
+    every id: ValueId {
+      @meaning_of(id) == (old self).meaning_of(id)
+        or ((old self).meaning_of(id) is none and @meaning_of(id) == meaning(option, name))
+    }
+  }
+
+  @list[@find(option)].add(ValueId(@values_made), name)
   @values_made += 1
-  option.values.push(Value { id, name: unicode.trim(name) })
-  option.ids_by_key[key] = id
 }
 
 pub fn Options.remove_value(edit self, option_name: Str, name: Str) -> ValueId {
+  claim if succeeds {
+    (old self).meaning_of(result) == meaning(option_name, name) and every id: ValueId {
+      @meaning_of(id) == if id == result { none } else { (old self).meaning_of(id) }
+    }
+  }
+
   edit option = @list[@find(option_name)]
   id = option.id_of(name)
   if option.values.size == 1 { fail Problem.last_value(option.name) }
 
-  option.values.retain(value => value.id != id)
-  option.ids_by_key.retain((_, other) => other != id)
+  option.remove(id)
   id
 }
 
-pub fn Options.rename_value(edit self, option_name: Str, name: Str, new_name: Str) {
-  edit option = @list[@find(option_name)]
-  id = option.id_of(name)
-  key = key_for_new(new_name)
-  if option.ids_by_key.get(key) is some(owner) and owner != id {
-    fail Problem.duplicate_name(new_name)
+pub fn Options.rename_value(edit self, option: Str, name: Str, new_name: Str) {
+  claim if succeeds {
+    every id: ValueId {
+      @meaning_of(id)
+        == if (old self).meaning_of(id) == meaning(option, name) {
+          meaning(option, new_name)
+        } else {
+          (old self).meaning_of(id)
+        }
+    }
   }
 
-  option.ids_by_key.retain((_, other) => other != id)
-  option.ids_by_key[key] = id
-  for edit value in option.values {
-    if value.id == id { value.name = unicode.trim(new_name) }
-  }
+  @list[@find(option)].rename(name, new_name)
 }
 
-pub fn Options.reorder_values(edit self, option_name: Str, names: [Text]) {
-  edit option = @list[@find(option_name)]
-  order = names.map(name => option.id_of(name))
-  if order.size != option.values.size or Set.of(order).size != order.size { fail Problem.bad_order }
+pub fn Options.reorder_values(edit self, option: Str, names: [Text]) {
+  claim every id: ValueId { @meaning_of(id) == (old self).meaning_of(id) }
 
-  by_id = Map.of(option.values, value => (value.id, value))
-  option.values = order.map(id => by_id[id])
+  @list[@find(option)].reorder(names)
 }
 
 // Turns values back into names. Make one for a whole job, since it has every value.
 pub type Labels { places: Map<ValueId, (Size, Choice)> }
 
+pub spec fn Labels.are_of(self, options: Options) -> Bool {
+  every id, (at, choice) in @places {
+    at < options.list.size
+      and options.list[at].has(id)
+      and options.meaning_of(id) == meaning(choice.option, choice.value)
+  }
+}
+
 pub fn Options.labels(self) -> Labels {
+  claim result.are_of(self)
+
   var places = Map<ValueId, (Size, Choice)>()
   for at, option in @list {
     for value in option.values {
@@ -153,9 +427,19 @@ pub fn Options.labels(self) -> Labels {
   Labels { places }
 }
 
-pub fn Labels.same_option(self, a: ValueId, b: ValueId) -> Bool { @places[a].0 == @places[b].0 }
+pub fn Labels.same_option(self, a: ValueId, b: ValueId) -> Bool {
+  claim every options: Options {
+    if @are_of(options) { result == (options.option_of(a) == options.option_of(b)) }
+  }
+
+  @places[a].0 == @places[b].0
+}
 
 // Returns the choices in the order that their options are displayed.
 pub fn Labels.choices(self, ids: [ValueId]) -> List<Choice> {
+  claim every options: Options {
+    if @are_of(options) { options.spells(result, ids) }
+  }
+
   ids.sorted_by(id => @places[id].0).map(id => @places[id].1)
 }
