@@ -3,9 +3,27 @@
 // A rule is a combination that may leave options out, and it excludes every combination that has
 // all of its values. So "blue and 220V" also covers sizes that are added later.
 
-import ./options { Combination, Labels, Options, ValueId }
+import ./options { Combination, Labels, Option, Options, Value, ValueId, is_ascending, key_of }
 
 pub type Exclusions { pub readonly rules: Set<Combination> = Set() }
+
+pub spec fn covers(rule: [ValueId], values: [ValueId]) -> Bool {
+  every id in rule { values.has(id) }
+}
+
+pub spec fn Exclusions.excludes(self, values: [ValueId]) -> Bool {
+  any rule in @rules { covers(rule, values) }
+}
+
+// Each rule is a combination of these options' values.
+pub spec fn Exclusions.fit(self, options: Options) -> Bool {
+  every rule in @rules { options.is_combination(rule) }
+}
+
+// It has one value of each option, and isn't excluded.
+pub spec fn Exclusions.allow(self, options: Options, values: [ValueId]) -> Bool {
+  options.is_full(values) and not @excludes(values)
+}
 
 pub fn Exclusions.new() -> Exclusions { Exclusions {} }
 
@@ -58,6 +76,9 @@ fn intersect(first: [Combination], second: [Combination], labels: Labels) -> Lis
 }
 
 pub fn union(a: [ValueId], b: [ValueId]) -> Combination {
+  claim is_ascending(result)
+  claim every id: ValueId { result.has(id) == (a.has(id) or b.has(id)) }
+
   var ids = copy a
   ids.extend(b)
   ids.sort()
@@ -67,55 +88,312 @@ pub fn union(a: [ValueId], b: [ValueId]) -> Combination {
 
 // Returns each full combination that isn't excluded, in display order.
 pub fn Exclusions.valid_combinations(self, options: Options) -> List<Combination> {
+  claim if @fit(options) {
+    every values in result { @allow(options, values) }
+  }
+
+  claim every values: Combination {
+    if @allow(options, values) { result.has(values) }
+  }
+
   index = RuleIndex.of(@rules.keys())
+  prove every rule: Combination { index.has(rule) == @rules.has(rule) }
   var valid: List<Combination> = if index.excludes([]) { [] } else { [[]] }
-  for option in options.list {
-    var longer = List<Combination>()
-    for start in valid {
-      for value in option.values {
-        combination = union(start, [value.id])
-        if not index.excludes(combination) { longer.push(combination) }
+  for at, option in options.list {
+    invariant every start in valid { is_start(start, options.list[..at]) }
+    invariant if @fit(options) {
+      every start in valid { not @excludes(start) }
+    }
+
+    invariant every values: Combination {
+      if @allow(options, values) {
+        any start in valid { covers(start, values) }
       }
+    }
+
+    longer = index.extended(valid, option)
+    prove every start in valid {
+      every value in option.values {
+        every next in longer {
+          if adds(next, start, value.id) { is_start(next, options.list[..at + 1]) }
+        }
+      }
+    } by {
+      starts_extend(options, at, start, value.id, next)
+    }
+
+    prove every values: Combination {
+      if @allow(options, values) {
+        any next in longer { covers(next, values) }
+      }
+    } by {
+      full_has_a_value(options, values, option)
+      prove not index.has_rule_in(values)
+      extensions_lead_on(index, valid, longer, option, values)
     }
 
     valid = longer
   }
 
+  prove every start in valid { options.is_full(start) } by { last_start_is_full(options, start) }
+  prove every values: Combination {
+    if @allow(options, values) { valid.has(values) }
+  } by {
+    prove every start in valid {
+      if covers(start, values) { start == values }
+    } by {
+      full_is_widest(options, start, values)
+    }
+  }
+
   valid
 }
 
+spec fn adds(longer: [ValueId], start: [ValueId], added: ValueId) -> Bool {
+  is_ascending(longer) and every id: ValueId { longer.has(id) == (id == added or start.has(id)) }
+}
+
+proof fn starts_extend(
+  options: Options,
+  at: Int,
+  start: [ValueId],
+  added: ValueId,
+  longer: [ValueId],
+) {
+  require 0 <= at < options.list.size,
+    is_start(start, options.list[..at]),
+    options.list[at].has(added)
+  require adds(longer, start, added)
+  claim is_start(longer, options.list[..at + 1])
+
+  prove longer.has(added) and covers(start, longer)
+  prove every id in longer { id == added or start.has(id) }
+  prove every option in options.list[..at] { not option.has(added) }
+  prove every id in start { not options.list[at].has(id) }
+}
+
+proof fn extensions_lead_on(
+  index: RuleIndex,
+  starts: [Combination],
+  found: [Combination],
+  option: Option,
+  values: [ValueId],
+) {
+  require every start in starts { index.has_extensions(found, start, option.values) }
+  require not index.has_rule_in(values)
+  require any start in starts { covers(start, values) }
+  require any value in option.values { values.has(value.id) }
+  claim any longer in found { covers(longer, values) }
+
+  start = starts.first_where(each => covers(each, values)) else return
+  value = option.values.first_where(each => values.has(each.id)) else return
+  prove every rule: Combination {
+    if every id in rule { id == value.id or start.has(id) } { covers(rule, values) }
+  }
+
+  prove any longer in found { adds(longer, start, value.id) }
+}
+
+proof fn full_has_a_value(options: Options, values: [ValueId], option: Option) {
+  require options.is_full(values), any own in options.list { identical(own, option) }
+  claim any value in option.values { values.has(value.id) }
+
+  prove options.meaning_of(option.values[0].id) is not none
+  prove options.option_of(option.values[0].id) == key_of(option.name)
+  prove every id in values {
+    if options.option_of(id) == key_of(option.name) { option.has(id) }
+  }
+}
+
+proof fn last_start_is_full(options: Options, start: [ValueId]) {
+  require is_start(start, options.list)
+  claim options.is_full(start)
+}
+
+proof fn full_is_widest(options: Options, a: [ValueId], b: [ValueId]) {
+  require options.is_full(a), options.is_full(b), covers(a, b)
+  claim a == b
+
+  prove covers(b, a)
+
+  same_members_sorted(a, b, (x, y) => x < y)
+}
+
+// It has one value of each of these options, and no other.
+spec fn is_start(values: [ValueId], options: [Option]) -> Bool {
+  is_ascending(values)
+    and (every id in values {
+      any option in options { option.has(id) }
+    })
+    and every option in options {
+      (any id in values { option.has(id) }) and every a in values {
+        every b in values {
+          if option.has(a) and option.has(b) { a == b }
+        }
+      }
+    }
+}
+
 // A trie of rules. A feed may list excluded combinations by the thousand, which is too many to
-// compare with each variant. The root is the first node.
-pub type RuleIndex { nodes: List<Node> }
+// compare with each variant. The root is the first node, and `paths` has the way to each node.
+pub type RuleIndex { nodes: List<Node>, paths: ProofOnly<List<Combination>> }
+  claim is_trie(@nodes, @paths)
 
 type Node { children: Map<ValueId, Size> = Map(), rule: Combination? = none }
 
+spec fn is_trie(nodes: [Node], paths: [Combination]) -> Bool {
+  nodes.size == paths.size
+    and nodes.size > 0
+    and paths[0].is_empty()
+    and (every at, node in nodes {
+      (node.rule is none or node.rule == paths[at]) and every id, child in node.children {
+        child < paths.size and paths[child] == paths[at] + [id]
+      }
+    })
+    and every at in 1..nodes.size {
+      any node in nodes {
+        any _, child in node.children { child == at }
+      }
+    }
+}
+
+pub spec fn RuleIndex.has(self, rule: [ValueId]) -> Bool {
+  opaque
+  any node in @nodes { node.rule is some(own) and own == rule }
+}
+
+pub spec fn RuleIndex.has_rule_in(self, values: [ValueId]) -> Bool {
+  any rule: Combination { @has(rule) and covers(rule, values) }
+}
+
 pub fn RuleIndex.of(rules: [Combination]) -> RuleIndex {
-  var index = RuleIndex { nodes: [Node {}] }
-  for rule in rules { index.add(rule) }
+  claim every rule: Combination { result.has(rule) == rules.has(rule) }
+
+  var index = RuleIndex { nodes: [Node {}], paths: proof_only([[]]) }
+  for at, rule in rules {
+    invariant every other: Combination { index.has(other) == rules[..at].has(other) }
+
+    index.add(rule)
+  }
+
   index
 }
 
 fn RuleIndex.add(edit self, rule: Combination) {
+  claim every other: Combination { @has(other) == (other == rule or (old self).has(other)) }
+
   var at: Size = 0
-  for id in rule {
-    unused = @nodes.size
-    at = @nodes[at].children.get_or_insert(id, unused)
-    if at == unused { @nodes.push(Node {}) }
+  for done, id in rule {
+    invariant at < @nodes.size and is_trie(@nodes, @paths) and @paths[at] == rule[..done]
+    invariant every other: Combination { @has(other) == (old self).has(other) }
+
+    at = @child(at, id)
   }
 
   @nodes[at].rule = rule
 }
 
+// Returns a node's child, which it adds if it's new.
+fn RuleIndex.child(edit self, at: Size, id: ValueId) -> Size {
+  proved require at < @nodes.size
+  claim result < @nodes.size and @paths[result] == (old @paths)[at] + [id]
+  claim every rule: Combination { @has(rule) == (old self).has(rule) }
+
+  if @nodes[at].children.get(id) is some(child) { return child }
+  added = @nodes.size
+  @nodes[at].children[id] = added
+  @nodes.push(Node {})
+  @paths = proof_only(@paths + [@paths[at] + [id]])
+  added
+}
+
 pub fn RuleIndex.excludes(self, combination: Combination) -> Bool {
+  claim if result {
+    any rule: Combination { @has(rule) and covers(rule, combination) }
+  }
+
+  claim every rule: Combination {
+    if @has(rule)
+        and is_ascending(rule)
+        and is_ascending(combination)
+        and covers(rule, combination) {
+      result
+    }
+  }
+
   var reached: List<Size> = [0]
-  for id in combination {
+  for done, id in combination {
+    invariant every at in reached { at < @paths.size and covers(@paths[at], combination) }
+    invariant every at, path in @paths {
+      if is_ascending(combination) and is_ascending(path) and covers(path, combination[..done]) {
+        reached.has(at)
+      }
+    }
+
+    spec before = reached
     for i in 0..reached.size {
+      invariant reached.size >= before.size and reached[..before.size] == before
+      invariant every at in reached { at < @paths.size and covers(@paths[at], combination) }
+      invariant every at in before[..i] {
+        if @nodes[at].children.get(id) is some(child) { reached.has(child) }
+      }
+
       if @nodes[reached[i]].children.get(id) is some(child) { reached.push(child) }
     }
   }
 
   reached.any(at => @nodes[at].rule is not none)
+}
+
+// Returns each of the `starts` with each of the option's values, unless that's excluded.
+fn RuleIndex.extended(self, starts: [Combination], option: Option) -> List<Combination> {
+  claim every longer in result { @is_extension(longer, starts, option) }
+  claim every start in starts { @has_extensions(result, start, option.values) }
+
+  var longer = List<Combination>()
+  for at, start in starts {
+    invariant every done in longer { @is_extension(done, starts, option) }
+    invariant every done in starts[..at] { @has_extensions(longer, done, option.values) }
+
+    for i, value in option.values {
+      invariant every done in longer { @is_extension(done, starts, option) }
+      invariant every done in starts[..at] { @has_extensions(longer, done, option.values) }
+      invariant @has_extensions(longer, start, option.values[..i])
+
+      combination = union(start, [value.id])
+      prove adds(combination, start, value.id)
+      if not @excludes(combination) { longer.push(combination) }
+    }
+  }
+
+  longer
+}
+
+spec fn RuleIndex.is_extension(
+  self,
+  longer: [ValueId],
+  starts: [Combination],
+  option: Option,
+) -> Bool {
+  (any start in starts {
+    any value in option.values { adds(longer, start, value.id) }
+  })
+    and every rule: Combination {
+      if @has(rule) and is_ascending(rule) { not covers(rule, longer) }
+    }
+}
+
+spec fn RuleIndex.has_extensions(
+  self,
+  found: [Combination],
+  start: [ValueId],
+  values: [Value],
+) -> Bool {
+  every value in values {
+    (any longer in found { adds(longer, start, value.id) }) or any rule: Combination {
+      @has(rule) and every id in rule { id == value.id or start.has(id) }
+    }
+  }
 }
 
 // Returns the rules that agree with this one on every option that both name.

@@ -275,6 +275,13 @@ pub spec fn Options.is_combination(self, ids: [ValueId]) -> Bool {
   }
 }
 
+// It's a combination with a value of every option.
+pub spec fn Options.is_full(self, ids: [ValueId]) -> Bool {
+  @is_combination(ids) and every id: ValueId {
+    @meaning_of(id) is none or any own in ids { @option_of(own) == @option_of(id) }
+  }
+}
+
 // The choices name just these values, in any order.
 pub spec fn Options.spells(self, choices: [Choice], ids: [ValueId]) -> Bool {
   choices.size == ids.size
