@@ -1,8 +1,13 @@
 // A seller's edits, and where they take each of the existing variants.
 
-import ./exclusions { Exclusions, RuleIndex, union }
+part proofs/edits
+
+import ./exclusions { Exclusions, RuleIndex, are_alternatives, covers, is_merged, is_union, union }
 import ./matrix { Matrix, VariantId }
-import ./options { Choice, Combination, Options, ValueId }
+import ./options {
+  Choice, Combination, Meaning, NameKey, Options, ValueId, is_ascending, key_of, meaning,
+  meanings_differ,
+}
 import ./problem { Problem }
 
 pub type Edit =
@@ -50,8 +55,17 @@ pub spec fn all_placed(places: [Combination?]) -> Bool {
   every place in places { place is not none }
 }
 
+// The rules are about values that exist, and each variant is at a combination that they allow.
+pub spec fn Draft.is_sound(self) -> Bool {
+  @excluded.fit(@options) and every place in @places {
+    if place is some(values) { @excluded.allow(@options, values) }
+  }
+}
+
 // `matrix` is the one that the draft started from. A draft is no use after a failure.
 pub fn Draft.apply(edit self, step: Edit, matrix: Matrix) {
+  proved require @is_sound()
+  claim if succeeds { @is_sound() }
   claim @places.size == old @places.size
   claim if is_cosmetic(step) { @places == old @places }
   claim if not is_withdrawal(step) and all_placed(old @places) { all_placed(@places) }
@@ -69,69 +83,169 @@ pub fn Draft.apply(edit self, step: Edit, matrix: Matrix) {
     :exclude(rules) => @exclude(rules)
     :allow(rules) => @allow(rules)
   }
+
+  prove if is_cosmetic(step) or step is :add_value(_) { @is_sound() } by {
+    prove has_same_shape(old @options, @options)
+    same_shape_is_sound(old self, self)
+  }
 }
 
 fn Draft.add_option(edit self, added: AddOption, matrix: Matrix) {
+  proved require @is_sound()
+  claim if succeeds { @is_sound() }
+  claim @places.size == old @places.size
+  claim if all_placed(old @places) { all_placed(@places) }
+
   @options.add(added.option, added.values)
   usual = @options.id_of(added.option, added.existing)
 
   var exceptions = Map<Size, ValueId>()
   for Exception { variant, value } in added.exceptions {
+    invariant every _, id in exceptions { @options.option_of(id) == key_of(added.option) }
+
     at = matrix.position(variant)
     if exceptions.has(at) { fail Problem.repeated_variant(variant) }
     exceptions[at] = @options.id_of(added.option, value)
   }
 
+  prove has_new_option(old @options, @options, key_of(added.option))
+  proof new_option_keeps_rules(old @options, @options, key_of(added.option), @excluded)
   for at in 0..@places.size {
-    if @places[at] is some(values) { @places[at] = union(values, [exceptions.get(at) else usual]) }
+    invariant @places.size == old @places.size
+    invariant every i in at..@places.size { @places[i] == (old @places)[i] }
+    invariant every i in 0..at {
+      (@places[i] is none) == ((old @places)[i] is none)
+        and if @places[i] is some(values) { @excluded.allow(@options, values) }
+    }
+
+    values = @places[at] else continue
+    id = exceptions.get(at) else usual
+    longer = union(values, [id])
+    proof new_option_keeps_place(
+      old @options,
+      @options,
+      key_of(added.option),
+      @excluded,
+      values,
+      id,
+      longer,
+    )
+    @places[at] = longer
   }
 }
 
 fn Draft.remove_option(edit self, name: Str) {
+  proved require @is_sound()
+  claim if succeeds { @is_sound() }
+
   labels = @options.labels()
   ids = @options.remove(name).values.map(value => value.id)
+  prove every id: ValueId {
+    ids.has(id) == ((old @options).option_of(id) == key_of(name))
+  }
+
+  prove ids.has(ids[0])
   @excluded.merge(ids, none, labels)
   @places = @places.map(
     place => place.map(values => values.filter(id => not labels.same_option(id, ids[0])))
   )
+
+  prove every at, place in old @places {
+    if place is not none and @places[at] is some(shorter) { @excluded.allow(@options, shorter) }
+  } by {
+    if place is some(values) and @places[at] is some(shorter) {
+      prove is_ascending(shorter)
+      prove every id: ValueId { shorter.has(id) == (values.has(id) and not ids.has(id)) }
+      removed_option_keeps_place(old self, self, key_of(name), ids, values, shorter)
+    }
+  }
 }
 
 fn Draft.remove_value(edit self, removed: OptionValue) {
+  proved require @is_sound()
+  claim if succeeds { @is_sound() }
+
   id = @options.remove_value(removed.option, removed.value)
   @excluded.forget(id)
-  @retire_where(values => values.has(id))
+  for edit place in @places {
+    if place is some(values) and values.has(id) { place = none }
+  }
+
+  proof removed_value_keeps_combinations(old @options, @options, id)
 }
 
 fn Draft.merge_values(edit self, merged: MergeValues) {
+  proved require @is_sound()
+  claim if succeeds { @is_sound() }
+  claim @places.size == old @places.size
+  claim if all_placed(old @places) { all_placed(@places) }
+
   source = @options.id_of(merged.option, merged.value)
   target = @options.id_of(merged.option, merged.into)
   if source == target { fail Problem.merge_into_itself(merged.value) }
 
   @excluded.merge([source, target], target, @options.labels())
   _ = @options.remove_value(merged.option, merged.value)
-  for edit place in @places {
-    if place is some(values) and values.has(source) {
-      place = union(values.filter(id => id != source), [target])
+  proof meanings_differ(old @options)
+  proof removed_value_keeps_combinations(old @options, @options, source)
+  prove @excluded.fit(@options)
+  for at in 0..@places.size {
+    invariant @places.size == old @places.size
+    invariant every i in at..@places.size { @places[i] == (old @places)[i] }
+    invariant every i in 0..at {
+      (@places[i] is none) == ((old @places)[i] is none)
+        and if @places[i] is some(values) { @excluded.allow(@options, values) }
     }
+
+    values = @places[at] else continue
+    spec before = values
+    if values.has(source) {
+      @places[at] = union(values.filter(id => id != source), [target])
+    }
+
+    spec moved = @places[at] else before
+    prove is_replaced(moved, before, source, target)
+    proof merge_keeps_place(old self, self, source, target, before, moved)
   }
 }
 
 // The variants retire at once. Otherwise a later merge could put an excluded one back on sale
 // under another value's name.
 fn Draft.exclude(edit self, rules: Rules) {
+  proved require @is_sound()
+  claim if succeeds { @is_sound() }
+
   added = rules.combinations.map(choices => @options.combination_of(choices))
-  for rule in added { @excluded.add(rule) }
+  for at, rule in added {
+    invariant every other: Combination {
+      @excluded.rules.has(other) == ((old @excluded).rules.has(other) or added[..at].has(other))
+    }
+
+    @excluded.add(rule)
+  }
+
+  prove @excluded.fit(@options)
   index = RuleIndex.of(added)
-  @retire_where(values => index.excludes(values))
+  for at in 0..@places.size {
+    invariant @places.size == old @places.size
+    invariant every i in at..@places.size { @places[i] == (old @places)[i] }
+    invariant every i in 0..at {
+      @places[i]
+        == if (old @places)[i] is some(values) and any rule in added { covers(rule, values) } {
+          none
+        } else {
+          (old @places)[i]
+        }
+    }
+
+    if @places[at] is some(values) and index.excludes(values) { @places[at] = none }
+  }
 }
 
 fn Draft.allow(edit self, rules: Rules) {
+  proved require @is_sound()
+  claim if succeeds { @is_sound() }
+
   lifted = rules.combinations.map(choices => @options.combination_of(choices))
   if not @excluded.lift(lifted) { fail Problem.not_excluded }
-}
-
-fn Draft.retire_where(edit self, is_gone: fn(Combination) -> Bool) {
-  for edit place in @places {
-    if place is some(values) and is_gone(values) { place = none }
-  }
 }

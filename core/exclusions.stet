@@ -44,25 +44,149 @@ pub fn Exclusions.forget(edit self, value: ValueId) { @rules.retain(rule => not 
 // because the option is removed. A combination stays excluded only if it was excluded for every one
 // of them, so no variant is lost to another value's rule, and none appears.
 pub fn Exclusions.merge(edit self, values: [ValueId], merged: ValueId?, labels: Labels) {
+  spec options = labels.options
+  proved require @fit(options) and are_alternatives(values, options)
+  proved require merged is none or any id in values { id == merged }
+  claim every rule in @rules { is_merged(rule, old self, values, merged, options) }
+
+  common = @common_rests(values, labels)
+  gone = Set.of(values)
+  @rules.retain(rule => not rule.any(id => gone.has(id)))
+  for rest in common {
+    invariant every rule in @rules { is_merged(rule, old self, values, merged, options) }
+
+    rule = if merged is some(id) { union(rest, [id]) } else { rest }
+    prove is_rest(rest, values[0], options) and every id in rest { not values.has(id) }
+    prove every id: ValueId { rule.has(id) == (id == merged or rest.has(id)) }
+    prove options.is_combination(rule)
+    prove is_pooled(rule, old self, values, merged)
+    @rules.add(rule)
+  }
+}
+
+// Returns combinations of the other options that are excluded along with each of the `values`.
+fn Exclusions.common_rests(self, values: [ValueId], labels: Labels) -> List<Combination> {
+  spec options = labels.options
+  proved require @fit(options) and are_alternatives(values, options)
+  claim every rest in result {
+    is_rest(rest, values[0], options) and every value in values { @excludes_with(rest, value) }
+  }
+
   var rests_by_value = Map.of(values, value => (value, List<Combination>()))
   for rule in @rules {
+    invariant every id: ValueId { rests_by_value.has(id) == values.has(id) }
+    invariant every value, rests in rests_by_value {
+      every rest in rests {
+        is_rest(rest, values[0], options) and @excludes_with(rest, value)
+      }
+    }
+
     value = rule.first_where(id => rests_by_value.has(id)) else continue
     rests_by_value[value].push(rule.filter(id => id != value))
   }
 
   var common: List<Combination> = [[]]  // The empty rule excludes everything.
-  for _, rests in rests_by_value { common = intersect(common, rests, labels) }
+  for value, rests in rests_by_value {
+    invariant every rest in common {
+      is_rest(rest, values[0], options)
+        and every done in values { _rest.has(done) or @excludes_with(rest, done) }
+    }
 
-  @rules.retain(rule => not rule.any(id => rests_by_value.has(id)))
-  for rest in common {
-    @rules.add(if merged is some(id) { union(rest, [id]) } else { rest })
+    both = intersect(common, rests, labels)
+    prove every rest in both {
+      every a in common {
+        every b in rests {
+          if is_union(rest, a, b) and agree(a, b, options) { is_rest(rest, values[0], options) }
+        }
+      }
+    } by {
+      rests_join(rest, a, b, values[0], options)
+    }
+
+    prove every rest in both { is_rest(rest, values[0], options) }
+    common = both
+  }
+
+  common
+}
+
+proof fn rests_join(both: [ValueId], a: [ValueId], b: [ValueId], value: ValueId, options: Options) {
+  require is_union(both, a, b),
+    agree(a, b, options),
+    is_rest(a, value, options),
+    is_rest(b, value, options)
+  claim is_rest(both, value, options)
+
+  prove every id in both { a.has(id) or b.has(id) }
+}
+
+// It's an old rule that has none of the `values`, or one that's pooled from the others.
+pub spec fn is_merged(
+  rule: [ValueId],
+  before: Exclusions,
+  values: [ValueId],
+  merged: ValueId?,
+  options: Options,
+) -> Bool {
+  options.is_combination(rule)
+    and (every id in rule { id == merged or not values.has(id) })
+    and (((any own in before.rules { own == rule }) and every id in rule { not values.has(id) })
+      or is_pooled(rule, before, values, merged))
+}
+
+// They're one or more values of one option.
+pub spec fn are_alternatives(values: [ValueId], options: Options) -> Bool {
+  values.size > 0
+    and options.meaning_of(values[0]) is not none
+    and every id in values { options.option_of(id) == options.option_of(values[0]) }
+}
+
+// It's a combination that leaves out this value's option.
+spec fn is_rest(rest: [ValueId], value: ValueId, options: Options) -> Bool {
+  options.is_combination(rest)
+    and every id in rest { options.option_of(id) != options.option_of(value) }
+}
+
+spec fn Exclusions.excludes_with(self, rest: [ValueId], value: ValueId) -> Bool {
+  any rule in @rules {
+    every id in rule { id == value or rest.has(id) }
+  }
+}
+
+// The rule excludes only what was excluded for each of the values.
+pub spec fn is_pooled(
+  rule: [ValueId],
+  before: Exclusions,
+  values: [ValueId],
+  merged: ValueId?,
+) -> Bool {
+  (merged is none or any id in rule { id == merged }) and every value in values {
+    any own in before.rules {
+      every id in own { id == value or (id != merged and rule.has(id)) }
+    }
   }
 }
 
 // Returns rules for what both lists exclude, of which none is covered by another.
 fn intersect(first: [Combination], second: [Combination], labels: Labels) -> List<Combination> {
+  claim every rule in result {
+    any a in first {
+      any b in second { is_union(rule, a, b) and agree(a, b, labels.options) }
+    }
+  }
+
   index = RuleIndex.of(second)
-  var both = first.flat_map(a => index.overlapping(a, labels).map(b => union(a, b)))
+  var both = List<Combination>()
+  for a in first {
+    invariant every rule in both { is_joined(rule, first, second, labels.options) }
+
+    for b in index.overlapping(a, labels) {
+      invariant every rule in both { is_joined(rule, first, second, labels.options) }
+
+      both.push(union(a, b))
+    }
+  }
+
   both.sort_by(rule => rule.size)
 
   var needed = RuleIndex.of([])
@@ -75,9 +199,30 @@ fn intersect(first: [Combination], second: [Combination], labels: Labels) -> Lis
   both
 }
 
+spec fn is_joined(
+  rule: [ValueId],
+  first: [Combination],
+  second: [Combination],
+  options: Options,
+) -> Bool {
+  any a in first {
+    any b in second { is_union(rule, a, b) and agree(a, b, options) }
+  }
+}
+
+// Where both name an option, they have the same value of it.
+spec fn agree(a: [ValueId], b: [ValueId], options: Options) -> Bool {
+  every x in a {
+    every y in b { x == y or options.option_of(x) != options.option_of(y) }
+  }
+}
+
+pub spec fn is_union(both: [ValueId], a: [ValueId], b: [ValueId]) -> Bool {
+  is_ascending(both) and every id: ValueId { both.has(id) == (a.has(id) or b.has(id)) }
+}
+
 pub fn union(a: [ValueId], b: [ValueId]) -> Combination {
-  claim is_ascending(result)
-  claim every id: ValueId { result.has(id) == (a.has(id) or b.has(id)) }
+  claim is_union(result, a, b)
 
   var ids = copy a
   ids.extend(b)
@@ -398,10 +543,21 @@ spec fn RuleIndex.has_extensions(
 
 // Returns the rules that agree with this one on every option that both name.
 fn RuleIndex.overlapping(self, rule: Combination, labels: Labels) -> List<Combination> {
+  claim every other in result { @has(other) and agree(rule, other, labels.options) }
+
   var found = List<Combination>(), pending: List<Size> = [0]
   while pending.pop() is some(at) {
+    invariant every other in found { @has(other) and agree(rule, other, labels.options) }
+    invariant every next in pending {
+      next < @paths.size and agree(rule, @paths[next], labels.options)
+    }
+
     if @nodes[at].rule is some(other) { found.push(other) }
     for id, child in @nodes[at].children {
+      invariant every next in pending {
+        next < @paths.size and agree(rule, @paths[next], labels.options)
+      }
+
       if rule.all(own => own == id or not labels.same_option(own, id)) { pending.push(child) }
     }
   }

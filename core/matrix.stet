@@ -38,6 +38,8 @@ pub data Plan { after: Matrix, retired: List<Retired>, unresolved: List<VariantI
 
 // A product without options has one variant.
 pub fn Matrix.new() -> Matrix {
+  claim result.variants == [Variant { id: 1, values: [], stock: 0 }]
+
   Matrix { variants: [Variant { id: 1, values: [], stock: 0 }], next_id: 2 }
 }
 
@@ -104,6 +106,17 @@ pub fn Matrix.plan(
     every variant in result.after.variants {
       variant.id >= @next_id or has_moved(@variants, places, variant)
     }
+  }
+
+  // Each valid combination has a variant, and no new variant has any other.
+  claim if succeeds {
+    every values in valid {
+      any variant in result.after.variants { variant.values == values }
+    }
+  }
+
+  claim if succeeds {
+    every variant in result.after.variants { variant.id < @next_id or valid.has(variant.values) }
   }
 
   // A variant that has a place to itself keeps its identifier.
@@ -404,11 +417,25 @@ fn Matrix.fill(edit self, valid: [Combination]) {
   spec size = old @variants.size
 
   claim @next_id >= old @next_id and @variants.size >= size and @variants[..size] == old @variants
-  claim every added in @variants[size..] { added.id >= old @next_id and added.stock == 0 }
+  claim every added in @variants[size..] {
+    added.id >= old @next_id and added.stock == 0 and valid.has(added.values)
+  }
+
+  claim if succeeds {
+    every values in valid {
+      any variant in @variants { variant.values == values }
+    }
+  }
+
   claim total_stock(@variants) == total_stock(old @variants)
 
   var taken = Set.of(@variants.map(variant => variant.values))
-  for values in valid {
+  for at, values in valid {
+    invariant every held in taken {
+      any variant in @variants { variant.values == held }
+    }
+
+    invariant every done in valid[..at] { taken.has(done) }
     invariant every variant in @variants { variant.id < @next_id and taken.has(variant.values) }
 
     if not taken.add(values) { continue }

@@ -411,18 +411,15 @@ pub fn Options.reorder_values(edit self, option: Str, names: [Text]) {
 }
 
 // Turns values back into names. Make one for a whole job, since it has every value.
-pub type Labels { places: Map<ValueId, (Size, Choice)> }
-
-pub spec fn Labels.are_of(self, options: Options) -> Bool {
-  every id, (at, choice) in @places {
-    at < options.list.size
-      and options.list[at].has(id)
-      and options.meaning_of(id) == meaning(choice.option, choice.value)
+pub type Labels { places: Map<ValueId, (Size, Choice)>, pub readonly options: ProofOnly<Options> }
+  claim every id, (at, choice) in @places {
+    at < @options.list.size
+      and @options.list[at].has(id)
+      and @options.meaning_of(id) == meaning(choice.option, choice.value)
   }
-}
 
 pub fn Options.labels(self) -> Labels {
-  claim result.are_of(self)
+  claim identical(result.options, self)
 
   var places = Map<ValueId, (Size, Choice)>()
   for at, option in @list {
@@ -431,22 +428,18 @@ pub fn Options.labels(self) -> Labels {
     }
   }
 
-  Labels { places }
+  Labels { places, options: proof_only(self) }
 }
 
 pub fn Labels.same_option(self, a: ValueId, b: ValueId) -> Bool {
-  claim every options: Options {
-    if @are_of(options) { result == (options.option_of(a) == options.option_of(b)) }
-  }
+  claim result == (@options.option_of(a) == @options.option_of(b))
 
   @places[a].0 == @places[b].0
 }
 
 // Returns the choices in the order that their options are displayed.
 pub fn Labels.choices(self, ids: [ValueId]) -> List<Choice> {
-  claim every options: Options {
-    if @are_of(options) { options.spells(result, ids) }
-  }
+  claim @options.spells(result, ids)
 
   ids.sorted_by(id => @places[id].0).map(id => @places[id].1)
 }

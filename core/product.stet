@@ -8,7 +8,7 @@ import ./matrix {
   Matrix, Plan, Resolution, Stock, VariantId, collapse_by_consent, follows, has_stock_from,
   has_unchanged_stock, total_stock,
 }
-import ./options { Options }
+import ./options { Combination, Options }
 import ./problem { Problem }
 import ./report { Report }
 
@@ -17,6 +17,15 @@ pub type Product {
   pub readonly excluded: Exclusions,
   pub readonly matrix: Matrix,
 }
+  claim @excluded.fit(@options)
+
+  // There's a variant for every combination that isn't excluded, and for no other.
+  claim every variant in @matrix.variants { @excluded.allow(@options, variant.values) }
+  claim every values: Combination {
+    if @excluded.allow(@options, values) {
+      any variant in @matrix.variants { variant.values == values }
+    }
+  }
 
 // The edits are made in order, and collisions are judged once, after the last.
 pub data Change is Json { edits: List<Edit> = [], resolutions: List<Resolution> = [] }
@@ -34,8 +43,11 @@ pub fn Product.restore(
   take excluded: Exclusions,
   take matrix: Matrix,
 ) -> Product {
+  proved require excluded.fit(options)
   claim if succeeds {
-    identical(result.options, options) and result.matrix == matrix
+    identical(result.options, options)
+      and identical(result.excluded, excluded)
+      and result.matrix == matrix
   }
 
   valid = Set.of(excluded.valid_combinations(options))
@@ -48,6 +60,7 @@ pub fn Product.restore(
     fail Problem.bad_listing("{valid.size} combinations have only {matrix.variants.size} variants")
   }
 
+  proof pigeonhole(matrix.variants, variant => variant.values, valid.keys())
   Product { options, excluded, matrix }
 }
 
@@ -154,7 +167,10 @@ spec fn latest_level(levels: [StockLevel], id: VariantId, otherwise: Int) -> Int
 }
 
 fn Product.draft(self, edits: [Edit]) -> Draft {
-  claim if succeeds { result.places.size == @matrix.variants.size }
+  claim if succeeds {
+    result.is_sound() and result.places.size == @matrix.variants.size
+  }
+
   claim if succeeds and every step in edits { is_cosmetic(step) } {
     every at, variant in @matrix.variants { result.places[at] == variant.values }
   }
@@ -165,7 +181,12 @@ fn Product.draft(self, edits: [Edit]) -> Draft {
 
   places = @matrix.variants.map(variant => some(variant.values))
   var draft = Draft { options: @options, excluded: @excluded, places }
-  for step in edits { draft.apply(step, @matrix) }
+  for step in edits {
+    invariant draft.is_sound()
+
+    draft.apply(step, @matrix)
+  }
+
   draft
 }
 
