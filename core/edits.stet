@@ -1,11 +1,12 @@
 // A seller's edits, and where they take each of the existing variants.
 
-part proofs/edits
+part proofs/drafts, proofs/places, proofs/moves
 
 import ./exclusions { Exclusions, RuleIndex, are_alternatives, covers, is_merged, is_union, union }
-import ./matrix { Matrix, VariantId }
+import ./goods { Goods, after_edit, are_goods, first_value, has, has_all, is_place_of, replaced }
+import ./matrix { Matrix, Variant, VariantId }
 import ./options {
-  Choice, Combination, Meaning, NameKey, Options, ValueId, is_ascending, key_of, meaning,
+  Choice, Combination, Labels, Meaning, NameKey, Options, ValueId, is_ascending, key_of, meaning,
   meanings_differ,
 }
 import ./problem { Problem }
@@ -57,22 +58,55 @@ pub spec fn all_placed(places: [Combination?]) -> Bool {
 
 // The rules are about values that exist, and each variant is at a combination that they allow.
 pub spec fn Draft.is_sound(self) -> Bool {
-  @excluded.fit(@options) and every place in @places {
-    if place is some(values) { @excluded.allow(@options, values) }
+  @excluded.fit(@options) and every place in @places { @allows(place) }
+}
+
+pub spec fn Draft.allows(self, place: Combination?) -> Bool {
+  values = place else return true
+  @excluded.allow(@options, values)
+}
+
+// The edit has taken each variant where core/goods.stet says that it should.
+pub spec fn Draft.has_moved(self, before: Draft, step: Edit, variants: [Variant]) -> Bool {
+  @places.size == before.places.size and every at in 0..min(@places.size, variants.size) {
+    is_moved(before.options, before.places[at], @options, @places[at], variants[at].id, step)
+  }
+}
+
+// The same, for an edit that treats every identifier alike.
+spec fn Draft.has_moved_all(self, before: Draft, step: Edit) -> Bool {
+  @places.size == before.places.size and every at, place in before.places {
+    every id: VariantId {
+      is_moved(before.options, place, @options, @places[at], id, step)
+    }
+  }
+}
+
+pub spec fn is_moved(
+  before: Options,
+  from: Combination?,
+  after: Options,
+  to: Combination?,
+  id: VariantId,
+  step: Edit,
+) -> Bool {
+  values = from else return to is none
+  every goods: Goods {
+    if are_goods(before, values, goods) { is_place_of(after, to, after_edit(goods, id, step)) }
   }
 }
 
 // `matrix` is the one that the draft started from. A draft is no use after a failure.
 pub fn Draft.apply(edit self, step: Edit, matrix: Matrix) {
   proved require @is_sound()
-  claim if succeeds { @is_sound() }
+  claim if succeeds { @is_sound() and @has_moved(old self, step, matrix.variants) }
   claim @places.size == old @places.size
   claim if is_cosmetic(step) { @places == old @places }
   claim if not is_withdrawal(step) and all_placed(old @places) { all_placed(@places) }
 
   match step {
     :add_option(added) => @add_option(added, matrix)
-    :remove_option(removed) => @remove_option(removed.option)
+    :remove_option(removed) => @remove_option(removed)
     :rename_option(renamed) => @options.rename(renamed.option, renamed.to)
     :reorder_options(reordered) => @options.reorder(reordered.order)
     :add_value(added) => @options.add_value(added.option, added.value)
@@ -88,82 +122,103 @@ pub fn Draft.apply(edit self, step: Edit, matrix: Matrix) {
     prove has_same_shape(old @options, @options)
     same_shape_is_sound(old self, self)
   }
+
+  prove if step is :rename_option(_) | :rename_value(_) { @has_moved_all(old self, step) } by {
+    if step is :rename_option(renamed) { option_renamed(old self, self, renamed) }
+    if step is :rename_value(renamed) { value_renamed(old self, self, renamed) }
+  }
 }
 
 fn Draft.add_option(edit self, added: AddOption, matrix: Matrix) {
   proved require @is_sound()
-  claim if succeeds { @is_sound() }
-  claim @places.size == old @places.size
-  claim if all_placed(old @places) { all_placed(@places) }
+  claim if succeeds {
+    @is_sound() and @has_moved(old self, :add_option(added), matrix.variants)
+  }
+
+  claim @places.size == old @places.size and if all_placed(old @places) { all_placed(@places) }
 
   @options.add(added.option, added.values)
-  usual = @options.id_of(added.option, added.existing)
+  ids = @first_values(added, matrix)
+  for at in 0..@places.size {
+    invariant @places.size == ids.size and @places[at..] == (old @places)[at..]
+    invariant every i in 0..at { is_extended((old @places)[i], @places[i], ids[i]) }
 
+    if @places[at] is some(values) { @places[at] = union(values, [ids[at]]) }
+  }
+
+  proof option_added(old self, self, added, ids, matrix.variants)
+}
+
+// Returns the value of a new option that each variant gets.
+fn Draft.first_values(self, added: AddOption, matrix: Matrix) -> List<ValueId> {
+  claim if succeeds {
+    result.size == @places.size and are_first_values(result, @options, added, matrix.variants)
+  }
+
+  usual = @options.id_of(added.option, added.existing)
   var exceptions = Map<Size, ValueId>()
-  for Exception { variant, value } in added.exceptions {
+  for done, Exception { variant, value } in added.exceptions {
     invariant every _, id in exceptions { @options.option_of(id) == key_of(added.option) }
+    invariant every at, own in matrix.variants {
+      exceptions.has(at) == added.exceptions[..done].any(earlier => earlier.variant == own.id)
+    }
+
+    invariant every at, own in matrix.variants {
+      every earlier in added.exceptions[..done] {
+        if earlier.variant == own.id and exceptions.get(at) is some(id) {
+          @options.meaning_of(id) == meaning(added.option, earlier.value)
+        }
+      }
+    }
 
     at = matrix.position(variant)
     if exceptions.has(at) { fail Problem.repeated_variant(variant) }
     exceptions[at] = @options.id_of(added.option, value)
   }
 
-  prove has_new_option(old @options, @options, key_of(added.option))
-  proof new_option_keeps_rules(old @options, @options, key_of(added.option), @excluded)
-  for at in 0..@places.size {
-    invariant @places.size == old @places.size
-    invariant every i in at..@places.size { @places[i] == (old @places)[i] }
-    invariant every i in 0..at {
-      (@places[i] is none) == ((old @places)[i] is none)
-        and if @places[i] is some(values) { @excluded.allow(@options, values) }
-    }
-
-    values = @places[at] else continue
-    id = exceptions.get(at) else usual
-    longer = union(values, [id])
-    proof new_option_keeps_place(
-      old @options,
-      @options,
-      key_of(added.option),
-      @excluded,
-      values,
-      id,
-      longer,
-    )
-    @places[at] = longer
-  }
+  List.filled_by(@places.size, at => exceptions.get(at) else usual)
 }
 
-fn Draft.remove_option(edit self, name: Str) {
+fn Draft.remove_option(edit self, removed: RemoveOption) {
   proved require @is_sound()
-  claim if succeeds { @is_sound() }
+  claim if succeeds {
+    @is_sound() and @has_moved_all(old self, :remove_option(removed))
+  }
 
   labels = @options.labels()
-  ids = @options.remove(name).values.map(value => value.id)
+  ids = @options.remove(removed.option).values.map(value => value.id)
   prove every id: ValueId {
-    ids.has(id) == ((old @options).option_of(id) == key_of(name))
+    ids.has(id) == ((old @options).option_of(id) == key_of(removed.option))
   }
 
   prove ids.has(ids[0])
   @excluded.merge(ids, none, labels)
-  @places = @places.map(
-    place => place.map(values => values.filter(id => not labels.same_option(id, ids[0])))
-  )
+  for at in 0..@places.size {
+    invariant @places.size == old @places.size and @places[at..] == (old @places)[at..]
+    invariant every i in 0..at { is_shortened((old @places)[i], @places[i], ids) }
 
-  prove every at, place in old @places {
-    if place is not none and @places[at] is some(shorter) { @excluded.allow(@options, shorter) }
-  } by {
-    if place is some(values) and @places[at] is some(shorter) {
-      prove is_ascending(shorter)
-      prove every id: ValueId { shorter.has(id) == (values.has(id) and not ids.has(id)) }
-      removed_option_keeps_place(old self, self, key_of(name), ids, values, shorter)
-    }
+    if @places[at] is some(values) { @places[at] = without_option(values, ids[0], labels) }
   }
+
+  proof option_removed(old self, self, removed, ids)
+}
+
+// Drops the value that's of the same option as `other`.
+fn without_option(values: Combination, other: ValueId, labels: Labels) -> Combination {
+  claim if is_ascending(values) { is_ascending(result) }
+  claim every id: ValueId {
+    result.has(id)
+      == (values.has(id) and labels.options.option_of(id) != labels.options.option_of(other))
+  }
+
+  values.filter(id => not labels.same_option(id, other))
 }
 
 fn Draft.remove_value(edit self, removed: OptionValue) {
   proved require @is_sound()
-  claim if succeeds { @is_sound() }
+  claim if succeeds {
+    @is_sound() and @has_moved_all(old self, :remove_value(removed))
+  }
 
   id = @options.remove_value(removed.option, removed.value)
   @excluded.forget(id)
@@ -171,14 +226,16 @@ fn Draft.remove_value(edit self, removed: OptionValue) {
     if place is some(values) and values.has(id) { place = none }
   }
 
-  proof removed_value_keeps_combinations(old @options, @options, id)
+  proof value_removed(old self, self, removed, id)
 }
 
 fn Draft.merge_values(edit self, merged: MergeValues) {
   proved require @is_sound()
-  claim if succeeds { @is_sound() }
-  claim @places.size == old @places.size
-  claim if all_placed(old @places) { all_placed(@places) }
+  claim if succeeds {
+    @is_sound() and @has_moved_all(old self, :merge_values(merged))
+  }
+
+  claim @places.size == old @places.size and if all_placed(old @places) { all_placed(@places) }
 
   source = @options.id_of(merged.option, merged.value)
   target = @options.id_of(merged.option, merged.into)
@@ -186,34 +243,24 @@ fn Draft.merge_values(edit self, merged: MergeValues) {
 
   @excluded.merge([source, target], target, @options.labels())
   _ = @options.remove_value(merged.option, merged.value)
-  proof meanings_differ(old @options)
-  proof removed_value_keeps_combinations(old @options, @options, source)
-  prove @excluded.fit(@options)
   for at in 0..@places.size {
-    invariant @places.size == old @places.size
-    invariant every i in at..@places.size { @places[i] == (old @places)[i] }
-    invariant every i in 0..at {
-      (@places[i] is none) == ((old @places)[i] is none)
-        and if @places[i] is some(values) { @excluded.allow(@options, values) }
-    }
+    invariant @places.size == old @places.size and @places[at..] == (old @places)[at..]
+    invariant every i in 0..at { is_redirected((old @places)[i], @places[i], source, target) }
 
-    values = @places[at] else continue
-    spec before = values
-    if values.has(source) {
+    if @places[at] is some(values) and values.has(source) {
       @places[at] = union(values.filter(id => id != source), [target])
     }
-
-    spec moved = @places[at] else before
-    prove is_replaced(moved, before, source, target)
-    proof merge_keeps_place(old self, self, source, target, before, moved)
   }
+
+  proof meanings_differ(old @options)
+  proof values_merged(old self, self, merged, source, target)
 }
 
 // The variants retire at once. Otherwise a later merge could put an excluded one back on sale
 // under another value's name.
 fn Draft.exclude(edit self, rules: Rules) {
   proved require @is_sound()
-  claim if succeeds { @is_sound() }
+  claim if succeeds { @is_sound() and @has_moved_all(old self, :exclude(rules)) }
 
   added = rules.combinations.map(choices => @options.combination_of(choices))
   for at, rule in added {
@@ -224,22 +271,15 @@ fn Draft.exclude(edit self, rules: Rules) {
     @excluded.add(rule)
   }
 
-  prove @excluded.fit(@options)
   index = RuleIndex.of(added)
   for at in 0..@places.size {
-    invariant @places.size == old @places.size
-    invariant every i in at..@places.size { @places[i] == (old @places)[i] }
-    invariant every i in 0..at {
-      @places[i]
-        == if (old @places)[i] is some(values) and any rule in added { covers(rule, values) } {
-          none
-        } else {
-          (old @places)[i]
-        }
-    }
+    invariant @places.size == old @places.size and @places[at..] == (old @places)[at..]
+    invariant every i in 0..at { @places[i] == unless_covered((old @places)[i], added) }
 
     if @places[at] is some(values) and index.excludes(values) { @places[at] = none }
   }
+
+  proof rules_added(old self, self, rules, added)
 }
 
 fn Draft.allow(edit self, rules: Rules) {

@@ -21,7 +21,20 @@ pub data Value { id: ValueId, name: Text }
 // What a name is compared by. Names that have the same key are the same name.
 pub type NameKey = Text
 
-pub fn key_of(name: Str) -> NameKey { unicode.name_key(unicode.trim(name)) }
+fn key_for(name: Str) -> NameKey {
+  claim result == key_of(name)
+
+  unicode.name_key(unicode.trim(name))
+}
+
+// The same for claims, which need a key for every text, even one that's too long to fit in memory.
+pub spec fn key_of(name: Str) -> NameKey {
+  opaque
+  if name.size > Size.max_items() { "" } else { folded(unicode.trim(name)) else "" }
+}
+
+// To a proof, this is none if the call doesn't return.
+fn folded(name: Str) -> NameKey? { unicode.name_key(name) }
 
 // A Choice as the seller means it, however it's spelled.
 pub data Meaning { option: NameKey, value: NameKey }
@@ -107,7 +120,7 @@ fn tidied(name: Str) -> Text {
 }
 
 pub fn Option.id_of(self, name: Str) -> ValueId {
-  @ids_by_key.get(key_of(name)) else fail Problem.unknown_value(@name, name)
+  @ids_by_key.get(key_for(name)) else fail Problem.unknown_value(@name, name)
 }
 
 pub fn Option.has(self, id: ValueId) -> Bool { @values.any(value => value.id == id) }
@@ -119,7 +132,7 @@ fn Option.add(edit self, id: ValueId, name: Str) {
     == if succeeds { old @values + [Value { id, name: tidied(name) }] } else { old @values }
 
   value = Value { id, name: tidied(name) }
-  key = key_of(name)
+  key = key_for(name)
   if @ids_by_key.has(key) { fail Problem.duplicate_name(name) }
 
   @values.push(value)
@@ -150,7 +163,7 @@ fn Option.rename(edit self, name: Str, new_name: Str) {
 
   id = @id_of(name)
   shown = tidied(new_name)
-  key = key_of(new_name)
+  key = key_for(new_name)
   if @ids_by_key.get(key) is some(owner) and owner != id { fail Problem.duplicate_name(new_name) }
 
   at = @values.find_where(value => value.id == id) else panic("each key is a value's")
@@ -213,7 +226,7 @@ pub fn Options.find(self, name: Str) -> Size {
 
   claim succeeds == @has_option(key_of(name))
 
-  key = key_of(name)
+  key = key_for(name)
   at = @list.find_where(option => option.key == key) else fail Problem.unknown_option(name)
   prove @option_of(@list[at].values[0].id) == key
   at
@@ -302,7 +315,7 @@ pub fn Options.add(edit self, name: Str, values: [Text]) {
     }
   }
 
-  var option = Option { name: tidied(name), key: key_of(name) }
+  var option = Option { name: tidied(name), key: key_for(name) }
   if @list.any(other => other.key == option.key) { fail Problem.duplicate_name(name) }
   if values.is_empty() { fail Problem.last_value(name) }
 
@@ -343,7 +356,7 @@ pub fn Options.rename(edit self, name: Str, new_name: Str) {
 
   at = @find(name)
   shown = tidied(new_name)
-  key = key_of(new_name)
+  key = key_for(new_name)
   if key != @list[at].key and @list.any(option => option.key == key) {
     fail Problem.duplicate_name(new_name)
   }

@@ -4,9 +4,10 @@
 import json { Json }
 import ./edits { Draft, Edit, all_placed, is_cosmetic, is_withdrawal }
 import ./exclusions { Exclusions }
+import ./goods { Goods, after_edits, are_goods, goods_of, is_place_of, places_are_goods }
 import ./matrix {
-  Matrix, Plan, Resolution, Stock, VariantId, collapse_by_consent, follows, has_stock_from,
-  has_unchanged_stock, total_stock,
+  Matrix, Plan, Resolution, Stock, Variant, VariantId, may_become, collapse_by_consent, follows,
+  has_stock_from, has_unchanged_stock, total_stock,
 }
 import ./options { Combination, Options }
 import ./problem { Problem }
@@ -69,7 +70,64 @@ pub fn Product.preview(self, change: Change) -> Report {
   @report(draft, @plan(draft, change.resolutions))
 }
 
+// What the edits make of one of this product's variants, or none if they withdraw it.
+pub spec fn Product.goods_after(self, variant: Variant, edits: [Edit]) -> Goods? {
+  after_edits(goods_of(@options, variant.values), variant.id, edits)
+}
+
+pub spec fn Product.collide(self, a: Variant, b: Variant, edits: [Edit]) -> Bool {
+  a.id != b.id
+    and @goods_after(a, edits) is not none
+    and @goods_after(a, edits) == @goods_after(b, edits)
+}
+
 pub fn Product.apply(self, change: Change) -> Applied {
+  // An identifier is never put on other goods, whatever edits the change has.
+  claim if succeeds {
+    every before in @matrix.variants {
+      every after in result.product.matrix.variants {
+        if after.id == before.id {
+          is_place_of(result.product.options, after.values, @goods_after(before, change.edits))
+        }
+      }
+    }
+  }
+
+  // A variant keeps its identifier, unless it's withdrawn or another becomes the same goods.
+  claim if succeeds {
+    every before in @matrix.variants {
+      if @goods_after(before, change.edits) is not none
+          and every other in @matrix.variants { not @collide(before, other, change.edits) } {
+        any after in result.product.matrix.variants { after.id == before.id }
+      }
+    }
+  }
+
+  // Otherwise it goes only to an existing variant with those goods, and if it has stock, only by a
+  // resolution that names them both.
+  claim if succeeds {
+    every before in @matrix.variants {
+      if @goods_after(before, change.edits) is some(goods) {
+        any kept in result.product.matrix.variants {
+          are_goods(result.product.options, kept.values, goods)
+            and kept.id < @matrix.next_id
+            and may_become(before, kept.id, change.resolutions)
+        }
+      }
+    }
+  }
+
+  // Two stocked variants never become the same goods without the seller's word.
+  claim if succeeds {
+    every a in @matrix.variants {
+      every b in @matrix.variants {
+        if a.stock > 0 and b.stock > 0 and @collide(a, b, change.edits) {
+          any word in change.resolutions { word.variant == a.id or word.variant == b.id }
+        }
+      }
+    }
+  }
+
   // Renaming and reordering leave each identifier on the same values.
   claim if succeeds and every step in change.edits { is_cosmetic(step) } {
     every before in @matrix.variants {
@@ -117,6 +175,19 @@ pub fn Product.apply(self, change: Change) -> Applied {
   draft = @draft(change.edits)
   plan = @plan(draft, change.resolutions)
   if not plan.unresolved.is_empty() { fail Problem.collision(plan.unresolved) }
+  prove every i, a in @matrix.variants {
+    every j, b in @matrix.variants {
+      @collide(a, b, change.edits)
+        == (i != j and draft.places[i] is not none and draft.places[i] == draft.places[j])
+    }
+  } by {
+    if draft.places[i] is some(first)
+        and draft.places[j] is some(second)
+        and @goods_after(a, change.edits) is some(a_goods)
+        and @goods_after(b, change.edits) is some(b_goods) {
+      places_are_goods(draft.options, first, second, a_goods, b_goods)
+    }
+  }
 
   report = @report(draft, plan)
   product = Product { options: draft.options, excluded: draft.excluded, matrix: plan.after }
@@ -181,8 +252,11 @@ fn Product.draft(self, edits: [Edit]) -> Draft {
 
   places = @matrix.variants.map(variant => some(variant.values))
   var draft = Draft { options: @options, excluded: @excluded, places }
-  for step in edits {
-    invariant draft.is_sound()
+  for done, step in edits {
+    invariant draft.is_sound() and draft.places.size == @matrix.variants.size
+    invariant every at, variant in @matrix.variants {
+      is_place_of(draft.options, draft.places[at], @goods_after(variant, edits[..done]))
+    }
 
     draft.apply(step, @matrix)
   }
