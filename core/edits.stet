@@ -28,6 +28,10 @@ pub spec fn is_cosmetic(step: Edit) -> Bool {
   step is :rename_option(_) | :rename_value(_) | :reorder_options(_) | :reorder_values(_)
 }
 
+pub spec fn keeps_exclusions(step: Edit) -> Bool {
+  is_cosmetic(step) or step is :add_option(_) | :add_value(_)
+}
+
 pub spec fn is_withdrawal(step: Edit) -> Bool { step is :remove_value(_) | :exclude(_) }
 
 // The variants that are already on sale get the value `existing`, apart from the `exceptions`.
@@ -102,6 +106,14 @@ pub fn Draft.apply(edit self, step: Edit, matrix: Matrix) {
   claim if succeeds { @is_sound() and @has_moved(old self, step, matrix.variants) }
   claim @places.size == old @places.size
   claim if is_cosmetic(step) { @places == old @places }
+  claim if succeeds and is_cosmetic(step) {
+    every values: Combination {
+      if @options.is_full(values) { (old @options).is_full(values) }
+    }
+  }
+
+  claim if keeps_exclusions(step) { identical(@excluded, old @excluded) }
+  claim if succeeds and step is :exclude(rules) { @excluded.include(rules.combinations, @options) }
   claim if not is_withdrawal(step) and all_placed(old @places) { all_placed(@places) }
 
   match step {
@@ -121,6 +133,13 @@ pub fn Draft.apply(edit self, step: Edit, matrix: Matrix) {
   prove if is_cosmetic(step) or step is :add_value(_) { @is_sound() } by {
     prove has_same_shape(old @options, @options)
     same_shape_is_sound(old self, self)
+  }
+
+  prove every values: Combination {
+    if is_cosmetic(step) and @options.is_full(values) { (old @options).is_full(values) }
+  } by {
+    prove has_same_shape(old @options, @options)
+    same_shape_goes_back(old @options, @options, values)
   }
 
   prove if step is :rename_option(_) | :rename_value(_) { @has_moved_all(old self, step) } by {
@@ -261,6 +280,7 @@ fn Draft.merge_values(edit self, merged: MergeValues) {
 fn Draft.exclude(edit self, rules: Rules) {
   proved require @is_sound()
   claim if succeeds { @is_sound() and @has_moved_all(old self, :exclude(rules)) }
+  claim if succeeds { @excluded.include(rules.combinations, @options) }
 
   added = rules.combinations.map(choices => @options.combination_of(choices))
   for at, rule in added {

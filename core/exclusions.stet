@@ -3,7 +3,9 @@
 // A rule is a combination that may leave options out, and it excludes every combination that has
 // all of its values. So "blue and 220V" also covers sizes that are added later.
 
-import ./options { Combination, Labels, Option, Options, Value, ValueId, is_ascending, key_of }
+import ./options {
+  Choice, Combination, Labels, Option, Options, Value, ValueId, is_ascending, key_of,
+}
 
 pub type Exclusions { pub readonly rules: Set<Combination> = Set() }
 
@@ -18,6 +20,13 @@ pub spec fn Exclusions.excludes(self, values: [ValueId]) -> Bool {
 // Each rule is a combination of these options' values.
 pub spec fn Exclusions.fit(self, options: Options) -> Bool {
   every rule in @rules { options.is_combination(rule) }
+}
+
+// There's a rule for each of these lists of choices.
+pub spec fn Exclusions.include(self, named: [List<Choice>], options: Options) -> Bool {
+  every choices in named {
+    any rule in @rules { options.spells(choices, rule) }
+  }
 }
 
 // It has one value of each option, and isn't excluded.

@@ -119,6 +119,10 @@ pub fn Matrix.plan(
     every variant in result.after.variants { variant.id < @next_id or valid.has(variant.values) }
   }
 
+  claim if succeeds and every values in valid { places.has(values) } {
+    result.after.next_id == @next_id
+  }
+
   // A variant that has a place to itself keeps its identifier.
   claim if succeeds {
     every at, variant in @variants {
@@ -155,6 +159,12 @@ pub fn Matrix.plan(
   }
 
   claim if succeeds { follows(resolutions, result.after.variants) }
+  claim if succeeds {
+    every word in resolutions {
+      any variant in @variants { variant.id == word.variant }
+    }
+  }
+
   claim if succeeds {
     has_stock_from(result.after.variants, @variants, resolutions)
   }
@@ -224,6 +234,16 @@ pub fn Matrix.plan(
   spec survivors = variants
   var after = Matrix { variants, next_id: @next_id }
   after.fill(valid)
+  prove if every values in valid { places.has(values) } {
+    after.variants.size == survivors.size
+  } by {
+    prove every values in valid {
+      any kept in survivors { kept.values == values }
+    }
+
+    prove after.variants.size == survivors.size or valid.has(after.variants[survivors.size].values)
+  }
+
   prove every kept in survivors { after.variants.has(kept) }
   prove every word in resolutions { word.into < @next_id }
   prove every added in after.variants[survivors.size..] {
@@ -428,6 +448,7 @@ fn Matrix.fill(edit self, valid: [Combination]) {
   }
 
   claim total_stock(@variants) == total_stock(old @variants)
+  claim @next_id - old @next_id <= @variants.size - size
 
   var taken = Set.of(@variants.map(variant => variant.values))
   for at, values in valid {

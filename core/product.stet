@@ -2,7 +2,7 @@
 // that's refused partway leaves nothing behind.
 
 import json { Json }
-import ./edits { Draft, Edit, all_placed, is_cosmetic, is_withdrawal }
+import ./edits { Draft, Edit, all_placed, is_cosmetic, is_withdrawal, keeps_exclusions }
 import ./exclusions { Exclusions }
 import ./goods { Goods, after_edits, are_goods, goods_of, is_place_of, places_are_goods }
 import ./matrix {
@@ -128,13 +128,19 @@ pub fn Product.apply(self, change: Change) -> Applied {
     }
   }
 
-  // Renaming and reordering leave each identifier on the same values.
+  // Renaming and reordering leave each variant as it was, and add none.
   claim if succeeds and every step in change.edits { is_cosmetic(step) } {
-    every before in @matrix.variants {
-      any after in result.product.matrix.variants {
-        after.id == before.id and after.values == before.values
-      }
-    }
+    result.product.matrix.next_id == @matrix.next_id
+      and every before in @matrix.variants { result.product.matrix.variants.has(before) }
+  }
+
+  // Renaming, reordering and adding leave the exclusions alone, and a new one is recorded.
+  claim if succeeds and every step in change.edits { keeps_exclusions(step) } {
+    identical(result.product.excluded, @excluded)
+  }
+
+  claim if succeeds and change.edits.last() is some(:exclude(rules)) {
+    result.product.excluded.include(rules.combinations, result.product.options)
   }
 
   // Two stocked variants are never collapsed into one without a resolution.
@@ -186,6 +192,24 @@ pub fn Product.apply(self, change: Change) -> Applied {
         and @goods_after(a, change.edits) is some(a_goods)
         and @goods_after(b, change.edits) is some(b_goods) {
       places_are_goods(draft.options, first, second, a_goods, b_goods)
+    }
+  }
+
+  prove if every step in change.edits { is_cosmetic(step) } {
+    every before in @matrix.variants { plan.after.variants.has(before) }
+  } by {
+    prove every before in @matrix.variants {
+      any after in plan.after.variants { after.id == before.id and after.values == before.values }
+    }
+
+    prove every word in change.resolutions {
+      any after in plan.after.variants { after.id == word.variant }
+    }
+
+    prove change.resolutions.is_empty() by {
+      if change.resolutions.first() is some(word) {
+        prove any after in plan.after.variants { after.id == word.variant }
+      }
     }
   }
 
@@ -250,9 +274,33 @@ fn Product.draft(self, edits: [Edit]) -> Draft {
     all_placed(result.places)
   }
 
+  claim if succeeds and every step in edits { is_cosmetic(step) } {
+    every values: Combination {
+      if result.options.is_full(values) { @options.is_full(values) }
+    }
+  }
+
+  claim if succeeds and every step in edits { keeps_exclusions(step) } {
+    identical(result.excluded, @excluded)
+  }
+
+  claim if succeeds and edits.last() is some(:exclude(rules)) {
+    result.excluded.include(rules.combinations, result.options)
+  }
+
   places = @matrix.variants.map(variant => some(variant.values))
   var draft = Draft { options: @options, excluded: @excluded, places }
   for done, step in edits {
+    invariant if edits[..done].last() is some(:exclude(rules)) {
+      draft.excluded.include(rules.combinations, draft.options)
+    }
+
+    invariant if every earlier in edits[..done] { is_cosmetic(earlier) } {
+      every values: Combination {
+        if draft.options.is_full(values) { @options.is_full(values) }
+      }
+    }
+
     invariant draft.is_sound() and draft.places.size == @matrix.variants.size
     invariant every at, variant in @matrix.variants {
       is_place_of(draft.options, draft.places[at], @goods_after(variant, edits[..done]))

@@ -26,6 +26,15 @@ proof fn same_shape_is_sound(before: Draft, after: Draft) {
   claim after.is_sound()
 }
 
+proof fn same_shape_goes_back(before: Options, after: Options, values: [ValueId]) {
+  require has_same_shape(before, after), after.is_full(values)
+  require every id: ValueId {
+    (before.meaning_of(id) is none) == (after.meaning_of(id) is none)
+  }
+
+  claim before.is_full(values)
+}
+
 spec fn has_new_option(before: Options, after: Options, option: NameKey) -> Bool {
   every id: ValueId {
     before.option_of(id) != option
