@@ -29,6 +29,13 @@ pub spec fn Exclusions.include(self, named: [List<Choice>], options: Options) ->
   }
 }
 
+// And there's no other rule.
+pub spec fn Exclusions.are_named(self, named: [List<Choice>], options: Options) -> Bool {
+  @include(named, options) and every rule in @rules {
+    any choices in named { options.spells(choices, rule) }
+  }
+}
+
 // It has one value of each option, and isn't excluded.
 pub spec fn Exclusions.allow(self, options: Options, values: [ValueId]) -> Bool {
   options.is_full(values) and not @excludes(values)

@@ -104,3 +104,23 @@ pub proof fn places_are_goods(
     same_members_sorted(a, b, (x, y) => x < y)
   }
 }
+
+// The same choices name the same goods, even in products whose ValueIds differ.
+pub proof fn choices_are_goods(
+  choices: [Choice],
+  first: Options,
+  a: Combination,
+  second: Options,
+  b: Combination,
+) {
+  require first.is_combination(a), first.spells(choices, a), second.spells(choices, b)
+  claim are_goods(second, b, goods_of(first, a))
+
+  prove every id in b {
+    any other in a { first.meaning_of(other) == second.meaning_of(id) }
+  }
+
+  prove every other in a {
+    any id in b { first.meaning_of(other) == second.meaning_of(id) }
+  }
+}

@@ -20,17 +20,18 @@ pub Listing is Json { is_saved = true }
 
 pub data NamedOption { name: Text, values: List<Text> = [] }
 
-// The listing has the product's identifiers in the same order, with their stock, and its `next_id`.
-pub spec fn has_ids_and_stock(listing: Listing, matrix: Matrix) -> Bool {
-  listing.next_id == matrix.next_id
-    and listing.variants.size == matrix.variants.size
-    and every at, variant in matrix.variants {
-      listing.variants[at].id == variant.id and listing.variants[at].stock == variant.stock
-    }
+// The listing has the product's variants in the same order, and its exclusions and `next_id`.
+pub spec fn Listing.shows(self, product: Product) -> Bool {
+  @next_id == product.matrix.next_id
+    and @variants.size == product.matrix.variants.size
+    and (every at, variant in product.matrix.variants {
+      @variants[at].shows(variant, product.options)
+    })
+    and product.excluded.are_named(@excluded, product.options)
 }
 
 pub fn Listing.of(product: Product) -> Listing {
-  claim has_ids_and_stock(result, product.matrix)
+  claim result.shows(product)
 
   labels = product.options.labels()
   options = product.options.list.map(option => {
@@ -51,26 +52,35 @@ pub fn Listing.load(self) -> Product {
     result.matrix.next_id == @next_id
       and result.matrix.variants.size == @variants.size
       and every stored in @variants {
-        any variant in result.matrix.variants {
-          variant.id == stored.id and variant.stock == stored.stock
-        }
+        any variant in result.matrix.variants { stored.shows(variant, result.options) }
       }
   }
 
   claim if succeeds and every j in 0..@variants.size {
     every i in 0..j { @variants[i].id < @variants[j].id }
   } {
-    has_ids_and_stock(self, result.matrix)
+    @shows(result)
   }
 
   var options = Options(), excluded = Exclusions()
   for option in @options { options.add(option.name, option.values) }
-  for rule in @excluded { excluded.add(options.combination_of(rule)) }
+  for at, rule in @excluded {
+    invariant excluded.fit(options) and excluded.are_named(@excluded[..at], options)
 
-  variants = @variants.map(variant => {
+    excluded.add(options.combination_of(rule))
+  }
+
+  var variants = List<Variant>()
+  for at, variant in @variants {
+    invariant variants.size == at and every i in 0..at { @variants[i].shows(variants[i], options) }
+
     stock = Stock.of(variant.stock) else fail Problem.negative_stock(variant.id)
-    Variant { id: variant.id, values: options.combination_of(variant.choices), stock }
-  })
+    variants.push(Variant {
+      id: variant.id,
+      values: options.combination_of(variant.choices),
+      stock,
+    })
+  }
 
   Product.restore(options, excluded, Matrix.restore(variants, @next_id))
 }

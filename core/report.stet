@@ -2,7 +2,7 @@
 
 import json { Json }
 import ./matrix { Matrix, Plan, Variant, VariantId }
-import ./options { Choice, Combination, Labels }
+import ./options { Choice, Combination, Labels, Options }
 
 pub data NamedVariant { id: VariantId, choices: List<Choice> = [], stock: Int }
 
@@ -21,7 +21,18 @@ pub data Retirement { variant: NamedVariant, into: VariantId?, written_off: Int 
 // that survives, or none while the seller has yet to resolve it.
 pub data Collision { choices: List<Choice>, variants: List<NamedVariant>, kept: VariantId? }
 
+// It has the variant's identifier and stock, and the names of its values.
+pub spec fn NamedVariant.shows(self, variant: Variant, options: Options) -> Bool {
+  @id == variant.id and @stock == variant.stock and options.spells(@choices, variant.values)
+}
+
+pub spec fn NamedVariant.is_among(self, variants: [Variant], options: Options) -> Bool {
+  any variant in variants { @shows(variant, options) }
+}
+
 pub fn named(variant: Variant, labels: Labels) -> NamedVariant {
+  claim result.shows(variant, labels.options)
+
   NamedVariant { id: variant.id, choices: labels.choices(variant.values), stock: variant.stock }
 }
 
