@@ -244,12 +244,19 @@ pub fn Options.id_of(self, option: Str, value: Str) -> ValueId {
 // Returns the value that each choice names, in the order given.
 pub fn Options.ids_of(self, choices: [Choice]) -> List<ValueId> {
   claim if succeeds { @are_named(result, choices) }
+  claim if @is_selection(choices) { succeeds }
 
   var ids = List<ValueId>(), is_chosen = List.filled(@list.size, false)
   for done, choice in choices {
     invariant @are_named(ids, choices[..done]) and is_chosen.size == @list.size
     invariant every at, option in @list {
       is_chosen[at] or every earlier in choices[..done] { key_of(earlier.option) != option.key }
+    }
+
+    invariant every at, option in @list {
+      if is_chosen[at] {
+        any earlier in choices[..done] { key_of(earlier.option) == option.key }
+      }
     }
 
     at = @find(choice.option)
@@ -259,6 +266,14 @@ pub fn Options.ids_of(self, choices: [Choice]) -> List<ValueId> {
   }
 
   ids
+}
+
+// Each choice names a value, and they're all of different options.
+pub spec fn Options.is_selection(self, choices: [Choice]) -> Bool {
+  every j, choice in choices {
+    (any id: ValueId { @meaning_of(id) == meaning(choice.option, choice.value) })
+      and every i in 0..j { key_of(choices[i].option) != key_of(choice.option) }
+  }
 }
 
 // Each choice names the value at the same position, and they're all of different options.

@@ -1,8 +1,12 @@
 // What a shopper can still buy, given the choices that they've made so far.
 
+part proofs/shopper
+
 import json { Json }
 import ./matrix { Variant }
-import ./options { Choice, Option, Options, Value, ValueId }
+import ./options {
+  Choice, Labels, Option, Options, Value, ValueId, key_of, meaning, meanings_differ,
+}
 import ./product { Product }
 import ./report { NamedVariant, named }
 
@@ -15,10 +19,57 @@ pub data Nearest is Json { variant: NamedVariant, differs: List<Choice> }
 // Returns an offer for each option. Picking a value of an option that's already chosen replaces
 // that choice, so those offers say what the shopper can switch to.
 pub fn available(product: Product, selection: [Choice]) -> List<Offer> {
-  offers(product.options.list, product.matrix.variants, product.options.ids_of(selection))
+  spec options = product.options.list
+  claim succeeds == product.options.is_selection(selection)
+  claim if succeeds {
+    result.size == options.size and every at, option in options { result[at].option == option.name }
+  }
+
+  // Every choice that's offered leads to stock.
+  claim if succeeds {
+    every offer in result {
+      every value in offer.values { can_buy(product, selection, offer.option, value) }
+    }
+  }
+
+  // No choice that leads to stock is hidden.
+  claim if succeeds {
+    every at, option in options {
+      every value in option.values {
+        if can_buy(product, selection, option.name, value.name) {
+          result[at].values.has(value.name)
+        }
+      }
+    }
+  }
+
+  chosen = product.options.ids_of(selection)
+  prove every at, option in options {
+    every value in option.values {
+      can_buy(product, selection, option.name, value.name)
+        == leads_to_stock(option, value, product.matrix.variants, chosen)
+    }
+  } by {
+    names_lead_to_stock(product, selection, chosen, at, value)
+  }
+
+  offers(product.options.list, product.matrix.variants, chosen)
 }
 
-// Whether there's a variant in stock for a shopper who picks this value next.
+// Whether a variant in stock has this value, and the shopper's choices for the other options.
+spec fn can_buy(product: Product, selection: [Choice], option: Str, value: Str) -> Bool {
+  any variant in product.matrix.variants {
+    variant.stock > 0 and has(product, variant, option, value) and every choice in selection {
+      key_of(choice.option) == key_of(option) or has(product, variant, choice.option, choice.value)
+    }
+  }
+}
+
+spec fn has(product: Product, variant: Variant, option: Str, value: Str) -> Bool {
+  any id in variant.values { product.options.meaning_of(id) == meaning(option, value) }
+}
+
+// The same as `can_buy`, in ValueIds.
 spec fn leads_to_stock(
   option: Option,
   value: Value,
@@ -94,16 +145,73 @@ fn available_values(option: Option, variants: [Variant], chosen: [ValueId]) -> L
 
 // Returns none if nothing is in stock.
 pub fn nearest(product: Product, selection: [Choice]) -> Nearest? {
+  spec variants = product.matrix.variants
+  claim succeeds == product.options.is_selection(selection)
+  claim if succeeds {
+    (result is none) == every variant in variants { variant.stock == 0 }
+  }
+
+  // It's in stock, and no other in stock keeps more of the choices.
+  claim if succeeds and result is some(found) {
+    found.variant.stock > 0
+      and found.variant.is_among(variants, product.options)
+      and every other in variants {
+        if other.stock > 0 {
+          selection.count(asked => has(product, other, asked.option, asked.value))
+            <= selection.count(asked => is_listed(asked, found.variant.choices))
+        }
+      }
+  }
+
+  // A shopper is never given another value, such as another voltage, without being told which.
+  claim if succeeds and result is some(found) {
+    every given in found.variant.choices {
+      if goes_against(given, selection) { is_listed(given, found.differs) }
+    }
+  }
+
+  claim if succeeds and result is some(found) {
+    every asked in selection {
+      is_listed(asked, found.variant.choices) or goes_against(asked, found.differs)
+    }
+  }
+
+  // Nor are they warned of anything else.
+  claim if succeeds and result is some(found) {
+    every given in found.differs {
+      is_listed(given, found.variant.choices) and goes_against(given, selection)
+    }
+  }
+
   chosen = product.options.ids_of(selection)
   variant = try nearest_variant(product.options, product.matrix.variants, chosen)
 
-  changed = product.options.list.filter(option => {
-    chosen.any(id => option.has(id) and not variant.values.has(id))
-  })
-
   labels = product.options.labels()
-  differs = variant.values.filter(id => changed.any(option => option.has(id)))
-  Nearest { variant: named(variant, labels), differs: labels.choices(differs) }
+  differs = unasked(variant.values, chosen, labels)
+  found = Nearest { variant: named(variant, labels), differs: labels.choices(differs) }
+  proof kept_by_name(product, selection, chosen, variant, found.variant.choices)
+  proof differs_by_name(product.options, selection, chosen, variant.values, differs, found)
+  found
+}
+
+// Returns the values that take the place of a chosen one.
+fn unasked(values: [ValueId], chosen: [ValueId], labels: Labels) -> List<ValueId> {
+  claim are_unasked(result, values, chosen, labels.options)
+
+  values.filter(id => chosen.any(asked => asked != id and labels.same_option(asked, id)))
+}
+
+spec fn is_listed(choice: Choice, choices: [Choice]) -> Bool {
+  any other in choices {
+    meaning(other.option, other.value) == meaning(choice.option, choice.value)
+  }
+}
+
+// One of the choices has another value of this option.
+spec fn goes_against(choice: Choice, choices: [Choice]) -> Bool {
+  any other in choices {
+    key_of(other.option) == key_of(choice.option) and key_of(other.value) != key_of(choice.value)
+  }
 }
 
 // The nearest variant changes the fewest choices. Ties go to the one that keeps the choices listed
