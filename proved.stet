@@ -2,7 +2,7 @@
 
 import ./core/goods { are_goods, choices_are_goods, goods_of }
 import ./core/listing { Listing }
-import ./core/product { Product }
+import ./core/product { Change, Product }
 import ./variants { load, save }
 
 // Storing a product as JSON and loading it keeps each identifier with its stock and its names, and
@@ -41,4 +41,9 @@ pub proof fn storage_keeps_the_variants(product: Product) {
       )
     }
   }
+}
+
+// A change that's accepted does what its preview said.
+pub proof fn preview_is_true(product: Product, change: Change) {
+  claim if product.apply(change) returns applied { product.preview(change) == applied.report }
 }

@@ -169,6 +169,21 @@ pub fn Matrix.plan(
     has_stock_from(result.after.variants, @variants, resolutions)
   }
 
+  // The retired variants are just those that are gone.
+  claim if succeeds {
+    every variant in @variants {
+      (any gone in result.retired { gone.variant == variant })
+        or any kept in result.after.variants { kept.id == variant.id }
+    }
+  }
+
+  claim if succeeds {
+    every gone in result.retired {
+      @variants.has(gone.variant)
+        and every kept in result.after.variants { kept.id != gone.variant.id }
+    }
+  }
+
   // Every unit is still in stock, or is written off.
   claim if succeeds {
     total_stock(result.after.variants) + result.retired.sum(gone => gone.written_off)
@@ -203,6 +218,14 @@ pub fn Matrix.plan(
     invariant has_stock_from(variants, @variants, resolutions)
     invariant every i in 0..at {
       if places[i] is some(values) { keepers.has(values) }
+    }
+
+    invariant every done in @variants[..at] {
+      (any gone in retired { gone.variant == done }) or any kept in variants { kept.id == done.id }
+    }
+
+    invariant every gone in retired {
+      @variants[..at].has(gone.variant) and every kept in variants { kept.id != gone.variant.id }
     }
 
     invariant total_stock(variants) + retired.sum(gone => gone.written_off) == stock[..at].sum()

@@ -170,6 +170,18 @@ pub fn Product.apply(self, change: Change) -> Applied {
       == total_stock(@matrix.variants)
   }
 
+  // The report has the variants that are on sale, and retires just the others.
+  claim if succeeds {
+    result.report.lists(result.product.matrix.variants, result.product.options)
+  }
+
+  claim if succeeds {
+    every before in @matrix.variants {
+      (any gone in result.report.retire { gone.variant.shows(before, @options) })
+        == every after in result.product.matrix.variants { after.id != before.id }
+    }
+  }
+
   // A retired identifier never comes back.
   claim if succeeds { result.product.matrix.next_id >= @matrix.next_id }
   claim if succeeds {

@@ -1,7 +1,7 @@
 // What a change does to a product's variants, in the seller's own names.
 
 import json { Json }
-import ./matrix { Matrix, Plan, Variant, VariantId }
+import ./matrix { Matrix, Plan, Retired, Variant, VariantId }
 import ./options { Choice, Combination, Labels, Options }
 
 pub data NamedVariant { id: VariantId, choices: List<Choice> = [], stock: Int }
@@ -36,6 +36,21 @@ pub fn named(variant: Variant, labels: Labels) -> NamedVariant {
   NamedVariant { id: variant.id, choices: labels.choices(variant.values), stock: variant.stock }
 }
 
+// Between them, `survive` and `appear` have just these variants.
+pub spec fn Report.lists(self, variants: [Variant], options: Options) -> Bool {
+  (every listed in @survive { listed.is_among(variants, options) })
+    and (every listed in @appear { listed.is_among(variants, options) })
+    and every variant in variants {
+      (any listed in @survive { listed.id == variant.id })
+        or any listed in @appear { listed.id == variant.id }
+    }
+}
+
+spec fn are_reported(retired: [Retired], retire: [Retirement], options: Options) -> Bool {
+  retire.size == retired.size
+    and every at, gone in retired { retire[at].variant.shows(gone.variant, options) }
+}
+
 // `plan` is what came of moving the variants of `before` to `places`.
 pub fn Report.of(
   before: Matrix,
@@ -48,6 +63,11 @@ pub fn Report.of(
     result.retire.sum(gone => gone.written_off) == plan.retired.sum(gone => gone.written_off)
   }
 
+  claim if plan.unresolved.is_empty() { result.lists(plan.after.variants, labels.options) }
+  claim if plan.unresolved.is_empty() {
+    are_reported(plan.retired, result.retire, old_labels.options)
+  }
+
   var arrivals = Map<Combination, List<Size>>()
   for at, place in places {
     if place is some(values) { arrivals.get_or_insert(values, []).push(at) }
@@ -55,7 +75,11 @@ pub fn Report.of(
 
   unresolved = Set.of(plan.unresolved)
   var report = Report {}, undecided = Set<VariantId>()
-  for variant in plan.after.variants {
+  for done, variant in plan.after.variants {
+    invariant if plan.unresolved.is_empty() {
+      undecided.is_empty() and report.lists(plan.after.variants[..done], labels.options)
+    }
+
     positions = arrivals.get(variant.values) else {
       report.appear.push(named(variant, labels))
       continue
@@ -73,7 +97,11 @@ pub fn Report.of(
     }
   }
 
-  for retired in plan.retired {
+  for done, retired in plan.retired {
+    invariant if plan.unresolved.is_empty() {
+      are_reported(plan.retired[..done], report.retire, old_labels.options)
+    }
+
     if undecided.has(retired.variant.id) { continue }
     variant = named(retired.variant, old_labels)
     report.retire.push(Retirement { variant, into: retired.into, written_off: retired.written_off })
