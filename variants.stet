@@ -1,7 +1,8 @@
 // A product's options and variants, for a service in Go. See go/variants.go for the calls.
 //
 // A Product is a handle, and no call changes one. Everything else crosses as JSON, so that the Go
-// side needs no code for each type.
+// side needs no code for each type. The claims here say that each call gives core's answer, so that
+// what's proved there holds of the JSON too.
 
 import json { Json }
 import ./core/listing { Listing }
@@ -20,6 +21,8 @@ export fn create() -> Product { Product() }
 
 // Takes a Listing.
 export fn load(stored: [u8]) -> Product fails Refusal {
+  claim if succeeds { identical(result, json.decode_saved<Listing>(stored).load()) }
+
   refusing(() => json.decode_saved<Listing>(stored).load())
 }
 
@@ -28,22 +31,40 @@ export fn save(product: Product) -> Text { json.encode(Listing.of(product)) }
 
 // Takes a Change, and returns a Report.
 export fn preview(product: Product, change: [u8]) -> Text fails Refusal {
+  claim if succeeds {
+    json.spells(result, product.preview(json.decode_strict<Change>(change)))
+  }
+
   refusing(() => json.encode(product.preview(json.decode_strict<Change>(change))))
 }
 
 // Takes a Change.
 export fn apply(product: Product, change: [u8]) -> Changed fails Refusal {
+  claim if succeeds {
+    product.apply(json.decode_strict<Change>(change)) returns applied
+      and identical(result.product, applied.product)
+      and json.spells(result.report, applied.report)
+  }
+
   applied = refusing(() => product.apply(json.decode_strict<Change>(change)))
   Changed { product: applied.product, report: json.encode(applied.report) }
 }
 
 // Takes a list of StockLevels.
 export fn with_stock(product: Product, levels: [u8]) -> Product fails Refusal {
+  claim if succeeds {
+    identical(result, product.with_stock(json.decode_strict<List<StockLevel>>(levels)))
+  }
+
   refusing(() => product.with_stock(json.decode_strict<List<StockLevel>>(levels)))
 }
 
 // Takes a list of Choices, and returns a list of Offers.
 export fn available(product: Product, selection: [u8]) -> Text fails Refusal {
+  claim if succeeds {
+    json.spells(result, shopper.available(product, json.decode_strict<List<Choice>>(selection)))
+  }
+
   refusing(
     () => json.encode(shopper.available(product, json.decode_strict<List<Choice>>(selection)))
   )
@@ -51,6 +72,10 @@ export fn available(product: Product, selection: [u8]) -> Text fails Refusal {
 
 // Takes a list of Choices, and returns a Nearest or null.
 export fn nearest(product: Product, selection: [u8]) -> Text fails Refusal {
+  claim if succeeds {
+    json.spells(result, shopper.nearest(product, json.decode_strict<List<Choice>>(selection)))
+  }
+
   refusing(() => json.encode(shopper.nearest(product, json.decode_strict<List<Choice>>(selection))))
 }
 
