@@ -25,3 +25,28 @@ test "a misspelled or missing field is refused" {
   expect preview(create(), change) fails Refusal { code: "malformed", .. }
   expect load(`{"variants":[{"id":1,"stock":0}]}`) fails Refusal { code: "malformed", .. }
 }
+
+test "whatever names are accepted can be stored, loaded and chosen" (option: Text, value: Text) {
+  quoted = (json.encode(option), json.encode(value))
+  added = "\{\"option\":{quoted.0},\"values\":[{quoted.1}],\"existing\":{quoted.1}}"
+  change = "\{\"edits\":[\{\"add_option\":{added}}]}"
+  if [option, value].any(name => name.chars.all(c => c.is_space()) or name.contains("\u{FFFD}")) {
+    expect apply(create(), change) fails Refusal { code: "bad_name", .. }
+    return
+  }
+
+  stored = save(with_stock(apply(create(), change).product, `[{"variant":1,"stock":1}]`))
+  expect save(load(stored)) == stored
+
+  found = nearest(load(stored), json.encode([Choice { option, value }]))
+  expect json.decode<shopper.Nearest>(found).differs.is_empty()
+}
+
+test "the last identifier and the most stock survive storage, and no identifier follows it" {
+  last = Int.max_value() - 1
+  stored =
+    save(load("\{\"variants\":[\{\"id\":{last},\"stock\":{last + 1}}],\"next_id\":{last + 1}}"))
+  listing = json.decode_saved<Listing>(stored)
+  expect listing.variants[0].id == last and listing.variants[0].stock == last + 1
+  expect apply(load(stored), add_colors) fails Refusal { code: "out_of_ids", .. }
+}

@@ -285,7 +285,11 @@ fn run_session(seed: u32) -> List<Text> {
     expect listing.excluded.all(rule => model.rules.has(picks_of(rule)))
 
     check_shopper(product, model, some_choices(edit rng, model))
-    if rng.below(4) == 0 { product = listing.load() }
+
+    // A product that's never reloaded keeps the ValueIds that its edits left, so try both.
+    loaded = listing.load()
+    expect Listing.of(loaded) == listing
+    if rng.below(4) == 0 { product = loaded }
   }
 
   endings
