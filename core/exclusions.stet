@@ -3,6 +3,8 @@
 // A rule is a combination that may leave options out, and it excludes every combination that has
 // all of its values. So "blue and 220V" also covers sizes that are added later.
 
+part proofs/exclusions
+
 import ./options {
   Choice, Combination, Labels, Option, Options, Value, ValueId, is_ascending, key_of,
 }
@@ -126,16 +128,6 @@ fn Exclusions.common_rests(self, values: [ValueId], labels: Labels) -> List<Comb
   common
 }
 
-proof fn rests_join(both: [ValueId], a: [ValueId], b: [ValueId], value: ValueId, options: Options) {
-  require is_union(both, a, b),
-    agree(a, b, options),
-    is_rest(a, value, options),
-    is_rest(b, value, options)
-  claim is_rest(both, value, options)
-
-  prove every id in both { a.has(id) or b.has(id) }
-}
-
 // It's an old rule that has none of the `values`, or one that's pooled from the others.
 pub spec fn is_merged(
   rule: [ValueId],
@@ -155,18 +147,6 @@ pub spec fn are_alternatives(values: [ValueId], options: Options) -> Bool {
   values.size > 0
     and options.meaning_of(values[0]) is not none
     and every id in values { options.option_of(id) == options.option_of(values[0]) }
-}
-
-// It's a combination that leaves out this value's option.
-spec fn is_rest(rest: [ValueId], value: ValueId, options: Options) -> Bool {
-  options.is_combination(rest)
-    and every id in rest { options.option_of(id) != options.option_of(value) }
-}
-
-spec fn Exclusions.excludes_with(self, rest: [ValueId], value: ValueId) -> Bool {
-  any rule in @rules {
-    every id in rule { id == value or rest.has(id) }
-  }
 }
 
 // The rule excludes only what was excluded for each of the values.
@@ -213,24 +193,6 @@ fn intersect(first: [Combination], second: [Combination], labels: Labels) -> Lis
   })
 
   both
-}
-
-spec fn is_joined(
-  rule: [ValueId],
-  first: [Combination],
-  second: [Combination],
-  options: Options,
-) -> Bool {
-  any a in first {
-    any b in second { is_union(rule, a, b) and agree(a, b, options) }
-  }
-}
-
-// Where both name an option, they have the same value of it.
-spec fn agree(a: [ValueId], b: [ValueId], options: Options) -> Bool {
-  every x in a {
-    every y in b { x == y or options.option_of(x) != options.option_of(y) }
-  }
 }
 
 pub spec fn is_union(both: [ValueId], a: [ValueId], b: [ValueId]) -> Bool {
@@ -308,91 +270,6 @@ pub fn Exclusions.valid_combinations(self, options: Options) -> List<Combination
   }
 
   valid
-}
-
-spec fn adds(longer: [ValueId], start: [ValueId], added: ValueId) -> Bool {
-  is_ascending(longer) and every id: ValueId { longer.has(id) == (id == added or start.has(id)) }
-}
-
-proof fn starts_extend(
-  options: Options,
-  at: Int,
-  start: [ValueId],
-  added: ValueId,
-  longer: [ValueId],
-) {
-  require 0 <= at < options.list.size,
-    is_start(start, options.list[..at]),
-    options.list[at].has(added)
-  require adds(longer, start, added)
-  claim is_start(longer, options.list[..at + 1])
-
-  prove longer.has(added) and covers(start, longer)
-  prove every id in longer { id == added or start.has(id) }
-  prove every option in options.list[..at] { not option.has(added) }
-  prove every id in start { not options.list[at].has(id) }
-}
-
-proof fn extensions_lead_on(
-  index: RuleIndex,
-  starts: [Combination],
-  found: [Combination],
-  option: Option,
-  values: [ValueId],
-) {
-  require every start in starts { index.has_extensions(found, start, option.values) }
-  require not index.has_rule_in(values)
-  require any start in starts { covers(start, values) }
-  require any value in option.values { values.has(value.id) }
-  claim any longer in found { covers(longer, values) }
-
-  start = starts.first_where(each => covers(each, values)) else return
-  value = option.values.first_where(each => values.has(each.id)) else return
-  prove every rule: Combination {
-    if every id in rule { id == value.id or start.has(id) } { covers(rule, values) }
-  }
-
-  prove any longer in found { adds(longer, start, value.id) }
-}
-
-proof fn full_has_a_value(options: Options, values: [ValueId], option: Option) {
-  require options.is_full(values), any own in options.list { identical(own, option) }
-  claim any value in option.values { values.has(value.id) }
-
-  prove options.meaning_of(option.values[0].id) is not none
-  prove options.option_of(option.values[0].id) == key_of(option.name)
-  prove every id in values {
-    if options.option_of(id) == key_of(option.name) { option.has(id) }
-  }
-}
-
-proof fn last_start_is_full(options: Options, start: [ValueId]) {
-  require is_start(start, options.list)
-  claim options.is_full(start)
-}
-
-proof fn full_is_widest(options: Options, a: [ValueId], b: [ValueId]) {
-  require options.is_full(a), options.is_full(b), covers(a, b)
-  claim a == b
-
-  prove covers(b, a)
-
-  same_members_sorted(a, b, (x, y) => x < y)
-}
-
-// It has one value of each of these options, and no other.
-spec fn is_start(values: [ValueId], options: [Option]) -> Bool {
-  is_ascending(values)
-    and (every id in values {
-      any option in options { option.has(id) }
-    })
-    and every option in options {
-      (any id in values { option.has(id) }) and every a in values {
-        every b in values {
-          if option.has(a) and option.has(b) { a == b }
-        }
-      }
-    }
 }
 
 // A trie of rules. A feed may list excluded combinations by the thousand, which is too many to
@@ -528,33 +405,6 @@ fn RuleIndex.extended(self, starts: [Combination], option: Option) -> List<Combi
   }
 
   longer
-}
-
-spec fn RuleIndex.is_extension(
-  self,
-  longer: [ValueId],
-  starts: [Combination],
-  option: Option,
-) -> Bool {
-  (any start in starts {
-    any value in option.values { adds(longer, start, value.id) }
-  })
-    and every rule: Combination {
-      if @has(rule) and is_ascending(rule) { not covers(rule, longer) }
-    }
-}
-
-spec fn RuleIndex.has_extensions(
-  self,
-  found: [Combination],
-  start: [ValueId],
-  values: [Value],
-) -> Bool {
-  every value in values {
-    (any longer in found { adds(longer, start, value.id) }) or any rule: Combination {
-      @has(rule) and every id in rule { id == value.id or start.has(id) }
-    }
-  }
 }
 
 // Returns the rules that agree with this one on every option that both name.
