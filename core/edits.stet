@@ -159,9 +159,6 @@ fn Draft.add_option(edit self, added: AddOption, matrix: Matrix) {
   @options.add(added.option, added.values)
   ids = @first_values(added, matrix)
   for at in 0..@places.size {
-    invariant @places.size == ids.size and @places[at..] == (old @places)[at..]
-    invariant every i in 0..at { is_extended((old @places)[i], @places[i], ids[i]) }
-
     if @places[at] is some(values) { @places[at] = union(values, [ids[at]]) }
   }
 
@@ -263,7 +260,6 @@ fn Draft.merge_values(edit self, merged: MergeValues) {
   @excluded.merge([source, target], target, @options.labels())
   _ = @options.remove_value(merged.option, merged.value)
   for at in 0..@places.size {
-    invariant @places.size == old @places.size and @places[at..] == (old @places)[at..]
     invariant every i in 0..at { is_redirected((old @places)[i], @places[i], source, target) }
 
     if @places[at] is some(values) and values.has(source) {

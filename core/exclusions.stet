@@ -176,11 +176,7 @@ fn intersect(first: [Combination], second: [Combination], labels: Labels) -> Lis
   for a in first {
     invariant every rule in both { is_joined(rule, first, second, labels.options) }
 
-    for b in index.overlapping(a, labels) {
-      invariant every rule in both { is_joined(rule, first, second, labels.options) }
-
-      both.push(union(a, b))
-    }
+    for b in index.overlapping(a, labels) { both.push(union(a, b)) }
   }
 
   both.sort_by(rule => rule.size)
@@ -308,11 +304,7 @@ pub fn RuleIndex.of(rules: [Combination]) -> RuleIndex {
   claim every rule: Combination { result.has(rule) == rules.has(rule) }
 
   var index = RuleIndex { nodes: [Node {}], paths: proof_only([[]]) }
-  for at, rule in rules {
-    invariant every other: Combination { index.has(other) == rules[..at].has(other) }
-
-    index.add(rule)
-  }
+  for rule in rules { index.add(rule) }
 
   index
 }
@@ -322,6 +314,7 @@ fn RuleIndex.add(edit self, rule: Combination) {
 
   var at: Size = 0
   for done, id in rule {
+    // The walk follows the rule's values, so the rule ends up at the node whose path it is.
     invariant at < @nodes.size and is_trie(@nodes, @paths) and @paths[at] == rule[..done]
     invariant every other: Combination { @has(other) == (old self).has(other) }
 
@@ -370,8 +363,6 @@ pub fn RuleIndex.excludes(self, combination: Combination) -> Bool {
 
     spec before = reached
     for i in 0..reached.size {
-      invariant reached.size >= before.size and reached[..before.size] == before
-      invariant every at in reached { at < @paths.size and covers(@paths[at], combination) }
       invariant every at in before[..i] {
         if @nodes[at].children.get(id) is some(child) { reached.has(child) }
       }
@@ -390,16 +381,12 @@ fn RuleIndex.extended(self, starts: [Combination], option: Option) -> List<Combi
 
   var longer = List<Combination>()
   for at, start in starts {
-    invariant every done in longer { @is_extension(done, starts, option) }
-    invariant every done in starts[..at] { @has_extensions(longer, done, option.values) }
-
     for i, value in option.values {
       invariant every done in longer { @is_extension(done, starts, option) }
       invariant every done in starts[..at] { @has_extensions(longer, done, option.values) }
       invariant @has_extensions(longer, start, option.values[..i])
 
       combination = union(start, [value.id])
-      prove adds(combination, start, value.id)
       if not @excludes(combination) { longer.push(combination) }
     }
   }

@@ -98,11 +98,7 @@ pub proof fn places_are_goods(
   claim (a == b) == (a_goods == b_goods)
 
   meanings_differ(options)
-  prove if a_goods == b_goods { a == b } by {
-    prove every id in a { b.has(id) }
-    prove every id in b { a.has(id) }
-    same_members_sorted(a, b, (x, y) => x < y)
-  }
+  prove if a_goods == b_goods { a == b } by { same_members_sorted(a, b, (x, y) => x < y) }
 }
 
 // The same choices name the same goods, even in products whose ValueIds differ.

@@ -50,11 +50,7 @@ pub fn Matrix.restore(stored: [Variant], next_id: VariantId) -> Matrix {
   }
 
   var variants = List<Variant>(), taken = Set<Combination>()
-  sorted = stored.sorted_by(each => each.id)
-  for at, variant in sorted {
-    invariant variants == sorted[..at]
-    invariant every done in variants { done.id < next_id and taken.has(done.values) }
-
+  for variant in stored.sorted_by(each => each.id) {
     id = variant.id
     if not 1 <= id < next_id {
       fail Problem.bad_listing("{id} isn't from 1 to below next_id")
@@ -474,12 +470,11 @@ fn Matrix.fill(edit self, valid: [Combination]) {
   claim @next_id - old @next_id <= @variants.size - size
 
   var taken = Set.of(@variants.map(variant => variant.values))
-  for at, values in valid {
+  for values in valid {
     invariant every held in taken {
       any variant in @variants { variant.values == held }
     }
 
-    invariant every done in valid[..at] { taken.has(done) }
     invariant every variant in @variants { variant.id < @next_id and taken.has(variant.values) }
 
     if not taken.add(values) { continue }

@@ -202,7 +202,6 @@ fn check_order(order: [Size], size: Size) {
 
   var is_listed = List.filled(size, false)
   for i, at in order {
-    invariant is_listed.size == size
     invariant every j in 0..i {
       order[j] < size and is_listed[order[j]] and every k in 0..j { order[k] != order[j] }
     }
@@ -248,7 +247,6 @@ pub fn Options.ids_of(self, choices: [Choice]) -> List<ValueId> {
 
   var ids = List<ValueId>(), is_chosen = List.filled(@list.size, false)
   for done, choice in choices {
-    invariant @are_named(ids, choices[..done]) and is_chosen.size == @list.size
     invariant every at, option in @list {
       is_chosen[at] or every earlier in choices[..done] { key_of(earlier.option) != option.key }
     }

@@ -210,19 +210,7 @@ pub fn Product.apply(self, change: Change) -> Applied {
   prove if every step in change.edits { is_cosmetic(step) } {
     every before in @matrix.variants { plan.after.variants.has(before) }
   } by {
-    prove every before in @matrix.variants {
-      any after in plan.after.variants { after.id == before.id and after.values == before.values }
-    }
-
-    prove every word in change.resolutions {
-      any after in plan.after.variants { after.id == word.variant }
-    }
-
-    prove change.resolutions.is_empty() by {
-      if change.resolutions.first() is some(word) {
-        prove any after in plan.after.variants { after.id == word.variant }
-      }
-    }
+    prove change.resolutions.is_empty()
   }
 
   report = @report(draft, plan)
@@ -243,9 +231,7 @@ pub fn Product.with_stock(self, levels: [StockLevel]) -> Product {
   }
 
   var matrix = @matrix
-  for at, level in levels {
-    invariant is_restocked(@matrix, matrix, levels[..at])
-
+  for level in levels {
     stock = Stock.of(level.stock) else fail Problem.negative_stock(level.variant)
     matrix.set_stock(level.variant, stock)
   }
@@ -307,13 +293,6 @@ fn Product.draft(self, edits: [Edit]) -> Draft {
       draft.excluded.include(rules.combinations, draft.options)
     }
 
-    invariant if every earlier in edits[..done] { is_cosmetic(earlier) } {
-      every values: Combination {
-        if draft.options.is_full(values) { @options.is_full(values) }
-      }
-    }
-
-    invariant draft.is_sound() and draft.places.size == @matrix.variants.size
     invariant every at, variant in @matrix.variants {
       is_place_of(draft.options, draft.places[at], @goods_after(variant, edits[..done]))
     }

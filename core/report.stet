@@ -97,11 +97,7 @@ pub fn Report.of(
     }
   }
 
-  for done, retired in plan.retired {
-    invariant if plan.unresolved.is_empty() {
-      are_reported(plan.retired[..done], report.retire, old_labels.options)
-    }
-
+  for retired in plan.retired {
     if undecided.has(retired.variant.id) { continue }
     variant = named(retired.variant, old_labels)
     report.retire.push(Retirement { variant, into: retired.into, written_off: retired.written_off })

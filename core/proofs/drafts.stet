@@ -37,7 +37,6 @@ proof fn option_added(
   require every at, place in before.places { is_extended(place, after.places[at], ids[at]) }
   claim after.is_sound() and after.has_moved(before, :add_option(e), variants)
 
-  new_option_keeps_rules(before.options, after.options, key_of(e.option), before.excluded)
   prove every at, place in after.places {
     after.allows(place)
       and (at >= variants.size
@@ -82,7 +81,6 @@ proof fn option_removed(before: Draft, after: Draft, e: RemoveOption, ids: [Valu
   require every at, place in before.places { is_shortened(place, after.places[at], ids) }
   claim after.is_sound() and after.has_moved_all(before, :remove_option(e))
 
-  prove after.excluded.fit(after.options)
   prove every at, place in after.places {
     every id: VariantId {
       after.allows(place)
@@ -221,12 +219,4 @@ proof fn option_renamed(before: Draft, after: Draft, e: RenameOption) {
 proof fn value_renamed(before: Draft, after: Draft, e: RenameValue) {
   require after.places == before.places, has_renamed_value(before.options, after.options, e)
   claim after.has_moved_all(before, :rename_value(e))
-
-  prove every place in before.places {
-    every id: VariantId {
-      is_moved(before.options, place, after.options, place, id, :rename_value(e))
-    }
-  } by {
-    renamed_value_moves(before.options, after.options, place, id, e)
-  }
 }

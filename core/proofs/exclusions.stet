@@ -61,8 +61,6 @@ proof fn starts_extend(
 
   prove longer.has(added) and covers(start, longer)
   prove every id in longer { id == added or start.has(id) }
-  prove every option in options.list[..at] { not option.has(added) }
-  prove every id in start { not options.list[at].has(id) }
 }
 
 proof fn extensions_lead_on(
@@ -106,8 +104,6 @@ proof fn last_start_is_full(options: Options, start: [ValueId]) {
 proof fn full_is_widest(options: Options, a: [ValueId], b: [ValueId]) {
   require options.is_full(a), options.is_full(b), covers(a, b)
   claim a == b
-
-  prove covers(b, a)
 
   same_members_sorted(a, b, (x, y) => x < y)
 }

@@ -49,17 +49,6 @@ spec fn has_renamed_value(before: Options, after: Options, e: RenameValue) -> Bo
   }
 }
 
-proof fn renamed_value_moves(
-  before: Options,
-  after: Options,
-  place: Combination?,
-  variant: VariantId,
-  e: RenameValue,
-) {
-  require has_renamed_value(before, after, e)
-  claim is_moved(before, place, after, place, variant, :rename_value(e))
-}
-
 proof fn new_option_moves(
   before: Options,
   after: Options,
@@ -118,12 +107,6 @@ proof fn removed_value_moves(
     variant,
     :remove_value(e),
   )
-
-  prove every goods: Goods {
-    if are_goods(before, values, goods) { values.has(gone) == has(goods, e.option, e.value) }
-  } by {
-    goods_have(before, values, goods, gone, e.option, e.value)
-  }
 }
 
 proof fn merge_moves(
@@ -160,7 +143,6 @@ proof fn merge_moves(
     }
   } by {
     goods_have(before, values, goods, source, e.option, e.value)
-    cases values.has(source)
   }
 }
 

@@ -43,16 +43,6 @@ spec fn has_new_option(before: Options, after: Options, option: NameKey) -> Bool
   }
 }
 
-proof fn new_option_keeps_rules(
-  before: Options,
-  after: Options,
-  option: NameKey,
-  excluded: Exclusions,
-) {
-  require has_new_option(before, after, option), excluded.fit(before)
-  claim excluded.fit(after)
-}
-
 proof fn new_option_keeps_place(
   before: Options,
   after: Options,
@@ -96,8 +86,6 @@ proof fn removed_option_keeps_place(
     every id: ValueId { shorter.has(id) == (values.has(id) and not ids.has(id)) }
   claim after.excluded.allow(after.options, shorter)
 
-  prove ids.has(ids[0]) and before.options.meaning_of(ids[0]) is not none
-  prove any id in values { ids.has(id) }
   prove covers(shorter, values)
   prove every id in values { ids.has(id) or shorter.has(id) }
   prove after.options.is_combination(shorter)
