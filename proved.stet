@@ -1,5 +1,6 @@
 // Rules about several calls, on the functions that Go calls.
 
+import json
 import ./core/goods { are_goods, choices_are_goods, goods_of }
 import ./core/listing { Listing }
 import ./core/product { Change, Product }
@@ -24,6 +25,13 @@ pub proof fn storage_keeps_the_variants(product: Product) {
 
   if load(save(product)) returns loaded {
     listing = Listing.of(product)
+
+    // The JSON reads back as the same listing, whose variants are in order.
+    prove json.decode_saved<Listing>(save(product)) == listing
+    prove every j, later in listing.variants {
+      every i in 0..j { listing.variants[i].id < later.id }
+    }
+
     prove listing.shows(product) and listing.shows(loaded)
     prove every at, before in product.matrix.variants {
       are_goods(

@@ -142,9 +142,14 @@ pub fn Draft.apply(edit self, step: Edit, matrix: Matrix) {
     same_shape_goes_back(old @options, @options, values)
   }
 
-  prove if step is :rename_option(_) | :rename_value(_) { @has_moved_all(old self, step) } by {
-    if step is :rename_option(renamed) { option_renamed(old self, self, renamed) }
-    if step is :rename_value(renamed) { value_renamed(old self, self, renamed) }
+  prove if step is not :add_option(_) { @has_moved_all(old self, step) } by {
+    match step {
+      :rename_option(renamed) => option_renamed(old self, self, renamed)
+      :rename_value(renamed) => value_renamed(old self, self, renamed)
+      :reorder_options(_) | :reorder_values(_) | :add_value(_) | :allow(_) =>
+        names_kept(old self, self, step)
+      else => {}
+    }
   }
 }
 

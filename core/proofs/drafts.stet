@@ -220,3 +220,14 @@ proof fn value_renamed(before: Draft, after: Draft, e: RenameValue) {
   require after.places == before.places, has_renamed_value(before.options, after.options, e)
   claim after.has_moved_all(before, :rename_value(e))
 }
+
+proof fn names_kept(before: Draft, after: Draft, step: Edit) {
+  require step is :reorder_options(_) | :reorder_values(_) | :add_value(_) | :allow(_)
+  require after.places == before.places,
+    every id: ValueId {
+      before.options.meaning_of(id) is none
+        or after.options.meaning_of(id) == before.options.meaning_of(id)
+    }
+
+  claim after.has_moved_all(before, step)
+}
