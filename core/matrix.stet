@@ -156,9 +156,7 @@ pub fn Matrix.plan(
 
   claim if succeeds { follows(resolutions, result.after.variants) }
   claim if succeeds {
-    every word in resolutions {
-      any variant in @variants { variant.id == word.variant }
-    }
+    every word in resolutions { fits_a_collision(word, @variants, places) }
   }
 
   claim if succeeds {
@@ -306,6 +304,18 @@ pub spec fn may_become(variant: Variant, kept: VariantId, resolutions: [Resoluti
   kept == variant.id
     or variant.stock == 0
     or any word in resolutions { word.variant == variant.id and word.into == kept }
+}
+
+spec fn fits_a_collision(word: Resolution, variants: [Variant], places: [Combination?]) -> Bool {
+  any i in 0..min(variants.size, places.size) {
+    any j in 0..min(variants.size, places.size) {
+      variants[i].id == word.variant
+        and variants[j].id == word.into
+        and i != j
+        and places[i] is not none
+        and places[i] == places[j]
+    }
+  }
 }
 
 // Each resolution's `into` is still there, and its `variant` is gone.

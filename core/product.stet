@@ -158,6 +158,17 @@ pub fn Product.apply(self, change: Change) -> Applied {
     }
   }
 
+  // A resolution is accepted only for two variants that collide.
+  claim if succeeds {
+    every word in change.resolutions {
+      any a in @matrix.variants {
+        any b in @matrix.variants {
+          a.id == word.variant and b.id == word.into and @collide(a, b, change.edits)
+        }
+      }
+    }
+  }
+
   // Each resolution is carried out, and no other stock moves.
   claim if succeeds { follows(change.resolutions, result.product.matrix.variants) }
   claim if succeeds {
