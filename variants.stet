@@ -52,6 +52,11 @@ export fn apply(product: Product, change: [u8]) -> Changed fails Refusal {
 
 // Takes a list of StockLevels.
 export fn with_stock(product: Product, levels: [u8]) -> Product fails Refusal {
+  claim if json.decode_strict<List<StockLevel>>(levels) returns given
+      and product.with_stock(given) returns _ {
+    succeeds
+  }
+
   claim if succeeds {
     identical(result, product.with_stock(json.decode_strict<List<StockLevel>>(levels)))
   }
@@ -61,6 +66,10 @@ export fn with_stock(product: Product, levels: [u8]) -> Product fails Refusal {
 
 // Takes a list of Choices, and returns a list of Offers.
 export fn available(product: Product, selection: [u8]) -> Text fails Refusal {
+  claim if json.decode_strict<List<Choice>>(selection) returns choices {
+    succeeds == product.options.is_selection(choices)
+  }
+
   claim if succeeds {
     json.spells(result, shopper.available(product, json.decode_strict<List<Choice>>(selection)))
   }
@@ -72,6 +81,10 @@ export fn available(product: Product, selection: [u8]) -> Text fails Refusal {
 
 // Takes a list of Choices, and returns a Nearest or null.
 export fn nearest(product: Product, selection: [u8]) -> Text fails Refusal {
+  claim if json.decode_strict<List<Choice>>(selection) returns choices {
+    succeeds == product.options.is_selection(choices)
+  }
+
   claim if succeeds {
     json.spells(result, shopper.nearest(product, json.decode_strict<List<Choice>>(selection)))
   }
