@@ -72,20 +72,45 @@ func main() {
 `go doc -all`, in go/, has the details, and NOTES.md has the finer rules. The logic is in core/, and variants.stet exports it.
 
 ## What's proved
-These hold for every call that returns an answer:
-- A change that only renames and reorders leaves every identifier on the same values.
-- Two stocked variants that the edits bring to one combination are collapsed only if a resolution names one of them as the one to go. A change with no resolution, `RemoveValue` or `Exclude` leaves every stocked variant with its identifier and its stock.
+These hold for every call that returns an answer, from the JSON that Go sends to the JSON that it gets. They're about the names that sellers and shoppers see, and [core/goods.stet](core/goods.stet) says what each edit does to a variant's names.
+
+**Identifiers**
+- Whatever edits a change has, an identifier that survives is on the goods that those edits make of its variant. It does survive, unless `RemoveValue` or `Exclude` withdraws its variant, or another becomes the same goods.
+- A change that only renames and reorders keeps every variant with its stock, and adds none.
 - No two variants of a product share an identifier or a combination, and a change never gives out an identifier that the product has used before.
-- The stock before a change equals the stock after it, plus what its report writes off.
+- If a listing that was stored loads, it has the same identifiers, each with its names and its stock, and the same `NextID`.
+
+**Collisions and stock**
+- A variant that isn't withdrawn goes only to an existing one that becomes the same goods. If it has stock, that takes a resolution that names them both.
+- A resolution is accepted only for two variants that collide. Its `Into` survives, and the other goes.
+- After a change, each variant has the stock that it had, plus what resolutions transfer to it. The rest of the stock equals the total that the report writes off.
+- `SetStock` is accepted exactly when every level is for a variant that exists, and isn't negative. It changes only those variants' stock, each to its last level.
+
+**Combinations**
+- A product has a variant for every combination that none of its exclusions covers, and for no other. That's checked on every call of `Load`, and proved of the other calls.
+- Renaming, reordering and adding leave the exclusions alone, and a change that ends with `Exclude` has recorded it.
+
+**Reports**
+- `Apply`'s `Survive` and `Appear` together list just the variants that the product now has, with their names and stock. `Retire` lists an old variant, as it was, exactly when it has gone.
+- If `Apply` accepts a change, `Preview` of the same product gives the same report.
+
+**Shoppers**
+- A selection is accepted exactly when it names existing values of different options.
 - Every value that's offered leads to a variant in stock along with the shopper's other choices, and every value that does is offered.
-- The variant that's picked as nearest is in stock, and none in stock keeps more of the shopper's choices. One is picked whenever anything is in stock.
+- The nearest variant is in stock, and none in stock keeps more of the shopper's choices. There's one whenever anything is in stock.
+- `Differs` has the variant's value for each choice that it changes, and nothing else.
+
+The proofs take Stet's JSON and Unicode libraries as given. They count two names as the same if `unicode.name_key` does, so they don't cover which spelling is shown. They say nothing of a call that fails with `TooLarge`, `Malformed` or `Internal`, or of a listing that the service has changed or that's out of date.
 
 ## What's only tested
-Long random sessions are compared with a plain model, and there are examples in Stet and Go. They cover:
-- that valid calls are accepted, and that names are matched to the right values on the way in and out
-- which combination each other kind of edit takes a variant to, which variant survives a collision, and where transferred stock goes
-- that the variants are exactly the combinations that aren't excluded, which `Load` also checks on every call
-- the rest of the report, that a preview matches it, and how ties for nearest are broken
-- `SetStock`, storing and loading, and all of the Go code, including use by several goroutines at once
+Long random sessions are compared with a plain model. They spell names in many ways, and include wrong edits, resolutions, stock levels and selections. There are also examples in Stet and Go. The tests cover:
+- that valid changes are accepted, that other invalid ones are refused, and the code of each refusal
+- that every listing that's stored can be loaded, with the same options and exclusions
+- which names count as the same, how they're spelled in answers, and the order of options, values and choices
+- that `AddOption` and `AddValue` add just the values that they name
+- which exclusions are left by `Allow`, `RemoveValue`, `RemoveOption` and `MergeValues`, and that `Exclude` adds no others
+- which variant survives a collision that has no resolution, and how ties for nearest are broken
+- the rest of the report: which variants count as new, `Collide`, each retirement's `Into` and its share of what's written off, and the preview of a change that would be refused
+- all of the Go code, including use by several goroutines at once
 
 Indexes and arithmetic that aren't proved are checked at run time. A bug there would return an `Internal` error, and leave the product as it was.
