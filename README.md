@@ -67,7 +67,7 @@ func main() {
 - **Edits** are `AddOption`, `RemoveOption`, `RenameOption`, `ReorderOptions`, `AddValue`, `RemoveValue`, `RenameValue`, `ReorderValues`, `MergeValues`, `Exclude` and `Allow`.
 - **Collisions.** If two stocked variants would become one, `Apply` fails with `UnresolvedCollision`. Show the seller the preview's `Collide`, and apply again with a `Resolution` for each stocked variant that goes. It names the survivor, and says whether the stock is transferred or written off.
 - **Storage.** Store the whole `Listing`. Goroutines may share a `Product`. But if several processes load the same listing, save under a lock or a version check, or two of them could give out the same identifier.
-- **Size.** Every valid combination is held in memory. A call that needs over 1 GiB fails with `TooLarge` and changes nothing, and `SetMemoryLimit` sets another limit. With 20,000 combinations, an edit takes about 0.2 s and a shopper's call about 2 ms.
+- **Size.** Every valid combination is held in memory. A call that needs over 1 GiB fails with `TooLarge` and changes nothing, and `SetMemoryLimit` sets another limit. `Load` may use more, in proportion to its listing, so that whatever was stored can be loaded. With 20,000 combinations, an edit takes about 0.2 s and a shopper's call about 2 ms.
 
 `go doc -all`, in go/, has the details, and NOTES.md has the finer rules. The logic is in core/, and variants.stet exports it.
 
@@ -105,7 +105,7 @@ The proofs take Stet's JSON and Unicode libraries as given. They count two names
 ## What's only tested
 Long random sessions are compared with a plain model. They spell names in many ways, and include wrong edits, resolutions, stock levels and selections. There are also examples in Stet and Go. The tests cover:
 - that valid changes are accepted, that other invalid ones are refused, and the code of each refusal
-- that every listing that's stored can be loaded, with the same options and exclusions
+- that every listing that's stored can be loaded, with the same options and exclusions, and under the same memory limit
 - which names count as the same, how they're spelled in answers, and the order of options, values and choices
 - that `AddOption` and `AddValue` add just the values that they name
 - which exclusions are left by `Allow`, `RemoveValue`, `RemoveOption` and `MergeValues`, and that `Exclude` adds no others

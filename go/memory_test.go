@@ -1,6 +1,7 @@
 package variants
 
 import (
+	"math"
 	"math/rand/v2"
 	"slices"
 	"sort"
@@ -24,6 +25,23 @@ func TestListingNearTheLimitLoadsAgain(t *testing.T) {
 		t.Fatal(err)
 	}
 	loaded.Close()
+}
+
+func TestLoadWithNoLimitOrTheLargest(t *testing.T) {
+	for _, limit := range []uint64{0, math.MaxUint64} {
+		limitMemory(t, limit)
+		must(Load(fanListing())).Close()
+	}
+}
+
+func TestRunawayListingIsStopped(t *testing.T) {
+	limitMemory(t, 16<<20)
+	listing := Listing{NextID: 1}
+	for _, name := range numbered(30) {
+		listing.Options = append(listing.Options, Option{name, numbered(10)})
+	}
+	_, err := Load(listing)
+	fails(t, err, TooLarge)
 }
 
 // someChanges builds up to 300 combinations, from one wide option or many narrow ones, with short

@@ -28,6 +28,7 @@ func init() { memoryLimit.Store(DefaultMemoryLimit) }
 
 // SetMemoryLimit sets the most bytes that one call may use, or no limit if it's 0. Each option
 // multiplies the variants, so a few lines from a seller could otherwise fill the machine's memory.
+// Load may use more, in proportion to its listing, so that whatever was stored can be loaded.
 func SetMemoryLimit(bytes uint64) { memoryLimit.Store(bytes) }
 
 // Each call gets a new heap, so one that's stopped can't damage the product that it was reading.
@@ -129,9 +130,17 @@ func create() (*version, error) {
 	})
 }
 
+// Loading takes up to about 25 bytes for each byte of JSON, which can be more than the edits that
+// made the listing took. The limit itself is left for working out the combinations, as they did.
+const loadBytesPerByte = 64
+
 func load(listing Listing) (*version, error) {
+	stored := encode(listing)
 	return buildOrRefuse(func(h *heap, result *C.variants_ProductOrRefusal) status {
-		return C.variants_try_load(h, encode(listing), result)
+		if h.limit != 0 {
+			h.limit += min(loadBytesPerByte*stored.size, ^h.limit) // without wrapping
+		}
+		return C.variants_try_load(h, stored, result)
 	})
 }
 
