@@ -54,7 +54,33 @@ pub data Rules { combinations: List<List<Choice>> = [] }
 
 // A product partway through its edits. `places` has the combination that each of its variants has
 // reached, or none for one that's retired. Several may share a place until the edits are over.
-pub data Draft { options: Options, excluded: Exclusions, places: List<Combination?> }
+//
+// `pending` has the new rules whose variants have yet to be taken out of `places`. A feed may send
+// an edit for each combination, which is too many to go through the variants for each.
+pub data Draft {
+  options: Options,
+  excluded: Exclusions,
+  places: List<Combination?>,
+  pending: List<Combination> = [],
+}
+
+// The draft as it will be once those variants are taken out.
+pub spec fn Draft.settled(self) -> Draft {
+  opaque
+
+  claim identical(result.options, @options) and identical(result.excluded, @excluded)
+  claim result.pending.is_empty() and result.places.size == @places.size
+  claim every at, place in @places { result.places[at] == unless_covered(place, @pending) }
+  claim if @pending.is_empty() { identical(result, self) }
+
+  Draft { ..self, places: @places.map(place => unless_covered(place, @pending)), pending: [] }
+}
+
+pub spec fn Draft.will_be_sound(self) -> Bool {
+  @settled().is_sound()
+    and (every rule in @pending { is_ascending(rule) })
+    and every place in @places { is_ascending(place else []) }
+}
 
 pub spec fn all_placed(places: [Combination?]) -> Bool {
   every place in places { place is not none }
@@ -100,12 +126,18 @@ pub spec fn is_moved(
   }
 }
 
-// `matrix` is the one that the draft started from. A draft is no use after a failure.
+// `matrix` is the one that the draft started from. A draft is no use after a failure, and has to be
+// settled after its last edit.
 pub fn Draft.apply(edit self, step: Edit, matrix: Matrix) {
-  proved require @is_sound()
-  claim if succeeds { @is_sound() and @has_moved(old self, step, matrix.variants) }
+  spec before = (old self).settled()
+  proved require @will_be_sound()
+  claim if succeeds {
+    @will_be_sound() and @settled().has_moved(before, step, matrix.variants)
+  }
+
   claim @places.size == old @places.size
   claim if is_cosmetic(step) { @places == old @places }
+  claim if not is_withdrawal(step) and (old @pending).is_empty() { @pending.is_empty() }
   claim if succeeds and is_cosmetic(step) {
     every values: Combination {
       if @options.is_full(values) { (old @options).is_full(values) }
@@ -114,7 +146,12 @@ pub fn Draft.apply(edit self, step: Edit, matrix: Matrix) {
 
   claim if keeps_exclusions(step) { identical(@excluded, old @excluded) }
   claim if succeeds and step is :exclude(rules) { @excluded.include(rules.combinations, @options) }
-  claim if not is_withdrawal(step) and all_placed(old @places) { all_placed(@places) }
+  claim if not is_withdrawal(step) and (old @pending).is_empty() and all_placed(old @places) {
+    all_placed(@places)
+  }
+
+  // These move variants, and could put an excluded one back on sale under other values.
+  if step is :add_option(_) | :remove_option(_) | :remove_value(_) | :merge_values(_) { @settle() }
 
   match step {
     :add_option(added) => @add_option(added, matrix)
@@ -130,9 +167,9 @@ pub fn Draft.apply(edit self, step: Edit, matrix: Matrix) {
     :allow(rules) => @allow(rules)
   }
 
-  prove if is_cosmetic(step) or step is :add_value(_) { @is_sound() } by {
+  prove if is_cosmetic(step) or step is :add_value(_) { @settled().is_sound() } by {
     prove has_same_shape(old @options, @options)
-    same_shape_is_sound(old self, self)
+    same_shape_is_sound(before, @settled())
   }
 
   prove every values: Combination {
@@ -142,15 +179,32 @@ pub fn Draft.apply(edit self, step: Edit, matrix: Matrix) {
     same_shape_goes_back(old @options, @options, values)
   }
 
-  prove if step is not :add_option(_) { @has_moved_all(old self, step) } by {
+  prove if step is not :add_option(_) { @settled().has_moved_all(before, step) } by {
     match step {
-      :rename_option(renamed) => option_renamed(old self, self, renamed)
-      :rename_value(renamed) => value_renamed(old self, self, renamed)
+      :rename_option(renamed) => option_renamed(before, @settled(), renamed)
+      :rename_value(renamed) => value_renamed(before, @settled(), renamed)
       :reorder_options(_) | :reorder_values(_) | :add_value(_) | :allow(_) =>
-        names_kept(old self, self, step)
+        names_kept(before, @settled(), step)
       else => {}
     }
   }
+}
+
+// Retires the variants that the pending rules cover.
+pub fn Draft.settle(edit self) {
+  proved require @will_be_sound()
+  claim identical(self, (old self).settled())
+
+  if @pending.is_empty() { return }
+  index = RuleIndex.of(@pending)
+  for at in 0..@places.size {
+    invariant @places.size == old @places.size and @places[at..] == (old @places)[at..]
+    invariant every i in 0..at { @places[i] == unless_covered((old @places)[i], @pending) }
+
+    if @places[at] is some(values) and index.excludes(values) { @places[at] = none }
+  }
+
+  @pending.clear()
 }
 
 fn Draft.add_option(edit self, added: AddOption, matrix: Matrix) {
@@ -276,11 +330,12 @@ fn Draft.merge_values(edit self, merged: MergeValues) {
   proof values_merged(old self, self, merged, source, target)
 }
 
-// The variants retire at once. Otherwise a later merge could put an excluded one back on sale
-// under another value's name.
 fn Draft.exclude(edit self, rules: Rules) {
-  proved require @is_sound()
-  claim if succeeds { @is_sound() and @has_moved_all(old self, :exclude(rules)) }
+  proved require @will_be_sound()
+  claim if succeeds {
+    @will_be_sound() and @settled().has_moved_all((old self).settled(), :exclude(rules))
+  }
+
   claim if succeeds { @excluded.include(rules.combinations, @options) }
 
   added = rules.combinations.map(choices => @options.combination_of(choices))
@@ -292,20 +347,13 @@ fn Draft.exclude(edit self, rules: Rules) {
     @excluded.add(rule)
   }
 
-  index = RuleIndex.of(added)
-  for at in 0..@places.size {
-    invariant @places.size == old @places.size and @places[at..] == (old @places)[at..]
-    invariant every i in 0..at { @places[i] == unless_covered((old @places)[i], added) }
-
-    if @places[at] is some(values) and index.excludes(values) { @places[at] = none }
-  }
-
-  proof rules_added(old self, self, rules, added)
+  @pending.extend(added)
+  proof rules_added((old self).settled(), @settled(), rules, added)
 }
 
 fn Draft.allow(edit self, rules: Rules) {
-  proved require @is_sound()
-  claim if succeeds { @is_sound() }
+  proved require @will_be_sound()
+  claim if succeeds { @will_be_sound() }
 
   lifted = rules.combinations.map(choices => @options.combination_of(choices))
   if not @excluded.lift(lifted) { fail Problem.not_excluded }

@@ -49,9 +49,8 @@ pub fn Exclusions.add(edit self, rule: Combination) { @rules.add(rule) }
 
 // Returns false, and lifts nothing, if one of them isn't a rule.
 pub fn Exclusions.lift(edit self, rules: [Combination]) -> Bool {
-  lifted = Set.of(rules)
-  if not @rules.has_all(lifted) { return false }
-  @rules.retain(rule => not lifted.has(rule))
+  if not rules.all(rule => @rules.has(rule)) { return false }
+  for rule in rules { _ = @rules.swap_remove(rule) }
   true
 }
 

@@ -305,12 +305,13 @@ fn Product.draft(self, edits: [Edit]) -> Draft {
     }
 
     invariant every at, variant in @matrix.variants {
-      is_place_of(draft.options, draft.places[at], @goods_after(variant, edits[..done]))
+      is_place_of(draft.options, draft.settled().places[at], @goods_after(variant, edits[..done]))
     }
 
     draft.apply(step, @matrix)
   }
 
+  draft.settle()
   draft
 }
 

@@ -66,11 +66,12 @@ func TestSpeedOfManySmallEdits(t *testing.T) {
 		func(row int) []Edit { return []Edit{Exclude(allowed[row+1])} },
 		func(row int) []Edit { return []Edit{Allow(excluded[row])} },
 		func(row int) []Edit {
+			// It's of the first option, so that working out the combinations can skip it at once.
 			name := fmt.Sprint("new ", row)
-			return []Edit{AddValue("C", name), Exclude([]Choice{{"C", name}})}
+			return []Edit{AddValue("A", name), Exclude([]Choice{{"A", name}})}
 		},
 		func(int) []Edit { return []Edit{RenameValue("A", "0", "0"), RenameOption("B", "B")} },
-		func(int) []Edit { return []Edit{ReorderOptions("C", "B", "A"), ReorderValues("A", numbered(20)...)} },
+		func(int) []Edit { return []Edit{ReorderOptions("A", "C", "B"), ReorderValues("B", numbered(20)...)} },
 	}
 
 	// Each pair of kinds takes turns at random, and so each kind is also tried alone.
