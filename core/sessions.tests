@@ -148,29 +148,41 @@ fn expect_refusal(product: Product, change: Change, codes: [Text]) -> Text {
 }
 
 // `moved` has the rows after the edits, before their collisions were settled.
-fn check_report(report: Report, before: Model, moved: [Row], after: Model) {
-  expect report.survive.map(row_of) == after.rows.filter(row => row.id < before.next_id)
-  expect report.appear.map(row_of) == after.rows.filter(row => row.id >= before.next_id)
+fn check_report(
+  report: Report,
+  before: Model,
+  moved: [Row],
+  after: Model,
+  resolutions: [Resolution],
+  unresolved: [Int],
+) {
+  undecided = moved
+    .filter(row => moved.any(rival => rival.picks == row.picks and unresolved.has(rival.id)))
+    .map(row => row.id)
+  decided = after.rows.filter(row => not undecided.has(row.id))
+  expect report.survive.map(row_of) == decided.filter(row => row.id < before.next_id)
+  expect report.appear.map(row_of) == decided.filter(row => row.id >= before.next_id)
   expect report.retire.map(gone => row_of(gone.variant))
-    == before.rows.filter(row => not after.rows.any(kept => kept.id == row.id))
-  expect before.rows.sum(row => row.stock)
-    == after.rows.sum(row => row.stock) + report.retire.sum(gone => gone.written_off)
+    == before.rows.filter(row => not undecided.has(row.id) and not decided.any(r => r.id == row.id))
+  expect before.rows.filter(row => not undecided.has(row.id)).sum(row => row.stock)
+    == decided.sum(row => row.stock) + report.retire.sum(gone => gone.written_off)
 
   for gone in report.retire {
     place = moved.first_where(row => row.id == gone.variant.id)?.picks
     expect gone.into == after.rows.first_where(row => row.picks == place)?.id
+
+    word = resolutions.first_where(resolution => resolution.variant == gone.variant.id)
+    expect gone.written_off == if word?.stock is some(:transfer) { 0 } else { gone.variant.stock }
   }
 
   collisions = after.rows
-    .map(
-      row => (
-        row.picks,
-        some(row.id),
-        moved.filter(other => other.picks == row.picks).map(other => other.id),
-      )
-    )
+    .map(row => {
+      ids = moved.filter(other => other.picks == row.picks).map(other => other.id)
+      kept: Int? = if undecided.has(row.id) { none } else { row.id }
+      (row.picks, kept, before.rows.filter(rival => ids.has(rival.id)))
+    })
     .filter(collision => collision.2.size > 1)
-  expect report.collide.map(c => (picks_of(c.choices), c.kept, c.variants.map(v => v.id)))
+  expect report.collide.map(c => (picks_of(c.choices), c.kept, c.variants.map(row_of)))
     == collisions
 }
 
@@ -230,22 +242,23 @@ fn try_a_change(edit rng: random.Rng, edit product: Product, edit model: Model) 
 
   moved = next.rows
   unresolved = next.settle(change.resolutions)
-  if unresolved.is_empty() {
-    applied = product.apply(change)
-    expect product.preview(change) == applied.report
-    check_report(applied.report, model, moved, next)
-    product = applied.product
-    model = next
-    "accepted"
-  } else {
+  report = product.preview(change)
+  check_report(report, model, moved, next, change.resolutions, unresolved)
+
+  // Whatever becomes of the exclusions, only adding or allowing puts new goods on the listing.
+  expect report.appear.is_empty()
+    or change.edits.any(step => step is :add_option(_) | :add_value(_) | :allow(_))
+
+  if not unresolved.is_empty() {
     expect product.apply(change) fails Problem.collision(unresolved)
-    report = product.preview(change)
-    undecided = report.collide.filter(c => c.kept is none).flat_map(c => c.variants)
-    listed = report.survive + report.retire.map(gone => gone.variant) + undecided
-    expect unresolved.all(id => undecided.any(variant => variant.id == id))
-    expect listed.map(variant => variant.id).sorted() == ids
-    "collision"
+    return "collision"
   }
+
+  applied = product.apply(change)
+  expect applied.report == report
+  product = applied.product
+  model = next
+  "accepted"
 }
 
 fn try_stock_levels(edit rng: random.Rng, edit product: Product, edit model: Model) {
