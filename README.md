@@ -91,7 +91,8 @@ These hold for every call that returns an answer, from the JSON that Go sends to
 - Renaming, reordering and adding leave the exclusions alone, and a change that ends with `Exclude` has recorded it.
 
 **Reports**
-- `Apply`'s `Survive` and `Appear` together list just the variants that the product now has, with their names and stock. `Retire` lists an old variant, as it was, exactly when it has gone.
+- `Apply`'s `Survive` and `Appear` together list just the variants that the product now has, once each, with their names and stock. The old identifiers are in `Survive`, and the new ones in `Appear`.
+- `Retire` lists each old variant that has gone, as it was, and no other variant.
 - If `Apply` accepts a change, `Preview` of the same product gives the same report.
 
 **Shoppers**
@@ -110,7 +111,7 @@ Long random sessions are compared with a plain model. They spell names in many w
 - that `AddOption` and `AddValue` add just the values that they name
 - which exclusions are left by `Allow`, `RemoveValue`, `RemoveOption` and `MergeValues`, and that `Exclude` adds no others
 - which variant survives a collision that has no resolution, and how ties for nearest are broken
-- the rest of the report: which variants count as new, `Collide`, each retirement's `Into` and its share of what's written off, and the preview of a change that would be refused
+- the rest of the report: `Collide`, each retirement's `Into` and its share of what's written off, and the preview of a change that would be refused
 - all of the Go code, including use by several goroutines at once
 
 Indexes and arithmetic that aren't proved are checked at run time. A bug there would return an `Internal` error, and leave the product as it was.

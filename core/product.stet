@@ -193,6 +193,22 @@ pub fn Product.apply(self, change: Change) -> Applied {
     }
   }
 
+  // A feed that follows the report never takes down a variant that's on sale, creates one that it
+  // already has, or updates one that it hasn't got.
+  claim if succeeds {
+    every gone in result.report.retire {
+      gone.variant.is_among(@matrix.variants, @options)
+        and every after in result.product.matrix.variants { after.id != gone.variant.id }
+    }
+  }
+
+  claim if succeeds {
+    (every added in result.report.appear { added.id >= @matrix.next_id })
+      and (every kept in result.report.survive { kept.id < @matrix.next_id })
+      and result.report.survive.size + result.report.appear.size
+        == result.product.matrix.variants.size
+  }
+
   // A retired identifier never comes back.
   claim if succeeds { result.product.matrix.next_id >= @matrix.next_id }
   claim if succeeds {

@@ -46,6 +46,17 @@ pub spec fn Report.lists(self, variants: [Variant], options: Options) -> Bool {
     }
 }
 
+// Each variant is listed once, and survives just if an old one has moved to its place.
+spec fn Report.divides(self, variants: [Variant], places: [Combination?]) -> Bool {
+  @survive.size + @appear.size == variants.size
+    and (every listed in @survive {
+      any variant in variants { variant.id == listed.id and places.has(variant.values) }
+    })
+    and every listed in @appear {
+      any variant in variants { variant.id == listed.id and not places.has(variant.values) }
+    }
+}
+
 spec fn are_reported(retired: [Retired], retire: [Retirement], options: Options) -> Bool {
   retire.size == retired.size
     and every at, gone in retired { retire[at].variant.shows(gone.variant, options) }
@@ -64,12 +75,15 @@ pub fn Report.of(
   }
 
   claim if plan.unresolved.is_empty() { result.lists(plan.after.variants, labels.options) }
+  claim if plan.unresolved.is_empty() { result.divides(plan.after.variants, places) }
   claim if plan.unresolved.is_empty() {
     are_reported(plan.retired, result.retire, old_labels.options)
   }
 
   var arrivals = Map<Combination, List<Size>>()
   for at, place in places {
+    invariant every values: Combination { arrivals.has(values) == places[..at].has(values) }
+
     if place is some(values) { arrivals.get_or_insert(values, []).push(at) }
   }
 
@@ -77,7 +91,9 @@ pub fn Report.of(
   var report = Report {}, undecided = Set<VariantId>()
   for done, variant in plan.after.variants {
     invariant if plan.unresolved.is_empty() {
-      undecided.is_empty() and report.lists(plan.after.variants[..done], labels.options)
+      undecided.is_empty()
+        and report.lists(plan.after.variants[..done], labels.options)
+        and report.divides(plan.after.variants[..done], places)
     }
 
     positions = arrivals.get(variant.values) else {
