@@ -82,6 +82,7 @@ These hold for every call that returns an answer, from the JSON that Go sends to
 
 **Collisions and stock**
 - A variant that isn't withdrawn goes only to an existing one that becomes the same goods. If it has stock, that takes a resolution that names them both.
+- `Apply` accepts any change that `Preview` does, once resolutions name every stocked variant that collides. So it accepts one with no collision.
 - A resolution is accepted only for two variants that collide. Its `Into` survives, and the other goes.
 - After a change, each variant has the stock that it had, plus what resolutions transfer to it. The rest of the stock equals the total that the report writes off.
 - `SetStock` is accepted exactly when every level is for a variant that exists, and isn't negative. It changes only those variants' stock, each to its last level.
@@ -105,7 +106,7 @@ The proofs take Stet's JSON and Unicode libraries as given. They count two names
 
 ## What's only tested
 Long random sessions are compared with a plain model. They spell names in many ways, and include wrong edits, resolutions, stock levels and selections. There are also examples in Stet and Go. The tests cover:
-- that valid changes are accepted, that other invalid ones are refused, and the code of each refusal
+- that `Preview` accepts valid edits and resolutions, that a collision with just one stocked variant needs no resolution, that other invalid ones are refused, and the code of each refusal
 - that every listing that's stored can be loaded, with the same options and exclusions, and under the same memory limit
 - which names count as the same, how they're spelled in answers, and the order of options, values and choices
 - that `AddOption` and `AddValue` add just the values that they name

@@ -154,6 +154,13 @@ pub fn Matrix.plan(
     }
   }
 
+  // Only a stocked variant that shares a place, and that no resolution names, is unresolved.
+  claim if succeeds {
+    every id in result.unresolved {
+      not is_named(id, resolutions) and is_stocked_rival(id, @variants, places)
+    }
+  }
+
   claim if succeeds { follows(resolutions, result.after.variants) }
   claim if succeeds {
     every word in resolutions { fits_a_collision(word, @variants, places) }
@@ -207,6 +214,10 @@ pub fn Matrix.plan(
           @variants[i].stock == 0 or resolved.has(@variants[i].id) or not unresolved.is_empty()
         }
       }
+    }
+
+    invariant every id in unresolved {
+      not is_named(id, resolutions) and is_stocked_rival(id, @variants, places)
     }
 
     invariant has_stock_from(variants, @variants, resolutions)
@@ -304,6 +315,22 @@ pub spec fn may_become(variant: Variant, kept: VariantId, resolutions: [Resoluti
   kept == variant.id
     or variant.stock == 0
     or any word in resolutions { word.variant == variant.id and word.into == kept }
+}
+
+pub spec fn is_named(id: VariantId, resolutions: [Resolution]) -> Bool {
+  any word in resolutions { word.variant == id or word.into == id }
+}
+
+spec fn is_stocked_rival(id: VariantId, variants: [Variant], places: [Combination?]) -> Bool {
+  any at in 0..min(variants.size, places.size) {
+    any other in 0..min(variants.size, places.size) {
+      variants[at].id == id
+        and variants[at].stock > 0
+        and other != at
+        and places[at] is not none
+        and places[other] == places[at]
+    }
+  }
 }
 
 spec fn fits_a_collision(word: Resolution, variants: [Variant], places: [Combination?]) -> Bool {

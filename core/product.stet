@@ -7,7 +7,7 @@ import ./exclusions { Exclusions }
 import ./goods { Goods, after_edits, are_goods, goods_of, is_place_of, places_are_goods }
 import ./matrix {
   Matrix, Plan, Resolution, Stock, Variant, VariantId, may_become, collapse_by_consent, follows,
-  has_stock_from, has_unchanged_stock, total_stock,
+  has_stock_from, has_unchanged_stock, is_named, total_stock,
 }
 import ./options { Combination, Options }
 import ./problem { Problem }
@@ -128,6 +128,15 @@ pub fn Product.apply(self, change: Change) -> Applied {
     }
   }
 
+  // That's the only thing that stops a change that has a preview, and the seller's word ends it.
+  claim if @preview(change) returns _ and every a in @matrix.variants {
+    every b in @matrix.variants {
+      if a.stock > 0 and @collide(a, b, change.edits) { is_named(a.id, change.resolutions) }
+    }
+  } {
+    succeeds
+  }
+
   // Renaming and reordering leave each variant as it was, and add none.
   claim if succeeds and every step in change.edits { is_cosmetic(step) } {
     result.product.matrix.next_id == @matrix.next_id
@@ -219,7 +228,6 @@ pub fn Product.apply(self, change: Change) -> Applied {
 
   draft = @draft(change.edits)
   plan = @plan(draft, change.resolutions)
-  if not plan.unresolved.is_empty() { fail Problem.collision(plan.unresolved) }
   prove every i, a in @matrix.variants {
     every j, b in @matrix.variants {
       @collide(a, b, change.edits)
@@ -234,10 +242,24 @@ pub fn Product.apply(self, change: Change) -> Applied {
     }
   }
 
+  if not plan.unresolved.is_empty() {
+    spec id = plan.unresolved[0]
+    prove not is_named(id, change.resolutions)
+    prove any a in @matrix.variants {
+      any b in @matrix.variants { a.id == id and a.stock > 0 and @collide(a, b, change.edits) }
+    }
+
+    fail Problem.collision(plan.unresolved)
+  }
+
   prove if every step in change.edits { is_cosmetic(step) } {
     every before in @matrix.variants { plan.after.variants.has(before) }
   } by {
     prove change.resolutions.is_empty()
+  }
+
+  prove every kept in plan.after.variants {
+    (kept.id < @matrix.next_id) == draft.places.has(kept.values)
   }
 
   report = @report(draft, plan)
