@@ -77,7 +77,7 @@ These hold for every call that returns an answer, from the JSON that Go sends to
 **Identifiers**
 - Whatever edits a change has, an identifier that survives is on the goods that those edits make of its variant. It does survive, unless `RemoveValue` or `Exclude` withdraws its variant, or another becomes the same goods.
 - A change that only renames and reorders keeps every variant with its stock, and adds none.
-- No two variants of a product share an identifier or a combination, and a change never gives out an identifier that the product has used before.
+- No two variants of a product share an identifier or a combination, and a change never gives out an identifier that the product has used before. No identifier is 0, which Go uses for none.
 - If a listing that was stored loads, it has the same identifiers, each with its names and its stock, and the same `NextID`.
 
 **Collisions and stock**

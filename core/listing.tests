@@ -27,6 +27,8 @@ test "a listing with a bad identifier or stock is refused" {
   expect listing.load() fails :negative_stock(1)
 }
 
+expect Listing { next_id: 0 }.load() fails :bad_listing("next_id is below 1")
+
 test "a listing needs exactly one variant for each valid combination" {
   var listing = stored()
   listing.variants[1].choices =

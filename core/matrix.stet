@@ -13,6 +13,9 @@ pub type Matrix { pub readonly variants: List<Variant>, pub readonly next_id: Va
   claim is_in_order(@variants) and are_distinct(@variants)
   claim every variant in @variants { variant.id < @next_id }
 
+  // Go writes 0 for no variant, as in a collision that the seller has yet to resolve.
+  claim @next_id >= 1 and every variant in @variants { variant.id >= 1 }
+
 spec fn is_in_order(variants: [Variant]) -> Bool {
   every j in 0..variants.size {
     every i in 0..j { variants[i].id < variants[j].id }
@@ -48,6 +51,8 @@ pub fn Matrix.restore(stored: [Variant], next_id: VariantId) -> Matrix {
   claim if succeeds {
     result.next_id == next_id and result.variants == stored.sorted_by(each => each.id)
   }
+
+  if next_id < 1 { fail Problem.bad_listing("next_id is below 1") }
 
   var variants = List<Variant>(), taken = Set<Combination>()
   for variant in stored.sorted_by(each => each.id) {
