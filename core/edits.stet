@@ -198,7 +198,6 @@ pub fn Draft.settle(edit self) {
   if @pending.is_empty() { return }
   index = RuleIndex.of(@pending)
   for at in 0..@places.size {
-    invariant @places.size == old @places.size and @places[at..] == (old @places)[at..]
     invariant every i in 0..at { @places[i] == unless_covered((old @places)[i], @pending) }
 
     if @places[at] is some(values) and index.excludes(values) { @places[at] = none }

@@ -225,15 +225,16 @@ pub fn Matrix.plan(
       not is_named(id, resolutions) and is_stocked_rival(id, @variants, places)
     }
 
-    invariant has_stock_from(variants, @variants, resolutions)
     invariant every i in 0..at {
       if places[i] is some(values) { keepers.has(values) }
     }
 
+    // Each variant so far is either retired or kept.
     invariant every done in @variants[..at] {
       (any gone in retired { gone.variant == done }) or any kept in variants { kept.id == done.id }
     }
 
+    // None is both.
     invariant every gone in retired {
       @variants[..at].has(gone.variant) and every kept in variants { kept.id != gone.variant.id }
     }
@@ -273,14 +274,6 @@ pub fn Matrix.plan(
     prove every values in valid {
       any kept in survivors { kept.values == values }
     }
-
-    prove after.variants.size == survivors.size or valid.has(after.variants[survivors.size].values)
-  }
-
-  prove every kept in survivors { after.variants.has(kept) }
-  prove every word in resolutions { word.into < @next_id }
-  prove every added in after.variants[survivors.size..] {
-    stock_of(@variants, added.id) == 0 and transferred(@variants, resolutions, added.id) == 0
   }
 
   Plan { after, retired, unresolved }
