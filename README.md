@@ -67,7 +67,8 @@ func main() {
 - **Edits** are `AddOption`, `RemoveOption`, `RenameOption`, `ReorderOptions`, `AddValue`, `RemoveValue`, `RenameValue`, `ReorderValues`, `MergeValues`, `Exclude` and `Allow`.
 - **Collisions.** If two stocked variants would become one, `Apply` fails with `UnresolvedCollision`. Show the seller the preview's `Collide`, and apply again with a `Resolution` for each stocked variant that goes. It names the survivor, and says whether the stock is transferred or written off.
 - **Storage.** Store the whole `Listing`. Goroutines may share a `Product`. But if several processes load the same listing, save under a lock or a version check, or two of them could give out the same identifier.
-- **Size.** Every valid combination is held in memory. A call that needs over 1 GiB fails with `TooLarge` and changes nothing, and `SetMemoryLimit` sets another limit. `Load` may use more, in proportion to its listing, so that whatever was stored can be loaded. With 20,000 combinations, an edit takes about 0.2 s and a shopper's call about 2 ms.
+- **Size.** Every valid combination is held in memory. A call that needs over 1 GiB fails with `TooLarge` and changes nothing, and `SetMemoryLimit` sets another limit. `Load` may use more, in proportion to its listing, so that whatever was stored can be loaded. `Listing` can still fail with `TooLarge` after an edit, so store the listing before you send the edit's report to a feed.
+- **Speed.** With 20,000 combinations, a change takes about 0.2 s and a shopper's call about 2 ms. A change may have thousands of edits, but each one that adds or removes an option, or removes or merges a value, goes through every variant. Combinations are worked out an option at a time, in display order, so if exclusions tie many options to one, such as the model, put that one first.
 
 `go doc -all`, in go/, has the details, and NOTES.md has the finer rules. The logic is in core/, and variants.stet exports it.
 
@@ -113,6 +114,7 @@ Long random sessions are compared with a plain model. They spell names in many w
 - which exclusions are left by `Allow`, `RemoveValue`, `RemoveOption` and `MergeValues`, and that `Exclude` adds no others
 - which variant survives a collision that has no resolution, and how ties for nearest are broken
 - the rest of the report: `Collide`, each retirement's `Into` and its share of what's written off, and the preview of a change that would be refused
+- that a change with many small edits is about as quick as one with none
 - all of the Go code, including use by several goroutines at once
 
 Indexes and arithmetic that aren't proved are checked at run time. A bug there would return an `Internal` error, and leave the product as it was.
