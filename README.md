@@ -107,12 +107,12 @@ The proofs take Stet's JSON and Unicode libraries as given. They count two names
 
 ## What's only tested
 Long random sessions are compared with a plain model. They spell names in many ways, and include wrong edits, resolutions, stock levels and selections. There are also examples in Stet and Go. The tests cover:
-- that `Preview` accepts valid edits and resolutions, that a collision with just one stocked variant needs no resolution, that other invalid ones are refused, and the code of each refusal
+- that `Preview` accepts valid edits and resolutions, that other invalid ones are refused, and the code of each refusal
 - that every listing that's stored can be loaded, with the same options and exclusions, and under the same memory limit
 - which names count as the same, how they're spelled in answers, and the order of options, values and choices
 - that `AddOption` and `AddValue` add just the values that they name
 - which exclusions are left by `Allow`, `RemoveValue`, `RemoveOption` and `MergeValues`, and that `Exclude` adds no others
-- which variant survives a collision that has no resolution, and how ties for nearest are broken
+- that a collision with one stocked variant needs no resolution, which variant survives a collision that has none, and how ties for nearest are broken
 - the rest of the report: `Collide`, each retirement's `Into` and its share of what's written off, and the preview of a change that would be refused
 - that a change with many small edits is about as quick as one with none
 - all of the Go code, including use by several goroutines at once

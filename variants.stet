@@ -40,6 +40,10 @@ export fn preview(product: Product, change: [u8]) -> Text fails Refusal {
 
 // Takes a Change.
 export fn apply(product: Product, change: [u8]) -> Changed fails Refusal {
+  claim if json.decode_strict<Change>(change) returns given and product.apply(given) returns _ {
+    succeeds
+  }
+
   claim if succeeds {
     product.apply(json.decode_strict<Change>(change)) returns applied
       and identical(result.product, applied.product)
