@@ -1,4 +1,4 @@
-import ./edits { AddOption, Edit, MergeValues, Rules }
+import ./edits { AddOption, Edit, MergeValues, OptionValue, Rules }
 import ./options { Choice, Options }
 import ./product { Change, Product, StockLevel }
 import ./report { NamedVariant }
@@ -27,6 +27,8 @@ pub fn add_option(option: Str, values: [Text]) -> Edit {
   :add_option(AddOption { option, values, existing: values[0] })
 }
 
+pub fn remove(option: Str, value: Str) -> Edit { :remove_value(OptionValue { option, value }) }
+
 pub fn merge(option: Str, value: Str, into: Str) -> Edit {
   :merge_values(MergeValues { option, value, into })
 }
@@ -50,8 +52,12 @@ pub fn stocked(product: Product, levels: [Int]) -> Product {
   }))
 }
 
+// Variants 1 to 3 are Branco, Preto and Azul, and there's no other option.
+pub fn fan_in_colors(levels: [Int]) -> Product {
+  stocked(edited(Product(), [add_option("Cor", ["Branco", "Preto", "Azul"])]), levels)
+}
+
 // Variants 1 to 3 are Branco, Preto and Azul at 127V, and 4 to 6 are the same at 220V.
 pub fn fan(levels: [Int]) -> Product {
-  in_colors = edited(Product(), [add_option("Cor", ["Branco", "Preto", "Azul"])])
-  stocked(edited(in_colors, [add_option("Voltagem", ["127V", "220V"])]), levels)
+  stocked(edited(fan_in_colors([]), [add_option("Voltagem", ["127V", "220V"])]), levels)
 }

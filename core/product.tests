@@ -1,11 +1,13 @@
 import ./edits {
   OptionValue, RemoveOption, RenameOption, RenameValue, ReorderOptions, ReorderValues,
 }
-import ./helpers { add_option, allow, edited, exclude, fan, merge, spell, spell_variant, stocked }
+import ./helpers {
+  add_option, allow, edited, exclude, fan, fan_in_colors, merge, remove, spell, spell_variant,
+  stocked,
+}
 
 test "a fan sold in three colors gets a choice of voltage" {
-  in_colors =
-    stocked(edited(Product(), [add_option("Cor", ["Branco", "Preto", "Azul"])]), [5, 0, 2])
+  in_colors = fan_in_colors([5, 0, 2])
   change = Change { edits: [add_option("V", ["127", "220"]), exclude("Cor=Azul V=220")] }
   report = in_colors.preview(change)
 
@@ -63,6 +65,20 @@ test "the report says what stock a removal writes off" {
     .preview(Change { edits: [:remove_value(OptionValue { option: "Cor", value: "Preto" })] })
   expect report.retire.map(gone => (gone.variant.id, gone.written_off)) == [(2, 8), (5, 0)]
   expect report.retire.all(gone => gone.into is none)
+}
+
+test "stock that arrives after the preview isn't written off" {
+  change = each(
+    Change { edits: [remove("Cor", "Azul")] },
+    Change { edits: [exclude("Cor=Azul")] },
+    Change {
+      edits: [merge("Cor", "Azul", "Preto")],
+      resolutions: [Resolution { variant: 3, into: 2, stock: :write_off }],
+    },
+  )
+
+  expect fan_in_colors([5, 4, 0]).preview(change).retire[0].written_off == 0
+  expect fan_in_colors([5, 4, 300]).apply(change) fails _
 }
 
 test "an exclusion covers later options, and lifting it makes new variants" {
