@@ -319,6 +319,10 @@ pub spec fn is_named(id: VariantId, resolutions: [Resolution]) -> Bool {
   any word in resolutions { word.variant == id or word.into == id }
 }
 
+pub spec fn is_handled(id: VariantId, stock: StockHandling, resolutions: [Resolution]) -> Bool {
+  any word in resolutions { word.variant == id and word.stock == stock }
+}
+
 spec fn is_stocked_rival(id: VariantId, variants: [Variant], places: [Combination?]) -> Bool {
   any at in 0..min(variants.size, places.size) {
     any other in 0..min(variants.size, places.size) {

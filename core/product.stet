@@ -2,12 +2,13 @@
 // that's refused partway leaves nothing behind.
 
 import json { Json }
+import ./agreements { Agreement, may_write_off }
 import ./edits { Draft, Edit, all_placed, is_cosmetic, is_withdrawal, keeps_exclusions }
 import ./exclusions { Exclusions }
 import ./goods { Goods, after_edits, are_goods, goods_of, is_place_of, places_are_goods }
 import ./matrix {
   Matrix, Plan, Resolution, Stock, Variant, VariantId, may_become, collapse_by_consent, follows,
-  has_stock_from, has_unchanged_stock, is_named, total_stock,
+  has_stock_from, has_unchanged_stock, is_handled, is_named, total_stock,
 }
 import ./options { Combination, Options }
 import ./problem { Problem }
@@ -29,7 +30,11 @@ pub type Product {
   }
 
 // The edits are made in order, and collisions are judged once, after the last.
-pub data Change is Json { edits: List<Edit> = [], resolutions: List<Resolution> = [] }
+pub data Change is Json {
+  edits: List<Edit> = [],
+  resolutions: List<Resolution> = [],
+  agreements: List<Agreement> = [],
+}
 
 pub data Applied { product: Product, report: Report }
 pub data StockLevel is Json { variant: VariantId, stock: Int }
@@ -188,6 +193,17 @@ pub fn Product.apply(self, change: Change) -> Applied {
   claim if succeeds {
     total_stock(result.product.matrix.variants) + result.report.retire.sum(gone => gone.written_off)
       == total_stock(@matrix.variants)
+  }
+
+  // However a variant's stock would be lost, the seller has agreed to lose that much of it.
+  claim if succeeds {
+    every before in @matrix.variants {
+      (any after in result.product.matrix.variants {
+        after.id == before.id and after.stock >= before.stock
+      })
+        or is_handled(before.id, :transfer, change.resolutions)
+        or may_write_off(before.stock, before.id, change.agreements)
+    }
   }
 
   // The report has the variants that are on sale, and retires just the others.
