@@ -1,8 +1,6 @@
 # Notes
 
 ## Open questions about the spec
-- **May an edit retire a variant that has stock?** The spec only refuses a collapse. So removing a value or excluding a combination goes ahead, and the report says how many units it writes off. The alternative is to refuse it until the seller agrees, as for a collapse.
-- **Should a write-off be limited to the stock that the seller saw?** Here it isn't. If a preview shows 3 units and 300 are in stock by the time of `Apply`, all 300 are written off, by a removal, an exclusion or a `WriteOff` resolution. The alternative is for a change to carry the amounts, and be refused if they've grown.
 - **How large may a listing be?** Here only memory limits it, at around a million combinations. Removing an option takes about twice the memory of adding it, so a seller can make a listing that can't be edited back until the service raises the limit. The alternative is a limit on combinations, well below that.
 - **Do invisible characters count in a name?** Here they do. A zero-width space alone is a valid name, and a feed's byte-order mark makes a second "Azul" that looks like the first. Refusing or ignoring them would stop stored listings that have such names from loading.
 - **Does a combination that comes back get its old identifier?** Here it doesn't. It's a new variant, so an old order or feed entry can't point at different goods.
@@ -16,6 +14,8 @@
 5. My listing has a variant for every combination that I haven't excluded, and for no other.
 6. Every choice that I'm offered as a shopper leads to a variant in stock, and none that does is hidden.
 7. The nearest variant is in stock, and no other in stock keeps more of my choices.
+8. No change writes off more of a variant's stock than I agreed to in that change.
+9. Once I've resolved its collisions and agreed to its write-offs, `Apply` accepts any change that `Preview` does.
 
 ## Other rules
 - Identifiers count up from 1 within each product, and new ones are given in display order.
@@ -26,6 +26,8 @@
 - A change's edits are made in order, and collisions are judged after the last. An excluded variant retires at once, so a later edit in the same change doesn't bring it back.
 - A collision with at most one stocked variant needs no resolution. That one survives, or else the oldest. A resolution can choose another.
 - A resolution that fits no collision, or contradicts another, is refused.
+- A variant in an unresolved collision doesn't survive yet, so it may have an agreement. One that has a `Transfer` may not, even with no stock.
+- An invalid resolution or agreement is reported before an unresolved collision, so `Apply` gives the same code as `Preview`.
 - An exclusion may leave options out, and then also covers values and options that are added later. It goes when one of its values is removed.
 - After a merge, or the removal of an option, a combination is excluded only if all that it came from were.
 - `Allow` lifts an exclusion only as the listing has it, and another exclusion may still cover the same variants.

@@ -1,5 +1,6 @@
 // A slow, plain model of a listing, which works on names alone and calls none of the library.
 
+import ./agreements { Agreement }
 import ./edits { Edit }
 import ./listing { NamedOption }
 import ./matrix { Resolution }
@@ -145,6 +146,34 @@ pub fn Model.faults(self, resolutions: [Resolution], ids: [Int]) -> List<Text> {
   }
 
   faults
+}
+
+// Returns the code of each fault in the agreements. `ids` has the variants that there were before
+// the change.
+pub fn agreement_faults(
+  agreements: [Agreement],
+  resolutions: [Resolution],
+  ids: [Int],
+  survivors: [Int],
+) -> List<Text> {
+  var faults = List<Text>()
+  for Agreement { variant, units } in agreements {
+    if not ids.has(variant) { faults.push("unknown_variant") }
+    if agreements.count(other => other.variant == variant) > 1 { faults.push("repeated_variant") }
+    if units < 0 or survivors.has(variant) or is_transferred(variant, resolutions) {
+      faults.push("bad_agreement")
+    }
+  }
+
+  faults
+}
+
+pub fn is_transferred(id: Int, resolutions: [Resolution]) -> Bool {
+  resolutions.any(resolution => resolution.variant == id and resolution.stock is :transfer)
+}
+
+pub fn is_agreed(row: Row, agreements: [Agreement]) -> Bool {
+  row.stock == 0 or agreements.any(word => word.variant == row.id and word.units >= row.stock)
 }
 
 // Leaves one row for each valid combination. Returns the stocked variants that still need a

@@ -16,6 +16,8 @@ pub type Problem =
   | unknown_variant(Int)
   | repeated_variant(Int)
   | bad_resolution(variant: Int, into: Int)
+  | unagreed_write_off(variant: Int, stock: Int)
+  | bad_agreement(Int)
   | too_much_stock(Int)
   | out_of_ids
   | bad_listing(Text)
@@ -41,6 +43,10 @@ pub Problem is Shown {
       :repeated_variant(id) => "variant {id} is given twice"
       :bad_resolution(variant, into) =>
         "variant {variant} doesn't collide with {into}, or another resolution keeps a different one"
+      :unagreed_write_off(id, stock) =>
+        "variant {id} has a stock of {stock}, which is more than the seller agreed to write off"
+      :bad_agreement(id) =>
+        "the agreement for variant {id} is negative, or it survives or has its stock transferred"
       :too_much_stock(id) => "the stock of variant {id} wouldn't fit in 64 bits"
       :out_of_ids => "the next identifier wouldn't fit in 64 bits"
       :bad_listing(why) => "the listing is inconsistent: {why}"

@@ -2,7 +2,7 @@
 // that's refused partway leaves nothing behind.
 
 import json { Json }
-import ./agreements { Agreement, may_write_off }
+import ./agreements { Agreed, Agreement, are_unambiguous, may_write_off }
 import ./edits { Draft, Edit, all_placed, is_cosmetic, is_withdrawal, keeps_exclusions }
 import ./exclusions { Exclusions }
 import ./goods { Goods, after_edits, are_goods, goods_of, is_place_of, places_are_goods }
@@ -72,7 +72,8 @@ pub fn Product.restore(
 
 pub fn Product.preview(self, change: Change) -> Report {
   draft = @draft(change.edits)
-  @report(draft, @plan(draft, change.resolutions))
+  plan = @plan(draft, change.resolutions)
+  @report(draft, plan, @agreed(change, draft, plan))
 }
 
 // What the edits make of one of this product's variants, or none if they withdraw it.
@@ -84,6 +85,17 @@ pub spec fn Product.collide(self, a: Variant, b: Variant, edits: [Edit]) -> Bool
   a.id != b.id
     and @goods_after(a, edits) is not none
     and @goods_after(a, edits) == @goods_after(b, edits)
+}
+
+// The seller has agreed to lose the stock of each variant that's withdrawn or resolved as a
+// write-off.
+spec fn Product.has_every_agreement(self, change: Change) -> Bool {
+  every variant in @matrix.variants {
+    if @goods_after(variant, change.edits) is none
+        or is_handled(variant.id, :write_off, change.resolutions) {
+      may_write_off(variant.stock, variant.id, change.agreements)
+    }
+  }
 }
 
 pub fn Product.apply(self, change: Change) -> Applied {
@@ -133,12 +145,14 @@ pub fn Product.apply(self, change: Change) -> Applied {
     }
   }
 
-  // That's the only thing that stops a change that has a preview, and the seller's word ends it.
-  claim if @preview(change) returns _ and every a in @matrix.variants {
-    every b in @matrix.variants {
-      if a.stock > 0 and @collide(a, b, change.edits) { is_named(a.id, change.resolutions) }
-    }
-  } {
+  // Only that and a write-off stop a change that has a preview, and the seller's word ends both.
+  claim if @preview(change) returns _
+      and @has_every_agreement(change)
+      and every a in @matrix.variants {
+        every b in @matrix.variants {
+          if a.stock > 0 and @collide(a, b, change.edits) { is_named(a.id, change.resolutions) }
+        }
+      } {
     succeeds
   }
 
@@ -206,6 +220,8 @@ pub fn Product.apply(self, change: Change) -> Applied {
     }
   }
 
+  claim if succeeds { are_unambiguous(change.agreements) }
+
   // The report has the variants that are on sale, and retires just the others.
   claim if succeeds {
     result.report.lists(result.product.matrix.variants, result.product.options)
@@ -244,6 +260,7 @@ pub fn Product.apply(self, change: Change) -> Applied {
 
   draft = @draft(change.edits)
   plan = @plan(draft, change.resolutions)
+  agreed = @agreed(change, draft, plan)
   prove every i, a in @matrix.variants {
     every j, b in @matrix.variants {
       @collide(a, b, change.edits)
@@ -268,6 +285,10 @@ pub fn Product.apply(self, change: Change) -> Applied {
     fail Problem.collision(plan.unresolved)
   }
 
+  if plan.retired.first_where(gone => not agreed.covers(gone)) is some(gone) {
+    fail Problem.unagreed_write_off(gone.variant.id, gone.variant.stock)
+  }
+
   prove if every step in change.edits { is_cosmetic(step) } {
     every before in @matrix.variants { plan.after.variants.has(before) }
   } by {
@@ -278,7 +299,7 @@ pub fn Product.apply(self, change: Change) -> Applied {
     (kept.id < @matrix.next_id) == draft.places.has(kept.values)
   }
 
-  report = @report(draft, plan)
+  report = @report(draft, plan, agreed)
   product = Product { options: draft.options, excluded: draft.excluded, matrix: plan.after }
   Applied { product, report }
 }
@@ -377,6 +398,10 @@ fn Product.plan(self, draft: Draft, resolutions: [Resolution]) -> Plan {
   @matrix.plan(draft.places, valid, resolutions)
 }
 
-fn Product.report(self, draft: Draft, plan: Plan) -> Report {
-  Report.of(@matrix, draft.places, plan, @options.labels(), draft.options.labels())
+fn Product.agreed(self, change: Change, draft: Draft, plan: Plan) -> Agreed {
+  Agreed.of(change.agreements, change.resolutions, @matrix, draft.places, plan)
+}
+
+fn Product.report(self, draft: Draft, plan: Plan, agreed: Agreed) -> Report {
+  Report.of(@matrix, draft.places, plan, agreed, @options.labels(), draft.options.labels())
 }

@@ -54,6 +54,7 @@ test "stock that arrives after the preview still stops the change" {
   change = Change {
     edits: [:remove_option(RemoveOption { option: "Cor" })],
     resolutions: [Resolution { variant: 2, into: 1, stock: :write_off }],
+    agreements: [Agreement { variant: 2, units: 1 }],
   }
 
   expect fan([1, 1, 0]).apply(change).product.matrix.variants.size == 2
@@ -78,7 +79,7 @@ test "stock that arrives after the preview isn't written off" {
   )
 
   expect fan_in_colors([5, 4, 0]).preview(change).retire[0].written_off == 0
-  expect fan_in_colors([5, 4, 300]).apply(change) fails _
+  expect fan_in_colors([5, 4, 300]).apply(change) fails :unagreed_write_off(3, 300)
 }
 
 test "an exclusion covers later options, and lifting it makes new variants" {

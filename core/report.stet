@@ -1,6 +1,7 @@
 // What a change does to a product's variants, in the seller's own names.
 
 import json { Json }
+import ./agreements { Agreed }
 import ./matrix { Matrix, Plan, Retired, Variant, VariantId }
 import ./options { Choice, Combination, Labels, Options }
 
@@ -14,8 +15,14 @@ pub data Report is Json {
   collide: List<Collision> = [],
 }
 
-// `variant` is as it was before the change.
-pub data Retirement { variant: NamedVariant, into: VariantId?, written_off: Int }
+// `variant` is as it was before the change. `needs_agreement` marks a write-off whose agreement is
+// missing or too small.
+pub data Retirement {
+  variant: NamedVariant,
+  into: VariantId?,
+  written_off: Int,
+  needs_agreement: Bool,
+}
 
 // The `variants`, as they were before the change, would all become `choices`. `kept` is the one
 // that survives, or none while the seller has yet to resolve it.
@@ -67,6 +74,7 @@ pub fn Report.of(
   before: Matrix,
   places: [Combination?],
   plan: Plan,
+  agreed: Agreed,
   old_labels: Labels,
   labels: Labels,
 ) -> Report {
@@ -115,8 +123,12 @@ pub fn Report.of(
 
   for retired in plan.retired {
     if undecided.has(retired.variant.id) { continue }
-    variant = named(retired.variant, old_labels)
-    report.retire.push(Retirement { variant, into: retired.into, written_off: retired.written_off })
+    report.retire.push(Retirement {
+      variant: named(retired.variant, old_labels),
+      into: retired.into,
+      written_off: retired.written_off,
+      needs_agreement: not agreed.covers(retired),
+    })
   }
 
   report

@@ -1,6 +1,7 @@
 // Long runs of random calls, some of them wrong, compared with the model after each one.
 
 import random
+import ./agreements { Agreement }
 import ./edits {
   AddOption, Edit, Exception, OptionValue, RemoveOption, RenameOption, RenameValue, ReorderOptions,
   ReorderValues, Rules,
@@ -8,7 +9,9 @@ import ./edits {
 import ./helpers { merge }
 import ./listing { Listing, NamedOption }
 import ./matrix { Resolution }
-import ./model { Model, Picks, Row, has_all, picks_of, with_pick }
+import ./model {
+  Model, Picks, Row, agreement_faults, has_all, is_agreed, is_transferred, picks_of, with_pick,
+}
 import ./options { Choice }
 import ./problem { Problem }
 import ./product { Change, Product, StockLevel }
@@ -135,6 +138,21 @@ fn some_resolutions(edit rng: random.Rng, model: Model) -> List<Resolution> {
   miscopied(edit rng, resolutions)
 }
 
+// Half of the time, agrees to lose just what the `lost` rows have. Otherwise some agreements are
+// larger, smaller or missing, and some are for other variants.
+fn some_agreements(edit rng: random.Rng, lost: [Row], model: Model) -> List<Agreement> {
+  if rng.below(2) == 0 {
+    return lost.map(row => Agreement { variant: row.id, units: row.stock })
+  }
+
+  var rows = lost.filter(row => rng.below(if row.stock == 0 { 2 } else { 10 }) > 0)
+  if rng.below(20) == 0 { rows.push(shuffled(edit rng, model.rows)[0]) }
+  miscopied(edit rng, rows).map(row => Agreement {
+    variant: typed_id(edit rng, row.id, model),
+    units: row.stock + if rng.below(20) == 0 { -1 } else { rng.below(2) },
+  })
+}
+
 fn code_of(call: fn() fails Problem) -> Text {
   call() catch problem { return problem.name }
   "accepted"
@@ -153,12 +171,9 @@ fn check_report(
   before: Model,
   moved: [Row],
   after: Model,
-  resolutions: [Resolution],
-  unresolved: [Int],
+  change: Change,
+  undecided: [Int],
 ) {
-  undecided = moved
-    .filter(row => moved.any(rival => rival.picks == row.picks and unresolved.has(rival.id)))
-    .map(row => row.id)
   decided = after.rows.filter(row => not undecided.has(row.id))
   expect report.survive.map(row_of) == decided.filter(row => row.id < before.next_id)
   expect report.appear.map(row_of) == decided.filter(row => row.id >= before.next_id)
@@ -171,8 +186,10 @@ fn check_report(
     place = moved.first_where(row => row.id == gone.variant.id)?.picks
     expect gone.into == after.rows.first_where(row => row.picks == place)?.id
 
-    word = resolutions.first_where(resolution => resolution.variant == gone.variant.id)
-    expect gone.written_off == if word?.stock is some(:transfer) { 0 } else { gone.variant.stock }
+    is_lost = not is_transferred(gone.variant.id, change.resolutions)
+    expect gone.written_off == if is_lost { gone.variant.stock } else { 0 }
+    expect gone.needs_agreement
+      == (is_lost and not is_agreed(row_of(gone.variant), change.agreements))
   }
 
   collisions = after.rows
@@ -242,8 +259,20 @@ fn try_a_change(edit rng: random.Rng, edit product: Product, edit model: Model) 
 
   moved = next.rows
   unresolved = next.settle(change.resolutions)
+  undecided = moved
+    .filter(row => moved.any(rival => rival.picks == row.picks and unresolved.has(rival.id)))
+    .map(row => row.id)
+  survivors = ids.filter(id => next.rows.any(row => row.id == id) and not undecided.has(id))
+  lost = model.rows.filter(
+    row => not survivors.has(row.id) and not is_transferred(row.id, change.resolutions)
+  )
+
+  change.agreements = some_agreements(edit rng, lost, model)
+  wrong = agreement_faults(change.agreements, change.resolutions, ids, survivors)
+  if not wrong.is_empty() { return expect_refusal(product, change, wrong) }
+
   report = product.preview(change)
-  check_report(report, model, moved, next, change.resolutions, unresolved)
+  check_report(report, model, moved, next, change, undecided)
 
   // Whatever becomes of the exclusions, only adding or allowing puts new goods on the listing.
   expect report.appear.is_empty()
@@ -252,6 +281,11 @@ fn try_a_change(edit rng: random.Rng, edit product: Product, edit model: Model) 
   if not unresolved.is_empty() {
     expect product.apply(change) fails Problem.collision(unresolved)
     return "collision"
+  }
+
+  if lost.filter(row => not is_agreed(row, change.agreements)).min_by(row => row.id) is some(row) {
+    expect product.apply(change) fails Problem.unagreed_write_off(row.id, row.stock)
+    return "unagreed_write_off"
   }
 
   applied = product.apply(change)
@@ -317,9 +351,9 @@ test "the sessions reach each way of refusing a change, and still accept most" {
   set_time_limit(120s)
   endings = List.filled_by(30, seed => run_session(u32(seed))).join([])
   codes = """
-    bad_name bad_order bad_resolution collision duplicate_name last_value merge_into_itself
-    not_excluded nothing_left repeated_option repeated_variant unknown_option unknown_value
-    unknown_variant
+    bad_agreement bad_name bad_order bad_resolution collision duplicate_name last_value
+    merge_into_itself not_excluded nothing_left repeated_option repeated_variant unagreed_write_off
+    unknown_option unknown_value unknown_variant
     """
 
   expect codes.words().filter(code => not endings.has(code)).is_empty()

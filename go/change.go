@@ -7,6 +7,7 @@ import "encoding/json"
 type Change struct {
 	Edits       []Edit       `json:"edits,omitempty"`
 	Resolutions []Resolution `json:"resolutions,omitempty"`
+	Agreements  []Agreement  `json:"agreements,omitempty"`
 }
 
 // Edit comes from one of the functions below.
@@ -52,7 +53,7 @@ func AddValue(option, value string) Edit {
 	return Edit{"add_value", fields{"option": option, "value": value}}
 }
 
-// RemoveValue retires each variant that has the value, even if it has stock.
+// RemoveValue retires each variant that has the value. One that has stock needs an Agreement.
 func RemoveValue(option, value string) Edit {
 	return Edit{"remove_value", fields{"option": option, "value": value}}
 }
@@ -72,8 +73,9 @@ func MergeValues(option, value, into string) Edit {
 	return Edit{"merge_values", fields{"option": option, "value": value, "into": into}}
 }
 
-// Exclude retires each variant that has all the choices of one of the combinations, even if it has
-// stock, and keeps such variants from appearing later. A combination may leave options out.
+// Exclude retires each variant that has all the choices of one of the combinations, and keeps such
+// variants from appearing later. One that has stock needs an Agreement. A combination may leave
+// options out.
 func Exclude(combinations ...[]Choice) Edit {
 	return Edit{"exclude", fields{"combinations": list(combinations)}}
 }
@@ -94,9 +96,16 @@ type Resolution struct {
 type StockHandling string
 
 const (
-	Transfer StockHandling = "transfer" // add it to the survivor's
-	WriteOff StockHandling = "write_off"
+	Transfer StockHandling = "transfer"  // add it to the survivor's
+	WriteOff StockHandling = "write_off" // takes an Agreement too
 )
+
+// Agreement is the seller's word that up to Units of Variant's stock may be written off. It's
+// refused for a variant that survives, or has its stock transferred.
+type Agreement struct {
+	Variant ID    `json:"variant"`
+	Units   int64 `json:"units"`
+}
 
 // Report says what a change does. Each existing variant is in exactly one of Survive, Retire and an
 // unresolved collision.
@@ -109,9 +118,10 @@ type Report struct {
 
 // Retirement is a variant that goes out of use.
 type Retirement struct {
-	Variant    Variant `json:"variant"`     // as it was before the change
-	Into       ID      `json:"into"`        // the variant that it collapsed into, or 0
-	WrittenOff int64   `json:"written_off"` // the units that leave the listing with it
+	Variant        Variant `json:"variant"`         // as it was before the change
+	Into           ID      `json:"into"`            // the variant that it collapsed into, or 0
+	WrittenOff     int64   `json:"written_off"`     // the units that leave the listing with it
+	NeedsAgreement bool    `json:"needs_agreement"` // its Agreement is missing or too small
 }
 
 // Collision is several variants that would all have the same choices.
@@ -126,8 +136,8 @@ func (p *Product) Preview(change Change) (Report, error) {
 	return read(p, func(v *version) (Report, error) { return v.preview(change) })
 }
 
-// Apply makes the change, or fails with UnresolvedCollision if that needs the seller's word. Stock
-// may have moved since a preview, so update feeds from this report.
+// Apply makes the change. If that needs the seller's word, it fails with UnresolvedCollision, or
+// else UnagreedWriteOff. Stock may have moved since a preview, so update feeds from this report.
 func (p *Product) Apply(change Change) (report Report, err error) {
 	err = p.update(func(v *version) (*version, error) { return v.apply(change, &report) })
 	return report, err

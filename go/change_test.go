@@ -64,30 +64,66 @@ func TestCollisionWaitsForTheSeller(t *testing.T) {
 		equal(t, must(p.Listing()).Variants, before)
 
 		change.Resolutions = []Resolution{{2, 1, handling}}
+		if handling == WriteOff {
+			change.Agreements = []Agreement{{2, 3}}
+		}
 		preview := must(p.Preview(change))
 		equal(t, must(p.Apply(change)), preview)
 		equal(t, preview.Collide[0].Kept, 1)
-		equal(t, preview.Retire, []Retirement{{before[1], 1, writtenOff}})
+		equal(t, preview.Retire, []Retirement{{before[1], 1, writtenOff, false}})
 		equal(t, must(p.Listing()).Variants[0].Stock, 8-writtenOff)
+	}
+}
+
+func TestWriteOffWaitsForTheSeller(t *testing.T) {
+	p := fan(t)
+	change := edits(RemoveValue("Cor", "Preto"))
+	equal(t, must(p.Preview(change)).Retire, []Retirement{{fanListing().Variants[1], 0, 3, true}})
+
+	change.Agreements = []Agreement{{2, 3}}
+	equal(t, p.SetStock(StockLevel{2, 300}), nil)
+	_, err := p.Apply(change)
+	equal[error](t, err, &Error{
+		UnagreedWriteOff, "variant 2 has a stock of 300, which is more than the seller agreed to write off",
+	})
+
+	equal(t, p.SetStock(StockLevel{2, 2}), nil)
+	equal(t, must(p.Apply(change)).Retire, []Retirement{{Variant{2, []Choice{color("Preto")}, 2}, 0, 2, false}})
+}
+
+// Either the stock comes first and stops the removal, or the removal does and the stock is refused.
+func TestStockAndARemovalAtOnce(t *testing.T) {
+	for range 200 {
+		p, stocked := fan(t), make(chan error)
+		go func() { stocked <- p.SetStock(StockLevel{2, 300}) }()
+		_, err := p.Apply(Change{Edits: []Edit{RemoveValue("Cor", "Preto")}, Agreements: []Agreement{{2, 3}}})
+		if err == nil {
+			fails(t, <-stocked, UnknownVariant)
+		} else {
+			fails(t, err, UnagreedWriteOff)
+			equal(t, <-stocked, nil)
+		}
 	}
 }
 
 func TestRefusedChangeLeavesNothingBehind(t *testing.T) {
 	merge := []Edit{MergeValues("Cor", "Preto", "Branco")}
 	for code, change := range map[Code]Change{
-		BadName:         edits(AddValue("Cor", " ")),
-		DuplicateName:   edits(RenameValue("Cor", "Preto", "BRANCO")),
-		UnknownOption:   edits(RenameOption("Cor", "Tom"), AddValue("Cor", "Verde")),
-		UnknownValue:    edits(RemoveValue("Cor", "Verde")),
-		RepeatedOption:  edits(Exclude([]Choice{color("Azul"), color("Preto")})),
-		LastValue:       edits(AddOption("Pás", nil, "3")),
-		BadOrder:        edits(ReorderOptions()),
-		MergeIntoItself: edits(MergeValues("Cor", "Azul", "azul")),
-		NotExcluded:     edits(Allow([]Choice{color("Azul")})),
-		NothingLeft:     edits(Exclude([]Choice{})),
-		RepeatedVariant: edits(addVoltage(Exception{1, "127V"}, Exception{1, "220V"})),
-		BadResolution:   {merge, []Resolution{{2, 3, Transfer}}},
-		Malformed:       {merge, []Resolution{{Variant: 2, Into: 1}}},
+		BadName:          edits(AddValue("Cor", " ")),
+		DuplicateName:    edits(RenameValue("Cor", "Preto", "BRANCO")),
+		UnknownOption:    edits(RenameOption("Cor", "Tom"), AddValue("Cor", "Verde")),
+		UnknownValue:     edits(RemoveValue("Cor", "Verde")),
+		RepeatedOption:   edits(Exclude([]Choice{color("Azul"), color("Preto")})),
+		LastValue:        edits(AddOption("Pás", nil, "3")),
+		BadOrder:         edits(ReorderOptions()),
+		MergeIntoItself:  edits(MergeValues("Cor", "Azul", "azul")),
+		NotExcluded:      edits(Allow([]Choice{color("Azul")})),
+		NothingLeft:      edits(Exclude([]Choice{})),
+		RepeatedVariant:  edits(addVoltage(Exception{1, "127V"}, Exception{1, "220V"})),
+		BadResolution:    {merge, []Resolution{{2, 3, Transfer}}, nil},
+		UnagreedWriteOff: {merge, []Resolution{{2, 1, WriteOff}}, []Agreement{{2, 2}}},
+		BadAgreement:     {merge, []Resolution{{2, 1, Transfer}}, []Agreement{{2, 3}}},
+		Malformed:        {merge, []Resolution{{Variant: 2, Into: 1}}, nil},
 	} {
 		p := fan(t)
 		_, err := p.Apply(change)

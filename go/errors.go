@@ -17,26 +17,28 @@ type Code string
 func (c Code) Error() string { return string(c) }
 
 const (
-	BadName             Code = "bad_name"          // blank, or not UTF-8
-	DuplicateName       Code = "duplicate_name"    // another option, or value of that option, has it
-	UnknownOption       Code = "unknown_option"    // no option has that name
-	UnknownValue        Code = "unknown_value"     // the option has no value of that name
-	RepeatedOption      Code = "repeated_option"   // two choices name the same option
-	LastValue           Code = "last_value"        // an option would have no values
-	BadOrder            Code = "bad_order"         // a new order doesn't list each name once
-	MergeIntoItself     Code = "merge_into_itself" // both names are of the same value
-	NotExcluded         Code = "not_excluded"      // Allow names no exclusion of the listing
-	NothingLeft         Code = "nothing_left"      // every combination would be excluded
-	UnresolvedCollision Code = "collision"         // Preview has the details
-	NegativeStock       Code = "negative_stock"    // a stock level is below 0
-	UnknownVariant      Code = "unknown_variant"   // it never existed, or has retired
-	RepeatedVariant     Code = "repeated_variant"  // an identifier is given twice
-	BadResolution       Code = "bad_resolution"    // it fits no collision, or contradicts another
-	TooMuchStock        Code = "too_much_stock"    // a transfer would overflow
-	OutOfIDs            Code = "out_of_ids"        // NextID would overflow
-	BadListing          Code = "bad_listing"       // its variants don't match its options
-	Malformed           Code = "malformed"         // a required field is missing or invalid
-	TooLarge            Code = "too_large"         // see SetMemoryLimit
-	Closed              Code = "closed"            // the product was closed
-	Internal            Code = "internal"          // a bug in the library
+	BadName             Code = "bad_name"           // blank, or not UTF-8
+	DuplicateName       Code = "duplicate_name"     // another option, or value of that option, has it
+	UnknownOption       Code = "unknown_option"     // no option has that name
+	UnknownValue        Code = "unknown_value"      // the option has no value of that name
+	RepeatedOption      Code = "repeated_option"    // two choices name the same option
+	LastValue           Code = "last_value"         // an option would have no values
+	BadOrder            Code = "bad_order"          // a new order doesn't list each name once
+	MergeIntoItself     Code = "merge_into_itself"  // both names are of the same value
+	NotExcluded         Code = "not_excluded"       // Allow names no exclusion of the listing
+	NothingLeft         Code = "nothing_left"       // every combination would be excluded
+	UnresolvedCollision Code = "collision"          // Preview has the details
+	NegativeStock       Code = "negative_stock"     // a stock level is below 0
+	UnknownVariant      Code = "unknown_variant"    // it never existed, or has retired
+	RepeatedVariant     Code = "repeated_variant"   // an identifier is given twice
+	BadResolution       Code = "bad_resolution"     // it fits no collision, or contradicts another
+	UnagreedWriteOff    Code = "unagreed_write_off" // Preview marks each one that needs an Agreement
+	BadAgreement        Code = "bad_agreement"      // negative, or its variant survives or is transferred
+	TooMuchStock        Code = "too_much_stock"     // a transfer would overflow
+	OutOfIDs            Code = "out_of_ids"         // NextID would overflow
+	BadListing          Code = "bad_listing"        // its variants don't match its options
+	Malformed           Code = "malformed"          // a required field is missing or invalid
+	TooLarge            Code = "too_large"          // see SetMemoryLimit
+	Closed              Code = "closed"             // the product was closed
+	Internal            Code = "internal"           // a bug in the library
 )
