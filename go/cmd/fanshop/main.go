@@ -61,6 +61,10 @@ func sell() ([]byte, error) {
 		return nil, err
 	}
 
+	if err := edit(fan, "Stop selling Branco", variants.RemoveValue("Cor", "Branco")); err != nil {
+		return nil, err
+	}
+
 	listing, err := fan.Listing()
 	if err != nil {
 		return nil, err
@@ -78,6 +82,14 @@ func edit(product *variants.Product, title string, edits ...variants.Edit) error
 			return err
 		}
 		change.Resolutions = askSeller(report.Collide)
+		report, err = product.Apply(change)
+	}
+	if errors.Is(err, variants.UnagreedWriteOff) {
+		fmt.Println("  refused:", err)
+		if report, err = product.Preview(change); err != nil {
+			return err
+		}
+		change.Agreements = askToWriteOff(report.Retire)
 		report, err = product.Apply(change)
 	}
 	if err != nil {
@@ -110,6 +122,18 @@ func askSeller(collisions []variants.Collision) (resolutions []variants.Resoluti
 		}
 	}
 	return resolutions
+}
+
+// askToWriteOff stands for another screen. This seller agrees to lose the stock that it shows.
+func askToWriteOff(retirements []variants.Retirement) (agreements []variants.Agreement) {
+	for _, retired := range retirements {
+		if retired.NeedsAgreement {
+			id, units := retired.Variant.ID, retired.WrittenOff
+			fmt.Printf("  the seller agrees to write off up to %d of #%d\n", units, id)
+			agreements = append(agreements, variants.Agreement{Variant: id, Units: units})
+		}
+	}
+	return agreements
 }
 
 func shop(stored []byte) error {

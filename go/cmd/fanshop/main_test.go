@@ -21,8 +21,15 @@ func Example() {
 	//   survives #4 Branco 220V (0 in stock)
 	//   survives #5 Preto 220V (0 in stock)
 	//   retires  #3 Grafite 127V (2 in stock), 0 written off
+	// Stop selling Branco
+	//   refused: variant 1 has a stock of 5, which is more than the seller agreed to write off
+	//   the seller agrees to write off up to 5 of #1
+	//   survives #2 Preto 127V (5 in stock)
+	//   survives #5 Preto 220V (0 in stock)
+	//   retires  #1 Branco 127V (5 in stock), 5 written off
+	//   retires  #4 Branco 220V (0 in stock), 0 written off
 	// A shopper picks Preto
-	//   Cor: Branco, Preto
+	//   Cor: Preto
 	//   Voltagem: 127V
 	// An old link asks for Preto at 220V
 	//   nearest #2 Preto 127V (5 in stock)
