@@ -383,7 +383,10 @@ pub fn Options.reorder(edit self, names: [Text]) {
 
   order = names.map(name => @find(name))
   check_order(order, @list.size)
-  @list = order.map(at => @list[at])
+
+  // Sorting moves the options, where a new list would copy all of their values.
+  positions = Map.of_pairs(List.filled_by(order.size, to => (@list[order[to]].key, to)))
+  @list.sort_by(option => positions[option.key])
 }
 
 pub fn Options.add_value(edit self, option: Str, name: Str) {
