@@ -30,6 +30,7 @@
 - An invalid resolution or agreement is reported before an unresolved collision, so `Apply` gives the same code as `Preview`.
 - An exclusion may leave options out, and then also covers values and options that are added later. It goes when one of its values is removed.
 - After a merge, or the removal of an option, a combination is excluded only if all that it came from were.
+- A nil combination is an empty one, which covers every variant.
 - `Allow` lifts an exclusion only as the listing has it, and another exclusion may still cover the same variants.
 - New variants have no stock. If one `SetStock` gives a variant twice, the later level wins.
 - An option that the shopper has already chosen is offered the values that they could switch to.

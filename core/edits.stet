@@ -37,7 +37,7 @@ pub spec fn is_withdrawal(step: Edit) -> Bool { step is :remove_value(_) | :excl
 // The variants that are already on sale get the value `existing`, apart from the `exceptions`.
 pub data AddOption {
   option: Text,
-  values: List<Text> = [],
+  values: List<Text>,
   existing: Text,
   exceptions: List<Exception> = [],
 }
@@ -45,12 +45,12 @@ pub data AddOption {
 pub data Exception { variant: VariantId, value: Text }
 pub data RemoveOption { option: Text }
 pub data RenameOption { option: Text, to: Text }
-pub data ReorderOptions { order: List<Text> = [] }
+pub data ReorderOptions { order: List<Text> }
 pub data OptionValue { option: Text, value: Text }
 pub data RenameValue { option: Text, value: Text, to: Text }
-pub data ReorderValues { option: Text, order: List<Text> = [] }
+pub data ReorderValues { option: Text, order: List<Text> }
 pub data MergeValues { option: Text, value: Text, into: Text }
-pub data Rules { combinations: List<List<Choice>> = [] }
+pub data Rules { combinations: List<List<Choice>> }
 
 // A product partway through its edits. `places` has the combination that each of its variants has
 // reached, or none for one that's retired. Several may share a place until the edits are over.

@@ -1,25 +1,43 @@
 package variants
 
-import "encoding/json"
+import (
+	"bytes"
+	"cmp"
+	"encoding/json"
+)
 
 // Change is applied as a whole or not at all. Its edits are made in order, each using the names
-// that the earlier ones left, and collisions are judged after the last.
+// that the earlier ones left, and collisions are judged after the last. It can be saved as JSON.
 type Change struct {
-	Edits       []Edit       `json:"edits,omitempty"`
-	Resolutions []Resolution `json:"resolutions,omitempty"`
-	Agreements  []Agreement  `json:"agreements,omitempty"`
+	Edits       []Edit       `json:"edits,omitzero"`
+	Resolutions []Resolution `json:"resolutions,omitzero"`
+	Agreements  []Agreement  `json:"agreements,omitzero"`
 }
 
-// Edit comes from one of the functions below.
+// Edit comes from one of the functions below, or from JSON.
 type Edit struct {
-	kind   string
-	fields fields
+	// Only the library looks inside it, so no field or digit is lost between saving and using it.
+	encoded string
 }
 
 type fields = map[string]any
 
+func newEdit(kind string, values fields) Edit { return Edit{string(marshal(fields{kind: values}))} }
+
 // MarshalJSON writes the form that the library reads.
-func (e Edit) MarshalJSON() ([]byte, error) { return json.Marshal(fields{e.kind: e.fields}) }
+func (e Edit) MarshalJSON() ([]byte, error) { return []byte(cmp.Or(e.encoded, "null")), nil }
+
+// UnmarshalJSON takes any JSON. If it isn't an edit, Preview and Apply fail with Malformed.
+func (e *Edit) UnmarshalJSON(data []byte) error {
+	var compact bytes.Buffer
+	if err := json.Compact(&compact, data); err != nil {
+		return err
+	}
+	if e.encoded = compact.String(); e.encoded == "null" {
+		*e = Edit{}
+	}
+	return nil
+}
 
 // Exception gives one existing variant its own value of a new option.
 type Exception struct {
@@ -30,59 +48,59 @@ type Exception struct {
 // AddOption adds an option. The variants that are already on sale keep their identifiers and stock,
 // and get the value existing, apart from the exceptions.
 func AddOption(option string, values []string, existing string, exceptions ...Exception) Edit {
-	return Edit{"add_option", fields{
+	return newEdit("add_option", fields{
 		"option": option, "values": list(values), "existing": existing, "exceptions": list(exceptions),
-	}}
+	})
 }
 
 // RemoveOption removes an option. Variants that differed only in it collide.
-func RemoveOption(option string) Edit { return Edit{"remove_option", fields{"option": option}} }
+func RemoveOption(option string) Edit { return newEdit("remove_option", fields{"option": option}) }
 
 // RenameOption gives an option a name that no other has.
 func RenameOption(option, to string) Edit {
-	return Edit{"rename_option", fields{"option": option, "to": to}}
+	return newEdit("rename_option", fields{"option": option, "to": to})
 }
 
 // ReorderOptions takes every option's name, in the new display order.
 func ReorderOptions(order ...string) Edit {
-	return Edit{"reorder_options", fields{"order": list(order)}}
+	return newEdit("reorder_options", fields{"order": list(order)})
 }
 
 // AddValue adds a value at the end of an option. Its variants appear with no stock.
 func AddValue(option, value string) Edit {
-	return Edit{"add_value", fields{"option": option, "value": value}}
+	return newEdit("add_value", fields{"option": option, "value": value})
 }
 
 // RemoveValue retires each variant that has the value. One that has stock needs an Agreement.
 func RemoveValue(option, value string) Edit {
-	return Edit{"remove_value", fields{"option": option, "value": value}}
+	return newEdit("remove_value", fields{"option": option, "value": value})
 }
 
 // RenameValue gives a value a name that no other of its option has.
 func RenameValue(option, value, to string) Edit {
-	return Edit{"rename_value", fields{"option": option, "value": value, "to": to}}
+	return newEdit("rename_value", fields{"option": option, "value": value, "to": to})
 }
 
 // ReorderValues takes every value of the option, in the new display order.
 func ReorderValues(option string, order ...string) Edit {
-	return Edit{"reorder_values", fields{"option": option, "order": list(order)}}
+	return newEdit("reorder_values", fields{"option": option, "order": list(order)})
 }
 
 // MergeValues replaces value with into. Variants that differed only in those two collide.
 func MergeValues(option, value, into string) Edit {
-	return Edit{"merge_values", fields{"option": option, "value": value, "into": into}}
+	return newEdit("merge_values", fields{"option": option, "value": value, "into": into})
 }
 
 // Exclude retires each variant that has all the choices of one of the combinations, and keeps such
 // variants from appearing later. One that has stock needs an Agreement. A combination may leave
-// options out.
+// options out, and a nil one is the same as an empty one.
 func Exclude(combinations ...[]Choice) Edit {
-	return Edit{"exclude", fields{"combinations": list(combinations)}}
+	return newEdit("exclude", fields{"combinations": lists(combinations)})
 }
 
 // Allow lifts exclusions, each of which has to be in Listing.Excluded.
 func Allow(combinations ...[]Choice) Edit {
-	return Edit{"allow", fields{"combinations": list(combinations)}}
+	return newEdit("allow", fields{"combinations": lists(combinations)})
 }
 
 // Resolution is the seller's word that Variant may collapse into Into, which survives.

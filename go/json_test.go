@@ -102,6 +102,13 @@ func TestAnyChangeReadsBackTheSame(t *testing.T) {
 	}
 }
 
+func TestZeroEditReadsBackTheSame(t *testing.T) {
+	change := readBack(t, must(json.Marshal(edits(Edit{}))))
+	equal(t, change, edits(Edit{}))
+	_, err := fan(t).Apply(change)
+	fails(t, err, Malformed)
+}
+
 func TestEditOfUnknownKindOrShapeIsAnError(t *testing.T) {
 	damaged := []any{
 		nil, 7, "exclude", []any{}, fields{}, fields{"paint": fields{"option": "Cor"}},

@@ -75,12 +75,17 @@ func run(call func() status) error {
 	}
 }
 
-// encode is only given this package's types, which all have a JSON form.
-func encode(value any) C.variants_Bytes {
+// marshal is only given this package's types, which all have a JSON form.
+func marshal(value any) []byte {
 	data, err := json.Marshal(value)
 	if err != nil {
 		panic(err)
 	}
+	return data
+}
+
+func encode(value any) C.variants_Bytes {
+	data := marshal(value)
 	return C.variants_Bytes{data: (*C.uint8_t)(unsafe.SliceData(data)), size: C.size_t(len(data))}
 }
 
@@ -223,4 +228,13 @@ func list[T any](items []T) []T {
 		return []T{}
 	}
 	return items
+}
+
+// lists does that for the inner slices too.
+func lists[T any](outer [][]T) [][]T {
+	written := make([][]T, len(outer))
+	for i, inner := range outer {
+		written[i] = list(inner)
+	}
+	return written
 }
