@@ -6,4 +6,4 @@ stet build variants.stet --lib c -o go/native
 cd go
 go vet ./...
 go test -race -count=1 ./...
-go test -count=1 -run Speed .
+go test -count=1 -run 'Speed|Size' .
