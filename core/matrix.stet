@@ -190,6 +190,18 @@ pub fn Matrix.plan(
     }
   }
 
+  claim if succeeds {
+    every gone in result.retired { loses_its_stock(gone, resolutions) }
+  }
+
+  claim if succeeds and result.unresolved.is_empty() {
+    every gone in result.retired {
+      gone.written_off == 0
+        or is_handled(gone.variant.id, :write_off, resolutions)
+        or any at, variant in @variants { variant == gone.variant and places[at] is none }
+    }
+  }
+
   // Every unit is still in stock, or is written off.
   claim if succeeds {
     total_stock(result.after.variants) + result.retired.sum(gone => gone.written_off)
@@ -237,6 +249,14 @@ pub fn Matrix.plan(
     // None is both.
     invariant every gone in retired {
       @variants[..at].has(gone.variant) and every kept in variants { kept.id != gone.variant.id }
+    }
+
+    invariant every gone in retired { loses_its_stock(gone, resolutions) }
+    invariant every gone in retired {
+      gone.variant.stock == 0
+        or resolved.has(gone.variant.id)
+        or not unresolved.is_empty()
+        or any i in 0..at { @variants[i] == gone.variant and places[i] is none }
     }
 
     invariant total_stock(variants) + retired.sum(gone => gone.written_off) == stock[..at].sum()
@@ -323,6 +343,12 @@ pub spec fn is_handled(id: VariantId, stock: StockHandling, resolutions: [Resolu
   any word in resolutions { word.variant == id and word.stock == stock }
 }
 
+// A variant that retires loses all of its stock, unless that's transferred.
+pub spec fn loses_its_stock(gone: Retired, resolutions: [Resolution]) -> Bool {
+  gone.written_off
+    == if is_handled(gone.variant.id, :transfer, resolutions) { 0 } else { gone.variant.stock }
+}
+
 spec fn is_stocked_rival(id: VariantId, variants: [Variant], places: [Combination?]) -> Bool {
   any at in 0..min(variants.size, places.size) {
     any other in 0..min(variants.size, places.size) {
@@ -361,11 +387,22 @@ pub spec fn has_stock_from(after: [Variant], before: [Variant], resolutions: [Re
   }
 }
 
+pub proof fn survivors_lose_nothing(before: Matrix, after: [Variant], resolutions: [Resolution]) {
+  require has_stock_from(after, before.variants, resolutions)
+  claim every variant in before.variants {
+    every kept in after {
+      if kept.id == variant.id { kept.stock >= variant.stock }
+    }
+  }
+}
+
 spec fn stock_of(variants: [Variant], id: VariantId) -> Int {
   variants.first_where(variant => variant.id == id)?.stock else 0
 }
 
 spec fn transferred(variants: [Variant], resolutions: [Resolution], into: VariantId) -> Int {
+  claim result >= 0
+
   resolutions.sum(word => {
     if word.into == into and word.stock is :transfer { stock_of(variants, word.variant) } else { 0 }
   })
@@ -486,8 +523,12 @@ fn Matrix.stock_after(self, resolutions: [Resolution]) -> List<Stock> {
 
 spec fn has_transfers(stock: [Stock], variants: [Variant], resolutions: [Resolution]) -> Bool {
   stock.size == variants.size and every at, variant in variants {
-    resolutions.any(word => word.variant == variant.id)
-      or stock[at] == variant.stock + transferred(variants, resolutions, variant.id)
+    stock[at]
+      == if is_handled(variant.id, :transfer, resolutions) {
+        0
+      } else {
+        variant.stock + transferred(variants, resolutions, variant.id)
+      }
   }
 }
 

@@ -8,7 +8,7 @@ import ./exclusions { Exclusions }
 import ./goods { Goods, after_edits, are_goods, goods_of, is_place_of, places_are_goods }
 import ./matrix {
   Matrix, Plan, Resolution, Stock, Variant, VariantId, may_become, collapse_by_consent, follows,
-  has_stock_from, has_unchanged_stock, is_handled, is_named, total_stock,
+  has_stock_from, has_unchanged_stock, is_handled, is_named, survivors_lose_nothing, total_stock,
 }
 import ./options { Combination, Options }
 import ./problem { Problem }
@@ -71,6 +71,8 @@ pub fn Product.restore(
 }
 
 pub fn Product.preview(self, change: Change) -> Report {
+  claim if succeeds { result.marks_unagreed(change.agreements) }
+
   draft = @draft(change.edits)
   plan = @plan(draft, change.resolutions)
   @report(draft, plan, @agreed(change, draft, plan))
@@ -286,7 +288,17 @@ pub fn Product.apply(self, change: Change) -> Applied {
   }
 
   if plan.retired.first_where(gone => not agreed.covers(gone)) is some(gone) {
+    prove not may_write_off(gone.variant.stock, gone.variant.id, change.agreements)
+    prove @goods_after(gone.variant, change.edits) is none
+      or is_handled(gone.variant.id, :write_off, change.resolutions)
+    prove not @has_every_agreement(change)
     fail Problem.unagreed_write_off(gone.variant.id, gone.variant.stock)
+  }
+
+  proof survivors_lose_nothing(@matrix, plan.after.variants, change.resolutions)
+  prove every gone in plan.retired {
+    is_handled(gone.variant.id, :transfer, change.resolutions)
+      or may_write_off(gone.variant.stock, gone.variant.id, change.agreements)
   }
 
   prove if every step in change.edits { is_cosmetic(step) } {

@@ -1,7 +1,7 @@
 // What a change does to a product's variants, in the seller's own names.
 
 import json { Json }
-import ./agreements { Agreed }
+import ./agreements { Agreed, Agreement, may_write_off }
 import ./matrix { Matrix, Plan, Retired, Variant, VariantId }
 import ./options { Choice, Combination, Labels, Options }
 
@@ -64,6 +64,13 @@ spec fn Report.divides(self, variants: [Variant], places: [Combination?]) -> Boo
     }
 }
 
+// A retirement is marked just if it writes off more than the seller has agreed to.
+pub spec fn Report.marks_unagreed(self, agreements: [Agreement]) -> Bool {
+  every gone in @retire {
+    gone.needs_agreement == not may_write_off(gone.written_off, gone.variant.id, agreements)
+  }
+}
+
 spec fn are_reported(retired: [Retired], retire: [Retirement], options: Options) -> Bool {
   retire.size == retired.size
     and every at, gone in retired { retire[at].variant.shows(gone.variant, options) }
@@ -87,6 +94,8 @@ pub fn Report.of(
   claim if plan.unresolved.is_empty() {
     are_reported(plan.retired, result.retire, old_labels.options)
   }
+
+  claim result.marks_unagreed(agreed.agreements)
 
   var arrivals = Map<Combination, List<Size>>()
   for at, place in places {
