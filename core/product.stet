@@ -252,6 +252,9 @@ pub fn Product.apply(self, change: Change) -> Applied {
         == result.product.matrix.variants.size
   }
 
+  // Whatever edits it has, a change doesn't grow a listing past 100,000 variants.
+  claim if succeeds { result.product.matrix.variants.size <= max(100_000, @matrix.variants.size) }
+
   // A retired identifier never comes back.
   claim if succeeds { result.product.matrix.next_id >= @matrix.next_id }
   claim if succeeds {
