@@ -69,7 +69,8 @@ func main() {
 - **Write-offs.** `RemoveValue`, `Exclude` and a `WriteOff` resolution lose a variant's stock. That takes an `Agreement` in the same change, which names the variant and the most units that the seller agrees to lose. If one is missing, or the stock has grown past it, the preview marks the retirement with `NeedsAgreement`, and `Apply` fails with `UnagreedWriteOff`. Both calls refuse an agreement that's negative, or whose variant survives or has its stock transferred (`BadAgreement`), doesn't exist (`UnknownVariant`) or already has one (`RepeatedVariant`).
 - **Saving a change.** A `Change` can be saved as JSON while the seller decides, and reads back the same. An edit of an unknown kind or shape fails with `Malformed` when it's used.
 - **Storage.** Store the whole `Listing`. Goroutines may share a `Product`. But if several processes load the same listing, save under a lock or a version check, or two of them could give out the same identifier.
-- **Size.** Every valid combination is held in memory. A call that needs over 1 GiB fails with `TooLarge` and changes nothing, and `SetMemoryLimit` sets another limit. `Load` may use more, in proportion to its listing, so that whatever was stored can be loaded. `Listing` can still fail with `TooLarge` after an edit, so store the listing before you send the edit's report to a feed.
+- **Size.** `Preview` and `Apply` fail with `TooManyVariants` if a change would leave more than 100,000 variants, and also more than there were. Excluded combinations don't count, and only the end of the change is judged. A stored listing that's larger still loads, and can be edited as long as it doesn't grow.
+- **Memory.** Every valid combination is held in memory. A call that needs over 1 GiB fails with `TooLarge` and changes nothing, and `SetMemoryLimit` sets another limit. `Load` may use more, in proportion to its listing, so that whatever was stored can be loaded. `Listing` can still fail with `TooLarge` after an edit, so store the listing before you send the edit's report to a feed. Exclusions can also be so tangled that counting the variants runs out of memory before it reaches the limit, as with 4,000 random pairs among 30 options.
 - **Speed.** With 20,000 combinations, a change takes about 0.2 s and a shopper's call about 2 ms. A change may have thousands of edits, but each one that adds or removes an option, or removes or merges a value, goes through every variant. Combinations are worked out an option at a time, in display order, so if exclusions tie many options to one, such as the model, put that one first.
 
 `go doc -all`, in go/, has the details, and NOTES.md has the finer rules. The logic is in core/, and variants.stet exports it.

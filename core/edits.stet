@@ -34,6 +34,8 @@ pub spec fn keeps_exclusions(step: Edit) -> Bool {
 
 pub spec fn is_withdrawal(step: Edit) -> Bool { step is :remove_value(_) | :exclude(_) }
 
+pub fn may_add_variants(step: Edit) -> Bool { step is :add_option(_) | :add_value(_) | :allow(_) }
+
 // The variants that are already on sale get the value `existing`, apart from the `exceptions`.
 pub data AddOption {
   option: Text,

@@ -11,6 +11,7 @@ pub type Problem =
   | merge_into_itself(Text)
   | not_excluded
   | nothing_left
+  | too_many_variants(limit: Int)
   | collision(List<Int>)
   | negative_stock(Int)
   | unknown_variant(Int)
@@ -36,6 +37,7 @@ pub Problem is Shown {
       :not_excluded =>
         "only an exclusion that the listing has, with the same choices, can be lifted"
       :nothing_left => "every combination would be excluded"
+      :too_many_variants(limit) => "the change would leave more than {limit} variants"
       :collision(ids) =>
         "the stocked variants {ids} would collapse into others, and need resolutions"
       :negative_stock(id) => "the stock of variant {id} can't be negative"

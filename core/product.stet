@@ -3,7 +3,10 @@
 
 import json { Json }
 import ./agreements { Agreed, Agreement, are_unambiguous, may_write_off }
-import ./edits { Draft, Edit, all_placed, is_cosmetic, is_withdrawal, keeps_exclusions }
+import ./counting { leaves_more_than }
+import ./edits {
+  Draft, Edit, all_placed, is_cosmetic, is_withdrawal, keeps_exclusions, may_add_variants,
+}
 import ./exclusions { Exclusions }
 import ./goods { Goods, after_edits, are_goods, goods_of, is_place_of, places_are_goods }
 import ./matrix {
@@ -13,6 +16,9 @@ import ./matrix {
 import ./options { Combination, Options }
 import ./problem { Problem }
 import ./report { Report }
+
+// A change may not grow a listing past this. One that was stored with more still loads.
+const max_variants = 100_000
 
 pub type Product {
   pub readonly options: Options,
@@ -74,7 +80,7 @@ pub fn Product.preview(self, change: Change) -> Report {
   claim if succeeds { result.marks_unagreed(change.agreements) }
 
   draft = @draft(change.edits)
-  plan = @plan(draft, change.resolutions)
+  plan = @plan(change, draft)
   @report(draft, plan, @agreed(change, draft, plan))
 }
 
@@ -253,7 +259,9 @@ pub fn Product.apply(self, change: Change) -> Applied {
   }
 
   // Whatever edits it has, a change doesn't grow a listing past 100,000 variants.
-  claim if succeeds { result.product.matrix.variants.size <= max(100_000, @matrix.variants.size) }
+  claim if succeeds {
+    result.product.matrix.variants.size <= max(100_000, @matrix.variants.size)
+  }
 
   // A retired identifier never comes back.
   claim if succeeds { result.product.matrix.next_id >= @matrix.next_id }
@@ -264,21 +272,9 @@ pub fn Product.apply(self, change: Change) -> Applied {
   }
 
   draft = @draft(change.edits)
-  plan = @plan(draft, change.resolutions)
+  plan = @plan(change, draft)
   agreed = @agreed(change, draft, plan)
-  prove every i, a in @matrix.variants {
-    every j, b in @matrix.variants {
-      @collide(a, b, change.edits)
-        == (i != j and draft.places[i] is not none and draft.places[i] == draft.places[j])
-    }
-  } by {
-    if draft.places[i] is some(first)
-        and draft.places[j] is some(second)
-        and @goods_after(a, change.edits) is some(a_goods)
-        and @goods_after(b, change.edits) is some(b_goods) {
-      places_are_goods(draft.options, first, second, a_goods, b_goods)
-    }
-  }
+  proof collisions_share_places(self, draft, change.edits)
 
   if not plan.unresolved.is_empty() {
     spec id = plan.unresolved[0]
@@ -360,10 +356,32 @@ spec fn latest_level(levels: [StockLevel], id: VariantId, otherwise: Int) -> Int
   }
 }
 
-fn Product.draft(self, edits: [Edit]) -> Draft {
-  claim if succeeds {
-    result.is_sound() and result.places.size == @matrix.variants.size
+// The draft has each variant where the edits should take it.
+spec fn Product.is_drafted(self, draft: Draft, edits: [Edit]) -> Bool {
+  draft.places.size == @matrix.variants.size and every at, variant in @matrix.variants {
+    is_place_of(draft.options, draft.places[at], @goods_after(variant, edits))
   }
+}
+
+proof fn collisions_share_places(product: Product, draft: Draft, edits: [Edit]) {
+  require draft.is_sound(), product.is_drafted(draft, edits)
+  claim every i, a in product.matrix.variants {
+    every j, b in product.matrix.variants {
+      product.collide(a, b, edits)
+        == (i != j and draft.places[i] is not none and draft.places[i] == draft.places[j])
+    }
+  } by {
+    if draft.places[i] is some(first)
+        and draft.places[j] is some(second)
+        and product.goods_after(a, edits) is some(a_goods)
+        and product.goods_after(b, edits) is some(b_goods) {
+      places_are_goods(draft.options, first, second, a_goods, b_goods)
+    }
+  }
+}
+
+fn Product.draft(self, edits: [Edit]) -> Draft {
+  claim if succeeds { result.is_sound() and @is_drafted(result, edits) }
 
   claim if succeeds and every step in edits { is_cosmetic(step) } {
     every at, variant in @matrix.variants { result.places[at] == variant.values }
@@ -405,12 +423,28 @@ fn Product.draft(self, edits: [Edit]) -> Draft {
   draft
 }
 
-fn Product.plan(self, draft: Draft, resolutions: [Resolution]) -> Plan {
+fn Product.plan(self, change: Change, draft: Draft) -> Plan {
+  proved require draft.is_sound()
+  claim if succeeds {
+    result.after.variants.size <= max(max_variants, @matrix.variants.size)
+  }
+
+  // A change that may add variants is counted first, since listing a runaway one's combinations
+  // would fill the memory.
+  limit = max(max_variants, @matrix.variants.size)
+  if change.edits.any(may_add_variants) and leaves_more_than(limit, draft.excluded, draft.options) {
+    fail Problem.too_many_variants(limit)
+  }
+
   valid = draft.excluded.valid_combinations(draft.options)
+  if valid.size > limit { fail Problem.too_many_variants(limit) }
 
   // An exclusion with no choices, as a broken feed might send, would retire the whole listing.
   if valid.is_empty() { fail Problem.nothing_left }
-  @matrix.plan(draft.places, valid, resolutions)
+  plan = @matrix.plan(draft.places, valid, change.resolutions)
+  prove every variant in plan.after.variants { valid.has(variant.values) }
+  proof pigeonhole(plan.after.variants, variant => variant.values, valid)
+  plan
 }
 
 fn Product.agreed(self, change: Change, draft: Draft, plan: Plan) -> Agreed {

@@ -142,6 +142,8 @@ func TestRunawayEditIsStopped(t *testing.T) {
 	}
 	p := fan(t)
 	_, err := p.Apply(change)
+	fails(t, err, TooManyVariants)
+	_, err = p.Apply(edits(change.Edits[:4]...)) // 30,000 variants
 	fails(t, err, TooLarge)
 	equal(t, len(must(p.Apply(edits(addVoltage()))).Appear), 3)
 }

@@ -27,6 +27,7 @@ const (
 	MergeIntoItself     Code = "merge_into_itself"  // both names are of the same value
 	NotExcluded         Code = "not_excluded"       // Allow names no exclusion of the listing
 	NothingLeft         Code = "nothing_left"       // every combination would be excluded
+	TooManyVariants     Code = "too_many_variants"  // over 100,000, and more than there were
 	UnresolvedCollision Code = "collision"          // Preview has the details
 	NegativeStock       Code = "negative_stock"     // a stock level is below 0
 	UnknownVariant      Code = "unknown_variant"    // it never existed, or has retired

@@ -4,7 +4,10 @@
 
 package variants
 
-import "testing"
+import (
+	"slices"
+	"testing"
+)
 
 // addOptions adds options named 0, 1 and so on, with these numbers of values.
 func addOptions(sizes ...int) (change Change) {
@@ -29,4 +32,73 @@ func TestSizeThatIsAcceptedCanBeEdited(t *testing.T) {
 	}
 	_, err := p.Apply(edits(RenameOption("0", "Cor")))
 	equal(t, err, nil)
+}
+
+func expectTooMany(t *testing.T, p *Product, change Change) {
+	t.Helper()
+	_, err := p.Preview(change)
+	fails(t, err, TooManyVariants)
+	_, err = p.Apply(change)
+	fails(t, err, TooManyVariants)
+}
+
+func TestSizeAtTheLimit(t *testing.T) {
+	p := newProduct(t)
+	expectTooMany(t, p, addOptions(11, 9091)) // 100,001
+	expectTooMany(t, p, addOptions(slices.Repeat([]int{10}, 9)...))
+	expectTooMany(t, p, addOptions(slices.Repeat([]int{2}, 64)...))
+	equal(t, len(must(p.Apply(addOptions(10, 10, 10, 10, 10))).Appear), 99_999)
+
+	eleventh := []Choice{{"4", "10"}}
+	expectTooMany(t, p, edits(AddValue("4", "10")))
+	report := must(p.Apply(edits(AddValue("4", "10"), Exclude(eleventh))))
+	equal(t, len(report.Survive)+len(report.Appear), 100_000)
+	expectTooMany(t, p, edits(Allow(eleventh)))
+}
+
+func TestSizeFarOverByEachKindOfEdit(t *testing.T) {
+	limitMemory(t, 16<<20)
+	var addValues Change
+	var others [][]Choice
+	for _, option := range numbered(9) {
+		for _, value := range numbered(10)[1:] {
+			addValues.Edits = append(addValues.Edits, AddValue(option, value))
+			others = append(others, []Choice{{option, value}})
+		}
+	}
+
+	p := newProduct(t)
+	must(p.Apply(addOptions(slices.Repeat([]int{1}, 9)...)))
+	expectTooMany(t, p, addValues)
+	must(p.Apply(edits(append(addValues.Edits, Exclude(others...))...)))
+	expectTooMany(t, p, edits(Allow(others...)))
+}
+
+func TestSizeIsJudgedAtTheEnd(t *testing.T) {
+	change := addOptions(slices.Repeat([]int{10}, 9)...)
+	for _, name := range numbered(8) {
+		change.Edits = append(change.Edits, RemoveOption(name))
+	}
+	equal(t, len(must(newProduct(t).Apply(change)).Appear), 9)
+}
+
+func TestSizeOfAnOlderListingMayStay(t *testing.T) {
+	listing := Listing{NextID: 110_001}
+	for i, name := range numbered(5) {
+		listing.Options = append(listing.Options, Option{name, numbered([]int{11, 10, 10, 10, 10}[i])})
+	}
+	for n := range 110_000 {
+		variant, rest := Variant{ID: ID(n + 1)}, n
+		for _, option := range listing.Options {
+			variant.Choices = append(variant.Choices, Choice{option.Name, option.Values[rest%len(option.Values)]})
+			rest /= len(option.Values)
+		}
+		listing.Variants = append(listing.Variants, variant)
+	}
+
+	p := must(Load(listing))
+	defer p.Close()
+	equal(t, len(must(p.Apply(edits(RenameOption("0", "Cor")))).Survive), 110_000)
+	expectTooMany(t, p, edits(AddValue("Cor", "Verde")))
+	equal(t, len(must(p.Apply(edits(AddValue("Cor", "Verde"), RemoveValue("Cor", "0")))).Appear), 10_000)
 }
