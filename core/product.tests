@@ -89,6 +89,15 @@ test "an exclusion covers later options, and lifting it makes new variants" {
   expect report.appear.map(variant => variant.id) == [12, 13]
 }
 
+fn with_color(value: Str) -> Product {
+  edited(fan_in_colors([]), [:add_value(OptionValue { option: "Cor", value })])
+}
+
+test "an invisible character can't make a second Azul, or a name of its own" {
+  expect with_color(each("\u{FEFF}Azul", "\u{200B}", "\u{0}")) fails :bad_name(_)
+  expect with_color("Verde\r\n").options.list[0].values[3].name == "Verde"
+}
+
 test "a listing can't be left with nothing" {
   expect edited(fan([]), [exclude("")]) fails :nothing_left
   expect edited(fan([]), [exclude("Voltagem=127V"), exclude("Voltagem=220V")]) fails :nothing_left
