@@ -1,3 +1,7 @@
+import unicode
+import ./core/listing { NamedOption }
+import ./core/report { NamedVariant }
+
 const add_colors =
   `{"edits":[{"add_option":{"option":"Cor","values":["Azul","Preto"],"existing":"Azul"}}]}`
 
@@ -26,11 +30,37 @@ test "a misspelled or missing field is refused" {
   expect load(`{"variants":[{"id":1,"stock":0}]}`) fails Refusal { code: "malformed", .. }
 }
 
+fn is_never_a_name(name: Str) -> Bool {
+  name.chars.all(c => c.is_space()) or name.contains("\u{FFFD}")
+}
+
+fn has_unseen_character(name: Str) -> Bool {
+  unicode.trim(name).chars.any(c => unicode.category(c).label is "Cc" | "Cf")
+}
+
+test "whatever names were once accepted still load, and can be chosen" (option: Text, value: Text) {
+  choice = Choice { option: unicode.trim(option), value: unicode.trim(value) }
+  stored = json.encode(Listing {
+    options: [NamedOption { name: choice.option, values: [choice.value] }],
+    variants: [NamedVariant { id: 1, choices: [choice], stock: 1 }],
+    next_id: 2,
+  })
+
+  if is_never_a_name(option) or is_never_a_name(value) {
+    expect load(stored) fails Refusal { code: "bad_name", .. }
+    return
+  }
+
+  expect save(load(stored)) == stored
+  expect json.decode<shopper.Nearest>(nearest(load(stored), json.encode([choice]))).differs
+    .is_empty()
+}
+
 test "whatever names are accepted can be stored, loaded and chosen" (option: Text, value: Text) {
   quoted = (json.encode(option), json.encode(value))
   added = "\{\"option\":{quoted.0},\"values\":[{quoted.1}],\"existing\":{quoted.1}}"
   change = "\{\"edits\":[\{\"add_option\":{added}}]}"
-  if [option, value].any(name => name.chars.all(c => c.is_space()) or name.contains("\u{FFFD}")) {
+  if [option, value].any(name => is_never_a_name(name) or has_unseen_character(name)) {
     expect apply(create(), change) fails Refusal { code: "bad_name", .. }
     return
   }

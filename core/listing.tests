@@ -1,4 +1,5 @@
-import ./helpers { add_option, choices, edited, exclude, fan, spell_variant }
+import ./helpers { add_option, choices, edited, exclude, fan, merge, spell_variant }
+import ./shopper
 
 // Variant 6, the newest, is retired.
 fn stored() -> Listing {
@@ -10,6 +11,23 @@ test "a listing loads as it was stored, whatever the order of its variants" {
   expect Listing.of(Listing { ..stored(), variants: stored().variants.reversed() }.load())
     == stored()
   expect Listing.of(Listing.of(Product()).load()) == Listing.of(Product())
+}
+
+test "a stored lookalike loads, and can be chosen or merged" {
+  marked = "\u{FEFF}Azul"
+  listing = Listing {
+    options: [NamedOption { name: "Cor", values: ["Azul", marked] }],
+    variants: [
+      NamedVariant { id: 1, choices: choices("Cor=Azul"), stock: 0 },
+      NamedVariant { id: 2, choices: choices("Cor={marked}"), stock: 4 },
+    ],
+    next_id: 3,
+  }
+
+  expect Listing.of(listing.load()) == listing
+  expect shopper.available(listing.load(), choices("Cor={marked}"))[0].values == [marked]
+  merged = edited(listing.load(), [merge("Cor", marked, "Azul")])
+  expect Listing.of(merged).variants.map(spell_variant) == ["2 Cor=Azul x4"]
 }
 
 test "a retired identifier isn't reused after a reload" {

@@ -49,7 +49,7 @@ fn retyped(edit rng: random.Rng, name: Str) -> Text {
 // Like `retyped`, but now and then returns another name, or one that's no name at all.
 pub fn mistyped(edit rng: random.Rng, name: Str) -> Text {
   if rng.below(40) > 0 { return retyped(edit rng, name) }
-  wrong = option_names + value_names + ["", " \u{A0}", "Ma\u{FFFD}a"]
+  wrong = option_names + value_names + ["", " \u{A0}", "Ma\u{FFFD}a", "\u{FEFF}Cor", "127\tV"]
   retyped(edit rng, wrong[rng.below(wrong.size)])
 }
 
@@ -95,6 +95,15 @@ pub fn read_choices(model: Model, typed: [Choice]) -> List<Choice> {
 // Returns the edit with each name as the listing has it, or will have it. `ids` has the variants
 // that there were before the change.
 pub fn read_edit(model: Model, typed: Edit, ids: [Int]) -> Edit {
+  new_names: List<Text> = match typed {
+    :add_option(e) => e.values + [e.option]
+    :rename_option(RenameOption { to, .. }) | :rename_value(RenameValue { to, .. }) => [to]
+    :add_value(e) => [e.value]
+    else => []
+  }
+
+  refuse_if(new_names.any(name => shown(name).chars.any(c => c is '\u{FEFF}' | '\t')), "bad_name")
+
   names = model.options.map(option => option.name)
   match typed {
     :add_option(e) => :add_option(read_new_option(names, e, ids))
