@@ -1,7 +1,6 @@
 # Notes
 
 ## Open questions about the spec
-- **Do invisible characters count in a name?** Here they do. A zero-width space alone is a valid name, and a feed's byte-order mark makes a second "Azul" that looks like the first. Refusing or ignoring them would stop stored listings that have such names from loading.
 - **Does a combination that comes back get its old identifier?** Here it doesn't. It's a new variant, so an old order or feed entry can't point at different goods.
 - **What is "nearest"?** Here it's the variant that changes the fewest of the shopper's choices. That may be the voltage, so the answer says which choices differ, for the page to show.
 

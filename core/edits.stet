@@ -6,8 +6,8 @@ import ./exclusions { Exclusions, RuleIndex, are_alternatives, covers, is_merged
 import ./goods { Goods, after_edit, are_goods, first_value, has, has_all, is_place_of, replaced }
 import ./matrix { Matrix, Variant, VariantId }
 import ./options {
-  Choice, Combination, Labels, Meaning, NameKey, Options, ValueId, is_ascending, key_of, meaning,
-  meanings_differ,
+  Choice, Combination, Labels, Meaning, NameKey, Options, ValueId, check_visible, is_ascending,
+  key_of, meaning, meanings_differ,
 }
 import ./problem { Problem }
 
@@ -152,6 +152,8 @@ pub fn Draft.apply(edit self, step: Edit, matrix: Matrix) {
     all_placed(@places)
   }
 
+  check_new_names(step)
+
   // These move variants, and could put an excluded one back on sale under other values.
   if step is :add_option(_) | :remove_option(_) | :remove_value(_) | :merge_values(_) { @settle() }
 
@@ -189,6 +191,20 @@ pub fn Draft.apply(edit self, step: Edit, matrix: Matrix) {
         names_kept(before, @settled(), step)
       else => {}
     }
+  }
+}
+
+fn check_new_names(step: Edit) {
+  match step {
+    :add_option(added) => {
+      check_visible(added.option)
+      for value in added.values { check_visible(value) }
+    }
+    :rename_option(renamed) => check_visible(renamed.to)
+    :add_value(added) => check_visible(added.value)
+    :rename_value(renamed) => check_visible(renamed.to)
+    :remove_option(_) | :remove_value(_) | :merge_values(_) | :exclude(_) | :allow(_) => {}
+    :reorder_options(_) | :reorder_values(_) => {}
   }
 }
 

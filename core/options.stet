@@ -119,6 +119,14 @@ fn tidied(name: Str) -> Text {
   unicode.trim(name)
 }
 
+// Refuses a control or format character, which could make two names look alike. It's only for the
+// names that edits give, since a stored listing that has one still has to load.
+pub fn check_visible(name: Str) {
+  if unicode.trim(name).chars.any(c => unicode.category(c) is :control | :format) {
+    fail Problem.bad_name(name)
+  }
+}
+
 pub fn Option.id_of(self, name: Str) -> ValueId {
   @ids_by_key.get(key_for(name)) else fail Problem.unknown_value(@name, name)
 }
