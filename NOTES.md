@@ -1,8 +1,7 @@
 # Notes
 
 ## Open questions about the spec
-- **Does a combination that comes back get its old identifier?** Here it doesn't. It's a new variant, so an old order or feed entry can't point at different goods.
-- **What is "nearest"?** Here it's the variant that changes the fewest of the shopper's choices. That may be the voltage, so the answer says which choices differ, for the page to show.
+None.
 
 ## Rules that must always hold
 1. Renaming or reordering my options or their values never changes a variant's identifier.
@@ -14,9 +13,11 @@
 7. The nearest variant is in stock, and no other in stock keeps more of my choices.
 8. No change writes off more of a variant's stock than I agreed to in that change.
 9. Once I've resolved its collisions and agreed to its write-offs, `Apply` accepts any change that `Preview` does.
+10. Every listing that loaded before still loads, unchanged.
 
 ## Other rules
 - Identifiers count up from 1 within each product, and new ones are given in display order.
+- A combination that comes back is a new variant, with a new identifier.
 - Names that differ only in case, outer spaces or how an accent is encoded are the same name. Accents count.
 - A name can't be blank, or have U+FFFD, which is what Go makes of text that isn't UTF-8.
 - Renaming to a name that's in use is refused. It's never taken for a merge.

@@ -72,7 +72,7 @@ func main() {
 - **Storage.** Store the whole `Listing`. Goroutines may share a `Product`. But if several processes load the same listing, save under a lock or a version check, or two of them could give out the same identifier.
 - **Size.** `Preview` and `Apply` fail with `TooManyVariants` if a change would leave more than 100,000 variants, and also more than there were. Excluded combinations don't count, and only the end of the change is judged. A stored listing that's larger still loads, and can be edited as long as it doesn't grow.
 - **Memory.** Every valid combination is held in memory. A call that needs over 1 GiB fails with `TooLarge` and changes nothing, and `SetMemoryLimit` sets another limit. `Load` may use more, in proportion to its listing, so that whatever was stored can be loaded. `Listing` can still fail with `TooLarge` after an edit, so store the listing before you send the edit's report to a feed. Exclusions can also be so tangled that counting the variants runs out of memory before it reaches the limit, as with 4,000 random pairs among 30 options.
-- **Speed.** With 20,000 combinations, a change takes about 0.2 s and a shopper's call about 2 ms. A change may have thousands of edits, but each one that adds or removes an option, or removes or merges a value, goes through every variant. Combinations are worked out an option at a time, in display order, so if exclusions tie many options to one, such as the model, put that one first.
+- **Speed.** With 20,000 combinations, a change takes about 0.2 s and a shopper's call about 2 ms. At the limit, a change takes about 1 s with five options, and longer with more. A change may have thousands of edits, but each one that adds or removes an option, or removes or merges a value, goes through every variant. Combinations are worked out an option at a time, in display order, so if exclusions tie many options to one, such as the model, put that one first.
 
 `go doc -all`, in go/, has the details, and NOTES.md has the finer rules. The logic is in core/, and variants.stet exports it.
 
@@ -87,18 +87,21 @@ These hold for every call that returns an answer, from the JSON that Go sends to
 
 **Collisions and stock**
 - A variant that isn't withdrawn goes only to an existing one that becomes the same goods. If it has stock, that takes a resolution that names them both.
-- `Apply` accepts any change that `Preview` does, once resolutions name every stocked variant that collides. So it accepts one with no collision.
+- `Apply` accepts any change that `Preview` does, once resolutions name every stocked variant that collides, and agreements cover the stock of each one that's withdrawn or resolved as a `WriteOff`.
 - A resolution is accepted only for two variants that collide. Its `Into` survives, and the other goes.
 - After a change, each variant has the stock that it had, plus what resolutions transfer to it. The rest of the stock equals the total that the report writes off.
+- Each variant survives with at least the stock that it had, or has a `Transfer`, or else has an agreement for all of its stock, if it has any. No agreement in an accepted change is negative, or is a variant's second.
 - `SetStock` is accepted exactly when every level is for a variant that exists, and isn't negative. It changes only those variants' stock, each to its last level.
 
 **Combinations**
 - A product has a variant for every combination that none of its exclusions covers, and for no other. That's checked on every call of `Load`, and proved of the other calls.
 - Renaming, reordering and adding leave the exclusions alone, and a change that ends with `Exclude` has recorded it.
+- No change leaves more than 100,000 variants and also more than there were. That's checked on every call.
 
 **Reports**
 - `Apply`'s `Survive` and `Appear` together list just the variants that the product now has, once each, with their names and stock. The old identifiers are in `Survive`, and the new ones in `Appear`.
 - `Retire` lists each old variant that has gone, as it was, and no other variant.
+- A preview's retirement has `NeedsAgreement` exactly when its `WrittenOff` is more than the change agrees to.
 - If `Apply` accepts a change, `Preview` of the same product gives the same report.
 
 **Shoppers**
@@ -110,8 +113,10 @@ These hold for every call that returns an answer, from the JSON that Go sends to
 The proofs take Stet's JSON and Unicode libraries as given. They count two names as the same if `unicode.name_key` does, so they don't cover which spelling is shown. They say nothing of a call that fails with `TooLarge`, `Malformed` or `Internal`, or of a listing that the service has changed or that's out of date.
 
 ## What's only tested
-Long random sessions are compared with a plain model. They spell names in many ways, and include wrong edits, resolutions, stock levels and selections. There are also examples in Stet and Go. The tests cover:
-- that `Preview` accepts valid edits and resolutions, that other invalid ones are refused, and the code of each refusal
+Long random sessions are compared with a plain model. They spell names in many ways, and include wrong edits, resolutions, agreements, stock levels and selections. There are also examples in Stet and Go. The tests cover:
+- that `Preview` accepts valid edits, resolutions and agreements, that other invalid ones are refused, the code of each refusal, and which variant `UnagreedWriteOff` names
+- that `TooManyVariants` is given only for a change that's over the limit, and in place of `TooLarge` for one that's far over
+- that edits refuse names with control or format characters, and that a stored listing loads with such names, or with too many variants
 - that every listing that's stored can be loaded, with the same options and exclusions, and under the same memory limit
 - which names count as the same, how they're spelled in answers, and the order of options, values and choices
 - that `AddOption` and `AddValue` add just the values that they name
@@ -119,6 +124,6 @@ Long random sessions are compared with a plain model. They spell names in many w
 - that a collision with one stocked variant needs no resolution, which variant survives a collision that has none, and how ties for nearest are broken
 - the rest of the report: `Collide`, each retirement's `Into` and its share of what's written off, and the preview of a change that would be refused
 - that a change with many small edits is about as quick as one with none
-- all of the Go code, including use by several goroutines at once
+- all of the Go code, including saving a `Change` as JSON, and use by several goroutines at once
 
 Indexes and arithmetic that aren't proved are checked at run time. A bug there would return an `Internal` error, and leave the product as it was.
