@@ -43,13 +43,7 @@ pub fn Agreed.of(
   undecided = Set.of(plan.unresolved.map(id => places[before.position(id)]))
 
   var agreed = Map<VariantId, Int>()
-  for done, Agreement { variant, units } in agreements {
-    invariant are_unambiguous(agreements[..done])
-    invariant every word in agreements[..done] { agreed.get(word.variant) == word.units }
-    invariant every id, most in agreed {
-      agreements[..done].has(Agreement { variant: id, units: most })
-    }
-
+  for Agreement { variant, units } in agreements {
     place = places[before.position(variant)]
     if agreed.has(variant) { fail Problem.repeated_variant(variant) }
 

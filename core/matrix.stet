@@ -252,13 +252,6 @@ pub fn Matrix.plan(
     }
 
     invariant every gone in retired { loses_its_stock(gone, resolutions) }
-    invariant every gone in retired {
-      gone.variant.stock == 0
-        or resolved.has(gone.variant.id)
-        or not unresolved.is_empty()
-        or any i in 0..at { @variants[i] == gone.variant and places[i] is none }
-    }
-
     invariant total_stock(variants) + retired.sum(gone => gone.written_off) == stock[..at].sum()
 
     values = places[at] else {

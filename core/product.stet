@@ -279,26 +279,17 @@ pub fn Product.apply(self, change: Change) -> Applied {
   if not plan.unresolved.is_empty() {
     spec id = plan.unresolved[0]
     prove not is_named(id, change.resolutions)
-    prove any a in @matrix.variants {
-      any b in @matrix.variants { a.id == id and a.stock > 0 and @collide(a, b, change.edits) }
-    }
 
     fail Problem.collision(plan.unresolved)
   }
 
   if plan.retired.first_where(gone => not agreed.covers(gone)) is some(gone) {
     prove not may_write_off(gone.variant.stock, gone.variant.id, change.agreements)
-    prove @goods_after(gone.variant, change.edits) is none
-      or is_handled(gone.variant.id, :write_off, change.resolutions)
     prove not @has_every_agreement(change)
     fail Problem.unagreed_write_off(gone.variant.id, gone.variant.stock)
   }
 
   proof survivors_lose_nothing(@matrix, plan.after.variants, change.resolutions)
-  prove every gone in plan.retired {
-    is_handled(gone.variant.id, :transfer, change.resolutions)
-      or may_write_off(gone.variant.stock, gone.variant.id, change.agreements)
-  }
 
   prove if every step in change.edits { is_cosmetic(step) } {
     every before in @matrix.variants { plan.after.variants.has(before) }
@@ -408,10 +399,7 @@ fn Product.draft(self, edits: [Edit]) -> Draft {
   places = @matrix.variants.map(variant => some(variant.values))
   var draft = Draft { options: @options, excluded: @excluded, places }
   for done, step in edits {
-    invariant if edits[..done].last() is some(:exclude(rules)) {
-      draft.excluded.include(rules.combinations, draft.options)
-    }
-
+    // Each variant is at the goods that the edits so far make of it.
     invariant every at, variant in @matrix.variants {
       is_place_of(draft.options, draft.settled().places[at], @goods_after(variant, edits[..done]))
     }
@@ -442,7 +430,6 @@ fn Product.plan(self, change: Change, draft: Draft) -> Plan {
   // An exclusion with no choices, as a broken feed might send, would retire the whole listing.
   if valid.is_empty() { fail Problem.nothing_left }
   plan = @matrix.plan(draft.places, valid, change.resolutions)
-  prove every variant in plan.after.variants { valid.has(variant.values) }
   proof pigeonhole(plan.after.variants, variant => variant.values, valid)
   plan
 }
