@@ -14,6 +14,9 @@ None.
 8. No change writes off more of a variant's stock than I agreed to in that change.
 9. Once I've resolved its collisions and agreed to its write-offs, `Apply` accepts any change that `Preview` does.
 10. Every listing that loaded before still loads, unchanged.
+11. An old identifier leads to the variant that it was merged into, through any later merges, and never to another.
+12. Each identifier in a feed is counted once or reported as skipped, and its units never go to another variant unless I said to transfer them.
+13. Storing and loading a listing changes no answer of `Trace`, `ImportFeed` or `ReadLink`.
 
 ## Other rules
 - Identifiers count up from 1 within each product, and new ones are given in display order.
@@ -33,5 +36,9 @@ None.
 - `Allow` lifts an exclusion only as the listing has it, and another exclusion may still cover the same variants.
 - New variants have no stock. If one `SetStock` gives a variant twice, the later level wins.
 - An option that the shopper has already chosen is offered the values that they could switch to.
-- A selection that names an unknown option or value is refused, as after a rename.
+- `Available` and `Nearest` refuse a selection that names an unknown option or value, as after a rename. `ReadLink` refuses none.
 - A tie for nearest goes to the variant that keeps the choices listed first, then to the closest values in display order, and then to the oldest.
+- A variant that's merged and then removed or excluded in the same change is withdrawn, since it never collapsed.
+- A negative level refuses a feed even if a later level replaces it, or its identifier would be skipped. Skipped levels are in no sum, so they can't overflow.
+- A name that an edit gives and a later edit of the same change takes away is a former name too.
+- A link is read by its names alone, so a choice is kept even if it's excluded or sold out.
