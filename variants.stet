@@ -10,6 +10,7 @@ import ./core/options { Choice }
 import ./core/problem { Problem }
 import ./core/product { Change, Product, StockLevel }
 import ./core/shopper
+import ./core/tracing
 
 // `code` is for programs, and `message` for people.
 pub data Refusal { code: Text, message: Text }
@@ -94,6 +95,11 @@ export fn nearest(product: Product, selection: [u8]) -> Text fails Refusal {
   }
 
   refusing(() => json.encode(shopper.nearest(product, json.decode_strict<List<Choice>>(selection))))
+}
+
+// Returns a Trace.
+export fn trace_id(product: Product, id: Int) -> Text fails Refusal {
+  refusing(() => json.encode(tracing.trace_id(product, id)))
 }
 
 fn refusing<T: Owned>(call: fn() -> T fails Problem | json.Error) -> T fails Refusal {

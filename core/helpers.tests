@@ -1,4 +1,5 @@
-import ./edits { AddOption, Edit, MergeValues, OptionValue, Rules }
+import ./edits { AddOption, Edit, MergeValues, OptionValue, RenameValue, Rules }
+import ./matrix { Resolution }
 import ./options { Choice, Options }
 import ./product { Change, Product, StockLevel }
 import ./report { NamedVariant }
@@ -27,7 +28,12 @@ pub fn add_option(option: Str, values: [Text]) -> Edit {
   :add_option(AddOption { option, values, existing: values[0] })
 }
 
+pub fn add_value(option: Str, value: Str) -> Edit { :add_value(OptionValue { option, value }) }
 pub fn remove(option: Str, value: Str) -> Edit { :remove_value(OptionValue { option, value }) }
+
+pub fn rename(option: Str, value: Str, to: Str) -> Edit {
+  :rename_value(RenameValue { option, value, to })
+}
 
 pub fn merge(option: Str, value: Str, into: Str) -> Edit {
   :merge_values(MergeValues { option, value, into })
@@ -61,3 +67,19 @@ pub fn fan_in_colors(levels: [Int]) -> Product {
 pub fn fan(levels: [Int]) -> Product {
   stocked(edited(fan_in_colors([]), [add_option("Voltagem", ["127V", "220V"])]), levels)
 }
+
+// Variants 1 to 4 are Branco, Preto, Grafite and Azul.
+pub fn fan_with_grafite() -> Product {
+  colors = add_option("Cor", ["Branco", "Preto", "Grafite", "Azul"])
+  stocked(edited(Product(), [colors]), [5, 4, 3, 0])
+}
+
+pub fn transfer(variant: Int, into: Int) -> Resolution {
+  Resolution { variant, into, stock: :transfer }
+}
+
+pub fn the_merge() -> Change {
+  Change { edits: [merge("Cor", "Grafite", "Preto")], resolutions: [transfer(3, 2)] }
+}
+
+pub fn merged_fan() -> Product { fan_with_grafite().apply(the_merge()).product }

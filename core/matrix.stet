@@ -72,6 +72,13 @@ pub fn Matrix.restore(stored: [Variant], next_id: VariantId) -> Matrix {
   Matrix { variants, next_id }
 }
 
+pub fn Matrix.has(self, id: VariantId) -> Bool {
+  claim result == any variant in @variants { variant.id == id }
+
+  _ = @position(id) catch _ { return false }
+  true
+}
+
 pub fn Matrix.position(self, id: VariantId) -> Size {
   claim succeeds == any variant in @variants { variant.id == id }
   claim if succeeds { result < @variants.size and @variants[result].id == id }

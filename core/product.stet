@@ -9,6 +9,7 @@ import ./edits {
 }
 import ./exclusions { Exclusions }
 import ./goods { Goods, after_edits, are_goods, goods_of, is_place_of, places_are_goods }
+import ./history { History }
 import ./matrix {
   Matrix, Plan, Resolution, Stock, Variant, VariantId, may_become, collapse_by_consent, follows,
   has_stock_from, has_unchanged_stock, is_handled, is_named, survivors_lose_nothing, total_stock,
@@ -24,6 +25,7 @@ pub type Product {
   pub readonly options: Options,
   pub readonly excluded: Exclusions,
   pub readonly matrix: Matrix,
+  pub readonly history: History,
 }
   claim @excluded.fit(@options)
 
@@ -46,7 +48,7 @@ pub data Applied { product: Product, report: Report }
 pub data StockLevel is Json { variant: VariantId, stock: Int }
 
 pub fn Product.new() -> Product {
-  Product { options: Options(), excluded: Exclusions(), matrix: Matrix() }
+  Product { options: Options(), excluded: Exclusions(), matrix: Matrix(), history: History() }
 }
 
 // Fails unless the variants are exactly the combinations that aren't excluded.
@@ -73,7 +75,7 @@ pub fn Product.restore(
   }
 
   proof pigeonhole(matrix.variants, variant => variant.values, valid.keys())
-  Product { options, excluded, matrix }
+  Product { options, excluded, matrix, history: History() }
 }
 
 pub fn Product.preview(self, change: Change) -> Report {
@@ -302,7 +304,15 @@ pub fn Product.apply(self, change: Change) -> Applied {
   }
 
   report = @report(draft, plan, agreed)
-  product = Product { options: draft.options, excluded: draft.excluded, matrix: plan.after }
+  var history = @history
+  history.record(report.retire, change.resolutions)
+  product = Product {
+    options: draft.options,
+    excluded: draft.excluded,
+    matrix: plan.after,
+    history,
+  }
+
   Applied { product, report }
 }
 
@@ -324,7 +334,7 @@ pub fn Product.with_stock(self, levels: [StockLevel]) -> Product {
     matrix.set_stock(level.variant, stock)
   }
 
-  Product { options: @options, excluded: @excluded, matrix }
+  Product { options: @options, excluded: @excluded, matrix, history: @history }
 }
 
 // Nothing has changed but the stock of the variants that `levels` names.

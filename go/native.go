@@ -211,6 +211,12 @@ func (v *version) nearest(selection []Choice) (*Nearest, error) {
 	})
 }
 
+func (v *version) trace(id ID) (Trace, error) {
+	return ask[Trace](func(h *heap, result *C.variants_TextOrRefusal) status {
+		return C.variants_try_trace_id(h, &v.product, C.int64_t(id), result)
+	})
+}
+
 func (v *version) save() (listing Listing, err error) {
 	h := newHeap()
 	defer freeHeap(h)

@@ -1,0 +1,66 @@
+// What has become of the variants that accepted changes retired.
+
+import ./matrix { Resolution, VariantId }
+import ./options { Choice }
+import ./report { Retirement }
+
+// `survivor` is the current variant that this one leads to, or none if it's withdrawn. Each change
+// keeps that up to date, so there's never a chain of merges to follow. `is_transferred` says that
+// every collapse on the way was resolved as a transfer.
+//
+// `had` has the positions of its last choices in the history's `choices`.
+pub data Retiree {
+  id: VariantId,
+  had: List<Int> = [],
+  survivor: VariantId?,
+  is_transferred: Bool = false,
+}
+
+// The retirees share their `choices`, since a few names would otherwise be most of their size.
+pub type History {
+  pub readonly retirees: Map<VariantId, Retiree> = Map(),
+  pub readonly choices: List<Choice> = [],
+}
+
+pub fn History.new() -> History { History {} }
+
+pub fn History.had(self, retiree: Retiree) -> List<Choice> { retiree.had.map(at => @choices[at]) }
+
+// Takes the retirements of a change that's been accepted.
+pub fn History.record(edit self, retire: [Retirement], resolutions: [Resolution]) {
+  if retire.is_empty() { return }
+
+  added = retirees_of(retire, resolutions, edit @choices)
+  for _, edit retiree in @retirees {
+    if retiree.survivor is some(id) and added.get(id) is some(next) {
+      retiree.survivor = next.survivor
+      retiree.is_transferred = retiree.is_transferred and next.is_transferred
+    }
+  }
+
+  for id, retiree in added { @retirees[id] = retiree }
+}
+
+// Adds each of their choices to `choices`, unless it's there with the same spelling.
+fn retirees_of(
+  retire: [Retirement],
+  resolutions: [Resolution],
+  edit choices: List<Choice>,
+) -> Map<VariantId, Retiree> {
+  transferred =
+    Set.of(resolutions.filter(word => word.stock is :transfer).map(word => word.variant))
+  var positions = Map.of_pairs(List.filled_by(choices.size, at => (choices[at], Int(at))))
+  var retirees = Map<VariantId, Retiree>()
+  for gone in retire {
+    id = gone.variant.id
+    had = gone.variant.choices.map(choice => {
+      at = positions.get_or_insert(choice, choices.size)
+      if at == choices.size { choices.push(choice) }
+      at
+    })
+
+    retirees[id] = Retiree { id, had, survivor: gone.into, is_transferred: transferred.has(id) }
+  }
+
+  retirees
+}

@@ -1,0 +1,31 @@
+// Finds the variant for an identifier on an old order.
+
+import json { Json }
+import ./matrix { VariantId }
+import ./options { Choice }
+import ./problem { Problem }
+import ./product { Product }
+import ./report { NamedVariant, named }
+
+pub type Status = current | merged | withdrawn | unrecorded
+
+// `variant` is the one that the identifier leads to, as it is today. `had` has the choices that a
+// merged or withdrawn one had just before it retired.
+pub data Trace is Json { status: Status, variant: NamedVariant?, had: List<Choice> = [] }
+
+pub fn trace_id(product: Product, id: VariantId) -> Trace {
+  if not 1 <= id < product.matrix.next_id { fail Problem.unknown_variant(id) }
+  if product.matrix.has(id) {
+    return Trace { status: :current, variant: today(product, id) }
+  }
+
+  retiree = product.history.retirees.get(id)
+    else return Trace { status: :unrecorded, variant: none }
+  had = product.history.had(retiree)
+  survivor = retiree.survivor else return Trace { status: :withdrawn, variant: none, had }
+  Trace { status: :merged, variant: today(product, survivor), had }
+}
+
+fn today(product: Product, id: VariantId) -> NamedVariant {
+  named(product.matrix.variants[product.matrix.position(id)], product.options.labels())
+}
