@@ -1,7 +1,8 @@
 // What has become of the variants that accepted changes retired.
 
-import ./matrix { Resolution, VariantId }
-import ./options { Choice }
+import ./matrix { Matrix, Resolution, VariantId }
+import ./options { Choice, is_name, key_for }
+import ./problem { Problem }
 import ./report { Retirement }
 
 // `survivor` is the current variant that this one leads to, or none if it's withdrawn. Each change
@@ -23,6 +24,49 @@ pub type History {
 }
 
 pub fn History.new() -> History { History {} }
+
+// Takes up stored records, and fails if they can't be true of `matrix`.
+pub fn History.restore(stored: [Retiree], choices: [Choice], matrix: Matrix) -> History {
+  check_choices(stored, choices)
+
+  var retirees = Map<VariantId, Retiree>()
+  for retiree in stored {
+    id = retiree.id
+    if not 1 <= id < matrix.next_id { fail Problem.bad_listing("retired {id} was never given out") }
+    if matrix.has(id) { fail Problem.bad_listing("{id} is both current and retired") }
+    if retirees.has(id) { fail Problem.bad_listing("{id} is retired twice") }
+
+    // This also rules out a loop.
+    if retiree.survivor is some(survivor) and not matrix.has(survivor) {
+      fail Problem.bad_listing("{id} leads to {survivor}, which isn't a current variant")
+    }
+
+    if retiree.is_transferred and retiree.survivor is none {
+      fail Problem.bad_listing("{id} is both withdrawn and transferred")
+    }
+
+    retirees[id] = retiree
+  }
+
+  History { retirees, choices }
+}
+
+fn check_choices(retirees: [Retiree], choices: [Choice]) {
+  if not choices.all(choice => is_name(choice.option) and is_name(choice.value)) {
+    fail Problem.bad_listing("a retired variant's choice has a bad name")
+  }
+
+  options = choices.map(choice => key_for(choice.option))
+  for Retiree { id, had, .. } in retirees {
+    if had.any(at => not 0 <= at < choices.size) {
+      fail Problem.bad_listing("retired {id} had a choice that isn't recorded")
+    }
+
+    if Set.of(had.map(at => options[at][..])).size != had.size {
+      fail Problem.bad_listing("retired {id} had two values of one option")
+    }
+  }
+}
 
 pub fn History.had(self, retiree: Retiree) -> List<Choice> { retiree.had.map(at => @choices[at]) }
 

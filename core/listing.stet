@@ -2,6 +2,7 @@
 
 import json { Json }
 import ./exclusions { Exclusions }
+import ./history { History, Retiree }
 import ./matrix { Matrix, Stock, Variant, VariantId }
 import ./options { Choice, Options }
 import ./problem { Problem }
@@ -14,11 +15,15 @@ pub data Listing {
   excluded: List<List<Choice>> = [],
   variants: List<NamedVariant> = [],
   next_id: VariantId,
+  records: Records? = none,
 }
 
 pub Listing is Json { is_saved = true }
 
 pub data NamedOption { name: Text, values: List<Text> = [] }
+
+// What accepted changes did. A listing leaves them out until there are any, as older ones do.
+pub data Records { retired: List<Retiree> = [], choices: List<Choice> = [] }
 
 // The listing has the product's variants in the same order, and its exclusions and `next_id`.
 pub spec fn Listing.shows(self, product: Product) -> Bool {
@@ -43,7 +48,18 @@ pub fn Listing.of(product: Product) -> Listing {
   excluded.sort_by(rule => rule.map(choice => (choice.option, choice.value)))
 
   variants = product.matrix.variants.map(variant => named(variant, labels))
-  Listing { options, excluded, variants, next_id: product.matrix.next_id }
+  Listing {
+    options,
+    excluded,
+    variants,
+    next_id: product.matrix.next_id,
+    records: records_of(product),
+  }
+}
+
+fn records_of(product: Product) -> Records? {
+  records = Records { retired: product.history.retirees.values(), choices: product.history.choices }
+  if records == Records {} { none } else { records }
 }
 
 // Checks everything, since a listing may have been damaged or put together by the service.
@@ -82,5 +98,8 @@ pub fn Listing.load(self) -> Product {
     })
   }
 
-  Product.restore(options, excluded, Matrix.restore(variants, @next_id))
+  matrix = Matrix.restore(variants, @next_id)
+  records = @records else Records {}
+  history = History.restore(records.retired, records.choices, matrix)
+  Product.restore(options, excluded, matrix, history)
 }

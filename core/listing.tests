@@ -1,5 +1,9 @@
-import ./helpers { add_option, choices, edited, exclude, fan, merge, spell_variant }
+import ./helpers {
+  add_option, choices, edited, exclude, fan, merge, merged_fan, spell_variant, transfer,
+}
+import ./product { Change }
 import ./shopper
+import ./tracing { trace_id }
 
 // Variant 6, the newest, is retired.
 fn stored() -> Listing {
@@ -55,4 +59,37 @@ test "a listing needs exactly one variant for each valid combination" {
   _ = listing.variants.remove(1)
   expect listing.load() fails :bad_listing("5 combinations have only 4 variants")
   expect Listing { excluded: [[]], next_id: 1 }.load() fails :nothing_left
+}
+
+test "a listing from before there were records loads with none" {
+  older = Listing { ..Listing.of(merged_fan()), records: none }
+  expect trace_id(older.load(), 3).status == :unrecorded
+  expect Listing.of(older.load()) == older
+}
+
+// Variants 3 and 2 lead to 1, and 4 is current.
+fn merged_twice() -> Listing {
+  change = Change { edits: [merge("Cor", "Preto", "Branco")], resolutions: [transfer(2, 1)] }
+  Listing.of(merged_fan().apply(change).product)
+}
+
+test "records that can't be true are refused" {
+  var records = merged_twice().records else panic("two variants have retired")
+  expect records.retired.map(retiree => (retiree.id, retiree.survivor else 0)) == [(3, 1), (2, 1)]
+  expect Listing.of(merged_twice().load()) == merged_twice()
+
+  match each(0..7) {
+    0 => {
+      records.retired[0].survivor = 2
+      records.retired[1].survivor = 3
+    }
+    1 => records.retired[0].survivor = each(3, 0, 5)
+    2 => records.retired[0].id = each(4, 2, 0, -1, 5)
+    3 => records.retired[0].survivor = none
+    4 => records.retired[0].had.push(each(-1, 0, 1, 2))
+    5 => records.choices[0].option = each(" ", "\u{FFFD}")
+    else => records.choices[0].value = ""
+  }
+
+  expect Listing { ..merged_twice(), records }.load() fails :bad_listing(_)
 }

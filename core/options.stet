@@ -21,7 +21,7 @@ pub data Value { id: ValueId, name: Text }
 // What a name is compared by. Names that have the same key are the same name.
 pub type NameKey = Text
 
-fn key_for(name: Str) -> NameKey {
+pub fn key_for(name: Str) -> NameKey {
   claim result == key_of(name)
 
   unicode.name_key(unicode.trim(name))
@@ -109,13 +109,17 @@ pub proof fn meanings_differ(options: Options) {
 
 pub fn Options.new() -> Options { Options {} }
 
+// Go turns each byte that isn't UTF-8 into U+FFFD, so the names in a Latin-1 feed would be saved
+// with their accented letters lost.
+pub fn is_name(name: Str) -> Bool {
+  not unicode.trim(name).is_empty() and not name.contains("\u{FFFD}")
+}
+
 // Returns a new name as it will be shown.
 fn tidied(name: Str) -> Text {
   claim if succeeds { key_of(result) == key_of(name) }
 
-  // Go turns each byte that isn't UTF-8 into U+FFFD, so the names in a Latin-1 feed would be saved
-  // with their accented letters lost.
-  if unicode.trim(name).is_empty() or name.contains("\u{FFFD}") { fail Problem.bad_name(name) }
+  if not is_name(name) { fail Problem.bad_name(name) }
   unicode.trim(name)
 }
 

@@ -56,6 +56,7 @@ pub fn Product.restore(
   take options: Options,
   take excluded: Exclusions,
   take matrix: Matrix,
+  take history: History,
 ) -> Product {
   proved require excluded.fit(options)
   claim if succeeds {
@@ -75,7 +76,7 @@ pub fn Product.restore(
   }
 
   proof pigeonhole(matrix.variants, variant => variant.values, valid.keys())
-  Product { options, excluded, matrix, history: History() }
+  Product { options, excluded, matrix, history }
 }
 
 pub fn Product.preview(self, change: Change) -> Report {

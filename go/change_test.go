@@ -51,6 +51,10 @@ func TestEveryKindOfEdit(t *testing.T) {
 			{4, []Choice{voltage("127V"), black}, 0},
 		},
 		NextID: 5,
+		Records: Records{
+			Retired: []Retiree{{3, []int{0}, 1, false}},
+			Choices: []Choice{color("Azul")},
+		},
 	})
 }
 

@@ -37,7 +37,7 @@ const (
 	BadAgreement        Code = "bad_agreement"      // negative, or its variant survives or is transferred
 	TooMuchStock        Code = "too_much_stock"     // a transfer would overflow
 	OutOfIDs            Code = "out_of_ids"         // NextID would overflow
-	BadListing          Code = "bad_listing"        // its variants don't match its options
+	BadListing          Code = "bad_listing"        // its options, variants and records don't match
 	Malformed           Code = "malformed"          // a required field is missing or invalid
 	TooLarge            Code = "too_large"          // see SetMemoryLimit
 	Closed              Code = "closed"             // the product was closed

@@ -1,5 +1,20 @@
 package variants
 
+// Records are what a Listing remembers of accepted changes. Store them as they are, and read them
+// through the Product.
+type Records struct {
+	Retired []Retiree `json:"retired,omitempty"`
+	Choices []Choice  `json:"choices,omitempty"` // shared by the retirees
+}
+
+// Retiree is the record of a variant that has retired.
+type Retiree struct {
+	ID            ID    `json:"id"`
+	Had           []int `json:"had,omitempty"`            // positions in Records.Choices
+	Survivor      ID    `json:"survivor,omitempty"`       // the current variant that it leads to, or 0
+	IsTransferred bool  `json:"is_transferred,omitempty"` // every collapse on the way was a Transfer
+}
+
 // Status says what has become of an identifier.
 type Status string
 

@@ -1,22 +1,49 @@
 package variants
 
-import "testing"
+import (
+	"encoding/json"
+	"testing"
+)
 
 // A shop has the fan in Branco (1), Preto (2), Grafite (3) and Azul (4).
 type shop struct {
 	*Product
-	t *testing.T
+	t       *testing.T
+	reloads bool
 }
 
+// inShop plays a case twice. The second time, the listing is stored and loaded after every step.
 func inShop(t *testing.T, play func(*shop)) {
-	s := &shop{must(New()), t}
-	defer func() { s.Close() }()
-	s.apply(edits(AddOption("Cor", []string{"Branco", "Preto", "Grafite", "Azul"}, "Branco")))
-	equal(t, s.SetStock(StockLevel{1, 5}, StockLevel{2, 4}, StockLevel{3, 3}), nil)
-	play(s)
+	for _, reloads := range []bool{false, true} {
+		s := &shop{must(New()), t, reloads}
+		s.apply(edits(AddOption("Cor", []string{"Branco", "Preto", "Grafite", "Azul"}, "Branco")))
+		equal(t, s.SetStock(StockLevel{1, 5}, StockLevel{2, 4}, StockLevel{3, 3}), nil)
+		s.endStep()
+		play(s)
+		s.Close()
+	}
 }
 
-func (s *shop) apply(change Change) { must(s.Apply(change)) }
+func loadJSON(stored []byte) *Product {
+	var listing Listing
+	if err := json.Unmarshal(stored, &listing); err != nil {
+		panic(err)
+	}
+	return must(Load(listing))
+}
+
+func (s *shop) endStep() {
+	if s.reloads {
+		stored := must(json.Marshal(must(s.Listing())))
+		s.Close()
+		s.Product = loadJSON(stored)
+	}
+}
+
+func (s *shop) apply(change Change) {
+	must(s.Apply(change))
+	s.endStep()
+}
 
 func (s *shop) traces(id ID, status Status, variant *Variant, had ...Choice) {
 	s.t.Helper()
@@ -52,6 +79,12 @@ func TestMergedTwice(t *testing.T) {
 			_, err = s.Trace(id)
 			fails(t, err, UnknownVariant)
 		}
+
+		looped := must(s.Listing())
+		retired := looped.Records.Retired
+		retired[0].Survivor, retired[1].Survivor = retired[1].ID, retired[0].ID
+		_, err = Load(looped)
+		fails(t, err, BadListing)
 	})
 }
 
@@ -64,4 +97,15 @@ func TestWithdrawnAndAddedAgain(t *testing.T) {
 		s.traces(2, Withdrawn, nil, color("Preto"))
 		s.traces(3, Withdrawn, nil, color("Grafite"))
 	})
+}
+
+func TestListingFromBeforeRecords(t *testing.T) {
+	const stored = `{"options":[{"name":"Cor","values":["Branco","Preto","Azul"]}],"variants":[` +
+		`{"id":1,"choices":[{"option":"Cor","value":"Branco"}],"stock":5},` +
+		`{"id":2,"choices":[{"option":"Cor","value":"Preto"}],"stock":7},` +
+		`{"id":4,"choices":[{"option":"Cor","value":"Azul"}],"stock":0}],"next_id":5}`
+	s := &shop{loadJSON([]byte(stored)), t, false}
+	defer s.Close()
+	s.traces(3, Unrecorded, nil)
+	equal(t, string(must(json.Marshal(must(s.Listing())))), stored)
 }

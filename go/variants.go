@@ -36,6 +36,7 @@ type Listing struct {
 	Excluded [][]Choice `json:"excluded,omitempty"`
 	Variants []Variant  `json:"variants,omitempty"`
 	NextID   ID         `json:"next_id"`
+	Records  Records    `json:"records,omitzero"`
 }
 
 // StockLevel says how many units of a variant there are.
