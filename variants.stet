@@ -5,6 +5,7 @@
 // what's proved there holds of the JSON too.
 
 import json { Json }
+import ./core/feed
 import ./core/listing { Listing }
 import ./core/options { Choice }
 import ./core/problem { Problem }
@@ -15,7 +16,7 @@ import ./core/tracing
 // `code` is for programs, and `message` for people.
 pub data Refusal { code: Text, message: Text }
 
-// A new product, and a Report of how it differs from the old.
+// A new product, and the call's answer.
 pub data Changed { product: Product, report: Text }
 
 export fn create() -> Product { Product() }
@@ -39,7 +40,7 @@ export fn preview(product: Product, change: [u8]) -> Text fails Refusal {
   refusing(() => json.encode(product.preview(json.decode_strict<Change>(change))))
 }
 
-// Takes a Change.
+// Takes a Change, and reports a Report.
 export fn apply(product: Product, change: [u8]) -> Changed fails Refusal {
   claim if json.decode_strict<Change>(change) returns given and product.apply(given) returns _ {
     succeeds
@@ -100,6 +101,12 @@ export fn nearest(product: Product, selection: [u8]) -> Text fails Refusal {
 // Returns a Trace.
 export fn trace_id(product: Product, id: Int) -> Text fails Refusal {
   refusing(() => json.encode(tracing.trace_id(product, id)))
+}
+
+// Takes a list of StockLevels, and reports a list of Skipped.
+export fn import_feed(product: Product, levels: [u8]) -> Changed fails Refusal {
+  imported = refusing(() => feed.import_feed(product, json.decode_strict<List<StockLevel>>(levels)))
+  Changed { product: imported.product, report: json.encode(imported.skipped) }
 }
 
 fn refusing<T: Owned>(call: fn() -> T fails Problem | json.Error) -> T fails Refusal {

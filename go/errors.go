@@ -35,7 +35,7 @@ const (
 	BadResolution       Code = "bad_resolution"     // it fits no collision, or contradicts another
 	UnagreedWriteOff    Code = "unagreed_write_off" // Preview marks each one that needs an Agreement
 	BadAgreement        Code = "bad_agreement"      // negative, or its variant survives or is transferred
-	TooMuchStock        Code = "too_much_stock"     // a transfer would overflow
+	TooMuchStock        Code = "too_much_stock"     // a transfer or a feed's sum would overflow
 	OutOfIDs            Code = "out_of_ids"         // NextID would overflow
 	BadListing          Code = "bad_listing"        // its options, variants and records don't match
 	Malformed           Code = "malformed"          // a required field is missing or invalid

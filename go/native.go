@@ -156,12 +156,21 @@ func (v *version) withStock(levels []StockLevel) (*version, error) {
 }
 
 func (v *version) apply(change Change, report *Report) (*version, error) {
+	return buildAndReport(report, func(h *heap, result *C.variants_ChangedOrRefusal) status {
+		return C.variants_try_apply(h, &v.product, encode(change), result)
+	})
+}
+
+func (v *version) importFeed(levels []StockLevel, skipped *[]Skipped) (*version, error) {
+	return buildAndReport(skipped, func(h *heap, result *C.variants_ChangedOrRefusal) status {
+		return C.variants_try_import_feed(h, &v.product, encode(list(levels)), result)
+	})
+}
+
+func buildAndReport(report any, call func(*heap, *C.variants_ChangedOrRefusal) status) (*version, error) {
 	return build(func(next *version) error {
 		var result C.variants_ChangedOrRefusal
-		err := run(func() status {
-			return C.variants_try_apply(next.heap, &v.product, encode(change), &result)
-		})
-		if err != nil {
+		if err := run(func() status { return call(next.heap, &result) }); err != nil {
 			return err
 		}
 		if result.kind != C.variants_ChangedOrRefusal_ok {

@@ -39,3 +39,30 @@ type Trace struct {
 func (p *Product) Trace(id ID) (Trace, error) {
 	return read(p, func(v *version) (Trace, error) { return v.trace(id) })
 }
+
+// Skipped is an identifier of a feed whose level went to no variant.
+type Skipped struct {
+	Variant ID     `json:"variant"`
+	Stock   int64  `json:"stock"`
+	Reason  Reason `json:"reason"`
+}
+
+// Reason says why an identifier was skipped. It's the first of these that fits.
+type Reason string
+
+const (
+	SkipUnknown         Reason = "unknown"          // it was never given out
+	SkipUnrecorded      Reason = "unrecorded"       // see Unrecorded
+	SkipWithdrawn       Reason = "withdrawn"        // see Withdrawn
+	SkipNotTransferred  Reason = "not_transferred"  // a collapse on its way wasn't resolved as a Transfer
+	SkipSurvivorMissing Reason = "survivor_missing" // the feed has no level for its survivor
+)
+
+// ImportFeed takes stock levels by identifier, old or current. If one is given twice, its later level
+// counts. Each current variant in the feed gets its own level, plus those of the identifiers that were
+// transferred to it. The others are returned, lowest first. A feed that fails, with NegativeStock or
+// TooMuchStock, changes nothing.
+func (p *Product) ImportFeed(levels ...StockLevel) (skipped []Skipped, err error) {
+	err = p.update(func(v *version) (*version, error) { return v.importFeed(levels, &skipped) })
+	return skipped, err
+}

@@ -2,6 +2,7 @@ package variants
 
 import (
 	"encoding/json"
+	"math"
 	"testing"
 )
 
@@ -50,6 +51,17 @@ func (s *shop) traces(id ID, status Status, variant *Variant, had ...Choice) {
 	equal(s.t, must(s.Trace(id)), Trace{status, variant, list(had)})
 }
 
+func (s *shop) imports(feed []StockLevel, skipped ...Skipped) {
+	s.t.Helper()
+	equal(s.t, must(s.ImportFeed(feed...)), list(skipped))
+	s.endStep()
+}
+
+func (s *shop) has(id ID, stock int64) {
+	s.t.Helper()
+	equal(s.t, must(s.Trace(id)).Variant.Stock, stock)
+}
+
 func inColor(id ID, name string, stock int64) *Variant {
 	return &Variant{id, []Choice{color(name)}, stock}
 }
@@ -75,6 +87,9 @@ func TestMergedTwice(t *testing.T) {
 		s.traces(2, Merged, inColor(1, "Branco", 12), color("Ônix"))
 		s.traces(3, Merged, inColor(1, "Branco", 12), color("Grafite"))
 
+		s.imports([]StockLevel{{1, 1}, {2, 2}, {3, 4}})
+		s.has(1, 7)
+
 		for _, id := range []ID{0, 5} {
 			_, err = s.Trace(id)
 			fails(t, err, UnknownVariant)
@@ -96,7 +111,68 @@ func TestWithdrawnAndAddedAgain(t *testing.T) {
 		s.traces(5, Current, inColor(5, "Preto", 0))
 		s.traces(2, Withdrawn, nil, color("Preto"))
 		s.traces(3, Withdrawn, nil, color("Grafite"))
+
+		s.imports([]StockLevel{{3, 1}, {2, 6}, {5, 2}}, Skipped{2, 6, SkipWithdrawn}, Skipped{3, 1, SkipWithdrawn})
+		s.has(5, 2)
 	})
+}
+
+func TestFeedsAfterTheMerge(t *testing.T) {
+	inShop(t, func(s *shop) {
+		s.apply(theMerge())
+		s.imports(nil)
+		s.imports([]StockLevel{{3, 2}}, Skipped{3, 2, SkipSurvivorMissing})
+		s.has(2, 7)
+		for range 2 {
+			s.imports([]StockLevel{{3, 9}, {2, 6}, {99, 1}, {3, 2}}, Skipped{99, 1, SkipUnknown})
+			s.has(2, 8)
+			s.has(1, 5)
+		}
+
+		_, err := s.ImportFeed(StockLevel{1, 8}, StockLevel{99, -1})
+		fails(t, err, NegativeStock)
+		_, err = s.ImportFeed(StockLevel{1, 8}, StockLevel{2, math.MaxInt64}, StockLevel{3, 1})
+		fails(t, err, TooMuchStock)
+		fails(t, s.SetStock(StockLevel{3, 1}), UnknownVariant)
+		s.has(1, 5)
+	})
+}
+
+func TestMergedWithoutATransfer(t *testing.T) {
+	feed := []StockLevel{{2, 6}, {3, 3}, {4, 10}}
+	change := Change{
+		Edits:       []Edit{MergeValues("Cor", "Grafite", "Preto"), MergeValues("Cor", "Azul", "Preto")},
+		Resolutions: []Resolution{{3, 2, WriteOff}},
+		Agreements:  []Agreement{{3, 3}},
+	}
+	inShop(t, func(s *shop) {
+		s.apply(change)
+		s.traces(3, Merged, inColor(2, "Preto", 4), color("Grafite"))
+		s.traces(4, Merged, inColor(2, "Preto", 4), color("Azul"))
+		s.imports(feed, Skipped{3, 3, SkipNotTransferred}, Skipped{4, 10, SkipNotTransferred})
+		s.has(2, 6)
+	})
+
+	change.Resolutions = append(change.Resolutions, Resolution{4, 2, Transfer})
+	inShop(t, func(s *shop) {
+		s.apply(change)
+		s.imports(feed, Skipped{3, 3, SkipNotTransferred})
+		s.has(2, 16)
+	})
+}
+
+// Whichever comes first, the feed's units all end up with the survivor.
+func TestFeedAndAMergeAtOnce(t *testing.T) {
+	for range 100 {
+		inShop(t, func(s *shop) {
+			skipped := make(chan []Skipped)
+			go func() { skipped <- must(s.ImportFeed(StockLevel{2, 10}, StockLevel{3, 20})) }()
+			must(s.Apply(theMerge()))
+			equal(t, must(s.Trace(3)).Variant.ID, 2)
+			equal(t, <-skipped, []Skipped{})
+			s.has(2, 30)
+		})
+	}
 }
 
 func TestListingFromBeforeRecords(t *testing.T) {
@@ -107,5 +183,6 @@ func TestListingFromBeforeRecords(t *testing.T) {
 	s := &shop{loadJSON([]byte(stored)), t, false}
 	defer s.Close()
 	s.traces(3, Unrecorded, nil)
+	s.imports([]StockLevel{{3, 1}}, Skipped{3, 1, SkipUnrecorded})
 	equal(t, string(must(json.Marshal(must(s.Listing())))), stored)
 }
