@@ -6,6 +6,7 @@
 
 import json { Json }
 import ./core/feed
+import ./core/links
 import ./core/listing { Listing }
 import ./core/options { Choice }
 import ./core/problem { Problem }
@@ -107,6 +108,13 @@ export fn trace_id(product: Product, id: Int) -> Text fails Refusal {
 export fn import_feed(product: Product, levels: [u8]) -> Changed fails Refusal {
   imported = refusing(() => feed.import_feed(product, json.decode_strict<List<StockLevel>>(levels)))
   Changed { product: imported.product, report: json.encode(imported.skipped) }
+}
+
+// Takes a list of Choices, and returns a Link.
+export fn read_link(product: Product, selection: [u8]) -> Text fails Refusal {
+  refusing(
+    () => json.encode(links.read_link(product.options, json.decode_strict<List<Choice>>(selection)))
+  )
 }
 
 fn refusing<T: Owned>(call: fn() -> T fails Problem | json.Error) -> T fails Refusal {

@@ -334,7 +334,7 @@ fn Draft.merge_values(edit self, merged: MergeValues) {
   if source == target { fail Problem.merge_into_itself(merged.value) }
 
   @excluded.merge([source, target], target, @options.labels())
-  _ = @options.remove_value(merged.option, merged.value)
+  _ = @options.remove_value(merged.option, merged.value, heir: target)
   for at in 0..@places.size {
     invariant every i in 0..at { is_redirected((old @places)[i], @places[i], source, target) }
 

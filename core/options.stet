@@ -2,6 +2,9 @@
 //
 // Callers speak in names, and everything else in the library speaks in ValueIds. Names and display
 // order are kept only here, so changing them can't touch a variant.
+//
+// Former names are kept here too, for old links. Each leads straight to a current option or value,
+// and gives way when that's removed or something takes the name again.
 
 import json { Json }
 import unicode
@@ -10,6 +13,9 @@ import ./problem { Problem }
 // Unique among all of a product's options. It never leaves the library.
 pub type ValueId = distinct Int
 
+// Unique among a product's options, and kept through renames. It never leaves the library either.
+pub type OptionId = distinct Int
+
 // Values of different options. They're sorted, so that equal combinations are equal lists.
 pub type Combination = List<ValueId>
 
@@ -17,6 +23,9 @@ pub type Combination = List<ValueId>
 pub data Choice is Json { option: Text, value: Text }
 
 pub data Value { id: ValueId, name: Text }
+
+// A name that's out of use, and what it leads to.
+pub data Former<Id> { name: Text, now: Id }
 
 // What a name is compared by. Names that have the same key are the same name.
 pub type NameKey = Text
@@ -44,8 +53,10 @@ pub spec fn meaning(option: Str, value: Str) -> Meaning {
 }
 
 pub type Option {
+  pub readonly id: OptionId,
   pub readonly name: Text,
   pub readonly values: List<Value> = [],
+  pub readonly former: Map<NameKey, Former<ValueId>> = Map(),
   key: NameKey,
   ids_by_key: Map<NameKey, ValueId> = Map(),
 }
@@ -58,7 +69,11 @@ pub type Option {
     any value in @values { value.id == id and key_of(value.name) == key }
   }
 
-pub type Options { pub readonly list: List<Option> = [], values_made: Int = 0 }
+pub type Options {
+  pub readonly list: List<Option> = [],
+  pub readonly former: Map<NameKey, Former<OptionId>> = Map(),
+  values_made: Int = 0,
+}
   claim every option in @list {
     not option.values.is_empty() and every value in option.values { Int(value.id) < @values_made }
   }
@@ -137,6 +152,13 @@ pub fn Option.id_of(self, name: Str) -> ValueId {
 
 pub fn Option.has(self, id: ValueId) -> Bool { @values.any(value => value.id == id) }
 
+// Returns the value that a current or former name means today.
+pub fn Option.follow(self, name: Str) -> Value? {
+  key = key_for(name)
+  id = try (@ids_by_key.get(key) else @former.get(key)?.now)
+  @values.first_where(value => value.id == id) else panic("each name leads to a value")
+}
+
 fn Option.add(edit self, id: ValueId, name: Str) {
   proved require every value in @values { value.id != id }
   claim @name == old @name
@@ -148,11 +170,24 @@ fn Option.add(edit self, id: ValueId, name: Str) {
   if @ids_by_key.has(key) { fail Problem.duplicate_name(name) }
 
   @values.push(value)
+  @former.swap_remove(key)
   @ids_by_key[key] = id
 }
 
-fn Option.remove(edit self, id: ValueId) {
+// The value's names pass to `heir`, or else go with it.
+fn Option.remove(edit self, id: ValueId, heir: ValueId?) {
   claim @name == old @name and @values == (old @values).filter(value => value.id != id)
+
+  if heir is some(now) {
+    for _, edit former in @former {
+      if former.now == id { former.now = now }
+    }
+
+    name = (@values.first_where(value => value.id == id) else panic("it's a value")).name
+    @former[key_for(name)] = Former { name, now }
+  } else {
+    @former.retain((_, former) => former.now != id)
+  }
 
   @values.retain(value => value.id != id)
   @ids_by_key.retain((_, other) => other != id)
@@ -179,6 +214,8 @@ fn Option.rename(edit self, name: Str, new_name: Str) {
   if @ids_by_key.get(key) is some(owner) and owner != id { fail Problem.duplicate_name(new_name) }
 
   at = @values.find_where(value => value.id == id) else panic("each key is a value's")
+  @former[key_for(name)] = Former { name: @values[at].name, now: id }
+  @former.swap_remove(key)
   @values[at].name = shown
   @ids_by_key.retain((_, other) => other != id)
   @ids_by_key[key] = id
@@ -241,6 +278,15 @@ pub fn Options.find(self, name: Str) -> Size {
   at = @list.find_where(option => option.key == key) else fail Problem.unknown_option(name)
   prove @option_of(@list[at].values[0].id) == key
   at
+}
+
+// Returns the position of the option that a current or former name means today.
+pub fn Options.follow(self, name: Str) -> Size? {
+  key = key_for(name)
+  if @list.find_where(option => option.key == key) is some(at) { return at }
+
+  id = (try @former.get(key)).now
+  @list.find_where(option => option.id == id) else panic("each former name leads to an option")
 }
 
 pub fn Options.id_of(self, option: Str, value: Str) -> ValueId {
@@ -340,7 +386,7 @@ pub fn Options.add(edit self, name: Str, values: [Text]) {
     }
   }
 
-  var option = Option { name: tidied(name), key: key_for(name) }
+  var option = Option { id: OptionId(@values_made), name: tidied(name), key: key_for(name) }
   if @list.any(other => other.key == option.key) { fail Problem.duplicate_name(name) }
   if values.is_empty() { fail Problem.last_value(name) }
 
@@ -352,6 +398,7 @@ pub fn Options.add(edit self, name: Str, values: [Text]) {
   }
 
   @values_made += values.size
+  @former.swap_remove(option.key)
   @list.push(option)
 }
 
@@ -363,7 +410,9 @@ pub fn Options.remove(edit self, name: Str) -> Option {
     }
   }
 
-  @list.remove(@find(name))
+  removed = @list.remove(@find(name))
+  @former.retain((_, former) => former.now != removed.id)
+  removed
 }
 
 pub fn Options.rename(edit self, name: Str, new_name: Str) {
@@ -386,6 +435,8 @@ pub fn Options.rename(edit self, name: Str, new_name: Str) {
     fail Problem.duplicate_name(new_name)
   }
 
+  @former[@list[at].key] = Former { name: @list[at].name, now: @list[at].id }
+  @former.swap_remove(key)
   @list[at].name = shown
   @list[at].key = key
 }
@@ -415,7 +466,13 @@ pub fn Options.add_value(edit self, option: Str, name: Str) {
   @values_made += 1
 }
 
-pub fn Options.remove_value(edit self, option_name: Str, name: Str) -> ValueId {
+// `heir` is the value that it's merged into, if any.
+pub fn Options.remove_value(
+  edit self,
+  option_name: Str,
+  name: Str,
+  heir: ValueId? = none,
+) -> ValueId {
   claim if succeeds {
     (old self).meaning_of(result) == meaning(option_name, name) and every id: ValueId {
       @meaning_of(id) == if id == result { none } else { (old self).meaning_of(id) }
@@ -426,7 +483,7 @@ pub fn Options.remove_value(edit self, option_name: Str, name: Str) -> ValueId {
   id = option.id_of(name)
   if option.values.size == 1 { fail Problem.last_value(option.name) }
 
-  option.remove(id)
+  option.remove(id, heir)
   id
 }
 

@@ -226,6 +226,25 @@ func (v *version) trace(id ID) (Trace, error) {
 	})
 }
 
+func (v *version) readLink(selection []Choice) (Link, error) {
+	type positions struct {
+		Selection []Choice `json:"selection"`
+		Dropped   []int    `json:"dropped"`
+	}
+	answer, err := ask[positions](func(h *heap, result *C.variants_TextOrRefusal) status {
+		return C.variants_try_read_link(h, &v.product, encode(list(selection)), result)
+	})
+	if err != nil {
+		return Link{}, err
+	}
+
+	link := Link{answer.Selection, []Choice{}}
+	for _, at := range answer.Dropped {
+		link.Dropped = append(link.Dropped, selection[at])
+	}
+	return link, nil
+}
+
 func (v *version) save() (listing Listing, err error) {
 	h := newHeap()
 	defer freeHeap(h)

@@ -66,3 +66,16 @@ func (p *Product) ImportFeed(levels ...StockLevel) (skipped []Skipped, err error
 	err = p.update(func(v *version) (*version, error) { return v.importFeed(levels, &skipped) })
 	return skipped, err
 }
+
+// Link is the selection of an old link, in the order that it was given.
+type Link struct {
+	Selection []Choice `json:"selection"` // in today's names, for Available and Nearest
+	Dropped   []Choice `json:"dropped"`   // as they were given
+}
+
+// ReadLink puts a selection into today's names. A former name means the option or value that had it
+// last, followed through later renames and merges. A choice is dropped if its name isn't known, if
+// what it leads to was removed, or if an earlier choice that was kept has the same option.
+func (p *Product) ReadLink(selection ...Choice) (Link, error) {
+	return read(p, func(v *version) (Link, error) { return v.readLink(selection) })
+}

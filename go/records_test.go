@@ -186,3 +186,9 @@ func TestListingFromBeforeRecords(t *testing.T) {
 	s.imports([]StockLevel{{3, 1}}, Skipped{3, 1, SkipUnrecorded})
 	equal(t, string(must(json.Marshal(must(s.Listing())))), stored)
 }
+
+func TestLinkDropsAnyNameAsItWasGiven(t *testing.T) {
+	odd := []Choice{{"Tens\xe3o", "127V"}, color("M\xe9dio"), {"", ""}, color(" \x00<&> ")}
+	equal(t, must(fan(t).ReadLink(append(odd, Choice{" COR", "azul "})...)), Link{[]Choice{color("Azul")}, odd})
+	equal(t, must(fan(t).ReadLink()), Link{[]Choice{}, []Choice{}})
+}
