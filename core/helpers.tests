@@ -1,4 +1,4 @@
-import ./edits { AddOption, Edit, MergeValues, OptionValue, RenameValue, Rules }
+import ./edits { AddOption, Edit, MergeValues, OptionValue, RenameOption, RenameValue, Rules }
 import ./matrix { Resolution }
 import ./options { Choice, Options }
 import ./product { Change, Product, StockLevel }
@@ -34,6 +34,8 @@ pub fn remove(option: Str, value: Str) -> Edit { :remove_value(OptionValue { opt
 pub fn rename(option: Str, value: Str, to: Str) -> Edit {
   :rename_value(RenameValue { option, value, to })
 }
+
+pub fn rename_option(option: Str, to: Str) -> Edit { :rename_option(RenameOption { option, to }) }
 
 pub fn merge(option: Str, value: Str, into: Str) -> Edit {
   :merge_values(MergeValues { option, value, into })

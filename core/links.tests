@@ -1,8 +1,9 @@
-import ./edits { Edit, RemoveOption, RenameOption }
+import ./edits { Edit, RemoveOption }
 import ./helpers {
   add_option, add_value, choices, edited, exclude, fan_with_grafite, merge, merged_fan, remove,
-  rename, spell, stocked,
+  rename, rename_option, spell, stocked,
 }
+import ./listing { Listing }
 import ./product { Product }
 import ./shopper
 
@@ -12,15 +13,14 @@ fn linked(product: Product, text: Str) -> Text {
   "{spell(link.selection)} / {spell(link.dropped.map(at => choices(text)[at]))}".trim()
 }
 
-// Makes the edits in one change, or in one change each. There's no stock to resolve.
+// Makes the edits in one change, or stores the listing after each. There's no stock to resolve.
 fn after(edits: [Edit]) -> Product {
   var product = stocked(fan_with_grafite(), [0, 0, 0, 0])
   if each(true, false) { return edited(product, edits) }
-  for step in edits { product = edited(product, [step]) }
+  for step in edits { product = Listing.of(edited(product, [step])).load() }
   product
 }
 
-fn rename_option(option: Str, to: Str) -> Edit { :rename_option(RenameOption { option, to }) }
 fn remove_option(option: Str) -> Edit { :remove_option(RemoveOption { option }) }
 
 test "a link follows renames and merges, and keeps one choice of each option" {

@@ -4,7 +4,7 @@ import json { Json }
 import ./exclusions { Exclusions }
 import ./history { History, Retiree }
 import ./matrix { Matrix, Stock, Variant, VariantId }
-import ./options { Choice, Options }
+import ./options { Choice, Former, Labels, Options }
 import ./problem { Problem }
 import ./product { Product }
 import ./report { NamedVariant, named }
@@ -23,7 +23,12 @@ pub Listing is Json { is_saved = true }
 pub data NamedOption { name: Text, values: List<Text> = [] }
 
 // What accepted changes did. A listing leaves them out until there are any, as older ones do.
-pub data Records { retired: List<Retiree> = [], choices: List<Choice> = [] }
+pub data Records {
+  retired: List<Retiree> = [],
+  choices: List<Choice> = [],
+  former_options: List<Former<Text>> = [],
+  former_values: List<Former<Choice>> = [],
+}
 
 // The listing has the product's variants in the same order, and its exclusions and `next_id`.
 pub spec fn Listing.shows(self, product: Product) -> Bool {
@@ -53,12 +58,26 @@ pub fn Listing.of(product: Product) -> Listing {
     excluded,
     variants,
     next_id: product.matrix.next_id,
-    records: records_of(product),
+    records: records_of(product, labels),
   }
 }
 
-fn records_of(product: Product) -> Records? {
-  records = Records { retired: product.history.retirees.values(), choices: product.history.choices }
+fn records_of(product: Product, labels: Labels) -> Records? {
+  options = product.options
+  names = Map.of(options.list, option => (option.id, option.name))
+  records = Records {
+    retired: product.history.retirees.values(),
+    choices: product.history.choices,
+    former_options: options.former.map((_, former) => Former {
+      name: former.name,
+      now: names[former.now],
+    }),
+    former_values: options.list.flat_map(option => option.former.map((_, former) => Former {
+      name: former.name,
+      now: labels.choices([former.now])[0],
+    })),
+  }
+
   if records == Records {} { none } else { records }
 }
 
@@ -78,8 +97,10 @@ pub fn Listing.load(self) -> Product {
     @shows(result)
   }
 
+  records = @records else Records {}
   var options = Options(), excluded = Exclusions()
   for option in @options { options.add(option.name, option.values) }
+  restore_former_names(edit options, records)
   for at, rule in @excluded {
     invariant excluded.fit(options) and excluded.are_named(@excluded[..at], options)
 
@@ -99,7 +120,20 @@ pub fn Listing.load(self) -> Product {
   }
 
   matrix = Matrix.restore(variants, @next_id)
-  records = @records else Records {}
   history = History.restore(records.retired, records.choices, matrix)
   Product.restore(options, excluded, matrix, history)
+}
+
+fn restore_former_names(edit options: Options, records: Records) {
+  for Former { name, now } in records.former_options {
+    if not options.restore_former(name, now) {
+      fail Problem.bad_listing("\"{name}\" can't be a former name of the option \"{now}\"")
+    }
+  }
+
+  for Former { name, now } in records.former_values {
+    if not options.restore_former_value(name, now) {
+      fail Problem.bad_listing("\"{name}\" can't be a former name of the value \"{now.value}\"")
+    }
+  }
 }

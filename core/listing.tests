@@ -1,6 +1,8 @@
 import ./helpers {
-  add_option, choices, edited, exclude, fan, merge, merged_fan, spell_variant, transfer,
+  add_option, choices, edited, exclude, fan, merge, merged_fan, rename_option, spell_variant,
+  transfer,
 }
+import ./links { read_link }
 import ./product { Change }
 import ./shopper
 import ./tracing { trace_id }
@@ -30,7 +32,8 @@ test "a stored lookalike loads, and can be chosen or merged" {
 
   expect Listing.of(listing.load()) == listing
   expect shopper.available(listing.load(), choices("Cor={marked}"))[0].values == [marked]
-  merged = edited(listing.load(), [merge("Cor", marked, "Azul")])
+  merged = Listing.of(edited(listing.load(), [merge("Cor", marked, "Azul")])).load()
+  expect read_link(merged.options, choices("Cor={marked}")).selection == choices("Cor=Azul")
   expect Listing.of(merged).variants.map(spell_variant) == ["2 Cor=Azul x4"]
 }
 
@@ -92,4 +95,24 @@ test "records that can't be true are refused" {
   }
 
   expect Listing { ..merged_twice(), records }.load() fails :bad_listing(_)
+}
+
+test "former names that can't be true are refused" {
+  listing = Listing.of(edited(merged_fan(), [rename_option("Cor", "Tom")]))
+  var records = listing.records else panic("two names are out of use")
+  expect records.former_options == [Former { name: "Cor", now: "Tom" }]
+  expect records.former_values == [Former { name: "Grafite", now: choices("Tom=Preto")[0] }]
+  expect Listing.of(listing.load()) == listing
+
+  match each(0..4) {
+    0 => records.former_options.push(Former { name: each(" ", "TOM", "cor"), now: "Tom" })
+    1 => records.former_options[0].now = each("Cor", "Luz")
+    2 => records.former_values.push(Former {
+      name: each(" ", "AZUL", "grafite"),
+      now: choices("Tom=Branco")[0],
+    })
+    else => records.former_values[0].now = choices(each("Tom=Grafite", "Tom=Verde", "Cor=Preto"))[0]
+  }
+
+  expect Listing { ..listing, records }.load() fails :bad_listing(_)
 }

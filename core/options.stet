@@ -25,7 +25,7 @@ pub data Choice is Json { option: Text, value: Text }
 pub data Value { id: ValueId, name: Text }
 
 // A name that's out of use, and what it leads to.
-pub data Former<Id> { name: Text, now: Id }
+pub data Former<Target> { name: Text, now: Target }
 
 // What a name is compared by. Names that have the same key are the same name.
 pub type NameKey = Text
@@ -506,6 +506,24 @@ pub fn Options.reorder_values(edit self, option: Str, names: [Text]) {
   claim every id: ValueId { @meaning_of(id) == (old self).meaning_of(id) }
 
   @list[@find(option)].reorder(names)
+}
+
+// Takes up a stored former name. Returns false if it's no name, is current or is already recorded,
+// or if there's no option `now`.
+pub fn Options.restore_former(edit self, name: Str, now: Str) -> Bool {
+  id = @list[@find(now) catch _ { return false }].id
+  if not is_name(name) or @follow(name) is not none { return false }
+  @former[key_for(name)] = Former { name, now: id }
+  true
+}
+
+// The same for a former name of a value.
+pub fn Options.restore_former_value(edit self, name: Str, now: Choice) -> Bool {
+  edit option = @list[@find(now.option) catch _ { return false }]
+  id = option.id_of(now.value) catch _ { return false }
+  if not is_name(name) or option.follow(name) is not none { return false }
+  option.former[key_for(name)] = Former { name, now: id }
+  true
 }
 
 // Turns values back into names. Make one for a whole job, since it has every value.

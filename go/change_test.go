@@ -52,8 +52,10 @@ func TestEveryKindOfEdit(t *testing.T) {
 		},
 		NextID: 5,
 		Records: Records{
-			Retired: []Retiree{{3, []int{0}, 1, false}},
-			Choices: []Choice{color("Azul")},
+			Retired:       []Retiree{{3, []int{0}, 1, false}},
+			Choices:       []Choice{color("Azul")},
+			FormerOptions: []Former[string]{{"Cor", "Acabamento"}},
+			FormerValues:  []Former[Choice]{{"Azul", white}, {"Preto", black}},
 		},
 	})
 }

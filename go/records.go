@@ -5,6 +5,15 @@ package variants
 type Records struct {
 	Retired []Retiree `json:"retired,omitempty"`
 	Choices []Choice  `json:"choices,omitempty"` // shared by the retirees
+
+	FormerOptions []Former[string] `json:"former_options,omitempty"`
+	FormerValues  []Former[Choice] `json:"former_values,omitempty"`
+}
+
+// Former is a name that's out of use, and the current option or value that it leads to.
+type Former[T any] struct {
+	Name string `json:"name"`
+	Now  T      `json:"now"`
 }
 
 // Retiree is the record of a variant that has retired.

@@ -62,6 +62,11 @@ func (s *shop) has(id ID, stock int64) {
 	equal(s.t, must(s.Trace(id)).Variant.Stock, stock)
 }
 
+func (s *shop) reads(link, selection []Choice, dropped ...Choice) {
+	s.t.Helper()
+	equal(s.t, must(s.ReadLink(link...)), Link{list(selection), list(dropped)})
+}
+
 func inColor(id ID, name string, stock int64) *Variant {
 	return &Variant{id, []Choice{color(name)}, stock}
 }
@@ -114,6 +119,9 @@ func TestWithdrawnAndAddedAgain(t *testing.T) {
 
 		s.imports([]StockLevel{{3, 1}, {2, 6}, {5, 2}}, Skipped{2, 6, SkipWithdrawn}, Skipped{3, 1, SkipWithdrawn})
 		s.has(5, 2)
+
+		s.reads([]Choice{color("Preto")}, []Choice{color("Preto")})
+		s.reads([]Choice{color("Grafite")}, nil, color("Grafite"))
 	})
 }
 
@@ -185,6 +193,42 @@ func TestListingFromBeforeRecords(t *testing.T) {
 	s.traces(3, Unrecorded, nil)
 	s.imports([]StockLevel{{3, 1}}, Skipped{3, 1, SkipUnrecorded})
 	equal(t, string(must(json.Marshal(must(s.Listing())))), stored)
+}
+
+func TestLinkAfterRenamesAndAMerge(t *testing.T) {
+	inShop(t, func(s *shop) {
+		s.apply(edits(addVoltage()))
+		s.apply(edits(RenameValue("Voltagem", "127V", "110V")))
+		s.apply(edits(RenameOption("Voltagem", "Tensão")))
+		s.apply(edits(MergeValues("Cor", "Azul", "Branco")))
+
+		link := []Choice{{"voltagem", "127v"}, color("Azul"), {"Tamanho", "G"}, color("Preto")}
+		today := []Choice{{"Tensão", "110V"}, color("Branco")}
+		s.reads(link, today, link[2], link[3])
+		equal(t, must(s.Nearest(today...)).Variant.ID, 1)
+
+		_, err := s.Available(link[0])
+		fails(t, err, UnknownOption)
+		_, err = s.Nearest(link[1])
+		fails(t, err, UnknownValue)
+
+		s.apply(edits(RemoveOption("Tensão")))
+		s.reads(link, today[1:], link[0], link[2], link[3])
+	})
+}
+
+func TestLinkToANameThatIsUsedAgain(t *testing.T) {
+	inShop(t, func(s *shop) {
+		link := []Choice{color("Preto")}
+		s.apply(edits(RenameValue("Cor", "Preto", "Ônix")))
+		s.reads(link, []Choice{color("Ônix")})
+		s.apply(edits(AddValue("Cor", "Preto")))
+		s.reads(link, link)
+		s.apply(edits(RenameValue("Cor", "Preto", "Fosco")))
+		s.reads(link, []Choice{color("Fosco")})
+		s.apply(edits(RemoveValue("Cor", "Fosco")))
+		s.reads(link, nil, link...)
+	})
 }
 
 func TestLinkDropsAnyNameAsItWasGiven(t *testing.T) {
