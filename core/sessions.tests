@@ -6,17 +6,21 @@ import ./edits {
   AddOption, Edit, Exception, OptionValue, RemoveOption, RenameOption, RenameValue, ReorderOptions,
   ReorderValues, Rules,
 }
+import ./feed { import_feed }
 import ./helpers { merge }
+import ./links { Link, read_link }
 import ./listing { Listing, NamedOption }
 import ./matrix { Resolution }
 import ./model {
   Model, Picks, Row, agreement_faults, has_all, is_agreed, is_transferred, picks_of, with_pick,
 }
 import ./options { Choice }
+import ./past { Gone, Past, Step }
 import ./problem { Problem }
 import ./product { Change, Product, StockLevel }
 import ./report { NamedVariant, Report }
 import ./shopper
+import ./tracing { trace_id }
 import ./typing { Refused, is_among, mistyped, option_names, read_choices, read_edit, value_names }
 
 fn choices_of(picks: Picks) -> List<Choice> {
@@ -240,15 +244,23 @@ fn check_shopper(product: Product, model: Model, typed: [Choice]) {
 }
 
 // Returns the code of the refusal, or "accepted".
-fn try_a_change(edit rng: random.Rng, edit product: Product, edit model: Model) -> Text {
+fn try_a_change(
+  edit rng: random.Rng,
+  edit product: Product,
+  edit model: Model,
+  edit past: Past,
+) -> Text {
   ids = model.rows.map(row => row.id)
-  var next = model, change = Change {}
+  var next = model, change = Change {}, steps = List<Step>()
   for _ in 0..1 + rng.below(3) {
     step = some_edit(edit rng, next) else continue
     change.edits.push(step)
-    next.change(read_edit(next, step, ids)) catch refused {
+    made = read_edit(next, step, ids) catch refused {
       return expect_refusal(product, change, [refused.code])
     }
+
+    steps.push(Step { before: next.options, made })
+    next.change(made)
   }
 
   if next.valid().is_empty() { return expect_refusal(product, change, ["nothing_left"]) }
@@ -290,6 +302,20 @@ fn try_a_change(edit rng: random.Rng, edit product: Product, edit model: Model) 
 
   applied = product.apply(change)
   expect applied.report == report
+  past.steps.extend(steps)
+  for row in model.rows.filter(row => not survivors.has(row.id)) {
+    place = moved.first_where(other => other.id == row.id)?.picks
+    past.gone.push(Gone {
+      id: row.id,
+      had: model.options.map(option => Choice {
+        option: option.name,
+        value: row.picks[option.name],
+      }),
+      into: next.rows.first_where(other => other.picks == place)?.id,
+      is_transfer: is_transferred(row.id, change.resolutions),
+    })
+  }
+
   product = applied.product
   model = next
   "accepted"
@@ -318,12 +344,79 @@ fn try_stock_levels(edit rng: random.Rng, edit product: Product, edit model: Mod
   }
 }
 
-// Returns how each change ended.
-fn run_session(seed: u32) -> List<Text> {
+// Returns the reason for each identifier that's skipped.
+fn try_a_feed(
+  edit rng: random.Rng,
+  edit product: Product,
+  edit model: Model,
+  past: Past,
+) -> List<Text> {
+  ids = model.rows.map(row => row.id)
+    + past.gone.last_items(30).map(gone => gone.id)
+    + [0, model.next_id]
+  levels = shuffled(edit rng, (ids + ids).filter(_ => rng.below(4) == 0))
+    .map(variant => StockLevel {
+      variant,
+      stock: if rng.below(200) == 0 { -1 } else { rng.below(3) },
+    })
+
+  if levels.any(level => level.stock < 0) {
+    expect import_feed(product, levels) fails :negative_stock(_)
+    return []
+  }
+
+  imported = import_feed(product, levels)
+  expect imported.skipped.map(line => (line.variant, line.stock, copy line.reason.name))
+    == past.feed(edit model.rows, levels)
+  product = imported.product
+  imported.skipped.map(line => copy line.reason.name)
+}
+
+fn check_trace(product: Product, model: Model, past: Past, id: Int) {
+  if id is 0 or id == model.next_id {
+    expect trace_id(product, id) fails Problem.unknown_variant(id)
+    return
+  }
+
+  traced = trace_id(product, id)
+  own = past.way(id).first()
+  end = past.end(id)
+  expect traced.status
+    == if own is none { :current } else if end is none { :withdrawn } else { :merged }
+  expect traced.variant.map(row_of) == model.rows.first_where(row => row.id == end)
+  expect traced.had == (own?.had else [])
+}
+
+fn check_link(edit rng: random.Rng, product: Product, model: Model, past: Past) {
+  typed = List.filled_by(4, _ => Choice {
+    option: typed_one(edit rng, option_names),
+    value: typed_one(edit rng, value_names),
+  })
+
+  var link = Link {}
+  for at, choice in typed {
+    if past.choice_today(model.options, choice) is some(today)
+        and not link.selection.any(kept => kept.option == today.option) {
+      link.selection.push(today)
+    } else {
+      link.dropped.push(at)
+    }
+  }
+
+  expect read_link(product.options, typed) == link
+  _ = shopper.available(product, link.selection)
+}
+
+// Returns how each change ended, and why feeds had identifiers skipped.
+fn run_session(seed: u32) -> (List<Text>, Set<Text>) {
   var rng = random.new(seed), product = Product(), model = Model {}, endings = List<Text>()
+  var past = Past {}, reasons = Set<Text>()
   for _ in 0..80 {
-    endings.push(try_a_change(edit rng, edit product, edit model))
+    endings.push(try_a_change(edit rng, edit product, edit model, edit past))
     try_stock_levels(edit rng, edit product, edit model)
+    if rng.below(3) == 0 {
+      reasons.extend(try_a_feed(edit rng, edit product, edit model, past))
+    }
 
     listing = Listing.of(product)
     expect listing.options == model.options and listing.next_id == model.next_id
@@ -333,13 +426,19 @@ fn run_session(seed: u32) -> List<Text> {
 
     check_shopper(product, model, some_choices(edit rng, model))
 
+    check_link(edit rng, product, model, past)
+    for _ in 0..4 {
+      check_trace(product, model, past, rng.below(model.next_id + 1))
+    }
+
     // A product that's never reloaded keeps the ValueIds that its edits left, so try both.
     loaded = listing.load()
     expect Listing.of(loaded) == listing
     if rng.below(4) == 0 { product = loaded }
   }
 
-  endings
+  for id in 0..=model.next_id { check_trace(product, model, past, id) }
+  (endings, reasons)
 }
 
 test "a product agrees with the model through a long session" (seed: u32) {
@@ -349,7 +448,8 @@ test "a product agrees with the model through a long session" (seed: u32) {
 
 test "the sessions reach each way of refusing a change, and still accept most" {
   set_time_limit(120s)
-  endings = List.filled_by(30, seed => run_session(u32(seed))).join([])
+  sessions = List.filled_by(30, seed => run_session(u32(seed)))
+  endings = sessions.flat_map(session => session.0)
   codes = """
     bad_agreement bad_name bad_order bad_resolution collision duplicate_name last_value
     merge_into_itself not_excluded nothing_left repeated_option repeated_variant unagreed_write_off
@@ -358,4 +458,7 @@ test "the sessions reach each way of refusing a change, and still accept most" {
 
   expect codes.words().filter(code => not endings.has(code)).is_empty()
   expect endings.count(ending => ending == "accepted") > endings.size / 2
+  for reason in "unknown withdrawn not_transferred survivor_missing".words() {
+    expect sessions.any(session => session.1.has(reason))
+  }
 }
