@@ -22,7 +22,21 @@ func run() error {
 	if err != nil {
 		return err
 	}
-	return shop(stored)
+
+	var listing variants.Listing
+	if err := json.Unmarshal(stored, &listing); err != nil {
+		return err
+	}
+	fan, err := variants.Load(listing)
+	if err != nil {
+		return err
+	}
+	defer fan.Close()
+
+	if err := catchUp(fan); err != nil {
+		return err
+	}
+	return shop(fan)
 }
 
 // sell makes the seller's edits, and returns what the service would put in its database.
@@ -136,17 +150,33 @@ func askToWriteOff(retirements []variants.Retirement) (agreements []variants.Agr
 	return agreements
 }
 
-func shop(stored []byte) error {
-	var listing variants.Listing
-	if err := json.Unmarshal(stored, &listing); err != nil {
-		return err
+// catchUp hears from an order desk and a warehouse that still use the old identifiers.
+func catchUp(fan *variants.Product) error {
+	fmt.Println("Old orders name #1 and #3")
+	for _, id := range []variants.ID{1, 3} {
+		trace, err := fan.Trace(id)
+		if err != nil {
+			return err
+		}
+		fmt.Printf("  #%d %s is %s\n", id, spell(trace.Had), trace.Status)
+		if trace.Variant != nil {
+			fmt.Println("  so send", describe(*trace.Variant))
+		}
 	}
-	fan, err := variants.Load(listing)
-	if err != nil {
-		return err
-	}
-	defer fan.Close()
 
+	fmt.Println("A warehouse counts 1 of #1, 4 of #2 and 2 of #3")
+	skipped, err := fan.ImportFeed(
+		variants.StockLevel{Variant: 1, Stock: 1},
+		variants.StockLevel{Variant: 2, Stock: 4},
+		variants.StockLevel{Variant: 3, Stock: 2},
+	)
+	for _, line := range skipped {
+		fmt.Printf("  skipped %d of #%d: %s\n", line.Stock, line.Variant, line.Reason)
+	}
+	return err
+}
+
+func shop(fan *variants.Product) error {
 	fmt.Println("A shopper picks Preto")
 	black := variants.Choice{Option: "Cor", Value: "Preto"}
 	offers, err := fan.Available(black)
@@ -157,8 +187,18 @@ func shop(stored []byte) error {
 		fmt.Printf("  %s: %s\n", offer.Option, strings.Join(offer.Values, ", "))
 	}
 
-	fmt.Println("An old link asks for Preto at 220V")
-	nearest, err := fan.Nearest(variants.Choice{Option: "Voltagem", Value: "220V"}, black)
+	fmt.Println("An old link asks for Grafite at 220V, in size G")
+	link, err := fan.ReadLink(
+		variants.Choice{Option: "Voltagem", Value: "220V"},
+		variants.Choice{Option: "Cor", Value: "Grafite"},
+		variants.Choice{Option: "Tamanho", Value: "G"},
+	)
+	if err != nil {
+		return err
+	}
+	fmt.Printf("  today that's %s, without %s\n", spell(link.Selection), spell(link.Dropped))
+
+	nearest, err := fan.Nearest(link.Selection...)
 	if err != nil {
 		return err
 	}
@@ -174,9 +214,13 @@ func shop(stored []byte) error {
 }
 
 func describe(variant variants.Variant) string {
+	return fmt.Sprintf("#%d %s (%d in stock)", variant.ID, spell(variant.Choices), variant.Stock)
+}
+
+func spell(choices []variants.Choice) string {
 	var values []string
-	for _, choice := range variant.Choices {
+	for _, choice := range choices {
 		values = append(values, choice.Value)
 	}
-	return fmt.Sprintf("#%d %s (%d in stock)", variant.ID, strings.Join(values, " "), variant.Stock)
+	return strings.Join(values, " ")
 }

@@ -28,10 +28,17 @@ func Example() {
 	//   survives #5 Preto 220V (0 in stock)
 	//   retires  #1 Branco 127V (5 in stock), 5 written off
 	//   retires  #4 Branco 220V (0 in stock), 0 written off
+	// Old orders name #1 and #3
+	//   #1 Branco 127V is withdrawn
+	//   #3 Grafite 127V is merged
+	//   so send #2 Preto 127V (5 in stock)
+	// A warehouse counts 1 of #1, 4 of #2 and 2 of #3
+	//   skipped 1 of #1: withdrawn
 	// A shopper picks Preto
 	//   Cor: Preto
 	//   Voltagem: 127V
-	// An old link asks for Preto at 220V
-	//   nearest #2 Preto 127V (5 in stock)
+	// An old link asks for Grafite at 220V, in size G
+	//   today that's 220V Preto, without G
+	//   nearest #2 Preto 127V (6 in stock)
 	//   but its Voltagem is 127V
 }
