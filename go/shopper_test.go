@@ -4,6 +4,7 @@ import (
 	"fmt"
 	"sync"
 	"testing"
+	"time"
 )
 
 func TestShopper(t *testing.T) {
@@ -42,6 +43,7 @@ func TestSellersFeedsAndShoppersAtOnce(t *testing.T) {
 			equal(t, len(report.Appear), 1)
 		})
 		repeat(func(round int) { equal(t, p.SetStock(StockLevel{ID(worker + 1), int64(round + 1)}), nil) })
+		repeat(func(int) { must(Load(must(p.Listing()))).Close() })
 		repeat(func(int) {
 			for _, value := range must(p.Available())[0].Values {
 				equal(t, must(p.Nearest(color(value))).Differs, []Choice{})
@@ -57,4 +59,22 @@ func TestSellersFeedsAndShoppersAtOnce(t *testing.T) {
 	for _, variant := range listing.Variants[:workers] {
 		equal(t, variant.Stock, rounds)
 	}
+}
+
+func TestShoppersDoNotWaitForAChange(t *testing.T) {
+	p := fan(t)
+	err := p.update(func(v *version) (*version, error) {
+		next, err := v.withStock([]StockLevel{{1, 9}})
+		answer := make(chan *Nearest, 1)
+		go func() { answer <- must(p.Nearest()) }()
+		select {
+		case nearest := <-answer:
+			equal(t, nearest.Variant.Stock, 5)
+		case <-time.After(30 * time.Second):
+			t.Error("the shopper is still waiting")
+		}
+		return next, err
+	})
+	equal(t, err, nil)
+	equal(t, must(p.Nearest()).Variant.Stock, 9)
 }

@@ -48,8 +48,12 @@ type StockLevel struct {
 // Product comes from New or Load. Any number of goroutines may use it at once, and each call that
 // changes it is atomic. Close it when you're done, since Go's collector doesn't see how large it is.
 type Product struct {
-	mutex   sync.RWMutex
-	current *version // nil once it's closed
+	// Copying or storing a product takes longer the more records it has. Those calls wait for each
+	// other here, so that shoppers only wait for the finished version to be swapped in.
+	changing sync.RWMutex
+
+	mutex   sync.RWMutex // current is written only under both locks
+	current *version     // nil once it's closed
 	cleanup runtime.Cleanup
 }
 
@@ -60,7 +64,11 @@ func New() (*Product, error) { return open(create()) }
 func Load(listing Listing) (*Product, error) { return open(load(listing)) }
 
 // Listing returns the product's state, for storage and feeds.
-func (p *Product) Listing() (Listing, error) { return read(p, (*version).save) }
+func (p *Product) Listing() (Listing, error) {
+	p.changing.RLock()
+	defer p.changing.RUnlock()
+	return read(p, (*version).save)
+}
 
 // SetStock sets all of the levels or none. It copies the product, so pass a feed's levels together.
 func (p *Product) SetStock(levels ...StockLevel) error {
@@ -69,8 +77,8 @@ func (p *Product) SetStock(levels ...StockLevel) error {
 
 // Close frees the product. Later calls fail with Closed.
 func (p *Product) Close() {
-	p.mutex.Lock()
-	defer p.mutex.Unlock()
+	p.changing.Lock()
+	defer p.changing.Unlock()
 	p.replace(nil)
 }
 
@@ -83,13 +91,17 @@ func open(first *version, err error) (*Product, error) {
 	return p, nil
 }
 
-// replace needs the only access to p.
+// replace needs p.changing to be locked, unless p is new.
 func (p *Product) replace(next *version) {
-	if p.current != nil {
-		p.cleanup.Stop()
-		p.current.free()
-	}
+	p.mutex.Lock()
+	last := p.current
 	p.current = next
+	p.mutex.Unlock()
+
+	if last != nil {
+		p.cleanup.Stop()
+		last.free()
+	}
 	if next != nil {
 		p.cleanup = runtime.AddCleanup(p, (*version).free, next)
 	}
@@ -108,8 +120,8 @@ func read[T any](p *Product, call func(*version) (T, error)) (T, error) {
 }
 
 func (p *Product) update(call func(*version) (*version, error)) error {
-	p.mutex.Lock()
-	defer p.mutex.Unlock()
+	p.changing.Lock()
+	defer p.changing.Unlock()
 	if p.current == nil {
 		return errClosed()
 	}
