@@ -1,8 +1,9 @@
 // Rules about several calls, on the functions that Go calls.
 
 import json
-import ./core/goods { are_goods, choices_are_goods, goods_of }
+import ./core/goods { are_goods, choices_are_goods, goods_of, is_place_of }
 import ./core/listing { Listing }
+import ./core/matrix { Resolution, VariantId }
 import ./core/product { Change, Product }
 import ./variants { load, save }
 
@@ -54,4 +55,61 @@ pub proof fn storage_keeps_the_variants(product: Product) {
 // A change that's accepted does what its preview said.
 pub proof fn preview_is_true(product: Product, change: Change) {
   claim if product.apply(change) returns applied { product.preview(change) == applied.report }
+}
+
+// Storing and loading keeps the record of each retired identifier. With the variants, those are all
+// that tracing and feeds go by.
+pub proof fn storage_keeps_the_history(product: Product) {
+  claim if load(save(product)) returns loaded {
+    loaded.history.choices == product.history.choices and every id: VariantId {
+      loaded.history.retirees.get(id) == product.history.retirees.get(id)
+    }
+  }
+
+  if load(save(product)) returns loaded {
+    prove json.decode_saved<Listing>(save(product)) == Listing.of(product)
+    prove loaded.history.retirees.values() == product.history.retirees.values()
+  }
+}
+
+// Whatever a change does, an identifier goes on leading to the same goods. One that leads nowhere
+// never leads anywhere again.
+pub proof fn old_identifiers_follow_their_goods(product: Product, change: Change, id: VariantId) {
+  require id < product.matrix.next_id
+  claim if product.apply(change) returns applied {
+    (if product.leads_to(id) is none { applied.product.leads_to(id) is none })
+      and every before in product.matrix.variants {
+        if product.leads_to(id) == before.id {
+          applied.product.has_goods(
+            applied.product.leads_to(id),
+            product.goods_after(before, change.edits),
+          )
+        }
+      }
+  }
+}
+
+// A change records each variant that it retires, and forgets no record.
+pub proof fn nothing_is_forgotten(product: Product, change: Change, id: VariantId) {
+  claim if product.apply(change) returns applied {
+    applied.product.history.retirees.has(id)
+      == (product.history.retirees.has(id)
+        or (product.matrix.is_current(id) and not applied.product.matrix.is_current(id)))
+  }
+}
+
+// The variant that gets an identifier's units in a feed changes only by a transfer that names it.
+pub proof fn units_move_only_by_transfer(
+  product: Product,
+  change: Change,
+  id: VariantId,
+  to: VariantId,
+) {
+  require id < product.matrix.next_id
+  claim if product.apply(change) returns applied {
+    (applied.product.counts_for(id) == to)
+      == (product.counts_for(id) is some(from)
+        and ((from == to and applied.product.matrix.is_current(to))
+          or change.resolutions.has(Resolution { variant: from, into: to, stock: :transfer })))
+  }
 }

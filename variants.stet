@@ -101,17 +101,35 @@ export fn nearest(product: Product, selection: [u8]) -> Text fails Refusal {
 
 // Returns a Trace.
 export fn trace_id(product: Product, id: Int) -> Text fails Refusal {
+  claim succeeds == (1 <= id < product.matrix.next_id)
+  claim if succeeds { json.spells(result, tracing.trace_id(product, id)) }
+
   refusing(() => json.encode(tracing.trace_id(product, id)))
 }
 
 // Takes a list of StockLevels, and reports a list of Skipped.
 export fn import_feed(product: Product, levels: [u8]) -> Changed fails Refusal {
+  claim if json.decode_strict<List<StockLevel>>(levels) returns given
+      and feed.import_feed(product, given) returns _ {
+    succeeds
+  }
+
+  claim if succeeds {
+    feed.import_feed(product, json.decode_strict<List<StockLevel>>(levels)) returns imported
+      and identical(result.product, imported.product)
+      and json.spells(result.report, imported.skipped)
+  }
+
   imported = refusing(() => feed.import_feed(product, json.decode_strict<List<StockLevel>>(levels)))
   Changed { product: imported.product, report: json.encode(imported.skipped) }
 }
 
 // Takes a list of Choices, and returns a Link.
 export fn read_link(product: Product, selection: [u8]) -> Text fails Refusal {
+  claim if json.decode_strict<List<Choice>>(selection) returns choices {
+    succeeds and json.spells(result, links.read_link(product.options, choices))
+  }
+
   refusing(
     () => json.encode(links.read_link(product.options, json.decode_strict<List<Choice>>(selection)))
   )

@@ -1,6 +1,6 @@
 // What has become of the variants that accepted changes retired.
 
-import ./matrix { Matrix, Resolution, VariantId }
+import ./matrix { Matrix, Resolution, VariantId, is_handled }
 import ./options { Choice, is_name, key_for }
 import ./problem { Problem }
 import ./report { Retirement }
@@ -22,11 +22,25 @@ pub type History {
   pub readonly retirees: Map<VariantId, Retiree> = Map(),
   pub readonly choices: List<Choice> = [],
 }
+  claim every id, retiree in @retirees { retiree.id == id }
+
+// Each retiree was given out and is gone, and any survivor is current.
+pub spec fn History.fits(self, matrix: Matrix) -> Bool {
+  every id, retiree in @retirees {
+    1 <= id < matrix.next_id
+      and not matrix.is_current(id)
+      and if retiree.survivor is some(survivor) { matrix.is_current(survivor) }
+  }
+}
 
 pub fn History.new() -> History { History {} }
 
 // Takes up stored records, and fails if they can't be true of `matrix`.
 pub fn History.restore(stored: [Retiree], choices: [Choice], matrix: Matrix) -> History {
+  claim if succeeds {
+    result.fits(matrix) and result.choices == choices and result.retirees.values() == stored
+  }
+
   check_choices(stored, choices)
 
   var retirees = Map<VariantId, Retiree>()
@@ -70,19 +84,83 @@ fn check_choices(retirees: [Retiree], choices: [Choice]) {
 
 pub fn History.had(self, retiree: Retiree) -> List<Choice> { retiree.had.map(at => @choices[at]) }
 
+pub spec fn is_retired(id: VariantId, retire: [Retirement]) -> Bool {
+  any gone in retire { gone.variant.id == id }
+}
+
+spec fn is_retiree_of(retiree: Retiree, retire: [Retirement], resolutions: [Resolution]) -> Bool {
+  retiree.is_transferred == is_handled(retiree.id, :transfer, resolutions) and any gone in retire {
+    gone.variant.id == retiree.id and gone.into == retiree.survivor
+  }
+}
+
+// The history has these retirements too, and each earlier retiree has gone where its survivor did.
+pub spec fn History.continues(
+  self,
+  before: History,
+  retire: [Retirement],
+  resolutions: [Resolution],
+) -> Bool {
+  every id: VariantId {
+    if is_retired(id, retire) {
+      @retirees.get(id) is some(retiree) and is_retiree_of(retiree, retire, resolutions)
+    } else if before.retirees.get(id) is some(earlier)
+        and earlier.survivor is some(survivor)
+        and is_retired(survivor, retire) {
+      @retirees.get(survivor) is some(next) and @retirees.get(id) == moved_on(earlier, next)
+    } else {
+      @retirees.get(id) == before.retirees.get(id)
+    }
+  }
+}
+
+spec fn moved_on(retiree: Retiree, next: Retiree) -> Retiree {
+  Retiree {
+    ..retiree,
+    survivor: next.survivor,
+    is_transferred: retiree.is_transferred and next.is_transferred,
+  }
+}
+
 // Takes the retirements of a change that's been accepted.
 pub fn History.record(edit self, retire: [Retirement], resolutions: [Resolution]) {
+  claim @continues(old self, retire, resolutions)
+
   if retire.is_empty() { return }
 
   added = retirees_of(retire, resolutions, edit @choices)
   for _, edit retiree in @retirees {
+    invariant every id: VariantId {
+      @retirees.get(id)
+        == if not _rest.has(id)
+            and (old @retirees).get(id) is some(earlier)
+            and earlier.survivor is some(survivor)
+            and added.get(survivor) is some(next) {
+              some(moved_on(earlier, next))
+            } else {
+              (old @retirees).get(id)
+            }
+    }
+
     if retiree.survivor is some(id) and added.get(id) is some(next) {
       retiree.survivor = next.survivor
       retiree.is_transferred = retiree.is_transferred and next.is_transferred
     }
   }
 
-  for id, retiree in added { @retirees[id] = retiree }
+  spec moved = @retirees
+  for id, retiree in added {
+    invariant every other: VariantId {
+      @retirees.get(other)
+        == if added.has(other) and not _rest.has(other) {
+          added.get(other)
+        } else {
+          moved.get(other)
+        }
+    }
+
+    @retirees[id] = retiree
+  }
 }
 
 // Adds each of their choices to `choices`, unless it's there with the same spelling.
@@ -91,6 +169,11 @@ fn retirees_of(
   resolutions: [Resolution],
   edit choices: List<Choice>,
 ) -> Map<VariantId, Retiree> {
+  claim every gone in retire { result.has(gone.variant.id) }
+  claim every id, retiree in result {
+    retiree.id == id and is_retiree_of(retiree, retire, resolutions)
+  }
+
   transferred =
     Set.of(resolutions.filter(word => word.stock is :transfer).map(word => word.variant))
   var positions = Map.of_pairs(List.filled_by(choices.size, at => (choices[at], Int(at))))
@@ -107,4 +190,31 @@ fn retirees_of(
   }
 
   retirees
+}
+
+pub proof fn still_fits(
+  before: History,
+  after: History,
+  old_matrix: Matrix,
+  matrix: Matrix,
+  retire: [Retirement],
+  resolutions: [Resolution],
+) {
+  require before.fits(old_matrix), after.continues(before, retire, resolutions)
+  require matrix.next_id >= old_matrix.next_id
+  require every variant in matrix.variants {
+    variant.id >= old_matrix.next_id or old_matrix.is_current(variant.id)
+  }
+
+  require every variant in old_matrix.variants {
+    matrix.is_current(variant.id) or is_retired(variant.id, retire)
+  }
+
+  require every gone in retire {
+    old_matrix.is_current(gone.variant.id)
+      and not matrix.is_current(gone.variant.id)
+      and if gone.into is some(into) { matrix.is_current(into) }
+  }
+
+  claim after.fits(matrix)
 }

@@ -40,8 +40,13 @@ pub spec fn Listing.shows(self, product: Product) -> Bool {
     and product.excluded.are_named(@excluded, product.options)
 }
 
+pub spec fn Listing.records_all(self, history: History) -> Bool {
+  records = @records else Records {}
+  records.retired == history.retirees.values() and records.choices == history.choices
+}
+
 pub fn Listing.of(product: Product) -> Listing {
-  claim result.shows(product)
+  claim result.shows(product) and result.records_all(product.history)
 
   labels = product.options.labels()
   options = product.options.list.map(option => {
@@ -96,6 +101,8 @@ pub fn Listing.load(self) -> Product {
   } {
     @shows(result)
   }
+
+  claim if succeeds { @records_all(result.history) }
 
   records = @records else Records {}
   var options = Options(), excluded = Exclusions()

@@ -72,8 +72,12 @@ pub fn Matrix.restore(stored: [Variant], next_id: VariantId) -> Matrix {
   Matrix { variants, next_id }
 }
 
+pub spec fn Matrix.is_current(self, id: VariantId) -> Bool {
+  any variant in @variants { variant.id == id }
+}
+
 pub fn Matrix.has(self, id: VariantId) -> Bool {
-  claim result == any variant in @variants { variant.id == id }
+  claim result == @is_current(id)
 
   _ = @position(id) catch _ { return false }
   true
@@ -201,6 +205,18 @@ pub fn Matrix.plan(
     every gone in result.retired { loses_its_stock(gone, resolutions) }
   }
 
+  claim if succeeds {
+    every gone in result.retired { goes_as_resolved(gone.variant.id, gone.into, resolutions) }
+  }
+
+  claim if succeeds {
+    every gone in result.retired {
+      any at, variant in @variants {
+        variant == gone.variant and is_keeper(gone.into, places[at], result.after.variants)
+      }
+    }
+  }
+
   claim if succeeds and result.unresolved.is_empty() {
     every gone in result.retired {
       gone.written_off == 0
@@ -258,6 +274,17 @@ pub fn Matrix.plan(
       @variants[..at].has(gone.variant) and every kept in variants { kept.id != gone.variant.id }
     }
 
+    invariant every gone in retired {
+      any i in 0..at {
+        @variants[i] == gone.variant
+          and if places[i] is some(place) {
+            gone.into is not none and gone.into == keepers.get(place)
+          } else {
+            gone.into is none
+          }
+      }
+    }
+
     invariant every gone in retired { loses_its_stock(gone, resolutions) }
     invariant total_stock(variants) + retired.sum(gone => gone.written_off) == stock[..at].sum()
 
@@ -305,6 +332,12 @@ spec fn has_moved(before: [Variant], places: [Combination?], variant: Variant) -
   }
 }
 
+// `into` is the variant at this place, or none if there's no place.
+pub spec fn is_keeper(into: VariantId?, place: Combination?, variants: [Variant]) -> Bool {
+  values = place else return into is none
+  any kept in variants { into == kept.id and kept.values == values }
+}
+
 spec fn is_alone(places: [Combination?], at: Int) -> Bool {
   0 <= at < places.size
     and places[at] is not none
@@ -333,6 +366,12 @@ pub spec fn may_become(variant: Variant, kept: VariantId, resolutions: [Resoluti
   kept == variant.id
     or variant.stock == 0
     or any word in resolutions { word.variant == variant.id and word.into == kept }
+}
+
+pub spec fn goes_as_resolved(id: VariantId, into: VariantId?, resolutions: [Resolution]) -> Bool {
+  every word in resolutions {
+    if word.variant == id { into == word.into }
+  }
 }
 
 pub spec fn is_named(id: VariantId, resolutions: [Resolution]) -> Bool {

@@ -154,6 +154,11 @@ pub fn Option.has(self, id: ValueId) -> Bool { @values.any(value => value.id == 
 
 // Returns the value that a current or former name means today.
 pub fn Option.follow(self, name: Str) -> Value? {
+  claim if result is some(found) { @values.has(found) }
+  claim every value in @values {
+    if key_of(value.name) == key_of(name) { result == value }
+  }
+
   key = key_for(name)
   id = try (@ids_by_key.get(key) else @former.get(key)?.now)
   @values.first_where(value => value.id == id) else panic("each name leads to a value")
@@ -282,6 +287,11 @@ pub fn Options.find(self, name: Str) -> Size {
 
 // Returns the position of the option that a current or former name means today.
 pub fn Options.follow(self, name: Str) -> Size? {
+  claim if result is some(at) { at < @list.size }
+  claim every at, option in @list {
+    if key_of(option.name) == key_of(name) { result == at }
+  }
+
   key = key_for(name)
   if @list.find_where(option => option.key == key) is some(at) { return at }
 

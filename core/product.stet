@@ -9,10 +9,11 @@ import ./edits {
 }
 import ./exclusions { Exclusions }
 import ./goods { Goods, after_edits, are_goods, goods_of, is_place_of, places_are_goods }
-import ./history { History }
+import ./history { History, still_fits }
 import ./matrix {
   Matrix, Plan, Resolution, Stock, Variant, VariantId, may_become, collapse_by_consent, follows,
-  has_stock_from, has_unchanged_stock, is_handled, is_named, survivors_lose_nothing, total_stock,
+  goes_as_resolved, has_stock_from, has_unchanged_stock, is_handled, is_named,
+  survivors_lose_nothing, total_stock,
 }
 import ./options { Combination, Options }
 import ./problem { Problem }
@@ -28,6 +29,7 @@ pub type Product {
   pub readonly history: History,
 }
   claim @excluded.fit(@options)
+  claim @history.fits(@matrix)
 
   // There's a variant for every combination that isn't excluded, and for no other.
   claim every variant in @matrix.variants { @excluded.allow(@options, variant.values) }
@@ -58,11 +60,12 @@ pub fn Product.restore(
   take matrix: Matrix,
   take history: History,
 ) -> Product {
-  proved require excluded.fit(options)
+  proved require excluded.fit(options) and history.fits(matrix)
   claim if succeeds {
     identical(result.options, options)
       and identical(result.excluded, excluded)
       and result.matrix == matrix
+      and identical(result.history, history)
   }
 
   valid = Set.of(excluded.valid_combinations(options))
@@ -98,6 +101,14 @@ pub spec fn Product.collide(self, a: Variant, b: Variant, edits: [Edit]) -> Bool
     and @goods_after(a, edits) == @goods_after(b, edits)
 }
 
+// `id` is the variant with these goods, or none if there are none.
+pub spec fn Product.has_goods(self, id: VariantId?, goods: Goods?) -> Bool {
+  expected = goods else return id is none
+  any variant in @matrix.variants {
+    id == variant.id and are_goods(@options, variant.values, expected)
+  }
+}
+
 // The seller has agreed to lose the stock of each variant that's withdrawn or resolved as a
 // write-off.
 spec fn Product.has_every_agreement(self, change: Change) -> Bool {
@@ -106,6 +117,20 @@ spec fn Product.has_every_agreement(self, change: Change) -> Bool {
         or is_handled(variant.id, :write_off, change.resolutions) {
       may_write_off(variant.stock, variant.id, change.agreements)
     }
+  }
+}
+
+// The current variant that an identifier leads to.
+pub spec fn Product.leads_to(self, id: VariantId) -> VariantId? {
+  if @matrix.is_current(id) { id } else { @history.retirees.get(id)?.survivor }
+}
+
+// The same, if every collapse on the way was a transfer.
+pub spec fn Product.counts_for(self, id: VariantId) -> VariantId? {
+  if @history.retirees.get(id) is some(retiree) and not retiree.is_transferred {
+    none
+  } else {
+    @leads_to(id)
   }
 }
 
@@ -261,6 +286,26 @@ pub fn Product.apply(self, change: Change) -> Applied {
         == result.product.matrix.variants.size
   }
 
+  // A retirement's `into` is the variant with the goods that the edits make of it, if any.
+  claim if succeeds {
+    every gone in result.report.retire {
+      any before in @matrix.variants {
+        before.id == gone.variant.id
+          and result.product.has_goods(gone.into, @goods_after(before, change.edits))
+      }
+    }
+  }
+
+  claim if succeeds {
+    every gone in result.report.retire {
+      goes_as_resolved(gone.variant.id, gone.into, change.resolutions)
+    }
+  }
+
+  claim if succeeds {
+    result.product.history.continues(@history, result.report.retire, change.resolutions)
+  }
+
   // Whatever edits it has, a change doesn't grow a listing past 100,000 variants.
   claim if succeeds {
     result.product.matrix.variants.size <= max(100_000, @matrix.variants.size)
@@ -307,6 +352,7 @@ pub fn Product.apply(self, change: Change) -> Applied {
   report = @report(draft, plan, agreed)
   var history = @history
   history.record(report.retire, change.resolutions)
+  proof still_fits(@history, history, @matrix, plan.after, report.retire, change.resolutions)
   product = Product {
     options: draft.options,
     excluded: draft.excluded,
@@ -326,6 +372,7 @@ pub fn Product.with_stock(self, levels: [StockLevel]) -> Product {
   claim if succeeds {
     identical(result.options, @options)
       and identical(result.excluded, @excluded)
+      and identical(result.history, @history)
       and is_restocked(@matrix, result.matrix, levels)
   }
 
@@ -349,7 +396,10 @@ spec fn is_restocked(before: Matrix, after: Matrix, levels: [StockLevel]) -> Boo
     }
 }
 
-spec fn latest_level(levels: [StockLevel], id: VariantId, otherwise: Int) -> Int {
+pub spec fn latest_level(levels: [StockLevel], id: VariantId, otherwise: Int) -> Int {
+  claim (any level in levels { level.variant == id and level.stock == result })
+    or (result == otherwise and every level in levels { level.variant != id })
+
   last = levels.last() else return otherwise
   if last.variant == id {
     last.stock

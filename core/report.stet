@@ -72,8 +72,9 @@ pub spec fn Report.marks_unagreed(self, agreements: [Agreement]) -> Bool {
 }
 
 spec fn are_reported(retired: [Retired], retire: [Retirement], options: Options) -> Bool {
-  retire.size == retired.size
-    and every at, gone in retired { retire[at].variant.shows(gone.variant, options) }
+  retire.size == retired.size and every at, gone in retired {
+    retire[at].variant.shows(gone.variant, options) and retire[at].into == gone.into
+  }
 }
 
 // `plan` is what came of moving the variants of `before` to `places`.

@@ -14,6 +14,21 @@ pub type Status = current | merged | withdrawn | unrecorded
 pub data Trace is Json { status: Status, variant: NamedVariant?, had: List<Choice> = [] }
 
 pub fn trace_id(product: Product, id: VariantId) -> Trace {
+  claim succeeds == (1 <= id < product.matrix.next_id)
+  claim if succeeds { result.variant?.id == product.leads_to(id) }
+  claim if succeeds and result.variant is some(found) {
+    found.is_among(product.matrix.variants, product.options)
+  }
+
+  claim if succeeds {
+    match result.status {
+      :current => product.matrix.is_current(id)
+      :merged => product.history.retirees.has(id) and result.variant is not none
+      :withdrawn => product.history.retirees.has(id) and result.variant is none
+      :unrecorded => not product.history.retirees.has(id) and result.variant is none
+    }
+  }
+
   if not 1 <= id < product.matrix.next_id { fail Problem.unknown_variant(id) }
   if product.matrix.has(id) {
     return Trace { status: :current, variant: today(product, id) }
