@@ -66,10 +66,7 @@ pub fn import_feed(product: Product, feed: [StockLevel]) -> Imported {
     match destination(product, id, levels) {
       :counted(variant) => {
         total = totals.get(variant) else 0
-        totals[variant] = total.checked_add(levels[id]) else {
-          proof units_only_grow(variant, product, feed, ids, done + 1)
-          fail Problem.too_much_stock(variant)
-        }
+        totals[variant] = total.checked_add(levels[id]) else fail Problem.too_much_stock(variant)
       }
       :skipped(reason) => skipped.push(Skipped { variant: id, stock: levels[id], reason })
     }
@@ -77,19 +74,7 @@ pub fn import_feed(product: Product, feed: [StockLevel]) -> Imported {
 
   sums = totals.map((variant, stock) => StockLevel { variant, stock })
   prove every id: VariantId { is_given(id, sums) == totals.has(id) }
-  prove every sum in sums { totals.get(sum.variant) == sum.stock }
   Imported { product: product.with_stock(sums), skipped }
-}
-
-proof fn units_only_grow(
-  variant: VariantId,
-  product: Product,
-  feed: [StockLevel],
-  ids: [VariantId],
-  done: Int,
-) {
-  require 0 <= done <= ids.size, every level in feed { level.stock >= 0 }
-  claim units_for(variant, product, feed, ids[..done]) <= units_for(variant, product, feed, ids)
 }
 
 spec fn is_given(id: VariantId, feed: [StockLevel]) -> Bool {

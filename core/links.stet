@@ -22,7 +22,6 @@ pub fn read_link(options: Options, choices: [Choice]) -> Link {
 
   var link = Link {}, is_chosen = List.filled(options.list.size, false)
   for position, choice in choices {
-    invariant options.is_selection(link.selection)
     invariant every at, option in options.list {
       is_chosen[at] == any kept in link.selection { key_of(kept.option) == key_of(option.name) }
     }

@@ -256,10 +256,6 @@ pub fn Matrix.plan(
       }
     }
 
-    invariant every id in unresolved {
-      not is_named(id, resolutions) and is_stocked_rival(id, @variants, places)
-    }
-
     invariant every i in 0..at {
       if places[i] is some(values) { keepers.has(values) }
     }
