@@ -350,15 +350,16 @@ pub fn Product.apply(self, change: Change) -> Applied {
   }
 
   report = @report(draft, plan, agreed)
+
+  // A large change is near the memory limit here, so make room for its records.
+  drop(take draft.places)
+  drop(take plan.retired)
+  matrix = take plan.after
+
   var history = @history
   history.record(report.retire, change.resolutions)
-  proof still_fits(@history, history, @matrix, plan.after, report.retire, change.resolutions)
-  product = Product {
-    options: draft.options,
-    excluded: draft.excluded,
-    matrix: plan.after,
-    history,
-  }
+  proof still_fits(@history, history, @matrix, matrix, report.retire, change.resolutions)
+  product = Product { options: draft.options, excluded: draft.excluded, matrix, history }
 
   Applied { product, report }
 }
