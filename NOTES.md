@@ -41,4 +41,5 @@ None.
 - A variant that's merged and then removed or excluded in the same change is withdrawn, since it never collapsed.
 - A negative level refuses a feed even if a later level replaces it, or its identifier would be skipped. Skipped levels are in no sum, so they can't overflow.
 - A name that an edit gives and a later edit of the same change takes away is a former name too.
+- A stored record names the current variant, option or value that it leads to. One that names a retired variant or a former name is refused as inconsistent.
 - A link is read by its names alone, so a choice is kept even if it's excluded or sold out.

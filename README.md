@@ -1,12 +1,12 @@
 # Product variant matrix
-A library for a Go service that keeps marketplace listings. It knows a product's options and their valid combinations, and keeps each variant's identifier as the seller adds, merges and removes sizes, colors and voltages. It also tells shoppers what they can still buy. The service keeps the storage and the feeds.
+A library for a Go service that keeps marketplace listings. It knows a product's options and their valid combinations, and keeps each variant's identifier as the seller adds, merges and removes sizes, colors and voltages. It also tells shoppers what they can still buy, and finds the variant for an old order, stock feed or link. The service keeps the storage and the feeds.
 
 ## Build it and try it
 You need Stet, Go 1.24 or later, and a C compiler.
 
     stet release variants.stet --lib c -o go/native
     cd go
-    go run ./cmd/fanshop    # a seller edits a fan's listing, and a shopper browses it
+    go run ./cmd/fanshop    # a seller edits a fan's listing, and old orders, feeds and links catch up
     go test ./...
 
 To use it from another Go module, run `go mod edit -require variants@v0.0.0 -replace variants=PATH/go` there.
@@ -63,15 +63,22 @@ func main() {
 | `SetStock` | Sets stock levels, by variant |
 | `Available` | Takes a partial selection, and returns each option's values that lead to stock |
 | `Nearest` | Returns the variant in stock that changes the fewest choices, and says which it changes |
+| `Trace` | Says whether an identifier is `Current`, `Merged`, `Withdrawn` or `Unrecorded`, with the variant that it leads to and the choices that it had |
+| `ImportFeed` | Sets stock levels by identifier, old or current, and returns those that it skipped |
+| `ReadLink` | Puts a selection into today's names, and says which choices it dropped |
 
 - **Edits** are `AddOption`, `RemoveOption`, `RenameOption`, `ReorderOptions`, `AddValue`, `RemoveValue`, `RenameValue`, `ReorderValues`, `MergeValues`, `Exclude` and `Allow`.
 - **Names.** An edit that adds or renames an option or value fails with `BadName` if the new name, once its outer spaces are trimmed, has a control or format character (Unicode's Cc and Cf), such as a byte-order mark. A stored listing with such names still loads, and can be shopped and edited by them, so that the seller can rename or merge them.
 - **Collisions.** If two stocked variants would become one, `Apply` fails with `UnresolvedCollision`. Show the seller the preview's `Collide`, and apply again with a `Resolution` for each stocked variant that goes. It names the survivor, and says whether the stock is transferred or written off.
 - **Write-offs.** `RemoveValue`, `Exclude` and a `WriteOff` resolution lose a variant's stock. That takes an `Agreement` in the same change, which names the variant and the most units that the seller agrees to lose. If one is missing, or the stock has grown past it, the preview marks the retirement with `NeedsAgreement`, and `Apply` fails with `UnagreedWriteOff`. Both calls refuse an agreement that's negative, or whose variant survives or has its stock transferred (`BadAgreement`), doesn't exist (`UnknownVariant`) or already has one (`RepeatedVariant`).
 - **Saving a change.** A `Change` can be saved as JSON while the seller decides, and reads back the same. An edit of an unknown kind or shape fails with `Malformed` when it's used.
-- **Storage.** Store the whole `Listing`. Goroutines may share a `Product`. But if several processes load the same listing, save under a lock or a version check, or two of them could give out the same identifier.
+- **Old identifiers.** A merged identifier leads, through any later merges, to its survivor. If it or one that it collapsed into is removed or excluded, it's withdrawn for good. One that retired before the listing kept records is unrecorded. `Trace` fails with `UnknownVariant` for one that was never given out.
+- **Feeds.** Each current variant in a feed gets its own level, plus those of the identifiers that were merged into it with a `Transfer` at every step. The rest are skipped as unknown, unrecorded, withdrawn, not transferred or survivor missing, whichever fits first. If an identifier is given twice, its later level counts. A negative level (`NegativeStock`) or a sum that overflows (`TooMuchStock`) refuses the whole feed.
+- **Links.** A current name means what it means today, and a former name means what had it last, followed through later renames and merges. A value's former names stay with its option. A choice is dropped if its name isn't known, what it leads to was removed, or an earlier choice that was kept has the same option. The other calls still refuse old identifiers and names, and a former name is free to use again.
+- **Storage.** Store the whole `Listing`, including its `Records`. One that was stored without them loads with none, and records that can't be true fail with `BadListing`. An older build of this library drops them, so update every process that saves listings. Goroutines may share a `Product`. But if several processes load the same listing, save under a lock or a version check, or two of them could give out the same identifier.
 - **Size.** `Preview` and `Apply` fail with `TooManyVariants` if a change would leave more than 100,000 variants, and also more than there were. Excluded combinations don't count, and only the end of the change is judged. A stored listing that's larger still loads, and can be edited as long as it doesn't grow.
 - **Memory.** Every valid combination is held in memory. A call that needs over 1 GiB fails with `TooLarge` and changes nothing, and `SetMemoryLimit` sets another limit. `Load` may use more, in proportion to its listing, so that whatever was stored can be loaded. `Listing` can still fail with `TooLarge` after an edit, so store the listing before you send the edit's report to a feed. Exclusions can also be so tangled that counting the variants runs out of memory before it reaches the limit, as with 4,000 random pairs among 30 options.
+- **What records cost.** They never expire, and don't count toward the limit on variants. Each retired variant takes about 50 bytes of JSON with five options, and 3 more for each further option. Each spelling of a choice is stored once for all of them. Each former name takes about 50 bytes, plus its own length and that of the names that it leads to. So removing an option of 10 values from 100,000 variants adds 4.6 MB. Those 90,000 records add about 8 ms to each `Apply`, `SetStock` or `ImportFeed`, 0.2 s to `Listing` and 0.1 s to `Load`. Shoppers' calls neither read them nor wait for those calls. They do count toward a call's memory: a change that retires most variants needs 4 to 30% more for them, and with five options, `Apply` reaches the default limit at about 4.5 million records. Past that, raise it with `SetMemoryLimit`.
 - **Speed.** With 20,000 combinations, a change takes about 0.2 s and a shopper's call about 2 ms. At the limit, a change takes about 1 s with five options, and longer with more. A change may have thousands of edits, but each one that adds or removes an option, or removes or merges a value, goes through every variant. Combinations are worked out an option at a time, in display order, so if exclusions tie many options to one, such as the model, put that one first.
 
 `go doc -all`, in go/, has the details, and NOTES.md has the finer rules. The logic is in core/, and variants.stet exports it.
@@ -110,10 +117,20 @@ These hold for every call that returns an answer, from the JSON that Go sends to
 - The nearest variant is in stock, and none in stock keeps more of the shopper's choices. There's one whenever anything is in stock.
 - `Differs` has the variant's value for each choice that it changes, and nothing else.
 
+**Old identifiers, feeds and links**
+- A change records each variant that it retires, and no identifier loses its record.
+- Whatever edits a change has, an identifier that led to a variant then leads to the one with the goods that those edits make of it, or nowhere if they withdraw it. One that was given out and leads nowhere never leads anywhere again.
+- `Trace` is accepted exactly for the identifiers from 1 to below `NextID`. It gives the right status, and the variant that the identifier leads to, with its names and stock.
+- No identifier is both current and retired, or has a record without having been given out, and every survivor is current. That's checked on every call of `Load`, and proved of the other calls.
+- An identifier's units count for its own variant. A change moves them to another exactly when it has a `Transfer` from the one that they counted for to that one.
+- `ImportFeed` is accepted exactly when no level is negative and no variant's sum overflows. Each current variant in the feed gets the sum of the last levels of the identifiers that count for it, and nothing else changes. Every other identifier is reported once, lowest first, with its last level.
+- If a listing that was stored loads, it has the same record of each retired identifier.
+- `ReadLink` accepts any selection, and the shoppers' calls accept the one that it returns. A selection that they already accept keeps its meaning, and loses no choice.
+
 The proofs take Stet's JSON and Unicode libraries as given. They count two names as the same if `unicode.name_key` does, so they don't cover which spelling is shown. They say nothing of a call that fails with `TooLarge`, `Malformed` or `Internal`, or of a listing that the service has changed or that's out of date.
 
 ## What's only tested
-Long random sessions are compared with a plain model. They spell names in many ways, and include wrong edits, resolutions, agreements, stock levels and selections. There are also examples in Stet and Go. The tests cover:
+Long random sessions are compared with a plain model, which keeps every edit and collapse, and goes back through them for each trace, feed and link. They spell names in many ways, and include wrong edits, resolutions, agreements, stock levels and selections. There are also examples in Stet and Go. The tests cover:
 - that `Preview` accepts valid edits, resolutions and agreements, that other invalid ones are refused, the code of each refusal, and which variant `UnagreedWriteOff` names
 - that `TooManyVariants` is given only for a change that's over the limit, and in place of `TooLarge` for one that's far over
 - that edits refuse names with control or format characters, and that a stored listing loads with such names, or with too many variants
@@ -123,6 +140,10 @@ Long random sessions are compared with a plain model. They spell names in many w
 - which exclusions are left by `Allow`, `RemoveValue`, `RemoveOption` and `MergeValues`, and that `Exclude` adds no others
 - that a collision with one stocked variant needs no resolution, which variant survives a collision that has none, and how ties for nearest are broken
 - the rest of the report: `Collide`, each retirement's `Into` and its share of what's written off, and the preview of a change that would be refused
+- the choices that `Trace` says a variant had, and the reason that's given for skipping an identifier
+- what a former name leads to, which choices of an old link are dropped, and that storing and loading changes neither
+- that false records of choices, transfers or former names are refused, and that a listing with no records is stored as before
+- that records don't slow the shoppers' calls
 - that a change with many small edits is about as quick as one with none
 - all of the Go code, including saving a `Change` as JSON, and use by several goroutines at once
 

@@ -30,7 +30,7 @@ type Variant struct {
 }
 
 // Listing is all of a product's state. Store the whole of it, since NextID is what keeps a retired
-// identifier from being reused.
+// identifier from being reused, and Records is what old identifiers and names are found by.
 type Listing struct {
 	Options  []Option   `json:"options,omitempty"`
 	Excluded [][]Choice `json:"excluded,omitempty"`

@@ -1,4 +1,5 @@
 // Fanshop plays an integration service, as a seller edits a fan's listing and a shopper browses it.
+// An order, a stock feed and a link from before the edits still find their variant.
 package main
 
 import (
