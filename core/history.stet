@@ -191,30 +191,3 @@ fn retirees_of(
 
   retirees
 }
-
-pub proof fn still_fits(
-  before: History,
-  after: History,
-  old_matrix: Matrix,
-  matrix: Matrix,
-  retire: [Retirement],
-  resolutions: [Resolution],
-) {
-  require before.fits(old_matrix), after.continues(before, retire, resolutions)
-  require matrix.next_id >= old_matrix.next_id
-  require every variant in matrix.variants {
-    variant.id >= old_matrix.next_id or old_matrix.is_current(variant.id)
-  }
-
-  require every variant in old_matrix.variants {
-    matrix.is_current(variant.id) or is_retired(variant.id, retire)
-  }
-
-  require every gone in retire {
-    old_matrix.is_current(gone.variant.id)
-      and not matrix.is_current(gone.variant.id)
-      and if gone.into is some(into) { matrix.is_current(into) }
-  }
-
-  claim after.fits(matrix)
-}

@@ -9,7 +9,7 @@ import ./edits {
 }
 import ./exclusions { Exclusions }
 import ./goods { Goods, after_edits, are_goods, goods_of, is_place_of, places_are_goods }
-import ./history { History, still_fits }
+import ./history { History, is_retired }
 import ./matrix {
   Matrix, Plan, Resolution, Stock, Variant, VariantId, may_become, collapse_by_consent, follows,
   goes_as_resolved, has_stock_from, has_unchanged_stock, is_handled, is_named,
@@ -17,7 +17,7 @@ import ./matrix {
 }
 import ./options { Combination, Options }
 import ./problem { Problem }
-import ./report { Report }
+import ./report { Report, Retirement }
 
 // A change may not grow a listing past this. One that was stored with more still loads.
 const max_variants = 100_000
@@ -349,6 +349,16 @@ pub fn Product.apply(self, change: Change) -> Applied {
     (kept.id < @matrix.next_id) == draft.places.has(kept.values)
   }
 
+  // An old identifier is at the place where the draft has it. Without this, the search is long.
+  prove every at, before in @matrix.variants {
+    every after in plan.after.variants {
+      if after.id == before.id {
+        draft.places[at] == after.values
+          and is_place_of(draft.options, after.values, @goods_after(before, change.edits))
+      }
+    }
+  }
+
   report = @report(draft, plan, agreed)
 
   // A large change is near the memory limit here, so make room for its records.
@@ -356,9 +366,7 @@ pub fn Product.apply(self, change: Change) -> Applied {
   drop(take plan.retired)
   matrix = take plan.after
 
-  var history = @history
-  history.record(report.retire, change.resolutions)
-  proof still_fits(@history, history, @matrix, matrix, report.retire, change.resolutions)
+  history = @history_after(report.retire, change.resolutions, matrix)
   product = Product { options: draft.options, excluded: draft.excluded, matrix, history }
 
   Applied { product, report }
@@ -502,4 +510,33 @@ fn Product.agreed(self, change: Change, draft: Draft, plan: Plan) -> Agreed {
 
 fn Product.report(self, draft: Draft, plan: Plan, agreed: Agreed) -> Report {
   Report.of(@matrix, draft.places, plan, agreed, @options.labels(), draft.options.labels())
+}
+
+// `after` has the variants that a change leaves, and `retire` has the others.
+fn Product.history_after(
+  self,
+  retire: [Retirement],
+  resolutions: [Resolution],
+  after: Matrix,
+) -> History {
+  proved require after.next_id >= @matrix.next_id
+  proved require every variant in after.variants {
+    variant.id >= @matrix.next_id or @matrix.is_current(variant.id)
+  }
+
+  proved require every variant in @matrix.variants {
+    after.is_current(variant.id) or is_retired(variant.id, retire)
+  }
+
+  proved require every gone in retire {
+    @matrix.is_current(gone.variant.id)
+      and not after.is_current(gone.variant.id)
+      and if gone.into is some(into) { after.is_current(into) }
+  }
+
+  claim result.continues(@history, retire, resolutions) and result.fits(after)
+
+  var history = @history
+  history.record(retire, resolutions)
+  history
 }
