@@ -1,7 +1,9 @@
 # Notes
 
 ## Open questions about the spec
-None.
+A listing that was stored earlier may have *twins*, which are names that differ only in accents, such as Limão and Limao. It still loads (rule 10), and the ticket on accents doesn't say what happens then.
+- What should a link give if it's spelled like neither twin, as Limâo is? For now the choice is dropped, since a guess could show the wrong goods. Former names aren't tried.
+- May one twin be renamed to a third spelling, as Limao to Limâo? That corrects its own accents, but it also duplicates Limão. For now it's refused. The seller can merge the twins, rename one to something else, or change its case.
 
 ## Rules that must always hold
 1. Renaming or reordering my options or their values never changes a variant's identifier.
@@ -17,11 +19,14 @@ None.
 11. An old identifier leads to the variant that it was merged into, through any later merges, and never to another.
 12. Each identifier in a feed is counted once or reported as skipped, and its units never go to another variant unless I said to transfer them.
 13. Storing and loading a listing changes no answer of `Trace`, `ImportFeed` or `ReadLink`.
+14. The shoppers' calls accept whatever selection is read from a link, and its names are spelled as in my listing.
+15. No edit adds an option, or a value of an option, that differs from another only in accents.
 
 ## Other rules
 - Identifiers count up from 1 within each product, and new ones are given in display order.
 - A combination that comes back is a new variant, with a new identifier.
-- Names that differ only in case, outer spaces or how an accent is encoded are the same name. Accents count.
+- Names that differ only in case, outer spaces or how an accent is encoded are the same name. Accents count, except that a link's name is tried again without them, and that a new name is a duplicate if only they set it apart.
+- An accent is a mark on a character. One that stands by itself, such as ´ or ~, is a character like any other.
 - A name can't be blank, or have U+FFFD, which is what Go makes of text that isn't UTF-8.
 - Renaming to a name that's in use is refused. It's never taken for a merge.
 - An option always has a value, and a product always has a variant. A product with no options has exactly one.
@@ -43,3 +48,4 @@ None.
 - A name that an edit gives and a later edit of the same change takes away is a former name too.
 - A stored record names the current variant, option or value that it leads to. One that names a retired variant or a former name is refused as inconsistent.
 - A link is read by its names alone, so a choice is kept even if it's excluded or sold out.
+- A former name whose option or value was removed leads nowhere, so it gets a link's second try, and doesn't count among the former names that fit.
