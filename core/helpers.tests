@@ -1,4 +1,5 @@
 import ./edits { AddOption, Edit, MergeValues, OptionValue, RenameOption, RenameValue, Rules }
+import ./listing { Listing, NamedOption }
 import ./matrix { Resolution }
 import ./options { Choice, Options }
 import ./product { Change, Product, StockLevel }
@@ -74,6 +75,27 @@ pub fn fan(levels: [Int]) -> Product {
 pub fn fan_with_grafite() -> Product {
   colors = add_option("Cor", ["Branco", "Preto", "Grafite", "Azul"])
   stocked(edited(Product(), [colors]), [5, 4, 3, 0])
+}
+
+// Variants 1 to 3 are Branco, Limão and Café at 127V, and 4 to 6 are the same at 220V.
+pub fn fan_with_accents() -> Product {
+  colors = edited(Product(), [add_option("Cor", ["Branco", "Limão", "Café"])])
+  stocked(edited(colors, [add_option("Tensão", ["127V", "220V"])]), [0, 4, 0, 0, 1])
+}
+
+// It was stored when names could differ only in accents.
+pub fn listing_with_twins() -> Listing {
+  Listing {
+    options: [
+      NamedOption { name: "Cor", values: ["Limão", "Limao"] },
+      NamedOption { name: "Côr", values: ["Café"] },
+    ],
+    variants: [
+      NamedVariant { id: 1, choices: choices("Cor=Limão Côr=Café"), stock: 0 },
+      NamedVariant { id: 2, choices: choices("Cor=Limao Côr=Café"), stock: 4 },
+    ],
+    next_id: 3,
+  }
 }
 
 pub fn transfer(variant: Int, into: Int) -> Resolution {

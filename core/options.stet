@@ -5,9 +5,13 @@
 //
 // Former names are kept here too, for old links. Each leads straight to a current option or value,
 // and gives way when that's removed or something takes the name again.
+//
+// Names that differ only in accents are twins. No edit makes any, but a stored listing may have
+// some, so they're still different names.
 
 import json { Json }
 import unicode
+import ./accents { Spellings }
 import ./problem { Problem }
 
 // Unique among all of a product's options. It never leaves the library.
@@ -59,6 +63,7 @@ pub type Option {
   pub readonly former: Map<NameKey, Former<ValueId>> = Map(),
   key: NameKey,
   ids_by_key: Map<NameKey, ValueId> = Map(),
+  spellings: Spellings = Spellings(),
 }
   claim @key == key_of(@name)
   claim every j, b in @values {
@@ -73,6 +78,7 @@ pub type Options {
   pub readonly list: List<Option> = [],
   pub readonly former: Map<NameKey, Former<OptionId>> = Map(),
   values_made: Int = 0,
+  spellings: Spellings = Spellings(),
 }
   claim every option in @list {
     not option.values.is_empty() and every value in option.values { Int(value.id) < @values_made }
@@ -164,7 +170,12 @@ pub fn Option.follow(self, name: Str) -> Value? {
   @values.first_where(value => value.id == id) else panic("each name leads to a value")
 }
 
-fn Option.add(edit self, id: ValueId, name: Str) {
+// Whether a value has this name with any accents or none, apart from the one that's called `own`.
+fn Option.is_taken(self, key: NameKey, own: NameKey? = none) -> Bool {
+  @spellings.of(key).any(alike => alike != own and @ids_by_key.has(alike))
+}
+
+fn Option.add(edit self, id: ValueId, name: Str, allows_twins: Bool = false) {
   proved require every value in @values { value.id != id }
   claim @name == old @name
   claim @values
@@ -172,8 +183,11 @@ fn Option.add(edit self, id: ValueId, name: Str) {
 
   value = Value { id, name: tidied(name) }
   key = key_for(name)
-  if @ids_by_key.has(key) { fail Problem.duplicate_name(name) }
+  if @ids_by_key.has(key) or (not allows_twins and @is_taken(key)) {
+    fail Problem.duplicate_name(name)
+  }
 
+  @spellings.add(key)
   @values.push(value)
   @former.swap_remove(key)
   @ids_by_key[key] = id
@@ -216,11 +230,13 @@ fn Option.rename(edit self, name: Str, new_name: Str) {
   id = @id_of(name)
   shown = tidied(new_name)
   key = key_for(new_name)
-  if @ids_by_key.get(key) is some(owner) and owner != id { fail Problem.duplicate_name(new_name) }
+  own = key_for(name)
+  if key != own and @is_taken(key, own) { fail Problem.duplicate_name(new_name) }
 
   at = @values.find_where(value => value.id == id) else panic("each key is a value's")
-  @former[key_for(name)] = Former { name: @values[at].name, now: id }
+  @former[own] = Former { name: @values[at].name, now: id }
   @former.swap_remove(key)
+  @spellings.add(key)
   @values[at].name = shown
   @ids_by_key.retain((_, other) => other != id)
   @ids_by_key[key] = id
@@ -387,7 +403,12 @@ pub spec fn Options.spells(self, choices: [Choice], ids: [ValueId]) -> Bool {
     }
 }
 
-pub fn Options.add(edit self, name: Str, values: [Text]) {
+// Whether an option has this name with any accents or none, apart from the one that's called `own`.
+fn Options.is_taken(self, key: NameKey, own: NameKey? = none) -> Bool {
+  @spellings.of(key).any(alike => alike != own and @list.any(option => option.key == alike))
+}
+
+pub fn Options.add(edit self, name: Str, values: [Text], allows_twins: Bool = false) {
   claim if succeeds {
     every id: ValueId {
       (old self).option_of(id) != key_of(name)
@@ -397,18 +418,22 @@ pub fn Options.add(edit self, name: Str, values: [Text]) {
   }
 
   var option = Option { id: OptionId(@values_made), name: tidied(name), key: key_for(name) }
-  if @list.any(other => other.key == option.key) { fail Problem.duplicate_name(name) }
+  if @list.any(other => other.key == option.key) or (not allows_twins and @is_taken(option.key)) {
+    fail Problem.duplicate_name(name)
+  }
+
   if values.is_empty() { fail Problem.last_value(name) }
 
   for at, value in values {
     invariant option.values.size == at and option.key == key_of(name)
     invariant every added in option.values { @values_made <= Int(added.id) < @values_made + at }
 
-    option.add(ValueId(@values_made + at), value)
+    option.add(ValueId(@values_made + at), value, allows_twins)
   }
 
   @values_made += values.size
   @former.swap_remove(option.key)
+  @spellings.add(option.key)
   @list.push(option)
 }
 
@@ -441,12 +466,13 @@ pub fn Options.rename(edit self, name: Str, new_name: Str) {
   at = @find(name)
   shown = tidied(new_name)
   key = key_for(new_name)
-  if key != @list[at].key and @list.any(option => option.key == key) {
+  if key != @list[at].key and @is_taken(key, own: @list[at].key) {
     fail Problem.duplicate_name(new_name)
   }
 
   @former[@list[at].key] = Former { name: @list[at].name, now: @list[at].id }
   @former.swap_remove(key)
+  @spellings.add(key)
   @list[at].name = shown
   @list[at].key = key
 }

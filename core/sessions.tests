@@ -7,7 +7,7 @@ import ./edits {
   ReorderValues, Rules,
 }
 import ./feed { import_feed }
-import ./helpers { merge }
+import ./helpers { add_option, merge }
 import ./links { Link, read_link }
 import ./listing { Listing, NamedOption }
 import ./matrix { Resolution }
@@ -21,7 +21,9 @@ import ./product { Change, Product, StockLevel }
 import ./report { NamedVariant, Report }
 import ./shopper
 import ./tracing { trace_id }
-import ./typing { Refused, is_among, mistyped, option_names, read_choices, read_edit, value_names }
+import ./typing {
+  Refused, is_among, mistyped, option_names, read_choices, read_edit, resembles, value_names,
+}
 
 fn choices_of(picks: Picks) -> List<Choice> {
   picks.map((option, value) => Choice { option, value })
@@ -53,9 +55,9 @@ fn typed_all(edit rng: random.Rng, names: [Text]) -> List<Text> {
   miscopied(edit rng, names).map(name => mistyped(edit rng, name))
 }
 
-// Now and then, it's a name that's in use.
+// Now and then, it's a name that's in use, or differs from one only in accents.
 fn typed_new(edit rng: random.Rng, pool: [Text], in_use: [Text]) -> Text {
-  unused = pool.filter(name => not is_among(name, in_use))
+  unused = pool.filter(name => not resembles(name, in_use))
   typed_one(edit rng, if unused.is_empty() or rng.below(5) == 0 { pool } else { unused })
 }
 
@@ -79,7 +81,12 @@ fn some_choices(edit rng: random.Rng, model: Model) -> List<Choice> {
 }
 
 fn some_option(edit rng: random.Rng, model: Model) -> AddOption {
-  values = shuffled(edit rng, value_names).first_items(1 + rng.below(3)).map(name => name)
+  var values = List<Text>()
+  for name in shuffled(edit rng, value_names) {
+    if not resembles(name, values) or rng.below(20) == 0 { values.push(name) }
+  }
+
+  values.truncate(1 + rng.below(3))
   exceptions = miscopied(edit rng, model.rows.filter(_ => rng.below(4) == 0)).map(row => Exception {
     variant: typed_id(edit rng, row.id, model),
     value: typed_one(edit rng, values),
@@ -113,7 +120,14 @@ fn some_edit(edit rng: random.Rng, model: Model) -> Edit? {
     8 => :remove_value(OptionValue { option, value })
     9 => :rename_value(RenameValue { option, value, to: typed_new(edit rng, value_names, values) })
     10 => :reorder_values(ReorderValues { option, order: typed_all(edit rng, values) })
-    11 | 12 => merge(option, value, typed_new(edit rng, values, [value]))
+    11 | 12 => {
+      others = values.filter(other => not is_among(value, [other]))
+      merge(
+        option,
+        value,
+        typed_one(edit rng, if others.is_empty() or rng.below(5) == 0 { values } else { others }),
+      )
+    }
     13 => {
       rule = choices_of(try rng.choice(model.rules))
       :allow(Rules { combinations: [typed_choices(edit rng, rule)] })
@@ -407,10 +421,34 @@ fn check_link(edit rng: random.Rng, product: Product, model: Model, past: Past) 
   _ = shopper.available(product, link.selection)
 }
 
+// A listing from when names could differ only in accents.
+fn model_with_twins() -> Model {
+  var model = Model {}
+  model.change(add_option("Tensão", ["Maçã", "Maça", "Cor"]))
+  model.change(add_option("Tensao", ["Maca", "Maçã"]))
+  _ = model.settle([])
+  model
+}
+
+fn product_of(model: Model) -> Product {
+  variants = model.rows.map(row => NamedVariant {
+    id: row.id,
+    choices: choices_of(row.picks),
+    stock: row.stock,
+  })
+
+  Listing { options: model.options, variants, next_id: model.next_id }.load()
+}
+
 // Returns how each change ended, and why feeds had identifiers skipped.
 fn run_session(seed: u32) -> (List<Text>, Set<Text>) {
   var rng = random.new(seed), product = Product(), model = Model {}, endings = List<Text>()
   var past = Past {}, reasons = Set<Text>()
+  if rng.below(3) == 0 {
+    model = model_with_twins()
+    product = product_of(model)
+  }
+
   for _ in 0..80 {
     endings.push(try_a_change(edit rng, edit product, edit model, edit past))
     try_stock_levels(edit rng, edit product, edit model)

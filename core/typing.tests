@@ -10,12 +10,18 @@ import ./listing { NamedOption }
 import ./model { Model, picks_of }
 import ./options { Choice }
 
-// Some differ only by an accent, and one is in both lists.
-pub const option_names: List<Text> = ["Cor", "Tensão", "Tensao", "Nº de pás"]
-pub const value_names: List<Text> = ["Maçã", "Maça", "127 V", "Cor"]
+// Some differ only by an accent, some by a ring, which isn't one, and one is in both lists.
+pub const option_names: List<Text> = ["Cor", "Tensão", "Tensao", "Tensáo", "Tensåo", "Nº de pás"]
+pub const value_names: List<Text> = ["Maçã", "Maça", "Maca", "Maçå", "127 V", "Cor"]
 
-const accents: List<(Text, Text)> = [("ã", "Ã"), ("á", "Á"), ("ç", "Ç")]
-const marks: List<(Text, Text)> = [("ã", "a\u{303}"), ("á", "a\u{301}"), ("ç", "c\u{327}")]
+const accents: List<(Text, Text)> = [("ã", "Ã"), ("á", "Á"), ("ç", "Ç"), ("å", "Å")]
+
+const marks: List<(Text, Text)> = [
+  ("ã", "a\u{303}"),
+  ("á", "a\u{301}"),
+  ("ç", "c\u{327}"),
+  ("å", "a\u{30A}"),
+]
 
 fn shown(typed: Str) -> Text { typed.replace("\u{A0}", " ").trim() }
 
@@ -27,6 +33,15 @@ fn plain(typed: Str) -> Text {
 
 pub fn is_among(typed: Str, names: [Text]) -> Bool {
   names.any(name => plain(name) == plain(typed))
+}
+
+fn unaccented(typed: Str) -> Text {
+  plain(typed).replace("ã", "a").replace("á", "a").replace("ç", "c")
+}
+
+// Like `is_among`, without regard to accents.
+pub fn resembles(typed: Str, names: [Text]) -> Bool {
+  names.any(name => unaccented(name) == unaccented(typed))
 }
 
 // Returns some way of typing the same name.
@@ -60,9 +75,11 @@ fn refuse_if(is_wrong: Bool, code: Str) {
   if is_wrong { fail Refused { code } }
 }
 
-fn new_name(typed: Str, in_use: [Text]) -> Text {
+// `own` is the name of what's being renamed. Typing that again makes no new name.
+fn new_name(typed: Str, in_use: [Text], own: [Text] = []) -> Text {
   refuse_if(shown(typed) == "" or typed.contains("\u{FFFD}"), "bad_name")
-  refuse_if(is_among(typed, in_use), "duplicate_name")
+  others = in_use.filter(name => not own.has(name))
+  refuse_if(resembles(typed, others) and not is_among(typed, own), "duplicate_name")
   shown(typed)
 }
 
@@ -110,7 +127,7 @@ pub fn read_edit(model: Model, typed: Edit, ids: [Int]) -> Edit {
     :remove_option(e) => :remove_option(RemoveOption { option: option_named(model, e.option).name })
     :rename_option(e) => {
       option = option_named(model, e.option).name
-      to = new_name(e.to, names.filter(name => name != option))
+      to = new_name(e.to, names, own: [option])
       :rename_option(RenameOption { option, to })
     }
     :reorder_options(e) => {
@@ -130,7 +147,7 @@ pub fn read_edit(model: Model, typed: Edit, ids: [Int]) -> Edit {
     :rename_value(e) => {
       NamedOption { name: option, values } = option_named(model, e.option)
       value = value_named(values, e.value)
-      to = new_name(e.to, values.filter(name => name != value))
+      to = new_name(e.to, values, own: [value])
       :rename_value(RenameValue { option, value, to })
     }
     :reorder_values(e) => {
