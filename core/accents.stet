@@ -38,3 +38,21 @@ pub fn Spellings.of(self, key: NameKey) -> List<NameKey> {
   keys.push(bare)
   keys
 }
+
+// Returns what a link's name leads to, given what each name does as a current or a former one. If
+// that's nothing, it tries the other spellings, and returns none sooner than choose between two.
+pub fn Spellings.follow<T: Plain + Equal>(
+  self,
+  key: NameKey,
+  current: fn(NameKey) -> T?,
+  former: fn(NameKey) -> T?,
+) -> T? {
+  if (current(key) else former(key)) is some(exact) { return exact }
+
+  keys = @of(key)
+  var fits = keys.filter_map(current)
+  if fits.is_empty() { fits = keys.filter_map(former) }
+
+  first = try fits.first()
+  if fits.all(fit => fit == first) { first } else { none }
+}

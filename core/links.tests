@@ -1,7 +1,7 @@
 import ./edits { Edit, RemoveOption }
 import ./helpers {
-  add_option, add_value, choices, edited, exclude, fan_with_grafite, merge, merged_fan, remove,
-  rename, rename_option, spell, stocked,
+  add_option, add_value, choices, edited, exclude, fan_with_accents, fan_with_grafite,
+  listing_with_twins, merge, merged_fan, remove, rename, rename_option, spell, stocked,
 }
 import ./listing { Listing }
 import ./product { Product }
@@ -14,8 +14,8 @@ fn linked(product: Product, text: Str) -> Text {
 }
 
 // Makes the edits in one change, or stores the listing after each. There's no stock to resolve.
-fn after(edits: [Edit]) -> Product {
-  var product = stocked(fan_with_grafite(), [0, 0, 0, 0])
+fn after(edits: [Edit], start: Product = fan_with_grafite()) -> Product {
+  var product = stocked(start, start.matrix.variants.map(_ => 0))
   if each(true, false) { return edited(product, edits) }
   for step in edits { product = Listing.of(edited(product, [step])).load() }
   product
@@ -87,4 +87,78 @@ test "a former name goes with what it leads to, even if that name comes back" {
 test "a former name follows later merges, and an exclusion doesn't drop it" {
   edits = [rename("Cor", "Azul", "Anil"), merge("Cor", "Anil", "Preto"), exclude("Cor=Preto")]
   expect linked(after(edits), "Cor=Azul") == "Cor=Preto /"
+}
+
+test "a link that has lost its accents finds its variant" {
+  fan = fan_with_accents()
+  link = "tensao=220v COR=LIMAO"
+  expect linked(fan, link) == "Tensão=220V Cor=Limão /"
+  expect shopper.nearest(fan, read_link(fan.options, choices(link)).selection)?.variant.id == 5
+  expect linked(fan, "Cor=Cafe Cor=Branco") == "Cor=Café / Cor=Branco"
+}
+
+test "a link may have other accents, but not other marks or letters" {
+  fan = fan_with_accents()
+  expect linked(fan, "Côr=Cafè") == "Cor=Café /"
+  expect linked(fan, each("Cor=Brânco", "Cor=Bra\u{302}nco")) == "Cor=Branco /"
+  expect linked(fan, "Cor=Brånco Cor=Limo") == "/ Cor=Brånco Cor=Limo"
+}
+
+test "a former name as it's spelled comes before a current one with other accents" {
+  edits = [
+    rename_option("Tensão", "Voltagem"),
+    merge("Cor", "Café", "Branco"),
+    add_value("Cor", "Cafe"),
+  ]
+  expect linked(after(edits[..2], fan_with_accents()), "Tensao=127V Cor=Cafe")
+    == "Voltagem=127V Cor=Branco /"
+
+  fan = after(edits, fan_with_accents())
+  expect linked(fan, "Cor=Café") == "Cor=Branco /"
+  expect linked(fan, each("Cor=Cafe", "Cor=Cafè")) == "Cor=Cafe /"
+}
+
+test "former names that fit have to agree" {
+  edits = [
+    rename("Cor", "Limão", "Verde"),
+    add_value("Cor", "Limao"),
+    rename("Cor", "Limao", "Lima"),
+    merge("Cor", "Lima", "Verde"),
+  ]
+  fan = after(edits[..3], fan_with_accents())
+  expect linked(fan, "Cor=Limão") == "Cor=Verde /"
+  expect linked(fan, "Cor=Limao") == "Cor=Lima /"
+  expect linked(fan, "Cor=Limâo") == "/ Cor=Limâo"
+  expect linked(after(edits, fan_with_accents()), "Cor=Limâo") == "Cor=Verde /"
+}
+
+test "an option's name is tried in the same order, and without regard to the value" {
+  edits = [
+    rename_option("Tensão", "Voltagem"),
+    add_option("Tensao", ["Alta"]),
+    rename_option("Tensao", "Rede"),
+    remove_option("Rede"),
+  ]
+  (done, answer) = each(
+    (2, "Tensao=Alta Voltagem=220V / Tensâo=127V Tensão=Alta"),
+    (3, "Voltagem=220V / Tensâo=127V Tensâo=Alta Tensão=Alta"),
+    (4, "Voltagem=127V / Tensâo=Alta Tensão=Alta Tensão=220V"),
+  )
+
+  expect linked(
+    after(edits[..done], fan_with_accents()),
+    "Tensâo=127V Tensâo=Alta Tensão=Alta Tensão=220V",
+  ) == answer
+}
+
+test "a name that was removed gets a second try" {
+  fan = after([remove("Cor", "Limão"), add_value("Cor", "Limao")], fan_with_accents())
+  expect linked(fan, "Cor=Limão") == "Cor=Limao /"
+}
+
+test "a link doesn't guess between stored twins" {
+  twins = listing_with_twins().load()
+  expect linked(twins, "Cor=Limao Côr=Cafe") == "Cor=Limao Côr=Café /"
+  expect linked(twins, "Cór=Limão Cor=Limâo Cor=Limão") == "Cor=Limão / Cór=Limão Cor=Limâo"
+  expect linked(after([merge("Cor", "Limao", "Limão")], twins), "Cor=Limâo") == "Cor=Limão /"
 }

@@ -158,15 +158,21 @@ pub fn Option.id_of(self, name: Str) -> ValueId {
 
 pub fn Option.has(self, id: ValueId) -> Bool { @values.any(value => value.id == id) }
 
-// Returns the value that a current or former name means today.
+// Whether it's a current or former name of a value, accents and all.
+fn Option.knows(self, key: NameKey) -> Bool { @ids_by_key.has(key) or @former.has(key) }
+
+// Returns the value that a current or former name means today, if need be with other accents.
 pub fn Option.follow(self, name: Str) -> Value? {
   claim if result is some(found) { @values.has(found) }
   claim every value in @values {
     if key_of(value.name) == key_of(name) { result == value }
   }
 
-  key = key_for(name)
-  id = try (@ids_by_key.get(key) else @former.get(key)?.now)
+  id = try @spellings.follow(
+    key_for(name),
+    key => @ids_by_key.get(key),
+    key => @former.get(key)?.now,
+  )
   @values.first_where(value => value.id == id) else panic("each name leads to a value")
 }
 
@@ -301,18 +307,27 @@ pub fn Options.find(self, name: Str) -> Size {
   at
 }
 
-// Returns the position of the option that a current or former name means today.
+// Whether it's a current or former name of an option, accents and all.
+fn Options.knows(self, key: NameKey) -> Bool {
+  @list.any(option => option.key == key) or @former.has(key)
+}
+
+// Returns the position of the option that a current or former name means today, if need be with
+// other accents.
 pub fn Options.follow(self, name: Str) -> Size? {
   claim if result is some(at) { at < @list.size }
   claim every at, option in @list {
     if key_of(option.name) == key_of(name) { result == at }
   }
 
-  key = key_for(name)
-  if @list.find_where(option => option.key == key) is some(at) { return at }
-
-  id = (try @former.get(key)).now
-  @list.find_where(option => option.id == id) else panic("each former name leads to an option")
+  @spellings.follow(
+    key_for(name),
+    key => @list.find_where(option => option.key == key),
+    key => {
+      id = (try @former.get(key)).now
+      @list.find_where(option => option.id == id) else panic("each former name leads to an option")
+    },
+  )
 }
 
 pub fn Options.id_of(self, option: Str, value: Str) -> ValueId {
@@ -548,8 +563,10 @@ pub fn Options.reorder_values(edit self, option: Str, names: [Text]) {
 // or if there's no option `now`.
 pub fn Options.restore_former(edit self, name: Str, now: Str) -> Bool {
   id = @list[@find(now) catch _ { return false }].id
-  if not is_name(name) or @follow(name) is not none { return false }
-  @former[key_for(name)] = Former { name, now: id }
+  key = key_for(name)
+  if not is_name(name) or @knows(key) { return false }
+  @spellings.add(key)
+  @former[key] = Former { name, now: id }
   true
 }
 
@@ -557,8 +574,10 @@ pub fn Options.restore_former(edit self, name: Str, now: Str) -> Bool {
 pub fn Options.restore_former_value(edit self, name: Str, now: Choice) -> Bool {
   edit option = @list[@find(now.option) catch _ { return false }]
   id = option.id_of(now.value) catch _ { return false }
-  if not is_name(name) or option.follow(name) is not none { return false }
-  option.former[key_for(name)] = Former { name, now: id }
+  key = key_for(name)
+  if not is_name(name) or option.knows(key) { return false }
+  option.spellings.add(key)
+  option.former[key] = Former { name, now: id }
   true
 }
 

@@ -6,7 +6,7 @@ import ./listing { NamedOption }
 import ./model { Row }
 import ./options { Choice }
 import ./product { StockLevel }
-import ./typing { is_among }
+import ./typing { is_among, resembles }
 
 // `into` is the variant that it collapsed into at the time.
 pub data Gone { id: Int, had: List<Choice>, into: Int?, is_transfer: Bool }
@@ -86,19 +86,69 @@ fn Past.value_today(self, time: Int, then: Choice) -> Choice? {
   choice
 }
 
-// Looks back from today for what had each name last.
-pub fn Past.choice_today(self, today: [NamedOption], typed: Choice) -> Choice? {
-  times = @steps.map(step => step.before[..]) + [today]
-  last = try times.find_last_where(options => is_among(typed.option, options.map(o => o.name)))
-  holder = try times[last].first_where(option => is_among(typed.option, [option.name]))
-  name = try @option_today(last, holder.name)
+// The options as each edit found them, and then as they are today.
+fn Past.times(self, today: [NamedOption]) -> List<[NamedOption]> {
+  @steps.map(step => step.before[..]) + [today]
+}
 
-  for time, options in reverse times {
-    option = try options.first_where(option => @option_today(time, option.name) == name)
-    if option.values.first_where(value => is_among(typed.value, [value])) is some(value) {
-      return @value_today(time, Choice { option: option.name, value })
+// Looks back from today for the option that had the name last.
+fn Past.option_as_spelled(self, today: [NamedOption], typed: Str) -> Text? {
+  times = @times(today)
+  last = try times.find_last_where(options => is_among(typed, options.map(o => o.name)))
+  holder = try times[last].first_where(option => is_among(typed, [option.name]))
+  @option_today(last, holder.name)
+}
+
+// Returns each time at which today's option was there, and how it was then, latest first.
+fn Past.life(self, today: [NamedOption], name: Str) -> List<(Int, NamedOption)> {
+  var life = List<(Int, NamedOption)>()
+  for time, options in reverse @times(today) {
+    life.push(
+      (time, options.first_where(option => @option_today(time, option.name) == name) else break)
+    )
+  }
+
+  life
+}
+
+// Looks back through an option's life for the value that had the name last.
+fn Past.value_as_spelled(self, life: [(Int, NamedOption)], typed: Str) -> Text? {
+  for (time, option) in life {
+    if option.values.first_where(value => is_among(typed, [value])) is some(value) {
+      return @value_today(time, Choice { option: option.name, value })?.value
     }
   }
 
   none
+}
+
+// `ever` has each name that has been used, and `as_spelled` says where one leads.
+fn tried_twice(typed: Str, current: [Text], ever: [Text], as_spelled: fn(Str) -> Text?) -> Text? {
+  if as_spelled(typed) is some(found) { return found }
+  names = if resembles(typed, current) { current } else { ever }
+  ends = Set.of(
+    Set.of(names)
+      .keys()
+      .filter(name => resembles(typed, [name]))
+      .filter_map(name => as_spelled(name))
+  )
+  if ends.size == 1 { ends.keys()[0] } else { none }
+}
+
+pub fn Past.choice_today(self, today: [NamedOption], typed: Choice) -> Choice? {
+  option = try tried_twice(
+    typed.option,
+    today.map(option => option.name),
+    @times(today).flat_map(options => options.map(option => option.name)),
+    name => @option_as_spelled(today, name),
+  )
+
+  life = @life(today, option)
+  value = try tried_twice(
+    typed.value,
+    life[0].1.values,
+    life.flat_map(then => then.1.values),
+    name => @value_as_spelled(life, name),
+  )
+  Choice { option, value }
 }

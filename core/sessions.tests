@@ -402,9 +402,10 @@ fn check_trace(product: Product, model: Model, past: Past, id: Int) {
 }
 
 fn check_link(edit rng: random.Rng, product: Product, model: Model, past: Past) {
+  // No edit gives the extra spellings, so they always need a second try.
   typed = List.filled_by(4, _ => Choice {
-    option: typed_one(edit rng, option_names),
-    value: typed_one(edit rng, value_names),
+    option: typed_one(edit rng, option_names + ["Çor", "Nº de pas"]),
+    value: typed_one(edit rng, value_names + ["Máca"]),
   })
 
   var link = Link {}
