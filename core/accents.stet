@@ -20,24 +20,44 @@ fn without_accents(key: NameKey) -> NameKey {
   key_for(bare)
 }
 
-// The ways that names have been accented, so that nothing has to go through every name. A name
-// with no accents takes no room. None is ever forgotten, so look each one up to see what it is now.
-pub type Spellings { accented: Map<NameKey, Set<NameKey>> = Map() }
+// Keys by what they are without accents. One that has none takes no room.
+type Index { accented: Map<NameKey, Set<NameKey>> = Map() }
 
-pub fn Spellings.new() -> Spellings { Spellings {} }
-
-pub fn Spellings.add(edit self, key: NameKey) {
+fn Index.add(edit self, key: NameKey) {
   bare = without_accents(key)
   if bare != key { @accented.get_or_insert(bare, Set()).add(key) }
 }
 
+fn Index.remove(edit self, key: NameKey) {
+  bare = without_accents(key)
+  edit keys = @accented.get(bare) else return
+  keys.swap_remove(key)
+  if keys.is_empty() { @accented.swap_remove(bare) }
+}
+
 // Returns the name with no accents, and each way of accenting it that has been added.
-pub fn Spellings.of(self, key: NameKey) -> List<NameKey> {
+fn Index.alike(self, key: NameKey) -> List<NameKey> {
   bare = without_accents(key)
   var keys = @accented.get(bare)?.keys() else []
   keys.push(bare)
   keys
 }
+
+// How the names of a product's options, or of an option's values, have been accented, so that
+// nothing has to go through them all. It only suggests names, and the caller looks each one up.
+pub type Spellings { current: Index = Index {}, former: Index = Index {} }
+
+pub fn Spellings.new() -> Spellings { Spellings {} }
+
+pub fn Spellings.add(edit self, key: NameKey) { @current.add(key) }
+
+pub fn Spellings.retire(edit self, key: NameKey) {
+  @current.remove(key)
+  @former.add(key)
+}
+
+// Has each current name that's this one with any accents or none.
+pub fn Spellings.of(self, key: NameKey) -> List<NameKey> { @current.alike(key) }
 
 // Returns what a link's name leads to, given what each name does as a current or a former one. If
 // that's nothing, it tries the other spellings, and returns none sooner than choose between two.
@@ -49,9 +69,8 @@ pub fn Spellings.follow<T: Plain + Equal>(
 ) -> T? {
   if (current(key) else former(key)) is some(exact) { return exact }
 
-  keys = @of(key)
-  var fits = keys.filter_map(current)
-  if fits.is_empty() { fits = keys.filter_map(former) }
+  var fits = @current.alike(key).filter_map(current)
+  if fits.is_empty() { fits = @former.alike(key).filter_map(former) }
 
   first = try fits.first()
   if fits.all(fit => fit == first) { first } else { none }

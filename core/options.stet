@@ -203,17 +203,19 @@ fn Option.add(edit self, id: ValueId, name: Str, allows_twins: Bool = false) {
 fn Option.remove(edit self, id: ValueId, heir: ValueId?) {
   claim @name == old @name and @values == (old @values).filter(value => value.id != id)
 
+  name = (@values.first_where(value => value.id == id) else panic("it's a value")).name
+  key = key_for(name)
   if heir is some(now) {
     for _, edit former in @former {
       if former.now == id { former.now = now }
     }
 
-    name = (@values.first_where(value => value.id == id) else panic("it's a value")).name
-    @former[key_for(name)] = Former { name, now }
+    @former[key] = Former { name, now }
   } else {
     @former.retain((_, former) => former.now != id)
   }
 
+  @spellings.retire(key)
   @values.retain(value => value.id != id)
   @ids_by_key.retain((_, other) => other != id)
 }
@@ -242,6 +244,7 @@ fn Option.rename(edit self, name: Str, new_name: Str) {
   at = @values.find_where(value => value.id == id) else panic("each key is a value's")
   @former[own] = Former { name: @values[at].name, now: id }
   @former.swap_remove(key)
+  @spellings.retire(own)
   @spellings.add(key)
   @values[at].name = shown
   @ids_by_key.retain((_, other) => other != id)
@@ -462,6 +465,7 @@ pub fn Options.remove(edit self, name: Str) -> Option {
 
   removed = @list.remove(@find(name))
   @former.retain((_, former) => former.now != removed.id)
+  @spellings.retire(removed.key)
   removed
 }
 
@@ -487,6 +491,7 @@ pub fn Options.rename(edit self, name: Str, new_name: Str) {
 
   @former[@list[at].key] = Former { name: @list[at].name, now: @list[at].id }
   @former.swap_remove(key)
+  @spellings.retire(@list[at].key)
   @spellings.add(key)
   @list[at].name = shown
   @list[at].key = key
@@ -565,7 +570,7 @@ pub fn Options.restore_former(edit self, name: Str, now: Str) -> Bool {
   id = @list[@find(now) catch _ { return false }].id
   key = key_for(name)
   if not is_name(name) or @knows(key) { return false }
-  @spellings.add(key)
+  @spellings.retire(key)
   @former[key] = Former { name, now: id }
   true
 }
@@ -576,7 +581,7 @@ pub fn Options.restore_former_value(edit self, name: Str, now: Choice) -> Bool {
   id = option.id_of(now.value) catch _ { return false }
   key = key_for(name)
   if not is_name(name) or option.knows(key) { return false }
-  option.spellings.add(key)
+  option.spellings.retire(key)
   option.former[key] = Former { name, now: id }
   true
 }
