@@ -146,6 +146,7 @@ pub fn Draft.apply(edit self, step: Edit, matrix: Matrix) {
     }
   }
 
+  claim if succeeds { @options.adds_no_twins(old @options) }
   claim if keeps_exclusions(step) { identical(@excluded, old @excluded) }
   claim if succeeds and step is :exclude(rules) { @excluded.include(rules.combinations, @options) }
   claim if not is_withdrawal(step) and (old @pending).is_empty() and all_placed(old @places) {
@@ -231,6 +232,7 @@ fn Draft.add_option(edit self, added: AddOption, matrix: Matrix) {
   }
 
   claim @places.size == old @places.size and if all_placed(old @places) { all_placed(@places) }
+  claim if succeeds { @options.adds_no_twins(old @options) }
 
   @options.add(added.option, added.values)
   ids = @first_values(added, matrix)
@@ -277,6 +279,8 @@ fn Draft.remove_option(edit self, removed: RemoveOption) {
     @is_sound() and @has_moved_all(old self, :remove_option(removed))
   }
 
+  claim if succeeds { @options.adds_no_twins(old @options) }
+
   labels = @options.labels()
   ids = @options.remove(removed.option).values.map(value => value.id)
   prove every id: ValueId {
@@ -312,6 +316,8 @@ fn Draft.remove_value(edit self, removed: OptionValue) {
     @is_sound() and @has_moved_all(old self, :remove_value(removed))
   }
 
+  claim if succeeds { @options.adds_no_twins(old @options) }
+
   id = @options.remove_value(removed.option, removed.value)
   @excluded.forget(id)
   for edit place in @places {
@@ -328,6 +334,7 @@ fn Draft.merge_values(edit self, merged: MergeValues) {
   }
 
   claim @places.size == old @places.size and if all_placed(old @places) { all_placed(@places) }
+  claim if succeeds { @options.adds_no_twins(old @options) }
 
   source = @options.id_of(merged.option, merged.value)
   target = @options.id_of(merged.option, merged.into)

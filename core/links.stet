@@ -12,6 +12,13 @@ pub fn read_link(options: Options, choices: [Choice]) -> Link {
   claim options.is_selection(result.selection)
   claim result.selection.size + result.dropped.size == choices.size
 
+  // Its names are spelled as in the listing.
+  claim every kept in result.selection {
+    any option in options.list {
+      option.name == kept.option and any value in option.values { value.name == kept.value }
+    }
+  }
+
   // A link that they already accept keeps its meaning, whatever had its names before.
   claim if options.is_selection(choices) {
     result.dropped.is_empty() and every at, choice in choices {

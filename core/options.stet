@@ -9,9 +9,11 @@
 // Names that differ only in accents are twins. No edit makes any, but a stored listing may have
 // some, so they're still different names.
 
+part proofs/twins
+
 import json { Json }
 import unicode
-import ./accents { Spellings }
+import ./accents { Spellings, are_twins, bare_of }
 import ./problem { Problem }
 
 // Unique among all of a product's options. It never leaves the library.
@@ -73,6 +75,7 @@ pub type Option {
   claim every key, id in @ids_by_key {
     any value in @values { value.id == id and key_of(value.name) == key }
   }
+  claim every key, _ in @ids_by_key { @spellings.has(key) }
 
 pub type Options {
   pub readonly list: List<Option> = [],
@@ -86,6 +89,7 @@ pub type Options {
   claim every j, b in @list {
     every i, a in @list { i == j or are_apart(a, b) }
   }
+  claim every option in @list { @spellings.has(option.key) }
 
 spec fn are_apart(a: Option, b: Option) -> Bool {
   a.key != b.key and every x in a.values {
@@ -115,6 +119,34 @@ pub spec fn Options.option_of(self, id: ValueId) -> NameKey? { @meaning_of(id)?.
 
 pub spec fn Options.has_option(self, key: NameKey) -> Bool {
   any id: ValueId { @option_of(id) == key }
+}
+
+pub spec fn Options.are_twin_options(self, a: NameKey, b: NameKey) -> Bool {
+  @has_option(a) and @has_option(b) and are_twins(a, b)
+}
+
+pub spec fn Options.are_twin_values(self, a: ValueId, b: ValueId) -> Bool {
+  @meaning_of(a) is some(x)
+    and @meaning_of(b) is some(y)
+    and x.option == y.option
+    and are_twins(x.value, y.value)
+}
+
+// Any twins were there before, under the same names.
+pub spec fn Options.adds_no_twins(self, before: Options) -> Bool {
+  opaque
+  (every a: NameKey {
+    every b: NameKey {
+      if @are_twin_options(a, b) { before.are_twin_options(a, b) }
+    }
+  })
+    and every a: ValueId {
+      every b: ValueId {
+        if @are_twin_values(a, b) {
+          before.are_twin_values(a, b) and @meaning_of(a)?.value == before.meaning_of(a)?.value
+        }
+      }
+    }
 }
 
 // No two values have the same names.
@@ -178,6 +210,10 @@ pub fn Option.follow(self, name: Str) -> Value? {
 
 // Whether a value has this name with any accents or none, apart from the one that's called `own`.
 fn Option.is_taken(self, key: NameKey, own: NameKey? = none) -> Bool {
+  claim result or every value in @values {
+    key_of(value.name) == own or bare_of(key_of(value.name)) != bare_of(key)
+  }
+
   @spellings.of(key).any(alike => alike != own and @ids_by_key.has(alike))
 }
 
@@ -186,6 +222,9 @@ fn Option.add(edit self, id: ValueId, name: Str, allows_twins: Bool = false) {
   claim @name == old @name
   claim @values
     == if succeeds { old @values + [Value { id, name: tidied(name) }] } else { old @values }
+  claim if succeeds and not allows_twins {
+    every value in old @values { not are_twins(key_of(value.name), key_of(name)) }
+  }
 
   value = Value { id, name: tidied(name) }
   key = key_for(name)
@@ -232,6 +271,12 @@ fn Option.rename(edit self, name: Str, new_name: Str) {
           } else {
             key_of(before.name)
           }
+    }
+  }
+
+  claim if succeeds and key_of(new_name) != key_of(name) {
+    every value in old @values {
+      key_of(value.name) == key_of(name) or not are_twins(key_of(value.name), key_of(new_name))
     }
   }
 
@@ -423,10 +468,13 @@ pub spec fn Options.spells(self, choices: [Choice], ids: [ValueId]) -> Bool {
 
 // Whether an option has this name with any accents or none, apart from the one that's called `own`.
 fn Options.is_taken(self, key: NameKey, own: NameKey? = none) -> Bool {
+  claim result or every option in @list { option.key == own or bare_of(option.key) != bare_of(key) }
+
   @spellings.of(key).any(alike => alike != own and @list.any(option => option.key == alike))
 }
 
 pub fn Options.add(edit self, name: Str, values: [Text], allows_twins: Bool = false) {
+  claim if succeeds and not allows_twins { @adds_no_twins(old self) }
   claim if succeeds {
     every id: ValueId {
       (old self).option_of(id) != key_of(name)
@@ -445,6 +493,9 @@ pub fn Options.add(edit self, name: Str, values: [Text], allows_twins: Bool = fa
   for at, value in values {
     invariant option.values.size == at and option.key == key_of(name)
     invariant every added in option.values { @values_made <= Int(added.id) < @values_made + at }
+    invariant allows_twins or every a in option.values {
+      every b in option.values { not are_twins(key_of(a.name), key_of(b.name)) }
+    }
 
     option.add(ValueId(@values_made + at), value, allows_twins)
   }
@@ -462,6 +513,8 @@ pub fn Options.remove(edit self, name: Str) -> Option {
         and @meaning_of(id) == if result.has(id) { none } else { (old self).meaning_of(id) }
     }
   }
+
+  claim if succeeds { @adds_no_twins(old self) } by { nothing_new_has_no_twins(old self, self) }
 
   removed = @list.remove(@find(name))
   @former.retain((_, former) => former.now != removed.id)
@@ -481,6 +534,10 @@ pub fn Options.rename(edit self, name: Str, new_name: Str) {
   }
 
   claim if succeeds { (old self).has_option(key_of(name)) }
+  claim if succeeds { (old self).may_rename_option(key_of(name), key_of(new_name)) }
+  claim if succeeds { @adds_no_twins(old self) } by {
+    renamed_option_has_no_twins(old self, self, key_of(name), key_of(new_name))
+  }
 
   at = @find(name)
   shown = tidied(new_name)
@@ -499,6 +556,7 @@ pub fn Options.rename(edit self, name: Str, new_name: Str) {
 
 pub fn Options.reorder(edit self, names: [Text]) {
   claim every id: ValueId { @meaning_of(id) == (old self).meaning_of(id) }
+  claim if succeeds { @adds_no_twins(old self) } by { nothing_new_has_no_twins(old self, self) }
 
   order = names.map(name => @find(name))
   check_order(order, @list.size)
@@ -518,6 +576,8 @@ pub fn Options.add_value(edit self, option: Str, name: Str) {
     }
   }
 
+  claim if succeeds { @adds_no_twins(old self) }
+
   @list[@find(option)].add(ValueId(@values_made), name)
   @values_made += 1
 }
@@ -534,6 +594,8 @@ pub fn Options.remove_value(
       @meaning_of(id) == if id == result { none } else { (old self).meaning_of(id) }
     }
   }
+
+  claim if succeeds { @adds_no_twins(old self) } by { nothing_new_has_no_twins(old self, self) }
 
   edit option = @list[@find(option_name)]
   id = option.id_of(name)
@@ -555,11 +617,20 @@ pub fn Options.rename_value(edit self, option: Str, name: Str, new_name: Str) {
     }
   }
 
+  claim if succeeds {
+    (old self).may_rename_value(meaning(option, name), key_of(new_name))
+  }
+
+  claim if succeeds { @adds_no_twins(old self) } by {
+    renamed_value_has_no_twins(old self, self, meaning(option, name), key_of(new_name))
+  }
+
   @list[@find(option)].rename(name, new_name)
 }
 
 pub fn Options.reorder_values(edit self, option: Str, names: [Text]) {
   claim every id: ValueId { @meaning_of(id) == (old self).meaning_of(id) }
+  claim if succeeds { @adds_no_twins(old self) } by { nothing_new_has_no_twins(old self, self) }
 
   @list[@find(option)].reorder(names)
 }

@@ -15,7 +15,7 @@ import ./matrix {
   goes_as_resolved, has_stock_from, has_unchanged_stock, is_handled, is_named,
   survivors_lose_nothing, total_stock,
 }
-import ./options { Combination, Options }
+import ./options { Combination, Options, no_twins_add_up }
 import ./problem { Problem }
 import ./report { Report, Retirement }
 
@@ -206,6 +206,9 @@ pub fn Product.apply(self, change: Change) -> Applied {
   claim if succeeds and change.edits.last() is some(:exclude(rules)) {
     result.product.excluded.include(rules.combinations, result.product.options)
   }
+
+  // No edit makes two options, or two values of an option, that differ only in accents.
+  claim if succeeds { result.product.options.adds_no_twins(@options) }
 
   // Two stocked variants are never collapsed into one without a resolution.
   claim if succeeds {
@@ -443,6 +446,7 @@ proof fn collisions_share_places(product: Product, draft: Draft, edits: [Edit]) 
 
 fn Product.draft(self, edits: [Edit]) -> Draft {
   claim if succeeds { result.is_sound() and @is_drafted(result, edits) }
+  claim if succeeds { result.options.adds_no_twins(@options) }
 
   claim if succeeds and every step in edits { is_cosmetic(step) } {
     every at, variant in @matrix.variants { result.places[at] == variant.values }
@@ -474,7 +478,11 @@ fn Product.draft(self, edits: [Edit]) -> Draft {
       is_place_of(draft.options, draft.settled().places[at], @goods_after(variant, edits[..done]))
     }
 
+    invariant draft.options.adds_no_twins(@options)
+
+    spec before = draft.options
     draft.apply(step, @matrix)
+    proof no_twins_add_up(@options, before, draft.options)
   }
 
   draft.settle()
