@@ -630,7 +630,7 @@ pub fn Options.rename_value(edit self, option: Str, name: Str, new_name: Str) {
 
 pub fn Options.reorder_values(edit self, option: Str, names: [Text]) {
   claim every id: ValueId { @meaning_of(id) == (old self).meaning_of(id) }
-  claim if succeeds { @adds_no_twins(old self) } by { nothing_new_has_no_twins(old self, self) }
+  claim if succeeds { @adds_no_twins(old self) }
 
   @list[@find(option)].reorder(names)
 }

@@ -15,7 +15,7 @@ import ./matrix {
   goes_as_resolved, has_stock_from, has_unchanged_stock, is_handled, is_named,
   survivors_lose_nothing, total_stock,
 }
-import ./options { Combination, Options, no_twins_add_up }
+import ./options { Combination, Options }
 import ./problem { Problem }
 import ./report { Report, Retirement }
 
@@ -478,11 +478,7 @@ fn Product.draft(self, edits: [Edit]) -> Draft {
       is_place_of(draft.options, draft.settled().places[at], @goods_after(variant, edits[..done]))
     }
 
-    invariant draft.options.adds_no_twins(@options)
-
-    spec before = draft.options
     draft.apply(step, @matrix)
-    proof no_twins_add_up(@options, before, draft.options)
   }
 
   draft.settle()

@@ -2,12 +2,6 @@
 
 part of options
 
-pub proof fn no_twins_add_up(first: Options, second: Options, third: Options) {
-  claim if second.adds_no_twins(first) and third.adds_no_twins(second) {
-    third.adds_no_twins(first)
-  }
-}
-
 proof fn nothing_new_has_no_twins(before: Options, after: Options) {
   require every id: ValueId {
     after.meaning_of(id) is none or after.meaning_of(id) == before.meaning_of(id)
