@@ -65,20 +65,22 @@ func main() {
 | `Nearest` | Returns the variant in stock that changes the fewest choices, and says which it changes |
 | `Trace` | Says whether an identifier is `Current`, `Merged`, `Withdrawn` or `Unrecorded`, with the variant that it leads to and the choices that it had |
 | `ImportFeed` | Sets stock levels by identifier, old or current, and returns those that it skipped |
-| `ReadLink` | Puts a selection into today's names, and says which choices it dropped |
+| `ReadLink` | Puts a selection into today's names, even if it has lost its accents, and says which choices it dropped |
 
 - **Edits** are `AddOption`, `RemoveOption`, `RenameOption`, `ReorderOptions`, `AddValue`, `RemoveValue`, `RenameValue`, `ReorderValues`, `MergeValues`, `Exclude` and `Allow`.
 - **Names.** An edit that adds or renames an option or value fails with `BadName` if the new name, once its outer spaces are trimmed, has a control or format character (Unicode's Cc and Cf), such as a byte-order mark. A stored listing with such names still loads, and can be shopped and edited by them, so that the seller can rename or merge them.
+- **Accents** are the acute, grave, circumflex, tilde, diaeresis and cedilla, however they're encoded. Other marks, such as the ring of å, always count. A new name that differs only in accents from another option's, or from that of another value of the same option, fails with `DuplicateName`, in a preview too. An option or value can still be renamed to correct its own accents, and a former name is free to use again. The shoppers' calls, and edits that refer to an existing option or value, need its accents. A stored listing that has both Limão and Limao still loads, and can be shopped and edited by those names, so that the seller can merge them or rename one to something else.
 - **Collisions.** If two stocked variants would become one, `Apply` fails with `UnresolvedCollision`. Show the seller the preview's `Collide`, and apply again with a `Resolution` for each stocked variant that goes. It names the survivor, and says whether the stock is transferred or written off.
 - **Write-offs.** `RemoveValue`, `Exclude` and a `WriteOff` resolution lose a variant's stock. That takes an `Agreement` in the same change, which names the variant and the most units that the seller agrees to lose. If one is missing, or the stock has grown past it, the preview marks the retirement with `NeedsAgreement`, and `Apply` fails with `UnagreedWriteOff`. Both calls refuse an agreement that's negative, or whose variant survives or has its stock transferred (`BadAgreement`), doesn't exist (`UnknownVariant`) or already has one (`RepeatedVariant`).
 - **Saving a change.** A `Change` can be saved as JSON while the seller decides, and reads back the same. An edit of an unknown kind or shape fails with `Malformed` when it's used.
 - **Old identifiers.** A merged identifier leads, through any later merges, to its survivor. If it or one that it collapsed into is removed or excluded, it's withdrawn for good. One that retired before the listing kept records is unrecorded. `Trace` fails with `UnknownVariant` for one that was never given out.
 - **Feeds.** Each current variant in a feed gets its own level, plus those of the identifiers that were merged into it with a `Transfer` at every step. The rest are skipped as unknown, unrecorded, withdrawn, not transferred or survivor missing, whichever fits first. If an identifier is given twice, its later level counts. A negative level (`NegativeStock`) or a sum that overflows (`TooMuchStock`) refuses the whole feed.
-- **Links.** A current name means what it means today, and a former name means what had it last, followed through later renames and merges. A value's former names stay with its option. A choice is dropped if its name isn't known, what it leads to was removed, or an earlier choice that was kept has the same option. The other calls still refuse old identifiers and names, and a former name is free to use again.
+- **Links.** A current name means what it means today, and a former name means what had it last, followed through later renames and merges. A value's former names stay with its option. A name that leads nowhere as it's spelled is tried again without regard to accents, the option's and the value's each by itself. That second try looks at current names, and then at former ones if no current one fits. A choice is dropped if a name still leads nowhere, the names that fit lead to different things, or an earlier choice that was kept has the same option. The other calls still refuse old identifiers and names, and a former name is free to use again.
 - **Storage.** Store the whole `Listing`, including its `Records`. One that was stored without them loads with none, and records that can't be true fail with `BadListing`. An older build of this library drops them, so update every process that saves listings. Goroutines may share a `Product`. But if several processes load the same listing, save under a lock or a version check, or two of them could give out the same identifier.
 - **Size.** `Preview` and `Apply` fail with `TooManyVariants` if a change would leave more than 100,000 variants, and also more than there were. Excluded combinations don't count, and only the end of the change is judged. A stored listing that's larger still loads, and can be edited as long as it doesn't grow.
 - **Memory.** Every valid combination is held in memory. A call that needs over 1 GiB fails with `TooLarge` and changes nothing, and `SetMemoryLimit` sets another limit. `Load` may use more, in proportion to its listing, so that whatever was stored can be loaded. `Listing` can still fail with `TooLarge` after an edit, so store the listing before you send the edit's report to a feed. Exclusions can also be so tangled that counting the variants runs out of memory before it reaches the limit, as with 4,000 random pairs among 30 options.
 - **What records cost.** They never expire, and don't count toward the limit on variants. Each retired variant takes about 50 bytes of JSON with five options, and 3 more for each further option. Each spelling of a choice is stored once for all of them. Each former name takes about 50 bytes, plus its own length and that of the names that it leads to. So removing an option of 10 values from 100,000 variants adds 4.6 MB. Those 90,000 records add about 8 ms to each `Apply`, `SetStock` or `ImportFeed`, 0.2 s to `Listing` and 0.1 s to `Load`. Shoppers' calls neither read them nor wait for those calls. They do count toward a call's memory: a change that retires most variants needs 4 to 30% more for them, and with five options, `Apply` reaches the default limit at about 4.5 million records. Past that, raise it with `SetMemoryLimit`.
+- **What accents cost.** Each accented name, current or former, is also kept in an index, which isn't stored. With 100,000 of them, a change needs about 16 MiB more, `SetStock` takes about 7 ms more, and `Load` about 0.1 s more. A link's second try looks only at the names that fit.
 - **Speed.** With 20,000 combinations, a change takes about 0.2 s and a shopper's call about 2 ms. At the limit, a change takes about 1 s with five options, and longer with more. A change may have thousands of edits, but each one that adds or removes an option, or removes or merges a value, goes through every variant. Combinations are worked out an option at a time, in display order, so if exclusions tie many options to one, such as the model, put that one first.
 
 `go doc -all`, in go/, has the details, and NOTES.md has the finer rules. The logic is in core/, and variants.stet exports it.
@@ -105,6 +107,9 @@ These hold for every call that returns an answer, from the JSON that Go sends to
 - Renaming, reordering and adding leave the exclusions alone, and a change that ends with `Exclude` has recorded it.
 - No change leaves more than 100,000 variants and also more than there were. That's checked on every call.
 
+**Names**
+- No change leaves two options, or two values of an option, that differ only in accents, unless both were there before under those names. Which marks are accents is only tested.
+
 **Reports**
 - `Apply`'s `Survive` and `Appear` together list just the variants that the product now has, once each, with their names and stock. The old identifiers are in `Survive`, and the new ones in `Appear`.
 - `Retire` lists each old variant that has gone, as it was, and no other variant.
@@ -125,15 +130,16 @@ These hold for every call that returns an answer, from the JSON that Go sends to
 - An identifier's units count for its own variant. A change moves them to another exactly when it has a `Transfer` from the one that they counted for to that one.
 - `ImportFeed` is accepted exactly when no level is negative and no variant's sum overflows. Each current variant in the feed gets the sum of the last levels of the identifiers that count for it, and nothing else changes. Every other identifier is reported once, lowest first, with its last level.
 - If a listing that was stored loads, it has the same record of each retired identifier.
-- `ReadLink` accepts any selection, and the shoppers' calls accept the one that it returns. A selection that they already accept keeps its meaning, and loses no choice.
+- `ReadLink` accepts any selection, and the shoppers' calls accept the one that it returns, whose names are spelled just as in the listing. A selection that they already accept keeps its meaning, and loses no choice.
 
-The proofs take Stet's JSON and Unicode libraries as given. They count two names as the same if `unicode.name_key` does, so they don't cover which spelling is shown. They say nothing of a call that fails with `TooLarge`, `Malformed` or `Internal`, or of a listing that the service has changed or that's out of date.
+The proofs take Stet's JSON and Unicode libraries as given. They count two names as the same if `unicode.name_key` does, so apart from `ReadLink`'s, they don't cover which spelling is shown. They say nothing of a call that fails with `TooLarge`, `Malformed` or `Internal`, or of a listing that the service has changed or that's out of date.
 
 ## What's only tested
-Long random sessions are compared with a plain model, which keeps every edit and collapse, and goes back through them for each trace, feed and link. They spell names in many ways, and include wrong edits, resolutions, agreements, stock levels and selections. There are also examples in Stet and Go. The tests cover:
+Long random sessions are compared with a plain model, which keeps every edit and collapse, and goes back through them for each trace, feed and link. They spell names in many ways, sometimes start from a stored listing whose names differ only in accents, and include wrong edits, resolutions, agreements, stock levels and selections. There are also examples in Stet and Go. The tests cover:
 - that `Preview` accepts valid edits, resolutions and agreements, that other invalid ones are refused, the code of each refusal, and which variant `UnagreedWriteOff` names
 - that `TooManyVariants` is given only for a change that's over the limit, and in place of `TooLarge` for one that's far over
 - that edits refuse names with control or format characters, and that a stored listing loads with such names, or with too many variants
+- that a name's own accents can be corrected, that a former name can be used again with any accents, and that a stored listing loads with names that differ only in accents
 - that every listing that's stored can be loaded, with the same options and exclusions, and under the same memory limit
 - which names count as the same, how they're spelled in answers, and the order of options, values and choices
 - that `AddOption` and `AddValue` add just the values that they name
@@ -141,9 +147,9 @@ Long random sessions are compared with a plain model, which keeps every edit and
 - that a collision with one stocked variant needs no resolution, which variant survives a collision that has none, and how ties for nearest are broken
 - the rest of the report: `Collide`, each retirement's `Into` and its share of what's written off, and the preview of a change that would be refused
 - the choices that `Trace` says a variant had, and the reason that's given for skipping an identifier
-- what a former name leads to, which choices of an old link are dropped, and that storing and loading changes neither
+- what a former name or one with other accents leads to, which choices of an old link are dropped, and that storing and loading changes neither
 - that false records of choices, transfers or former names are refused, and that a listing with no records is stored as before
-- that records don't slow the shoppers' calls
+- that records don't slow the shoppers' calls, and that former names that don't fit don't slow a link
 - that a change with many small edits is about as quick as one with none
 - all of the Go code, including saving a `Change` as JSON, and use by several goroutines at once
 

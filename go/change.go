@@ -15,6 +15,10 @@ type Change struct {
 }
 
 // Edit comes from one of the functions below, or from JSON.
+//
+// A new name fails with DuplicateName if it differs only in case or accents from another option's,
+// or from that of another value of the same option. A former name is free to use again. A name that
+// refers to an existing option or value needs its accents.
 type Edit struct {
 	// Only the library looks inside it, so no field or digit is lost between saving and using it.
 	encoded string
@@ -56,7 +60,7 @@ func AddOption(option string, values []string, existing string, exceptions ...Ex
 // RemoveOption removes an option. Variants that differed only in it collide.
 func RemoveOption(option string) Edit { return newEdit("remove_option", fields{"option": option}) }
 
-// RenameOption gives an option a name that no other has.
+// RenameOption gives an option a name that no other has. It may just correct the accents.
 func RenameOption(option, to string) Edit {
 	return newEdit("rename_option", fields{"option": option, "to": to})
 }
@@ -76,7 +80,7 @@ func RemoveValue(option, value string) Edit {
 	return newEdit("remove_value", fields{"option": option, "value": value})
 }
 
-// RenameValue gives a value a name that no other of its option has.
+// RenameValue gives a value a name that no other of its option has. It may just correct the accents.
 func RenameValue(option, value, to string) Edit {
 	return newEdit("rename_value", fields{"option": option, "value": value, "to": to})
 }

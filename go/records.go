@@ -83,8 +83,12 @@ type Link struct {
 }
 
 // ReadLink puts a selection into today's names. A former name means the option or value that had it
-// last, followed through later renames and merges. A choice is dropped if its name isn't known, if
-// what it leads to was removed, or if an earlier choice that was kept has the same option.
+// last, followed through later renames and merges.
+//
+// An option's or a value's name that leads nowhere as it's spelled is tried again without regard to
+// accents, among current names and then, if none fits, among former ones. A choice is dropped if a
+// name still leads nowhere, if the names that fit lead to different things, or if an earlier choice
+// that was kept has the same option.
 func (p *Product) ReadLink(selection ...Choice) (Link, error) {
 	return read(p, func(v *version) (Link, error) { return v.readLink(selection) })
 }

@@ -11,6 +11,8 @@ import (
 type ID int64
 
 // Choice is one value of one option. Names are matched without regard to case or outer spaces.
+// They need their accents, except in ReadLink. Accents are the acute, grave, circumflex, tilde,
+// diaeresis and cedilla, however they're encoded. Other marks always count.
 type Choice struct {
 	Option string `json:"option"`
 	Value  string `json:"value"`
