@@ -86,33 +86,37 @@ func main() {
 `go doc -all`, in go/, has the details, and NOTES.md has the finer rules. The logic is in core/, and variants.stet exports it.
 
 ## What's proved
-These hold for every call that returns an answer, from the JSON that Go sends to the JSON that it gets. They're about the names that sellers and shoppers see, and [core/goods.stet](core/goods.stet) says what each edit does to a variant's names.
+These rules are proved of the library, from the JSON that Go sends to the JSON that it gets. The Go code around it is only tested. So is the time that a call takes, and [REVIEWS.md](REVIEWS.md) has cases that take minutes.
+
+No rule covers a call that fails with `TooLarge`, `Malformed` or `Internal`, even a rule that says the call is accepted. Nor do they cover a stored listing that the service has changed, or that's out of date.
+
+A variant's *choices* are its options and values by name, such as Cor Azul and Voltagem 220V. [core/goods.stet](core/goods.stet) says what each edit does to them. A variant is *withdrawn* if `RemoveValue` or `Exclude` covers it. Two variants *collide* if a change would give them the same choices.
 
 **Identifiers**
-- Whatever edits a change has, an identifier that survives is on the goods that those edits make of its variant. It does survive, unless `RemoveValue` or `Exclude` withdraws its variant, or another becomes the same goods.
+- A variant keeps its identifier through any change, unless it's withdrawn or collides. An identifier that survives has its old choices, altered only as the edits say.
 - A change that only renames and reorders keeps every variant with its stock, and adds none.
 - No two variants of a product share an identifier or a combination, and a change never gives out an identifier that the product has used before. No identifier is 0, which Go uses for none.
-- If a listing that was stored loads, it has the same identifiers, each with its names and its stock, and the same `NextID`.
+- If a listing that was stored loads, it has the same identifiers, each with its choices and its stock, and the same `NextID`.
 
 **Collisions and stock**
-- A variant that isn't withdrawn goes only to an existing one that becomes the same goods. If it has stock, that takes a resolution that names them both.
+- A variant can only be merged into one that it collides with. If it has stock, that takes a resolution that names them both.
 - `Apply` accepts any change that `Preview` does, once resolutions name every stocked variant that collides, and agreements cover the stock of each one that's withdrawn or resolved as a `WriteOff`.
-- A resolution is accepted only for two variants that collide. Its `Into` survives, and the other goes.
+- `Apply` accepts a resolution only for two variants that collide. Its `Into` survives, and the other retires.
 - After a change, each variant has the stock that it had, plus what resolutions transfer to it. The rest of the stock equals the total that the report writes off.
-- Each variant survives with at least the stock that it had, or has a `Transfer`, or else has an agreement for all of its stock, if it has any. No agreement in an accepted change is negative, or is a variant's second.
+- A change never writes off a variant's stock without an agreement for all of it. `Apply` refuses a negative agreement, or two for one variant.
 - `SetStock` is accepted exactly when every level is for a variant that exists, and isn't negative. It changes only those variants' stock, each to its last level.
 
 **Combinations**
 - A product has a variant for every combination that none of its exclusions covers, and for no other. That's checked on every call of `Load`, and proved of the other calls.
-- Renaming, reordering and adding leave the exclusions alone, and a change that ends with `Exclude` has recorded it.
+- A change that only renames, reorders and adds options or values leaves the exclusions alone. If a change's last edit is `Exclude`, the listing has those exclusions. Which exclusions any other change leaves is only tested.
 - No change leaves more than 100,000 variants and also more than there were. That's checked on every call.
 
 **Names**
-- No change leaves two options, or two values of an option, that differ only in accents, unless both were there before under those names. Which marks are accents is only tested.
+- No change leaves two options, or two values of an option, that differ only in accents, unless both were there before under those names. Telling whether two names differ only in accents is only tested.
 
 **Reports**
-- `Apply`'s `Survive` and `Appear` together list just the variants that the product now has, once each, with their names and stock. The old identifiers are in `Survive`, and the new ones in `Appear`.
-- `Retire` lists each old variant that has gone, as it was, and no other variant.
+- `Apply`'s `Survive` and `Appear` together list just the variants that the product now has, once each, with their choices and stock. The old identifiers are in `Survive`, and the new ones in `Appear`.
+- `Apply`'s `Retire` lists each old variant that has gone, as it was, and no other variant.
 - A preview's retirement has `NeedsAgreement` exactly when its `WrittenOff` is more than the change agrees to.
 - If `Apply` accepts a change, `Preview` of the same product gives the same report.
 
@@ -124,15 +128,16 @@ These hold for every call that returns an answer, from the JSON that Go sends to
 
 **Old identifiers, feeds and links**
 - A change records each variant that it retires, and no identifier loses its record.
-- Whatever edits a change has, an identifier that led to a variant then leads to the one with the goods that those edits make of it, or nowhere if they withdraw it. One that was given out and leads nowhere never leads anywhere again.
-- `Trace` is accepted exactly for the identifiers from 1 to below `NextID`. It gives the right status, and the variant that the identifier leads to, with its names and stock.
-- No identifier is both current and retired, or has a record without having been given out, and every survivor is current. That's checked on every call of `Load`, and proved of the other calls.
-- An identifier's units count for its own variant. A change moves them to another exactly when it has a `Transfer` from the one that they counted for to that one.
+- An old identifier follows its variant through every change and merge, and leads nowhere once that variant is withdrawn. One that was given out and leads nowhere never leads anywhere again.
+- `Trace` is accepted exactly for the identifiers from 1 to below `NextID`. It gives the right status, and the variant that the identifier leads to, with its choices and stock.
+- No identifier is both current and retired, or has a record without having been given out, and a merged one always leads to a current variant. That's checked on every call of `Load`, and proved of the other calls.
+- In a feed, a current identifier counts for its own variant. A merged one counts for the variant that it leads to if every merge on the way was a `Transfer`, and otherwise for none.
 - `ImportFeed` is accepted exactly when no level is negative and no variant's sum overflows. Each current variant in the feed gets the sum of the last levels of the identifiers that count for it, and nothing else changes. Every other identifier is reported once, lowest first, with its last level.
 - If a listing that was stored loads, it has the same record of each retired identifier.
-- `ReadLink` accepts any selection, and the shoppers' calls accept the one that it returns, whose names are spelled just as in the listing. A selection that they already accept keeps its meaning, and loses no choice.
+- `ReadLink` accepts any selection, and the shoppers' calls accept the one that it returns, whose names are spelled just as in the listing.
+- A link that the shoppers' calls already accept keeps its meaning, and loses no choice. For any other link, such as one with a former name or a lost accent, it's only tested that `ReadLink` keeps the right choices.
 
-The proofs take Stet's JSON and Unicode libraries as given. They count two names as the same if `unicode.name_key` does, so apart from `ReadLink`'s, they don't cover which spelling is shown. They say nothing of a call that fails with `TooLarge`, `Malformed` or `Internal`, or of a listing that the service has changed or that's out of date.
+The proofs take Stet's JSON and Unicode libraries as given. They treat Azul and AZUL as one name, so which spelling an answer shows is only tested, except for `ReadLink`.
 
 ## What's only tested
 Long random sessions are compared with a plain model, which keeps every edit and collapse, and goes back through them for each trace, feed and link. They spell names in many ways, sometimes start from a stored listing whose names differ only in accents, and include wrong edits, resolutions, agreements, stock levels and selections. There are also examples in Stet and Go. The tests cover:
@@ -143,7 +148,7 @@ Long random sessions are compared with a plain model, which keeps every edit and
 - that every listing that's stored can be loaded, with the same options and exclusions, and under the same memory limit
 - which names count as the same, how they're spelled in answers, and the order of options, values and choices
 - that `AddOption` and `AddValue` add just the values that they name
-- which exclusions are left by `Allow`, `RemoveValue`, `RemoveOption` and `MergeValues`, and that `Exclude` adds no others
+- which exclusions are left by `Allow`, `RemoveValue`, `RemoveOption`, `MergeValues` and an `Exclude` that isn't the last edit, and that `Exclude` adds no others
 - that a collision with one stocked variant needs no resolution, which variant survives a collision that has none, and how ties for nearest are broken
 - the rest of the report: `Collide`, each retirement's `Into` and its share of what's written off, and the preview of a change that would be refused
 - the choices that `Trace` says a variant had, and the reason that's given for skipping an identifier
