@@ -36,3 +36,28 @@ README.md or NOTES.md allows each of these. Each was tried, and could hurt a use
 7. **`Apply` can fail with `TooLarge` where `Preview` answers,** though rule 9 in NOTES.md has no exception. That was seen as records grew, at limits of 4 to 16 MiB. At the default limit, `Apply` first failed after about 4.7 million records. Tangled exclusions also gave `TooLarge`, with 9,000 random pairs among 30 options of 10 values.
 8. **The library can't tell that a stored listing is out of date or has lost its records.** Two copies of one listing gave the identifiers 7 and 8 to both Azul and Rosa. A listing whose records were dropped loads, and a feed then skips its merged identifiers as unrecorded.
 9. **The two open questions in NOTES.md** behave as it says. With both Limão and Limao stored, the link Limâo is dropped, and renaming Limao to Limâo is refused.
+
+## 2027-01-07, a second review of the same code
+No wrong answer, lost data or panic was found. There's one more bug about time. The first review's findings still stand, and aren't repeated.
+
+**What was tried,** through Go against a release build on 4 cores, looking where the first review didn't:
+- 3,000 random sessions, with 83,534 accepted changes, against a model of exclusions, collisions, resolutions, agreements, feeds, traces and ties for nearest that was written for this review. It also checked what each exclusion would do to values added later. Each change went through JSON, and a third were followed by storing and loading.
+- Nine of the calls under about 1,500 memory limits each, from 1 byte up. Each gave the right answer, or `TooLarge` with the product unchanged. Memory didn't grow over 100,000 rounds of accepted and refused calls.
+- About 79,000 characters, each in a name that was added, renamed, stored and then found by a link. Also links with 400,000 combining marks or 200,000 choices, and saved changes that were misshapen or nested 9,990 deep.
+- 20,000 shoppers at once, merges in listings with many exclusions, and a stored listing of a million variants.
+
+### Bugs
+**1. One `MergeValues` takes minutes if the values are excluded for many models.**
+- *Input:* Modelo, with 100,000 values, comes first, as README.md advises. Voltagem has 110V, 127V and 220V. Each model is sold in one voltage, taking them in turn, and is excluded with the other two, which makes 200,000 pairs and 100,000 variants. Then apply `MergeValues("Voltagem", "110V", "127V")`.
+- *Right answer:* about a second, which is what README.md gives for a change at the limit. Making the listing took 0.8 s, and `RemoveValue` of 110V took 0.7 s. No variant collides or retires.
+- *What it did:* `Apply` took 4 min 24 s, with nothing else running. It took 33 s with 50,000 models, 8 s with 30,000 and 1 s with 10,000.
+- *`RemoveOption` does it too.* With 20,000 models, each of one Marca among 20, removing Marca took 79 s, where an empty change takes 0.3 s. Unlike bug 3 above, these listings have only two options, and Modelo stays.
+
+### Gaps for the owner to decide
+README.md, NOTES.md or a ticket allows each of these. Each was tried, and could hurt a user.
+1. **A merge can cut a product off from its stock feed for good.** Preto (2) is sold out, and Grafite (3) has 3 units. Merging Grafite into Preto asks for no resolution, and retires 2, which is Preto's own identifier. When the warehouse restocks, the feed 2: 50, 3: 0 skips the 50 as not transferred, and shoppers are offered no Preto. A `Transfer` can't be given afterwards, so it lasts until the warehouse changes its identifiers.
+2. **A feed that lists only some identifiers drops transferred stock, with nothing skipped.** Grafite (3, with 3 units) is transferred into Preto (2, with 4), which makes 7. The feed 2: 4 then leaves 4, and reports nothing. If 3: 3 follows in a second batch, it's skipped as survivor missing, and the stock stays at 4.
+3. **Different words that differ only in accents can't both be sold.** A mug's option Estampa with Vovô and Vovó, for a grandfather and a grandmother, is refused with "the name "Vovó" is already in use". The ticket asks for that, and the seller has no way to say that they differ, except by changing the words.
+4. **A stored listing of a million variants loads, but no edit that was tried can be applied.** That's six options of 10 values, which the library once accepted. At the default limit, `Apply` fails with `TooLarge` for a rename that `Preview` accepts, and for `RemoveValue`, `Exclude` and `RemoveOption`, which would shrink it. With 4 GiB, `RemoveOption` works. README.md says under Size that such a listing can be edited as long as it doesn't grow, and only its rule on memory allows the refusal.
+5. **Tidying a wide option in one change is slow.** With 40,000 values, a preview of merging them in pairs took 54 s, and of removing half of them 8 s. README.md does say that each such edit goes through every variant.
+6. **A saved change with a wrong outer key reads back as an empty one.** `{"edit": [...]}`, or a bare edit with no `edits` around it, gives no error on reading, and `Preview` accepts it as changing nothing. A wrong key inside an edit is `Malformed`.
