@@ -28,9 +28,14 @@ func (s *shop) dropsColor(given string) {
 
 func (s *shop) refuses(code Code, steps ...Edit) {
 	s.t.Helper()
-	_, err := s.Preview(edits(steps...))
+	s.refusesChange(code, edits(steps...))
+}
+
+func (s *shop) refusesChange(code Code, change Change) {
+	s.t.Helper()
+	_, err := s.Preview(change)
 	fails(s.t, err, code)
-	_, err = s.Apply(edits(steps...))
+	_, err = s.Apply(change)
 	fails(s.t, err, code)
 }
 
