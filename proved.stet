@@ -98,7 +98,8 @@ pub proof fn nothing_is_forgotten(product: Product, change: Change, id: VariantI
   }
 }
 
-// The variant that gets an identifier's units in a feed changes only by a transfer that names it.
+// A feed starts to count an identifier just when the seller transfers it into the variant that it
+// leads to. The variant that gets its units changes only by a transfer that names that variant.
 pub proof fn units_move_only_by_transfer(
   product: Product,
   change: Change,
@@ -108,8 +109,32 @@ pub proof fn units_move_only_by_transfer(
   require id < product.matrix.next_id
   claim if product.apply(change) returns applied {
     (applied.product.counts_for(id) == to)
-      == (product.counts_for(id) is some(from)
+      == (product.leads_to(id) is some(from)
+        and (product.counts_for(id) == from
+          or change.resolutions.has(Resolution { variant: id, into: from, stock: :transfer }))
         and ((from == to and applied.product.matrix.is_current(to))
           or change.resolutions.has(Resolution { variant: from, into: to, stock: :transfer })))
+  }
+}
+
+// No merged identifier is cut off from its feed for good. Any change that's accepted may transfer
+// it too, and then has the same report, and leaves the same variants and stock.
+pub proof fn a_transfer_is_never_too_late(
+  product: Product,
+  change: Change,
+  late: Resolution,
+  longer: Change,
+) {
+  require late.stock is :transfer,
+    not product.matrix.is_current(late.variant),
+    product.leads_to(late.variant) == late.into
+  require every word in change.resolutions { word.variant != late.variant }
+  require longer.edits == change.edits,
+    longer.agreements == change.agreements,
+    longer.resolutions == change.resolutions + [late]
+  claim if product.apply(change) returns plain {
+    product.apply(longer) returns applied
+      and applied.report == plain.report
+      and applied.product.matrix == plain.product.matrix
   }
 }

@@ -3,6 +3,7 @@
 
 import ./edits { Edit }
 import ./listing { NamedOption }
+import ./matrix { Resolution }
 import ./model { Row }
 import ./options { Choice }
 import ./product { StockLevel }
@@ -14,7 +15,8 @@ pub data Gone { id: Int, had: List<Choice>, into: Int?, is_transfer: Bool }
 // `before` has the options that the edit found.
 pub data Step { before: List<NamedOption>, made: Edit }
 
-pub data Past { gone: List<Gone> = [], steps: List<Step> = [] }
+// `late` has how many collapses each identifier had been through at its last late transfer.
+pub data Past { gone: List<Gone> = [], steps: List<Step> = [], late: Map<Int, Size> = Map() }
 
 // Returns the variants that retired on the way from this identifier, starting with its own.
 pub fn Past.way(self, id: Int) -> List<Gone> {
@@ -24,6 +26,10 @@ pub fn Past.way(self, id: Int) -> List<Gone> {
 
 // Returns none if it's withdrawn.
 pub fn Past.end(self, id: Int) -> Int? { (@way(id).last() else return id).into }
+
+pub fn Past.is_late_transfer(self, word: Resolution) -> Bool {
+  word.stock is :transfer and not @way(word.variant).is_empty() and @end(word.variant) == word.into
+}
 
 // Returns each skipped identifier with its level and reason. No level may be negative.
 pub fn Past.feed(self, edit rows: List<Row>, levels: [StockLevel]) -> List<(Int, Int, Text)> {
@@ -45,7 +51,7 @@ pub fn Past.feed(self, edit rows: List<Row>, levels: [StockLevel]) -> List<(Int,
       continue
     }
 
-    if not @way(id).all(gone => gone.is_transfer) {
+    if not @way(id)[(@late.get(id) else 0)..].all(gone => gone.is_transfer) {
       skipped.push((id, level, "not_transferred"))
     } else if not ids.has(end) {
       skipped.push((id, level, "survivor_missing"))

@@ -156,6 +156,21 @@ fn some_resolutions(edit rng: random.Rng, model: Model) -> List<Resolution> {
   miscopied(edit rng, resolutions)
 }
 
+// Speaks for a few identifiers that have retired. Most are late transfers, but some are write-offs,
+// go into another variant, are for one that's withdrawn or are given twice.
+fn some_late_resolutions(edit rng: random.Rng, model: Model, past: Past) -> List<Resolution> {
+  retired = shuffled(edit rng, copy past.gone.last_items(30))
+    .filter(gone => past.end(gone.id) is not none or rng.below(40) == 0)
+
+  miscopied(edit rng, retired.first_items(3)).map(gone => Resolution {
+    variant: gone.id,
+    into: (if rng.below(10) == 0 { gone.into } else { past.end(gone.id) }).map(
+      id => typed_id(edit rng, id, model)
+    ) else model.rows[0].id,
+    stock: if rng.below(30) == 0 { :write_off } else { :transfer },
+  })
+}
+
 // Half of the time, agrees to lose just what the `lost` rows have. Otherwise some agreements are
 // larger, smaller or missing, and some are for other variants.
 fn some_agreements(edit rng: random.Rng, lost: [Row], model: Model) -> List<Agreement> {
@@ -280,11 +295,20 @@ fn try_a_change(
   if next.valid().is_empty() { return expect_refusal(product, change, ["nothing_left"]) }
 
   if rng.below(3) > 0 { change.resolutions = some_resolutions(edit rng, next) }
-  faults = next.faults(change.resolutions, ids)
+  if rng.below(4) == 0 {
+    change.resolutions += some_late_resolutions(edit rng, model, past)
+  }
+
+  rng.shuffle(edit change.resolutions)
+
+  late = change.resolutions.filter(word => past.is_late_transfer(word)).map(word => word.variant)
+  timely = change.resolutions.filter(word => not past.is_late_transfer(word))
+  var faults = next.faults(timely, ids)
+  if Set.of(late).size < late.size { faults.push("repeated_variant") }
   if not faults.is_empty() { return expect_refusal(product, change, faults) }
 
   moved = next.rows
-  unresolved = next.settle(change.resolutions)
+  unresolved = next.settle(timely)
   undecided = moved
     .filter(row => moved.any(rival => rival.picks == row.picks and unresolved.has(rival.id)))
     .map(row => row.id)
@@ -317,6 +341,7 @@ fn try_a_change(
   applied = product.apply(change)
   expect applied.report == report
   past.steps.extend(steps)
+  for id in late { past.late[id] = past.way(id).size }
   for row in model.rows.filter(row => not survivors.has(row.id)) {
     place = moved.first_where(other => other.id == row.id)?.picks
     past.gone.push(Gone {
