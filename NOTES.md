@@ -17,7 +17,7 @@ A listing that was stored earlier may have *twins*, which are names that differ 
 9. Once I've resolved its collisions and agreed to its write-offs, `Apply` accepts any change that `Preview` does.
 10. Every listing that loaded before still loads, unchanged.
 11. An old identifier leads to the variant that it was merged into, through any later merges, and never to another.
-12. Each identifier in a feed is counted once or reported as skipped, and its units never go to another variant unless I said to transfer them.
+12. Each identifier in a feed is counted once or reported as skipped, and its units never go to another variant unless I said to transfer them, at the merge or later.
 13. Storing and loading a listing changes no answer of `Trace`, `ImportFeed` or `ReadLink`.
 14. The shoppers' calls accept whatever selection is read from a link, and its names are spelled as in my listing.
 15. No edit adds an option, or a value of an option, that differs from another only in accents.
@@ -32,7 +32,8 @@ A listing that was stored earlier may have *twins*, which are names that differ 
 - An option always has a value, and a product always has a variant. A product with no options has exactly one.
 - A change's edits are made in order, and collisions are judged after the last. An excluded variant retires at once, so a later edit in the same change doesn't bring it back.
 - A collision with at most one stocked variant needs no resolution. That one survives, or else the oldest. A resolution can choose another.
-- A resolution that fits no collision, or contradicts another, is refused.
+- A resolution that fits no collision and isn't a late transfer, or that contradicts another, is refused.
+- A late transfer says nothing about the change's own collisions, so it doesn't choose their survivor. It's accepted even if the change withdraws the variant that it goes into, and then both are withdrawn.
 - A variant in an unresolved collision doesn't survive yet, so it may have an agreement. One that has a `Transfer` may not, even with no stock.
 - An invalid resolution or agreement is reported before an unresolved collision, so `Apply` gives the same code as `Preview`.
 - An exclusion may leave options out, and then also covers values and options that are added later. It goes when one of its values is removed.

@@ -75,6 +75,7 @@ func main() {
 - **Saving a change.** A `Change` can be saved as JSON while the seller decides, and reads back the same. An edit of an unknown kind or shape fails with `Malformed` when it's used.
 - **Old identifiers.** A merged identifier leads, through any later merges, to its survivor. If it or one that it collapsed into is removed or excluded, it's withdrawn for good. One that retired before the listing kept records is unrecorded. `Trace` fails with `UnknownVariant` for one that was never given out.
 - **Feeds.** Each current variant in a feed gets its own level, plus those of the identifiers that were merged into it with a `Transfer` at every step. The rest are skipped as unknown, unrecorded, withdrawn, not transferred or survivor missing, whichever fits first. If an identifier is given twice, its later level counts. A negative level (`NegativeStock`) or a sum that overflows (`TooMuchStock`) refuses the whole feed.
+- **Late transfers.** If feeds skip an identifier as not transferred, give any change, with or without edits, a `Transfer` from it into the variant that it leads to before that change. Feeds then count it as if every collapse on its way so far had been a `Transfer`. That doesn't hold for others that were merged into it, or for later collapses, even in the same change. It moves no stock, and adds nothing to the report. Any other resolution for a retired identifier fails with `UnknownVariant`, and the same one twice in a change with `RepeatedVariant`.
 - **Links.** A current name means what it means today, and a former name means what had it last, followed through later renames and merges. A value's former names stay with its option. A name that leads nowhere as it's spelled is tried again without regard to accents, the option's and the value's each by itself. That second try looks at current names, and then at former ones if no current one fits. A choice is dropped if a name still leads nowhere, the names that fit lead to different things, or an earlier choice that was kept has the same option. The other calls still refuse old identifiers and names, and a former name is free to use again.
 - **Storage.** Store the whole `Listing`, including its `Records`. One that was stored without them loads with none, and records that can't be true fail with `BadListing`. An older build of this library drops them, so update every process that saves listings. Goroutines may share a `Product`. But if several processes load the same listing, save under a lock or a version check, or two of them could give out the same identifier.
 - **Size.** `Preview` and `Apply` fail with `TooManyVariants` if a change would leave more than 100,000 variants, and also more than there were. Excluded combinations don't count, and only the end of the change is judged. A stored listing that's larger still loads, and can be edited as long as it doesn't grow.
@@ -100,9 +101,9 @@ A variant's *choices* are its options and values by name, such as Cor Azul and V
 
 **Collisions and stock**
 - A variant can only be merged into one that it collides with. If it has stock, that takes a resolution that names them both.
-- `Apply` accepts any change that `Preview` does, once resolutions name every stocked variant that collides, and agreements cover the stock of each one that's withdrawn or resolved as a `WriteOff`.
-- `Apply` accepts a resolution only for two variants that collide. Its `Into` survives, and the other retires.
-- After a change, each variant has the stock that it had, plus what resolutions transfer to it. The rest of the stock equals the total that the report writes off.
+- `Apply` accepts any change that `Preview` does, once resolutions other than late transfers name every stocked variant that collides, and agreements cover the stock of each one that's withdrawn or resolved as a `WriteOff`.
+- Apart from late transfers, `Apply` accepts a resolution only for two variants that collide. Its `Into` survives, and the other retires.
+- After a change, each variant has the stock that it had, plus what those resolutions transfer to it. The rest of the stock equals the total that the report writes off.
 - A change never writes off a variant's stock without an agreement for all of it. `Apply` refuses a negative agreement, or two for one variant.
 - `SetStock` is accepted exactly when every level is for a variant that exists, and isn't negative. It changes only those variants' stock, each to its last level.
 
@@ -131,7 +132,8 @@ A variant's *choices* are its options and values by name, such as Cor Azul and V
 - An old identifier follows its variant through every change and merge, and leads nowhere once that variant is withdrawn. One that was given out and leads nowhere never leads anywhere again.
 - `Trace` is accepted exactly for the identifiers from 1 to below `NextID`. It gives the right status, and the variant that the identifier leads to, with its choices and stock.
 - No identifier is both current and retired, or has a record without having been given out, and a merged one always leads to a current variant. That's checked on every call of `Load`, and proved of the other calls.
-- In a feed, a current identifier counts for its own variant. A merged one counts for the variant that it leads to if every merge on the way was a `Transfer`, and otherwise for none.
+- In a feed, a current identifier counts for its own variant. A merged one counts for the variant that it leads to if every merge on the way, since its own last late transfer if it has had one, was a `Transfer`, and otherwise for none.
+- Any merged identifier's late transfer can be added to a change that `Apply` accepts, and that has no resolution for it yet. It's still accepted, with the same report, variants and stock.
 - `ImportFeed` is accepted exactly when no level is negative and no variant's sum overflows. Each current variant in the feed gets the sum of the last levels of the identifiers that count for it, and nothing else changes. Every other identifier is reported once, lowest first, with its last level.
 - If a listing that was stored loads, it has the same record of each retired identifier.
 - `ReadLink` accepts any selection, and the shoppers' calls accept the one that it returns, whose names are spelled just as in the listing.

@@ -2,6 +2,7 @@
 
 import json
 import ./core/goods { are_goods, choices_are_goods, goods_of, is_place_of }
+import ./core/history { is_retired, late_transfer_is_left_out }
 import ./core/listing { Listing }
 import ./core/matrix { Resolution, VariantId }
 import ./core/product { Change, Product }
@@ -115,6 +116,20 @@ pub proof fn units_move_only_by_transfer(
         and ((from == to and applied.product.matrix.is_current(to))
           or change.resolutions.has(Resolution { variant: from, into: to, stock: :transfer })))
   }
+
+  if product.apply(change) returns applied and product.leads_to(id) is some(from) {
+    // A variant that's current has no late transfer, so any resolution retires it.
+    prove product.matrix.is_current(from) and not product.history.retirees.has(from)
+    prove every word in change.resolutions {
+      if word.variant == from { not applied.product.matrix.is_current(from) }
+    }
+
+    prove is_retired(from, applied.report.retire) == not applied.product.matrix.is_current(from)
+    prove (applied.product.counts_for(from) == to)
+      == ((from == to and applied.product.matrix.is_current(to))
+        or change.resolutions.has(Resolution { variant: from, into: to, stock: :transfer }))
+    prove id == from or not is_retired(id, applied.report.retire)
+  }
 }
 
 // No merged identifier is cut off from its feed for good. Any change that's accepted may transfer
@@ -132,9 +147,12 @@ pub proof fn a_transfer_is_never_too_late(
   require longer.edits == change.edits,
     longer.agreements == change.agreements,
     longer.resolutions == change.resolutions + [late]
-  claim if product.apply(change) returns plain {
-    product.apply(longer) returns applied
-      and applied.report == plain.report
-      and applied.product.matrix == plain.product.matrix
+  claim if product.apply(longer) fails _ { not (product.apply(change) returns _) }
+  claim if product.apply(change) returns plain and product.apply(longer) returns applied {
+    applied.report == plain.report and applied.product.matrix == plain.product.matrix
   }
+
+  prove product.history.is_late_transfer(late)
+
+  late_transfer_is_left_out(product.history, change.resolutions, late, longer.resolutions)
 }

@@ -7,7 +7,7 @@ import ./report { Retirement }
 
 // `survivor` is the current variant that this one leads to, or none if it's withdrawn. Each change
 // keeps that up to date, so there's never a chain of merges to follow. `is_transferred` says that
-// every collapse on the way was resolved as a transfer.
+// every collapse on the way was resolved as a transfer, at the time or later.
 //
 // `had` has the positions of its last choices in the history's `choices`.
 pub data Retiree {
@@ -84,6 +84,62 @@ fn check_choices(retirees: [Retiree], choices: [Choice]) {
 
 pub fn History.had(self, retiree: Retiree) -> List<Choice> { retiree.had.map(at => @choices[at]) }
 
+// It transfers a merged identifier into the variant that it leads to.
+pub fn History.is_late_transfer(self, word: Resolution) -> Bool {
+  word.stock is :transfer and @retirees.get(word.variant)?.survivor == word.into
+}
+
+// Returns the resolutions that aren't late transfers, and so have to fit the change's collisions.
+pub fn History.timely(self, resolutions: [Resolution]) -> List<Resolution> {
+  claim succeeds == every j, b in resolutions {
+    every i in 0..j { resolutions[i] != b or not @is_late_transfer(b) }
+  }
+
+  claim if succeeds {
+    result == resolutions.filter(word => not @is_late_transfer(word))
+  }
+
+  var late = Set<Resolution>()
+  for word in resolutions {
+    if @is_late_transfer(word) and not late.add(word) {
+      fail Problem.repeated_variant(word.variant)
+    }
+  }
+
+  resolutions.filter(word => not @is_late_transfer(word))
+}
+
+pub proof fn late_transfer_is_left_out(
+  history: History,
+  given: List<Resolution>,
+  late: Resolution,
+  longer: List<Resolution>,
+) {
+  require history.is_late_transfer(late), not given.has(late), longer == given + [late]
+  claim if history.timely(given) returns timely {
+    history.timely(longer) returns same and same == timely
+  }
+}
+
+// An identifier's record, with any late transfer that the resolutions have for it.
+spec fn History.amended(self, id: VariantId, resolutions: [Resolution]) -> Retiree? {
+  retiree = try @retirees.get(id)
+  is_late = any word in resolutions { word.variant == id and @is_late_transfer(word) }
+  Retiree { ..retiree, is_transferred: retiree.is_transferred or is_late }
+}
+
+fn History.amend(edit self, resolutions: [Resolution]) {
+  claim every id: VariantId { @retirees.get(id) == (old self).amended(id, resolutions) }
+
+  for done, word in resolutions {
+    invariant every id: VariantId {
+      @retirees.get(id) == (old self).amended(id, resolutions[..done])
+    }
+
+    if @is_late_transfer(word) { @retirees[word.variant].is_transferred = true }
+  }
+}
+
 pub spec fn is_retired(id: VariantId, retire: [Retirement]) -> Bool {
   any gone in retire { gone.variant.id == id }
 }
@@ -94,7 +150,8 @@ spec fn is_retiree_of(retiree: Retiree, retire: [Retirement], resolutions: [Reso
   }
 }
 
-// The history has these retirements too, and each earlier retiree has gone where its survivor did.
+// The history has these retirements and late transfers too, and each earlier retiree has gone where
+// its survivor did.
 pub spec fn History.continues(
   self,
   before: History,
@@ -104,12 +161,12 @@ pub spec fn History.continues(
   every id: VariantId {
     if is_retired(id, retire) {
       @retirees.get(id) is some(retiree) and is_retiree_of(retiree, retire, resolutions)
-    } else if before.retirees.get(id) is some(earlier)
+    } else if before.amended(id, resolutions) is some(earlier)
         and earlier.survivor is some(survivor)
         and is_retired(survivor, retire) {
       @retirees.get(survivor) is some(next) and @retirees.get(id) == moved_on(earlier, next)
     } else {
-      @retirees.get(id) == before.retirees.get(id)
+      @retirees.get(id) == before.amended(id, resolutions)
     }
   }
 }
@@ -126,19 +183,21 @@ spec fn moved_on(retiree: Retiree, next: Retiree) -> Retiree {
 pub fn History.record(edit self, retire: [Retirement], resolutions: [Resolution]) {
   claim @continues(old self, retire, resolutions)
 
+  @amend(resolutions)
   if retire.is_empty() { return }
 
+  spec amended = @retirees
   added = retirees_of(retire, resolutions, edit @choices)
   for _, edit retiree in @retirees {
     invariant every id: VariantId {
       @retirees.get(id)
         == if not _rest.has(id)
-            and (old @retirees).get(id) is some(earlier)
+            and amended.get(id) is some(earlier)
             and earlier.survivor is some(survivor)
             and added.get(survivor) is some(next) {
               some(moved_on(earlier, next))
             } else {
-              (old @retirees).get(id)
+              amended.get(id)
             }
     }
 

@@ -39,7 +39,8 @@ pub type Product {
     }
   }
 
-// The edits are made in order, and collisions are judged once, after the last.
+// The edits are made in order, and collisions are judged once, after the last. A resolution is
+// either for one of those, or a late transfer for an earlier change's collapse.
 pub data Change is Json {
   edits: List<Edit> = [],
   resolutions: List<Resolution> = [],
@@ -86,8 +87,9 @@ pub fn Product.preview(self, change: Change) -> Report {
   claim if succeeds { result.marks_unagreed(change.agreements) }
 
   draft = @draft(change.edits)
-  plan = @plan(change, draft)
-  @report(draft, plan, @agreed(change, draft, plan))
+  resolutions = @history.timely(change.resolutions)
+  plan = @plan(change.edits, resolutions, draft)
+  @report(draft, plan, Agreed.of(change.agreements, resolutions, @matrix, draft.places, plan))
 }
 
 // What the edits make of one of this product's variants, or none if they withdraw it.
@@ -125,7 +127,7 @@ pub spec fn Product.leads_to(self, id: VariantId) -> VariantId? {
   if @matrix.is_current(id) { id } else { @history.retirees.get(id)?.survivor }
 }
 
-// The same, if every collapse on the way was a transfer.
+// The same, if every collapse on the way was a transfer, at the time or later.
 pub spec fn Product.counts_for(self, id: VariantId) -> VariantId? {
   if @history.retirees.get(id) is some(retiree) and not retiree.is_transferred {
     none
@@ -135,6 +137,8 @@ pub spec fn Product.counts_for(self, id: VariantId) -> VariantId? {
 }
 
 pub fn Product.apply(self, change: Change) -> Applied {
+  spec timely = change.resolutions.filter(word => not @history.is_late_transfer(word))
+
   // An identifier is never put on other goods, whatever edits the change has.
   claim if succeeds {
     every before in @matrix.variants {
@@ -186,7 +190,7 @@ pub fn Product.apply(self, change: Change) -> Applied {
       and @has_every_agreement(change)
       and every a in @matrix.variants {
         every b in @matrix.variants {
-          if a.stock > 0 and @collide(a, b, change.edits) { is_named(a.id, change.resolutions) }
+          if a.stock > 0 and @collide(a, b, change.edits) { is_named(a.id, timely) }
         }
       } {
     succeeds
@@ -218,28 +222,32 @@ pub fn Product.apply(self, change: Change) -> Applied {
   // Unless the seller withdraws or resolves something, no stocked variant goes or changes its
   // stock.
   claim if succeeds
-      and change.resolutions.is_empty()
+      and timely.is_empty()
       and every step in change.edits { not is_withdrawal(step) } {
     every before in @matrix.variants {
       if before.stock > 0 { has_unchanged_stock(result.product.matrix.variants, before) }
     }
   }
 
-  // A resolution is accepted only for two variants that collide.
+  // A resolution is accepted only as a transfer from a merged identifier into the variant that it
+  // leads to, or for two variants that collide.
   claim if succeeds {
     every word in change.resolutions {
-      any a in @matrix.variants {
-        any b in @matrix.variants {
-          a.id == word.variant and b.id == word.into and @collide(a, b, change.edits)
+      (word.stock is :transfer
+          and not @matrix.is_current(word.variant)
+          and @leads_to(word.variant) == word.into)
+        or any a in @matrix.variants {
+          any b in @matrix.variants {
+            a.id == word.variant and b.id == word.into and @collide(a, b, change.edits)
+          }
         }
-      }
     }
   }
 
-  // Each resolution is carried out, and no other stock moves.
-  claim if succeeds { follows(change.resolutions, result.product.matrix.variants) }
+  // Each resolution of a collision is carried out, and no other stock moves.
+  claim if succeeds { follows(timely, result.product.matrix.variants) }
   claim if succeeds {
-    has_stock_from(result.product.matrix.variants, @matrix.variants, change.resolutions)
+    has_stock_from(result.product.matrix.variants, @matrix.variants, timely)
   }
 
   // Every unit is still in stock, or the report says that it's written off.
@@ -323,13 +331,17 @@ pub fn Product.apply(self, change: Change) -> Applied {
   }
 
   draft = @draft(change.edits)
-  plan = @plan(change, draft)
-  agreed = @agreed(change, draft, plan)
+  resolutions = @history.timely(change.resolutions)
+  plan = @plan(change.edits, resolutions, draft)
+  agreed = Agreed.of(change.agreements, resolutions, @matrix, draft.places, plan)
   proof collisions_share_places(self, draft, change.edits)
+  prove every word in change.resolutions {
+    @history.is_late_transfer(word) or resolutions.has(word)
+  }
 
   if not plan.unresolved.is_empty() {
     spec id = plan.unresolved[0]
-    prove not is_named(id, change.resolutions)
+    prove not is_named(id, resolutions)
 
     fail Problem.collision(plan.unresolved)
   }
@@ -340,12 +352,12 @@ pub fn Product.apply(self, change: Change) -> Applied {
     fail Problem.unagreed_write_off(gone.variant.id, gone.variant.stock)
   }
 
-  proof survivors_lose_nothing(@matrix, plan.after.variants, change.resolutions)
+  proof survivors_lose_nothing(@matrix, plan.after.variants, resolutions)
 
   prove if every step in change.edits { is_cosmetic(step) } {
     every before in @matrix.variants { plan.after.variants.has(before) }
   } by {
-    prove change.resolutions.is_empty()
+    prove resolutions.is_empty()
   }
 
   prove every kept in plan.after.variants {
@@ -485,7 +497,7 @@ fn Product.draft(self, edits: [Edit]) -> Draft {
   draft
 }
 
-fn Product.plan(self, change: Change, draft: Draft) -> Plan {
+fn Product.plan(self, edits: [Edit], resolutions: [Resolution], draft: Draft) -> Plan {
   proved require draft.is_sound()
   claim if succeeds {
     result.after.variants.size <= max(max_variants, @matrix.variants.size)
@@ -494,7 +506,7 @@ fn Product.plan(self, change: Change, draft: Draft) -> Plan {
   // A change that may add variants is counted first, since listing a runaway one's combinations
   // would fill the memory.
   limit = max(max_variants, @matrix.variants.size)
-  if change.edits.any(may_add_variants) and leaves_more_than(limit, draft.excluded, draft.options) {
+  if edits.any(may_add_variants) and leaves_more_than(limit, draft.excluded, draft.options) {
     fail Problem.too_many_variants(limit)
   }
 
@@ -503,13 +515,9 @@ fn Product.plan(self, change: Change, draft: Draft) -> Plan {
 
   // An exclusion with no choices, as a broken feed might send, would retire the whole listing.
   if valid.is_empty() { fail Problem.nothing_left }
-  plan = @matrix.plan(draft.places, valid, change.resolutions)
+  plan = @matrix.plan(draft.places, valid, resolutions)
   proof pigeonhole(plan.after.variants, variant => variant.values, valid)
   plan
-}
-
-fn Product.agreed(self, change: Change, draft: Draft, plan: Plan) -> Agreed {
-  Agreed.of(change.agreements, change.resolutions, @matrix, draft.places, plan)
 }
 
 fn Product.report(self, draft: Draft, plan: Plan, agreed: Agreed) -> Report {

@@ -171,6 +171,19 @@ fn some_late_resolutions(edit rng: random.Rng, model: Model, past: Past) -> List
   })
 }
 
+// Like `Model.faults`, for resolutions that may include late transfers.
+fn resolution_faults(
+  resolutions: [Resolution],
+  model: Model,
+  past: Past,
+  ids: [Int],
+) -> List<Text> {
+  late = resolutions.filter(word => past.is_late_transfer(word)).map(word => word.variant)
+  var faults = model.faults(resolutions.filter(word => not past.is_late_transfer(word)), ids)
+  if Set.of(late).size < late.size { faults.push("repeated_variant") }
+  faults
+}
+
 // Half of the time, agrees to lose just what the `lost` rows have. Otherwise some agreements are
 // larger, smaller or missing, and some are for other variants.
 fn some_agreements(edit rng: random.Rng, lost: [Row], model: Model) -> List<Agreement> {
@@ -296,19 +309,19 @@ fn try_a_change(
 
   if rng.below(3) > 0 { change.resolutions = some_resolutions(edit rng, next) }
   if rng.below(4) == 0 {
-    change.resolutions += some_late_resolutions(edit rng, model, past)
+    resolutions = change.resolutions + some_late_resolutions(edit rng, model, past)
+    longer = Change { ..change, resolutions: shuffled(edit rng, resolutions) }
+    codes = resolution_faults(resolutions, next, past, ids)
+
+    // If they're refused, the seller tries again without them.
+    if codes.is_empty() { change = longer } else { _ = expect_refusal(product, longer, codes) }
   }
 
-  rng.shuffle(edit change.resolutions)
-
-  late = change.resolutions.filter(word => past.is_late_transfer(word)).map(word => word.variant)
-  timely = change.resolutions.filter(word => not past.is_late_transfer(word))
-  var faults = next.faults(timely, ids)
-  if Set.of(late).size < late.size { faults.push("repeated_variant") }
+  faults = resolution_faults(change.resolutions, next, past, ids)
   if not faults.is_empty() { return expect_refusal(product, change, faults) }
 
   moved = next.rows
-  unresolved = next.settle(timely)
+  unresolved = next.settle(change.resolutions.filter(word => not past.is_late_transfer(word)))
   undecided = moved
     .filter(row => moved.any(rival => rival.picks == row.picks and unresolved.has(rival.id)))
     .map(row => row.id)
@@ -341,7 +354,10 @@ fn try_a_change(
   applied = product.apply(change)
   expect applied.report == report
   past.steps.extend(steps)
-  for id in late { past.late[id] = past.way(id).size }
+  for word in change.resolutions {
+    if past.is_late_transfer(word) { past.late[word.variant] = past.way(word.variant).size }
+  }
+
   for row in model.rows.filter(row => not survivors.has(row.id)) {
     place = moved.first_where(other => other.id == row.id)?.picks
     past.gone.push(Gone {
@@ -512,7 +528,7 @@ test "a product agrees with the model through a long session" (seed: u32) {
 
 test "the sessions reach each way of refusing a change, and still accept most" {
   set_time_limit(120s)
-  sessions = List.filled_by(30, seed => run_session(u32(seed)))
+  sessions = List.filled_by(120, seed => run_session(u32(seed)))
   endings = sessions.flat_map(session => session.0)
   codes = """
     bad_agreement bad_name bad_order bad_resolution collision duplicate_name last_value

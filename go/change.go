@@ -108,6 +108,10 @@ func Allow(combinations ...[]Choice) Edit {
 }
 
 // Resolution is the seller's word that Variant may collapse into Into, which survives.
+//
+// A Transfer may also come late, from a Merged identifier into the variant that it leads to before
+// the change. Feeds then count it as if every collapse on its way so far had been a Transfer. That
+// moves no stock, adds nothing to the report, and doesn't cover others that were merged into it.
 type Resolution struct {
 	Variant ID            `json:"variant"`
 	Into    ID            `json:"into"`

@@ -21,7 +21,7 @@ type Retiree struct {
 	ID            ID    `json:"id"`
 	Had           []int `json:"had,omitempty"`            // positions in Records.Choices
 	Survivor      ID    `json:"survivor,omitempty"`       // the current variant that it leads to, or 0
-	IsTransferred bool  `json:"is_transferred,omitempty"` // every collapse on the way was a Transfer
+	IsTransferred bool  `json:"is_transferred,omitempty"` // each collapse on the way has had a Transfer
 }
 
 // Status says what has become of an identifier.
@@ -63,7 +63,7 @@ const (
 	SkipUnknown         Reason = "unknown"          // it was never given out
 	SkipUnrecorded      Reason = "unrecorded"       // see Unrecorded
 	SkipWithdrawn       Reason = "withdrawn"        // see Withdrawn
-	SkipNotTransferred  Reason = "not_transferred"  // a collapse on its way wasn't resolved as a Transfer
+	SkipNotTransferred  Reason = "not_transferred"  // a collapse on its way has had no Transfer, even a late one
 	SkipSurvivorMissing Reason = "survivor_missing" // the feed has no level for its survivor
 )
 
