@@ -11,6 +11,12 @@ import (
 	"time"
 )
 
+func timeOf(call func()) time.Duration {
+	start := time.Now()
+	call()
+	return time.Since(start)
+}
+
 // wideProduct has 40,000 combinations.
 func wideProduct(t *testing.T) *Product {
 	p := must(New())
@@ -27,15 +33,11 @@ func wideProduct(t *testing.T) *Product {
 // again if it's too slow, in case the machine was busy.
 func expectQuick(t *testing.T, p *Product, change Change) {
 	t.Helper()
-	timeOf := func(change Change) time.Duration {
-		start := time.Now()
-		must(p.Preview(change))
-		return time.Since(start)
-	}
+	preview := func(change Change) time.Duration { return timeOf(func() { must(p.Preview(change)) }) }
 
 	var slow, empty time.Duration
 	for range 3 {
-		if slow, empty = timeOf(change), timeOf(Change{}); slow < 5*empty {
+		if slow, empty = preview(change), preview(Change{}); slow < 5*empty {
 			return
 		}
 	}
