@@ -78,6 +78,7 @@ func main() {
 - **Late transfers.** If feeds skip an identifier as not transferred, give any change, with or without edits, a `Transfer` from it into the variant that it leads to before that change. Feeds then count it as if every collapse on its way so far had been a `Transfer`. That doesn't hold for others that were merged into it, or for later collapses, even in the same change. It moves no stock, and adds nothing to the report. Any other resolution for a retired identifier fails with `UnknownVariant`, and the same one twice in a change with `RepeatedVariant`.
 - **Links.** A current name means what it means today, and a former name means what had it last, followed through later renames and merges. A value's former names stay with its option. A name that leads nowhere as it's spelled is tried again without regard to accents, the option's and the value's each by itself. That second try looks at current names, and then at former ones if no current one fits. A choice is dropped if a name still leads nowhere, the names that fit lead to different things, or an earlier choice that was kept has the same option. The other calls still refuse old identifiers and names, and a former name is free to use again.
 - **Storage.** Store the whole `Listing`, including its `Records`. One that was stored without them loads with none, and records that can't be true fail with `BadListing`. An older build of this library drops them, so update every process that saves listings. Goroutines may share a `Product`. But if several processes load the same listing, save under a lock or a version check, or two of them could give out the same identifier.
+- **Waiting.** No call waits for a preview, and `Available`, `Nearest`, `ReadLink` and `Trace` wait for no other call. Each of those five answers for the product as it was when the call began, and keeps that state in memory until it ends.
 - **Size.** `Preview` and `Apply` fail with `TooManyVariants` if a change would leave more than 100,000 variants, and also more than there were. Excluded combinations don't count, and only the end of the change is judged. A stored listing that's larger still loads, and can be edited as long as it doesn't grow.
 - **Memory.** Every valid combination is held in memory. A call that needs over 1 GiB fails with `TooLarge` and changes nothing, and `SetMemoryLimit` sets another limit. `Load` may use more, in proportion to its listing, so that whatever was stored can be loaded. `Listing` can still fail with `TooLarge` after an edit, so store the listing before you send the edit's report to a feed. Exclusions can also be so tangled that counting the variants runs out of memory before it reaches the limit, as with 4,000 random pairs among 30 options.
 - **What records cost.** They never expire, and don't count toward the limit on variants. Each retired variant takes about 50 bytes of JSON with five options, and 3 more for each further option. Each spelling of a choice is stored once for all of them. Each former name takes about 50 bytes, plus its own length and that of the names that it leads to. So removing an option of 10 values from 100,000 variants adds 4.6 MB. Those 90,000 records add about 8 ms to each `Apply`, `SetStock` or `ImportFeed`, 0.2 s to `Listing` and 0.1 s to `Load`. Shoppers' calls neither read them nor wait for those calls. They do count toward a call's memory: a change that retires most variants needs 4 to 30% more for them, and with five options, `Apply` reaches the default limit at about 4.5 million records. Past that, raise it with `SetMemoryLimit`.
@@ -158,6 +159,7 @@ Long random sessions are compared with a plain model, which keeps every edit and
 - that false records of choices, transfers or former names are refused, and that a listing with no records is stored as before
 - that records don't slow the shoppers' calls, and that former names that don't fit don't slow a link
 - that a change with many small edits is about as quick as one with none
+- that no call waits for a preview
 - all of the Go code, including saving a `Change` as JSON, and use by several goroutines at once
 
 Indexes and arithmetic that aren't proved are checked at run time. A bug there would return an `Internal` error, and leave the product as it was.

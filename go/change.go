@@ -157,7 +157,7 @@ type Collision struct {
 	Kept     ID        `json:"kept"`     // the survivor, or 0 until the seller resolves it
 }
 
-// Preview says what Apply would do now, and changes nothing.
+// Preview says what Apply would do now, and changes nothing. No other call waits for it.
 func (p *Product) Preview(change Change) (Report, error) {
 	return read(p, func(v *version) (Report, error) { return v.preview(change) })
 }

@@ -55,9 +55,17 @@ func freeHeap(h *heap) {
 type version struct {
 	heap    *heap
 	product C.variants_Product
+	holders atomic.Int64 // its Product, until it's replaced, and each call that's reading it
 }
 
-func (v *version) free() { freeHeap(v.heap) }
+// hold needs the version to be new, or to have another holder until it returns.
+func (v *version) hold() { v.holders.Add(1) }
+
+func (v *version) release() {
+	if v.holders.Add(-1) == 0 {
+		freeHeap(v.heap)
+	}
+}
 
 // run makes a call, and says why if it was stopped.
 func run(call func() status) error {
@@ -108,8 +116,9 @@ func refusal(union unsafe.Pointer) error {
 // build gives a call a heap, which is kept only if the call leaves a product in it.
 func build(call func(*version) error) (*version, error) {
 	v := &version{heap: newHeap()}
+	v.hold()
 	if err := call(v); err != nil {
-		v.free()
+		v.release()
 		return nil, err
 	}
 	return v, nil

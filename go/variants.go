@@ -54,8 +54,10 @@ type Product struct {
 	// other here, so that shoppers only wait for the finished version to be swapped in.
 	changing sync.RWMutex
 
-	mutex   sync.RWMutex // current is written only under both locks
-	current *version     // nil once it's closed
+	// No call into the library may be made under this one. A writer would wait for it, and every
+	// later reader for that writer.
+	mutex   sync.RWMutex
+	current *version // written only under both locks, and nil once it's closed
 	cleanup runtime.Cleanup
 }
 
@@ -77,7 +79,7 @@ func (p *Product) SetStock(levels ...StockLevel) error {
 	return p.update(func(v *version) (*version, error) { return v.withStock(levels) })
 }
 
-// Close frees the product. Later calls fail with Closed.
+// Close frees the product, once any calls that are reading it end. Later calls fail with Closed.
 func (p *Product) Close() {
 	p.changing.Lock()
 	defer p.changing.Unlock()
@@ -102,23 +104,33 @@ func (p *Product) replace(next *version) {
 
 	if last != nil {
 		p.cleanup.Stop()
-		last.free()
+		last.release()
 	}
 	if next != nil {
-		p.cleanup = runtime.AddCleanup(p, (*version).free, next)
+		p.cleanup = runtime.AddCleanup(p, (*version).release, next)
 	}
 }
 
 func errClosed() error { return &Error{Closed, "the product is closed"} }
 
-func read[T any](p *Product, call func(*version) (T, error)) (T, error) {
+func (p *Product) holdCurrent() *version {
 	p.mutex.RLock()
 	defer p.mutex.RUnlock()
-	if p.current == nil {
+	if p.current != nil {
+		p.current.hold()
+	}
+	return p.current
+}
+
+// read gives a call the current version, which it keeps even if that's replaced meanwhile.
+func read[T any](p *Product, call func(*version) (T, error)) (T, error) {
+	v := p.holdCurrent()
+	if v == nil {
 		var zero T
 		return zero, errClosed()
 	}
-	return call(p.current)
+	defer v.release()
+	return call(v)
 }
 
 func (p *Product) update(call func(*version) (*version, error)) error {

@@ -67,3 +67,14 @@ func TestClosingDuringAPreview(t *testing.T) {
 		fails(t, err, Closed)
 	})
 }
+
+func TestReplacedVersionIsFreedByItsLastReader(t *testing.T) {
+	p := fan(t)
+	replaced := must(read(p, func(v *version) (*version, error) {
+		shopAround(p)
+		equal(t, p.SetStock(), nil)
+		equal(t, v.holders.Load(), 1)
+		return v, nil
+	}))
+	equal(t, replaced.holders.Load(), 0)
+}
