@@ -80,10 +80,11 @@ func main() {
 - **Storage.** Store the whole `Listing`, including its `Records`. One that was stored without them loads with none, and records that can't be true fail with `BadListing`. An older build of this library drops them, so update every process that saves listings. Goroutines may share a `Product`. But if several processes load the same listing, save under a lock or a version check, or two of them could give out the same identifier.
 - **Waiting.** No call waits for a preview, and `Available`, `Nearest`, `ReadLink` and `Trace` wait for no other call. Each of those five answers for the product as it was when the call began, and keeps that state in memory until it ends.
 - **Size.** `Preview` and `Apply` fail with `TooManyVariants` if a change would leave more than 100,000 variants, and also more than there were. Excluded combinations don't count, and only the end of the change is judged. A stored listing that's larger still loads, and can be edited as long as it doesn't grow.
-- **Memory.** Every valid combination is held in memory. A call that needs over 1 GiB fails with `TooLarge` and changes nothing, and `SetMemoryLimit` sets another limit. `Load` may use more, in proportion to its listing, so that whatever was stored can be loaded. `Listing` can still fail with `TooLarge` after an edit, so store the listing before you send the edit's report to a feed. Exclusions can also be so tangled that counting the variants runs out of memory before it reaches the limit, as with 4,000 random pairs among 30 options.
+- **Memory.** Every valid combination is held in memory. A call that needs over 1 GiB fails with `TooLarge` and changes nothing, and `SetMemoryLimit` sets another limit. `Load` may use more, in proportion to its listing, so that whatever was stored can be loaded. `Listing` can still fail with `TooLarge` after an edit, so store the listing before you send the edit's report to a feed.
+- **Tangled exclusions.** If one option, such as the model, decides the others, it may be shown anywhere. With 500 models and five other options, a rename takes about 0.02 s with the model first, and 0.04 s with it last. Other exclusions can be so tangled that `Preview`, `Apply` or `Load` fails with `TooLarge`, however few variants they leave. Combinations are worked out an option at a time, and the partial ones that aren't excluded yet have to fit in memory, which at the default limit holds a few million. A change that may add variants counts them first, and that can run out sooner, as with 4,000 random pairs among 20 options of 10 values.
 - **What records cost.** They never expire, and don't count toward the limit on variants. Each retired variant takes about 50 bytes of JSON with five options, and 3 more for each further option. Each spelling of a choice is stored once for all of them. Each former name takes about 50 bytes, plus its own length and that of the names that it leads to. So removing an option of 10 values from 100,000 variants adds 4.6 MB. Those 90,000 records add about 8 ms to each `Apply`, `SetStock` or `ImportFeed`, 0.2 s to `Listing` and 0.1 s to `Load`. Shoppers' calls neither read them nor wait for those calls. They do count toward a call's memory: a change that retires most variants needs 4 to 30% more for them, and with five options, `Apply` reaches the default limit at about 4.5 million records. Past that, raise it with `SetMemoryLimit`.
 - **What accents cost.** Each accented name, current or former, is also kept in an index, which isn't stored. With 100,000 of them, a change needs about 16 MiB more, `SetStock` takes about 7 ms more, and `Load` about 0.1 s more. A link's second try doesn't go through the former names that don't fit.
-- **Speed.** With 20,000 combinations, a change takes about 0.2 s and a shopper's call about 2 ms. At the limit, a change takes about 1 s with five options, and longer with more. A change may have thousands of edits, but each one that adds or removes an option, or removes or merges a value, goes through every variant. Combinations are worked out an option at a time, in display order, so if exclusions tie many options to one, such as the model, put that one first.
+- **Speed.** With 20,000 combinations, a change takes about 0.2 s and a shopper's call about 2 ms. At the limit, a change takes about 1 s with five options, and longer with more. A change may have thousands of edits, but each one that adds or removes an option, or removes or merges a value, goes through every variant.
 
 `go doc -all`, in go/, has the details, and NOTES.md has the finer rules. The logic is in core/, and variants.stet exports it.
 
@@ -160,6 +161,7 @@ Long random sessions are compared with a plain model, which keeps every edit and
 - that records don't slow the shoppers' calls, and that former names that don't fit don't slow a link
 - that a change with many small edits is about as quick as one with none
 - that no call waits for a preview
+- that a listing in which one option decides the others is accepted, and about as quick, in any display order, and that new identifiers are given in that order
 - all of the Go code, including saving a `Change` as JSON, and use by several goroutines at once
 
 Indexes and arithmetic that aren't proved are checked at run time. A bug there would return an `Internal` error, and leave the product as it was.

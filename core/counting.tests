@@ -1,18 +1,9 @@
 import random
+import ./helpers { numbered_rule, options_of }
+import ./routes { Route }
 
-// The options, and the values of each, are named 0, 1 and so on.
-fn options_of(sizes: [Int]) -> Options {
-  var options = Options()
-  for at, size in sizes {
-    options.add("{at}", List.filled_by(size, value => "{value}"))
-  }
-
-  options
-}
-
-// Takes the number of each option and of its value.
 fn Exclusions.add_numbered(edit self, options: Options, picks: [(Int, Int)]) {
-  @add(picks.map(((option, value)) => options.list[option].values[value].id).sorted())
+  @add(numbered_rule(options, picks))
 }
 
 fn expect_count(count: Size, excluded: Exclusions, options: Options) {
@@ -34,7 +25,7 @@ test "the count is the number of valid combinations, in any display order" (seed
   rng.shuffle(edit order)
   options.reorder(order)
 
-  count = excluded.valid_combinations(options).size
+  count = excluded.valid_combinations(options, Route.of(excluded, options, 100_000)).size
   expect_count(count, excluded, options)
   limit = rng.below(2 * count + 1)
   expect leaves_more_than(limit, excluded, options) == (count > limit)

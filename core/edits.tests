@@ -4,7 +4,7 @@ import ./helpers { add_option, allow, exclude, merge, spell }
 fn places_after(steps: [Edit]) -> List<Text> {
   var options = Options()
   options.add("Cor", ["Branco", "Preto", "Azul"])
-  colors = Exclusions().valid_combinations(options)
+  colors = options.list[0].values.map(value => List.filled(1, value.id))
   matrix = Matrix().plan([colors[0]], colors, []).after
 
   var draft = Draft { options, excluded: Exclusions(), places: colors.map(color => some(color)) }

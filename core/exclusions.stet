@@ -6,8 +6,10 @@
 part proofs/exclusions
 
 import ./options {
-  Choice, Combination, Labels, Option, Options, Value, ValueId, is_ascending, key_of,
+  Choice, Combination, Labels, Option, Options, Value, ValueId, has_same_items, is_ascending,
+  is_order, key_of,
 }
+import ./routes { Route }
 
 pub type Exclusions { pub readonly rules: Set<Combination> = Set() }
 
@@ -197,15 +199,15 @@ pub spec fn is_union(both: [ValueId], a: [ValueId], b: [ValueId]) -> Bool {
 pub fn union(a: [ValueId], b: [ValueId]) -> Combination {
   claim is_union(result, a, b)
 
-  var ids = copy a
-  ids.extend(b)
+  var ids = a + b
   ids.sort()
   ids.dedup()
   ids
 }
 
 // Returns each full combination that isn't excluded, in display order.
-pub fn Exclusions.valid_combinations(self, options: Options) -> List<Combination> {
+pub fn Exclusions.valid_combinations(self, options: Options, route: Route) -> List<Combination> {
+  proved require route.is_for(self, options)
   claim if @fit(options) {
     every values in result { @allow(options, values) }
   }
@@ -214,11 +216,13 @@ pub fn Exclusions.valid_combinations(self, options: Options) -> List<Combination
     if @allow(options, values) { result.has(values) }
   }
 
-  index = RuleIndex.of(@rules.keys())
-  prove every rule: Combination { index.has(rule) == @rules.has(rule) }
+  Route { index, order, .. } = route
+  spec list = order.map(position => options.list[position])
+  proof order_keeps_options(options, order, list)
+
   var valid: List<Combination> = if index.excludes([]) { [] } else { [[]] }
-  for at, option in options.list {
-    invariant every start in valid { is_start(start, options.list[..at]) }
+  for at, position in order {
+    invariant every start in valid { is_start(start, list[..at]) }
     invariant if @fit(options) {
       every start in valid { not @excludes(start) }
     }
@@ -229,15 +233,18 @@ pub fn Exclusions.valid_combinations(self, options: Options) -> List<Combination
       }
     }
 
-    longer = index.extended(valid, option)
+    option = options.list[position]
+    longer = index.extended(valid, index.possible_values(option))
+    prove every next in longer { index.is_extension(next, valid, option.values) }
+    prove every start in valid { index.has_extensions(longer, start, option.values) }
     prove every start in valid {
       every value in option.values {
         every next in longer {
-          if adds(next, start, value.id) { is_start(next, options.list[..at + 1]) }
+          if adds(next, start, value.id) { is_start(next, list[..at + 1]) }
         }
       }
     } by {
-      starts_extend(options, at, start, value.id, next)
+      starts_extend(list, at, start, value.id, next)
     }
 
     prove every values: Combination {
@@ -253,7 +260,10 @@ pub fn Exclusions.valid_combinations(self, options: Options) -> List<Combination
     valid = longer
   }
 
-  prove every start in valid { options.is_full(start) } by { last_start_is_full(options, start) }
+  prove every start in valid { options.is_full(start) } by {
+    last_start_is_full(options, list, start)
+  }
+
   prove every values: Combination {
     if @allow(options, values) { valid.has(values) }
   } by {
@@ -264,6 +274,7 @@ pub fn Exclusions.valid_combinations(self, options: Options) -> List<Combination
     }
   }
 
+  if not order.is_sorted() { options.sort_as_displayed(edit valid) }
   valid
 }
 
@@ -373,17 +384,25 @@ pub fn RuleIndex.excludes(self, combination: Combination) -> Bool {
   reached.any(at => @nodes[at].rule is not none)
 }
 
-// Returns each of the `starts` with each of the option's values, unless that's excluded.
-fn RuleIndex.extended(self, starts: [Combination], option: Option) -> List<Combination> {
-  claim every longer in result { @is_extension(longer, starts, option) }
-  claim every start in starts { @has_extensions(result, start, option.values) }
+// Returns the values that aren't excluded outright.
+pub fn RuleIndex.possible_values(self, option: Option) -> List<Value> {
+  claim every value in result { option.values.has(value) }
+  claim every value in option.values { result.has(value) or @has_rule_in([value.id]) }
+
+  option.values.filter(value => not @excludes([value.id]))
+}
+
+// Returns each of the `starts` with each of an option's `values`, unless that's excluded.
+pub fn RuleIndex.extended(self, starts: [Combination], values: [Value]) -> List<Combination> {
+  claim every longer in result { @is_extension(longer, starts, values) }
+  claim every start in starts { @has_extensions(result, start, values) }
 
   var longer = List<Combination>()
   for at, start in starts {
-    for i, value in option.values {
-      invariant every done in longer { @is_extension(done, starts, option) }
-      invariant every done in starts[..at] { @has_extensions(longer, done, option.values) }
-      invariant @has_extensions(longer, start, option.values[..i])
+    for i, value in values {
+      invariant every done in longer { @is_extension(done, starts, values) }
+      invariant every done in starts[..at] { @has_extensions(longer, done, values) }
+      invariant @has_extensions(longer, start, values[..i])
 
       combination = union(start, [value.id])
       if not @excludes(combination) { longer.push(combination) }

@@ -1,5 +1,9 @@
 import ./helpers { choices, fan_options, spell }
 
+fn Exclusions.valid(self, options: Options) -> List<Combination> {
+  @valid_combinations(options, Route.of(self, options, 100))
+}
+
 fn excluding(fan: Options, rules: [Text]) -> Exclusions {
   var excluded = Exclusions()
   for rule in rules { excluded.add(fan.combination_of(choices(rule))) }
@@ -13,13 +17,13 @@ fn spell_all(fan: Options, combinations: [Combination]) -> List<Text> {
 test "a rule excludes each combination that has all of its values" {
   fan = fan_options()
   excluded = excluding(fan, ["Cor=Preto", "Voltagem=220V Cor=Azul"])
-  expect spell_all(fan, excluded.valid_combinations(fan))
+  expect spell_all(fan, excluded.valid(fan))
     == ["Cor=Branco Voltagem=127V", "Cor=Branco Voltagem=220V", "Cor=Azul Voltagem=127V"]
 }
 
 test "with no options there's one combination, unless everything is excluded" {
-  expect Exclusions().valid_combinations(Options()) == [[]]
-  expect excluding(Options(), [""]).valid_combinations(Options()).is_empty()
+  expect Exclusions().valid(Options()) == [[]]
+  expect excluding(Options(), [""]).valid(Options()).is_empty()
 }
 
 test "a rule is lifted only as it was written" {
@@ -27,7 +31,7 @@ test "a rule is lifted only as it was written" {
   var excluded = excluding(fan, ["Cor=Preto"])
   expect not excluded.lift([fan.combination_of(choices("Cor=Preto Voltagem=127V"))])
   expect excluded.lift([fan.combination_of(choices("Cor=Preto"))])
-  expect excluded.valid_combinations(fan).size == 6
+  expect excluded.valid(fan).size == 6
 }
 
 test "a merged value is excluded only where both were" {

@@ -1,7 +1,7 @@
 import ./edits { AddOption, Edit, MergeValues, OptionValue, RenameOption, RenameValue, Rules }
 import ./listing { Listing, NamedOption }
 import ./matrix { Resolution }
-import ./options { Choice, Options }
+import ./options { Choice, Combination, Options }
 import ./product { Change, Product, StockLevel }
 import ./report { NamedVariant }
 
@@ -18,6 +18,21 @@ pub fn fan_options() -> Options {
   options.add("Cor", ["Branco", "Preto", "Azul"])
   options.add("Voltagem", ["127V", "220V"])
   options
+}
+
+// The options, and the values of each, are named 0, 1 and so on.
+pub fn options_of(sizes: [Int]) -> Options {
+  var options = Options()
+  for at, size in sizes {
+    options.add("{at}", List.filled_by(size, value => "{value}"))
+  }
+
+  options
+}
+
+// Takes the number of each option and of its value.
+pub fn numbered_rule(options: Options, picks: [(Int, Int)]) -> Combination {
+  picks.map(((option, value)) => options.list[option].values[value].id).sorted()
 }
 
 pub fn spell(named: [Choice]) -> Text {

@@ -314,15 +314,17 @@ pub spec fn has_same_items<T: Exact>(a: [T], b: [T]) -> Bool {
     }
 }
 
-// Fails unless `order` has each position exactly once.
+// It has each position exactly once.
+pub spec fn is_order(order: [Size], size: Int) -> Bool {
+  order.size == size
+    and (every j, b in order {
+      b < size and every i, a in order { i == j or a != b }
+    })
+    and every at in 0..size { order.has(at) }
+}
+
 fn check_order(order: [Size], size: Size) {
-  claim if succeeds {
-    order.size == size
-      and (every j, b in order {
-        b < size and every i, a in order { i == j or a != b }
-      })
-      and every at in 0..size { order.has(at) }
-  }
+  claim if succeeds { is_order(order, size) }
 
   var is_listed = List.filled(size, false)
   for i, at in order {
@@ -655,6 +657,18 @@ pub fn Options.restore_former_value(edit self, name: Str, now: Choice) -> Bool {
   option.spellings.retire(key)
   option.former[key] = Former { name, now: id }
   true
+}
+
+// Takes combinations that have a value of each option.
+pub fn Options.sort_as_displayed(self, edit combinations: List<Combination>) {
+  claim every values: Combination { combinations.has(values) == (old combinations).has(values) }
+
+  var ranks = Map<ValueId, Size>()
+  for option in @list {
+    for value in option.values { ranks[value.id] = ranks.size }
+  }
+
+  combinations.sort_by(values => values.map(id => ranks[id]).sorted())
 }
 
 // Turns values back into names. Make one for a whole job, since it has every value.

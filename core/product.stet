@@ -18,6 +18,7 @@ import ./matrix {
 import ./options { Combination, Options }
 import ./problem { Problem }
 import ./report { Report, Retirement }
+import ./routes { Route }
 
 // A change may not grow a listing past this. One that was stored with more still loads.
 const max_variants = 100_000
@@ -69,7 +70,8 @@ pub fn Product.restore(
       and identical(result.history, history)
   }
 
-  valid = Set.of(excluded.valid_combinations(options))
+  route = Route.of(excluded, options, matrix.variants.size)
+  valid = Set.of(excluded.valid_combinations(options, route))
   if valid.is_empty() { fail Problem.nothing_left }
   if matrix.variants.first_where(variant => not valid.has(variant.values)) is some(stray) {
     fail Problem.bad_listing("variant {stray.id} is excluded, or lacks a choice")
@@ -334,7 +336,9 @@ pub fn Product.apply(self, change: Change) -> Applied {
   resolutions = @history.timely(change.resolutions)
   plan = @plan(change.edits, resolutions, draft)
   agreed = Agreed.of(change.agreements, resolutions, @matrix, draft.places, plan)
+  proof unfold Product.plan
   proof collisions_share_places(self, draft, change.edits)
+  prove resolutions == timely and every word in resolutions { change.resolutions.has(word) }
   prove every word in change.resolutions {
     @history.is_late_transfer(word) or resolutions.has(word)
   }
@@ -372,6 +376,11 @@ pub fn Product.apply(self, change: Change) -> Applied {
           and is_place_of(draft.options, after.values, @goods_after(before, change.edits))
       }
     }
+  }
+
+  prove every gone in plan.retired { not @history.retirees.has(gone.variant.id) }
+  prove every gone in plan.retired {
+    goes_as_resolved(gone.variant.id, gone.into, change.resolutions)
   }
 
   report = @report(draft, plan, agreed)
@@ -503,21 +512,42 @@ fn Product.plan(self, edits: [Edit], resolutions: [Resolution], draft: Draft) ->
     result.after.variants.size <= max(max_variants, @matrix.variants.size)
   }
 
-  // A change that may add variants is counted first, since listing a runaway one's combinations
-  // would fill the memory.
-  limit = max(max_variants, @matrix.variants.size)
-  if edits.any(may_add_variants) and leaves_more_than(limit, draft.excluded, draft.options) {
-    fail Problem.too_many_variants(limit)
-  }
-
-  valid = draft.excluded.valid_combinations(draft.options)
-  if valid.size > limit { fail Problem.too_many_variants(limit) }
+  valid = combinations_within(max(max_variants, @matrix.variants.size), edits, draft)
 
   // An exclusion with no choices, as a broken feed might send, would retire the whole listing.
   if valid.is_empty() { fail Problem.nothing_left }
   plan = @matrix.plan(draft.places, valid, resolutions)
   proof pigeonhole(plan.after.variants, variant => variant.values, valid)
   plan
+}
+
+// Returns the valid combinations of a draft that these edits made.
+fn combinations_within(limit: Size, edits: [Edit], draft: Draft) -> List<Combination> {
+  proved require draft.is_sound()
+  claim if succeeds {
+    result.size <= limit and every values in result { draft.excluded.allow(draft.options, values) }
+  }
+
+  claim if succeeds {
+    every values: Combination {
+      if draft.excluded.allow(draft.options, values) { result.has(values) }
+    }
+  }
+
+  // A change that may add variants is counted first, since listing a runaway one's combinations
+  // would fill the memory.
+  route = Route.of(draft.excluded, draft.options, limit)
+  is_too_many = if route.count is some(count) {
+    count > limit
+  } else {
+    edits.any(may_add_variants) and leaves_more_than(limit, draft.excluded, draft.options)
+  }
+
+  if is_too_many { fail Problem.too_many_variants(limit) }
+
+  valid = draft.excluded.valid_combinations(draft.options, route)
+  if valid.size > limit { fail Problem.too_many_variants(limit) }
+  valid
 }
 
 fn Product.report(self, draft: Draft, plan: Plan, agreed: Agreed) -> Report {

@@ -28,6 +28,7 @@ func init() { memoryLimit.Store(DefaultMemoryLimit) }
 
 // SetMemoryLimit sets the most bytes that one call may use, or no limit if it's 0. Each option
 // multiplies the variants, so a few lines from a seller could otherwise fill the machine's memory.
+// So could exclusions that are very tangled, even if they leave few variants (see README.md).
 // Load may use more, in proportion to its listing, so that whatever was stored can be loaded.
 func SetMemoryLimit(bytes uint64) { memoryLimit.Store(bytes) }
 

@@ -117,7 +117,8 @@ func TestSpeedIsAboutTheSameInAnyDisplayOrder(t *testing.T) {
 			for range 3 {
 				got, took := d.build(t)
 				equal(t, got, want)
-				if t.Log(took); took < 3*first+20*time.Millisecond {
+				t.Log(took)
+				if took < 3*first+20*time.Millisecond {
 					return
 				}
 			}

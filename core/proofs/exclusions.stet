@@ -46,18 +46,33 @@ spec fn adds(longer: [ValueId], start: [ValueId], added: ValueId) -> Bool {
   is_ascending(longer) and every id: ValueId { longer.has(id) == (id == added or start.has(id)) }
 }
 
+spec fn share_no_values(list: [Option]) -> Bool {
+  every j, b in list {
+    every i, a in list {
+      i == j or every id: ValueId { not (a.has(id) and b.has(id)) }
+    }
+  }
+}
+
+proof fn order_keeps_options(options: Options, order: [Size], list: [Option]) {
+  require is_order(order, options.list.size), list.size == order.size
+  require every at, position in order { identical(list[at], options.list[position]) }
+  claim has_same_items(list, options.list) and share_no_values(list)
+}
+
 proof fn starts_extend(
-  options: Options,
+  list: [Option],
   at: Int,
   start: [ValueId],
   added: ValueId,
   longer: [ValueId],
 ) {
-  require 0 <= at < options.list.size,
-    is_start(start, options.list[..at]),
-    options.list[at].has(added)
+  require 0 <= at < list.size,
+    share_no_values(list),
+    is_start(start, list[..at]),
+    list[at].has(added)
   require adds(longer, start, added)
-  claim is_start(longer, options.list[..at + 1])
+  claim is_start(longer, list[..at + 1])
 
   prove longer.has(added) and covers(start, longer)
   prove every id in longer { id == added or start.has(id) }
@@ -96,9 +111,11 @@ proof fn full_has_a_value(options: Options, values: [ValueId], option: Option) {
   }
 }
 
-proof fn last_start_is_full(options: Options, start: [ValueId]) {
-  require is_start(start, options.list)
+proof fn last_start_is_full(options: Options, list: [Option], start: [ValueId]) {
+  require has_same_items(list, options.list), is_start(start, list)
   claim options.is_full(start)
+
+  prove is_start(start, options.list)
 }
 
 proof fn full_is_widest(options: Options, a: [ValueId], b: [ValueId]) {
@@ -127,10 +144,10 @@ spec fn RuleIndex.is_extension(
   self,
   longer: [ValueId],
   starts: [Combination],
-  option: Option,
+  values: [Value],
 ) -> Bool {
   (any start in starts {
-    any value in option.values { adds(longer, start, value.id) }
+    any value in values { adds(longer, start, value.id) }
   })
     and every rule: Combination {
       if @has(rule) and is_ascending(rule) { not covers(rule, longer) }
