@@ -108,3 +108,18 @@ func TestSpeedOf500ModelsShownLast(t *testing.T) {
 		equal(t, must(loadQuickly(t, renamed).Listing()), renamed)
 	}
 }
+
+func TestSpeedOfRemoving500Models(t *testing.T) {
+	removal := RemoveOption("Modelo")
+	equal(t, len(editQuickly(t, tiedListing(500, inTurn, 30, 25, 15, 10, 8), removal).Excluded), 2270)
+	editQuickly(t, tiedListing(500, atRandom(1), 30, 25, 15, 10, 8), removal)
+}
+
+func TestSpeedOfMergingTheVoltagesOfManyModels(t *testing.T) {
+	merged := editQuickly(t, tiedListing(100_000, inTurn, 3), MergeValues("0", "0", "1"))
+	equal(t, len(merged.Excluded), 100_000)
+}
+
+func TestSpeedOfRemovingTheBrandOfManyModels(t *testing.T) {
+	equal(t, len(editQuickly(t, tiedListing(20_000, inTurn, 20), RemoveOption("0")).Excluded), 0)
+}
