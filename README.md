@@ -84,7 +84,7 @@ func main() {
 - **Tangled exclusions.** If one option, such as the model, decides the others, it may be shown anywhere. With 500 models and five other options, a rename takes about 0.02 s with the model first, and 0.04 s with it last. Other exclusions can be so tangled that `Preview`, `Apply` or `Load` fails with `TooLarge`, however few variants they leave. Combinations are worked out an option at a time, and the partial ones that aren't excluded yet have to fit in memory, which at the default limit holds a few million. A change that may add variants counts them first, and that can run out sooner, as with 4,000 random pairs among 20 options of 10 values.
 - **What records cost.** They never expire, and don't count toward the limit on variants. Each retired variant takes about 50 bytes of JSON with five options, and 3 more for each further option. Each spelling of a choice is stored once for all of them. Each former name takes about 50 bytes, plus its own length and that of the names that it leads to. So removing an option of 10 values from 100,000 variants adds 4.6 MB. Those 90,000 records add about 8 ms to each `Apply`, `SetStock` or `ImportFeed`, 0.2 s to `Listing` and 0.1 s to `Load`. Shoppers' calls neither read them nor wait for those calls. They do count toward a call's memory: a change that retires most variants needs 4 to 30% more for them, and with five options, `Apply` reaches the default limit at about 4.5 million records. Past that, raise it with `SetMemoryLimit`.
 - **What accents cost.** Each accented name, current or former, is also kept in an index, which isn't stored. With 100,000 of them, a change needs about 16 MiB more, `SetStock` takes about 7 ms more, and `Load` about 0.1 s more. A link's second try doesn't go through the former names that don't fit.
-- **Speed.** With 20,000 combinations, a change takes about 0.2 s and a shopper's call about 2 ms. At the limit, a change takes about 1 s with five options, and longer with more. A change may have thousands of edits, but each one that adds or removes an option, or removes or merges a value, goes through every variant.
+- **Speed.** With 20,000 combinations, a change takes about 0.2 s and a shopper's call about 2 ms. At the limit, a change takes about 1 s with five options, and longer with more. A change may have thousands of edits, but each one that adds or removes an option, or removes or merges a value, goes through every variant. Merging values or removing an option also rewrites the exclusions, which takes about as long as storing those that it finds and leaves. It may leave many: removing Modelo from 500 models with random values of five other options leaves about 17,000.
 
 `go doc -all`, in go/, has the details, and NOTES.md has the finer rules. The logic is in core/, and variants.stet exports it.
 
@@ -160,6 +160,7 @@ Long random sessions are compared with a plain model, which keeps every edit and
 - that false records of choices, transfers or former names are refused, and that a listing with no records is stored as before
 - that records don't slow the shoppers' calls, and that former names that don't fit don't slow a link
 - that a change with many small edits is about as quick as one with none
+- that a merge, or the removal of an option, is quick among many exclusions
 - that no call waits for a preview
 - that a listing in which one option decides the others is accepted, and about as quick, in any display order, and that new identifiers are given in that order
 - all of the Go code, including saving a `Change` as JSON, and use by several goroutines at once

@@ -104,29 +104,25 @@ fn Exclusions.common_rests(self, values: [ValueId], labels: Labels) -> List<Comb
     rests_by_value[value].push(rule.filter(id => id != value))
   }
 
-  var common: List<Combination> = [[]]  // The empty rule excludes everything.
+  var common = RuleIndex.of([[]])  // The empty rule excludes everything.
   for value, rests in rests_by_value {
-    invariant every rest in common {
-      is_rest(rest, values[0], options)
-        and every done in values { _rest.has(done) or @excludes_with(rest, done) }
-    }
-
-    both = intersect(common, rests, labels)
-    prove every rest in both {
-      every a in common {
-        every b in rests {
-          if is_union(rest, a, b) and agree(a, b, options) { is_rest(rest, values[0], options) }
-        }
+    invariant every rest: Combination {
+      if common.has(rest) {
+        is_rest(rest, values[0], options)
+          and every done in values { _rest.has(done) or @excludes_with(rest, done) }
       }
-    } by {
-      rests_join(rest, a, b, values[0], options)
     }
 
-    prove every rest in both { is_rest(rest, values[0], options) }
-    common = both
+    spec before = common
+    common.intersect(rests, labels)
+    prove every rest: Combination {
+      if common.has(rest) { is_rest(rest, values[0], options) }
+    } by {
+      joined_rest_is_a_rest(rest, before, rests, values[0], options)
+    }
   }
 
-  common
+  common.rules()
 }
 
 // It's an old rule that has none of the `values`, or one that's pooled from the others.
@@ -164,32 +160,37 @@ pub spec fn is_pooled(
   }
 }
 
-// Returns rules for what both lists exclude, of which none is covered by another.
-fn intersect(first: [Combination], second: [Combination], labels: Labels) -> List<Combination> {
-  claim every rule in result {
-    any a in first {
-      any b in second { is_union(rule, a, b) and agree(a, b, labels.options) }
+// Narrows the rules to what the `others` exclude too. If none covered another, none does
+// afterwards.
+//
+// A rule that the other side already covers stands as it is, and only the rest are paired. That's
+// usually very few, so each of an option's values costs little, however many rules have built up.
+fn RuleIndex.intersect(edit self, others: [Combination], labels: Labels) {
+  claim every rule: Combination {
+    if @has(rule) { is_joined(rule, old self, others, labels.options) }
+  }
+
+  var both = others.filter(rule => @excludes(rule))
+  partners = RuleIndex.of(others.filter(rule => not @excludes(rule)))
+  forks = partners.forks(labels)
+  for a in @remove_uncovered(RuleIndex.of(others)) {
+    invariant every rule in both { is_joined(rule, old self, others, labels.options) }
+
+    for b in partners.overlapping(a, forks, labels) {
+      invariant every rule in both { is_joined(rule, old self, others, labels.options) }
+
+      both.push(union(a, b))
     }
   }
 
-  index = RuleIndex.of(second)
-  var both = List<Combination>()
-  for a in first {
-    invariant every rule in both { is_joined(rule, first, second, labels.options) }
-
-    for b in index.overlapping(a, labels) { both.push(union(a, b)) }
-  }
-
   both.sort_by(rule => rule.size)
+  for rule in both {
+    invariant every kept: Combination {
+      if @has(kept) { is_joined(kept, old self, others, labels.options) }
+    }
 
-  var needed = RuleIndex.of([])
-  both.retain(rule => {
-    is_needed = not needed.excludes(rule)
-    if is_needed { needed.add(rule) }
-    is_needed
-  })
-
-  both
+    if not @excludes(rule) { @add(rule) }
+  }
 }
 
 pub spec fn is_union(both: [ValueId], a: [ValueId], b: [ValueId]) -> Bool {
@@ -412,8 +413,85 @@ pub fn RuleIndex.extended(self, starts: [Combination], values: [Value]) -> List<
   longer
 }
 
+fn RuleIndex.rules(self) -> List<Combination> {
+  claim every rule in result { @has(rule) }
+
+  @nodes.filter_map(node => node.rule)
+}
+
+// Removes and returns the rules that none of the `others` covers.
+fn RuleIndex.remove_uncovered(edit self, others: RuleIndex) -> List<Combination> {
+  claim every rule in result { (old self).has(rule) }
+  claim every rule: Combination {
+    if @has(rule) { (old self).has(rule) and others.has_rule_in(rule) }
+  }
+
+  uncovered = @uncovered_nodes(others)
+  removed = uncovered.filter_map(at => @nodes[at].rule)
+  for done, at in uncovered {
+    invariant is_trie(@nodes, @paths) and @nodes.size == old @nodes.size
+    invariant every i, node in @nodes {
+      node.rule is none or (node.rule == (old @nodes)[i].rule and not uncovered[..done].has(i))
+    }
+
+    @nodes[at].rule = none
+  }
+
+  removed
+}
+
+// Returns the nodes whose paths none of the `others` covers, without looking below the rest.
+fn RuleIndex.uncovered_nodes(self, others: RuleIndex) -> List<Size> {
+  claim every at, path in @paths { result.has(at) or others.has_rule_in(path) } by {
+    covered_below_the_edge(self, others, result, at)
+  }
+
+  if others.excludes([]) { return [] }
+  var found: List<Size> = [0], paths: List<Combination> = [[]], done: Size = 0
+  while done < found.size {
+    invariant done <= found.size and found.has(0) and @are_paths(paths, found)
+    invariant every at in found[..done] {
+      every _, child in @nodes[at].children {
+        found.has(child) or others.has_rule_in(@paths[child])
+      }
+    }
+
+    spec before = found
+    children = @nodes[found[done]].children
+    for id, child in children {
+      invariant found.size >= before.size
+        and found[..before.size] == before
+        and @are_paths(paths, found)
+      invariant every other, node in children {
+        _rest.has(other) or found.has(node) or others.has_rule_in(@paths[node])
+      }
+
+      path = paths[done] + [id]
+      if others.excludes(path) { continue }
+      found.push(child)
+      paths.push(path)
+    }
+
+    done += 1
+  }
+
+  found
+}
+
+// The values that lead on from a node, with a list for each option.
+type Fork = List<List<ValueId>>
+
+fn RuleIndex.forks(self, labels: Labels) -> List<Fork> {
+  @nodes.map(node => node.children.keys().group_by(id => labels.position(id)).values())
+}
+
 // Returns the rules that agree with this one on every option that both name.
-fn RuleIndex.overlapping(self, rule: Combination, labels: Labels) -> List<Combination> {
+fn RuleIndex.overlapping(
+  self,
+  rule: Combination,
+  forks: [Fork],
+  labels: Labels,
+) -> List<Combination> {
   claim every other in result { @has(other) and agree(rule, other, labels.options) }
 
   var found = List<Combination>(), pending: List<Size> = [0]
@@ -424,11 +502,19 @@ fn RuleIndex.overlapping(self, rule: Combination, labels: Labels) -> List<Combin
     }
 
     if @nodes[at].rule is some(other) { found.push(other) }
-    for id, child in @nodes[at].children {
+
+    // Of an option that the rule names, only its own value has to be tried.
+    var tried = copy rule
+    for ids in forks[at] {
+      if not rule.any(own => labels.same_option(own, ids[0])) { tried.extend(ids) }
+    }
+
+    for id in tried {
       invariant every next in pending {
         next < @paths.size and agree(rule, @paths[next], labels.options)
       }
 
+      child = @nodes[at].children.get(id) else continue
       if rule.all(own => own == id or not labels.same_option(own, id)) { pending.push(child) }
     }
   }

@@ -1,4 +1,5 @@
-import ./helpers { choices, fan_options, spell }
+import random
+import ./helpers { choices, fan_options, numbered_rule, options_of, spell }
 
 fn Exclusions.valid(self, options: Options) -> List<Combination> {
   @valid_combinations(options, Route.of(self, options, 100))
@@ -69,4 +70,33 @@ test "merging leaves no rule that another one covers" {
   excluded.merge([fan.id_of("Cor", "Azul"), black], black, fan.labels())
   expect spell_all(fan, excluded.rules.keys()).sorted()
     == ["Cor=Preto Pás=3", "Cor=Preto Voltagem=220V"]
+}
+
+fn has_all(values: [ValueId], rule: [ValueId]) -> Bool { rule.all(id => values.has(id)) }
+
+// The sessions have at most three options and few rules, which seldom need pairing.
+test "pooling leaves just the widest rules that each of the values had" (seed: u32) {
+  var rng = random.new(seed), excluded = Exclusions()
+  sizes = List.filled_by(5, _ => 2 + rng.below(3))
+  options = options_of(sizes)
+  pooled = rng.below(5)
+  for _ in 0..rng.below(50) {
+    picks = List.filled_by(5, at => (at, rng.below(sizes[at])))
+    rule = picks.filter(pick => pick.0 == pooled or rng.below(5) < 2)
+    if rule.size > 1 or rng.below(10) == 0 { excluded.add(numbered_rule(options, rule)) }
+  }
+
+  var rests: List<Combination> = [[]]
+  for at, option in options.list {
+    if at == pooled { continue }
+    rests += rests.flat_map(rest => option.values.map(value => rest + [value.id]))
+  }
+
+  values = options.list[pooled].values.map(value => value.id)
+  common =
+    rests.filter(rest => values.all(id => excluded.rules.any(rule => has_all(rest + [id], rule))))
+  widest = common.filter(rest => common.all(other => other == rest or not has_all(rest, other)))
+
+  excluded.merge(values, none, options.labels())
+  expect excluded.rules == Set.of(widest)
 }

@@ -692,6 +692,9 @@ pub fn Options.labels(self) -> Labels {
   Labels { places, options: proof_only(self) }
 }
 
+// Returns the position of a value's option.
+pub fn Labels.position(self, id: ValueId) -> Size { @places[id].0 }
+
 pub fn Labels.same_option(self, a: ValueId, b: ValueId) -> Bool {
   claim result == (@options.option_of(a) == @options.option_of(b))
 

@@ -24,14 +24,69 @@ spec fn Exclusions.excludes_with(self, rest: [ValueId], value: ValueId) -> Bool 
   }
 }
 
+// Both sides exclude it, and it's a rule of one of them, or the union of one of each.
 spec fn is_joined(
-  rule: [ValueId],
-  first: [Combination],
+  rule: Combination,
+  first: RuleIndex,
   second: [Combination],
   options: Options,
 ) -> Bool {
-  any a in first {
-    any b in second { is_union(rule, a, b) and agree(a, b, options) }
+  first.has_rule_in(rule)
+    and (any b in second { covers(b, rule) })
+    and (first.has(rule) or second.has(rule) or any a: Combination {
+      first.has(a) and any b in second { is_union(rule, a, b) and agree(a, b, options) }
+    })
+}
+
+proof fn joined_rest_is_a_rest(
+  rule: Combination,
+  first: RuleIndex,
+  second: [Combination],
+  value: ValueId,
+  options: Options,
+) {
+  require is_joined(rule, first, second, options)
+  require every a: Combination {
+    if first.has(a) { is_rest(a, value, options) }
+  }
+
+  require every b in second { is_rest(b, value, options) }
+  claim is_rest(rule, value, options)
+
+  prove every a: Combination {
+    every b in second {
+      if first.has(a) and is_union(rule, a, b) and agree(a, b, options) {
+        is_rest(rule, value, options)
+      }
+    }
+  } by {
+    rests_join(rule, a, b, value, options)
+  }
+}
+
+spec fn RuleIndex.are_paths(self, paths: [Combination], nodes: [Size]) -> Bool {
+  paths.size == nodes.size and every i, at in nodes { at < @paths.size and paths[i] == @paths[at] }
+}
+
+// If a walk from the root only stops at nodes that are covered, then so is each one that it misses.
+proof fn covered_below_the_edge(index: RuleIndex, others: RuleIndex, found: [Size], at: Size) {
+  decreases index.paths[at].size
+  require at < index.paths.size, found.has(0) or others.has_rule_in(index.paths[0])
+  require every parent in found {
+    parent < index.nodes.size and every _, child in index.nodes[parent].children {
+      found.has(child) or others.has_rule_in(index.paths[child])
+    }
+  }
+
+  claim found.has(at) or others.has_rule_in(index.paths[at])
+
+  prove every parent, node in index.nodes {
+    every _, child in node.children {
+      if child == at { found.has(at) or others.has_rule_in(index.paths[at]) }
+    }
+  } by {
+    covered_below_the_edge(index, others, found, parent)
+    prove covers(index.paths[parent], index.paths[child])
   }
 }
 
