@@ -119,3 +119,10 @@ test "stored twins don't let an edit make more" {
 
   expect_duplicate(listing_with_twins().load(), edits)
 }
+
+test "a new name can't be only accents and spaces" {
+  step = each(add_value("Cor", "\u{301}"), rename_option("Cor", "\u{303} \u{301}"))
+  expect edited(fan_with_accents(), [step]) fails :bad_name(_)
+  expect variants_of(edited(fan_with_accents(), [add_value("Cor", "~")]))
+    .has("7 Cor=~ Tensão=127V x0")
+}

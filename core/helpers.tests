@@ -113,6 +113,21 @@ pub fn listing_with_twins() -> Listing {
   }
 }
 
+// Loads one option, whose names no edit has to accept. Each variant has a stock of 1.
+pub fn stored_with(option: Str, values: [Text]) -> Product {
+  variants = List.filled_by(values.size, at => NamedVariant {
+    id: at + 1,
+    choices: [Choice { option, value: values[at] }],
+    stock: 1,
+  })
+
+  Listing {
+    options: [NamedOption { name: option, values }],
+    variants,
+    next_id: values.size + 1,
+  }.load()
+}
+
 pub fn transfer(variant: Int, into: Int) -> Resolution {
   Resolution { variant, into, stock: :transfer }
 }

@@ -1,7 +1,7 @@
 import ./edits { Edit, RemoveOption }
 import ./helpers {
   add_option, add_value, choices, edited, exclude, fan_with_accents, fan_with_grafite,
-  listing_with_twins, merge, merged_fan, remove, rename, rename_option, spell, stocked,
+  listing_with_twins, merge, merged_fan, remove, rename, rename_option, spell, stocked, stored_with,
 }
 import ./listing { Listing }
 import ./product { Product }
@@ -161,4 +161,11 @@ test "a link doesn't guess between stored twins" {
   expect linked(twins, "Cor=Limao Côr=Cafe") == "Cor=Limao Côr=Café /"
   expect linked(twins, "Cór=Limão Cor=Limâo Cor=Limão") == "Cor=Limão / Cór=Limão Cor=Limâo"
   expect linked(after([merge("Cor", "Limao", "Limão")], twins), "Cor=Limâo") == "Cor=Limão /"
+}
+
+test "a blank link doesn't lead to a stored name that's only an accent" {
+  fan = stored_with("Cor", ["Branco", "\u{301}"])
+  expect read_link(fan.options, [Choice { option: "Cor", value: each("", " ") }]).dropped == [0]
+  expect linked(fan, "Cor=\u{301}") == "Cor=\u{301} /"
+  expect linked(edited(fan, [rename("Cor", "\u{301}", "Azul")]), "Cor=\u{301}") == "Cor=Azul /"
 }
