@@ -38,6 +38,11 @@ fn has_unseen_character(name: Str) -> Bool {
   unicode.trim(name).chars.any(c => unicode.category(c).label is "Cc" | "Cf")
 }
 
+fn has_only_accents(name: Str) -> Bool {
+  accents = "\u{300}\u{301}\u{302}\u{303}\u{308}\u{327}\u{340}\u{341}\u{344}"
+  name.chars.all(c => c.is_space() or accents.chars.has(c))
+}
+
 test "whatever names were once accepted still load, and can be chosen" (option: Text, value: Text) {
   choice = Choice { option: unicode.trim(option), value: unicode.trim(value) }
   stored = json.encode(Listing {
@@ -60,7 +65,9 @@ test "whatever names are accepted can be stored, loaded and chosen" (option: Tex
   quoted = (json.encode(option), json.encode(value))
   added = "\{\"option\":{quoted.0},\"values\":[{quoted.1}],\"existing\":{quoted.1}}"
   change = "\{\"edits\":[\{\"add_option\":{added}}]}"
-  if [option, value].any(name => is_never_a_name(name) or has_unseen_character(name)) {
+  if [option, value].any(
+    name => is_never_a_name(name) or has_unseen_character(name) or has_only_accents(name)
+  ) {
     expect apply(create(), change) fails Refusal { code: "bad_name", .. }
     return
   }

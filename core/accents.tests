@@ -1,7 +1,8 @@
+import random
 import ./edits { Edit }
 import ./helpers {
   add_option, add_value, choices, edited, fan_with_accents, listing_with_twins, merge, remove,
-  rename, rename_option, spell_variant,
+  rename, rename_option, some_lone_accents, spell_variant, stored_with, transfer,
 }
 import ./listing { Listing }
 import ./product { Change, Product }
@@ -125,4 +126,37 @@ test "a new name can't be only accents and spaces" {
   expect edited(fan_with_accents(), [step]) fails :bad_name(_)
   expect variants_of(edited(fan_with_accents(), [add_value("Cor", "~")]))
     .has("7 Cor=~ Tensão=127V x0")
+}
+
+test "each edit that gives a name needs something in it besides accents and spaces" (seed: u32) {
+  var rng = random.new(seed)
+  besides = each("", "a", "~", "´", "\u{30A}")
+  name = some_lone_accents(edit rng) + besides
+  for step in [
+    add_option(name, ["3"]),
+    add_option("Pás", ["3", name]),
+    rename_option("Cor", name),
+    add_value("Cor", name),
+    rename("Cor", "Branco", name),
+  ] {
+    if besides == "" {
+      expect edited(fan_with_accents(), [step]) fails :bad_name(_)
+    } else {
+      _ = edited(fan_with_accents(), [step])
+    }
+  }
+}
+
+test "a stored name of only accents loads, and can be shopped and edited by it" (seed: u32) {
+  var rng = random.new(seed)
+  own = options.Choice { option: some_lone_accents(edit rng), value: some_lone_accents(edit rng) }
+  fan = stored_with(own.option, ["Branco", own.value])
+  expect shopper.nearest(fan, [own])?.variant.id == 2
+
+  merged = fan.apply(Change {
+    edits: [merge(own.option, own.value, "Branco")],
+    resolutions: [transfer(2, 1)],
+  }).product
+
+  expect Listing.of(Listing.of(merged).load()) == Listing.of(merged)
 }

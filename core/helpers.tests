@@ -1,3 +1,4 @@
+import random
 import ./edits { AddOption, Edit, MergeValues, OptionValue, RenameOption, RenameValue, Rules }
 import ./listing { Listing, NamedOption }
 import ./matrix { Resolution }
@@ -137,3 +138,16 @@ pub fn the_merge() -> Change {
 }
 
 pub fn merged_fan() -> Product { fan_with_grafite().apply(the_merge()).product }
+
+pub const spaces: List<Text> = ["", " ", "\u{A0}", "\u{2003}", "\u{3000}"]
+
+// Returns one or more accents, in any of their encodings, with spaces around and among them.
+pub fn some_lone_accents(edit rng: random.Rng) -> Text {
+  accents = "\u{300}\u{301}\u{302}\u{303}\u{308}\u{327}\u{340}\u{341}\u{344}".char_list()
+  var name = copy spaces[rng.below(spaces.size)]
+  for _ in 0..=rng.below(3) {
+    name.add("{accents[rng.below(accents.size)]}{spaces[rng.below(spaces.size)]}")
+  }
+
+  name
+}

@@ -1,7 +1,9 @@
+import random
 import ./edits { Edit, RemoveOption }
 import ./helpers {
   add_option, add_value, choices, edited, exclude, fan_with_accents, fan_with_grafite,
-  listing_with_twins, merge, merged_fan, remove, rename, rename_option, spell, stocked, stored_with,
+  listing_with_twins, merge, merged_fan, remove, rename, rename_option, some_lone_accents, spaces,
+  spell, stocked, stored_with,
 }
 import ./listing { Listing }
 import ./product { Product }
@@ -168,4 +170,19 @@ test "a blank link doesn't lead to a stored name that's only an accent" {
   expect read_link(fan.options, [Choice { option: "Cor", value: each("", " ") }]).dropped == [0]
   expect linked(fan, "Cor=\u{301}") == "Cor=\u{301} /"
   expect linked(edited(fan, [rename("Cor", "\u{301}", "Azul")]), "Cor=\u{301}") == "Cor=Azul /"
+}
+
+test "a blank name drops its choice, whatever names a listing has or had" (seed: u32) {
+  var rng = random.new(seed)
+  own = Choice { option: some_lone_accents(edit rng), value: some_lone_accents(edit rng) }
+  edits: List<Edit> = each(
+    [],
+    [rename(own.option, own.value, "Azul"), rename_option(own.option, "Cor")],
+    [merge(own.option, own.value, "Branco")],
+  )
+
+  options = after(edits, stored_with(own.option, ["Branco", own.value])).options
+  blank = spaces[rng.below(spaces.size)]
+  link = [Choice { ..own, option: blank }, Choice { ..own, value: blank }, own]
+  expect read_link(options, link).dropped == [0, 1]
 }

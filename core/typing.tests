@@ -64,8 +64,14 @@ fn retyped(edit rng: random.Rng, name: Str) -> Text {
 // Like `retyped`, but now and then returns another name, or one that's no name at all.
 pub fn mistyped(edit rng: random.Rng, name: Str) -> Text {
   if rng.below(40) > 0 { return retyped(edit rng, name) }
-  wrong = option_names + value_names + ["", " \u{A0}", "Ma\u{FFFD}a", "\u{FEFF}Cor", "127\tV"]
+  wrong = option_names
+    + value_names
+    + ["", " \u{A0}", "Ma\u{FFFD}a", "\u{FEFF}Cor", "127\tV", "\u{303} \u{301}"]
   retyped(edit rng, wrong[rng.below(wrong.size)])
+}
+
+fn is_lone_accents(typed: Str) -> Bool {
+  shown(typed) != "" and shown(typed).chars.all(c => c is '\u{301}' | '\u{303}' | ' ')
 }
 
 // The model's answer to a call that the library has to refuse.
@@ -120,6 +126,7 @@ pub fn read_edit(model: Model, typed: Edit, ids: [Int]) -> Edit {
   }
 
   refuse_if(new_names.any(name => shown(name).chars.any(c => c is '\u{FEFF}' | '\t')), "bad_name")
+  refuse_if(new_names.any(name => is_lone_accents(name)), "bad_name")
 
   names = model.options.map(option => option.name)
   match typed {
