@@ -1,9 +1,7 @@
 # Notes
 
 ## Open questions about the spec
-A listing that was stored earlier may have *twins*, which are names that differ only in accents, such as Limão and Limao. It still loads (rule 10), and the ticket on accents doesn't say what happens then.
-- What should a link give if it's spelled like neither twin, as Limâo is? For now the choice is dropped, since a guess could show the wrong goods. Former names aren't tried.
-- May one twin be renamed to a third spelling, as Limao to Limâo? That corrects its own accents, but it also duplicates Limão. For now it's refused. The seller can merge the twins, rename one to something else, or change its case.
+None.
 
 ## Rules that must always hold
 1. Renaming or reordering my options or their values never changes a variant's identifier.
@@ -50,3 +48,6 @@ A listing that was stored earlier may have *twins*, which are names that differ 
 - A stored record names the current variant, option or value that it leads to. One that names a retired variant or a former name is refused as inconsistent.
 - A link is read by its names alone, so a choice is kept even if it's excluded or sold out.
 - A former name whose option or value was removed leads nowhere, so it gets a link's second try, and doesn't count among the former names that fit.
+- A stored listing may have *twins*, which are names that differ only in accents, such as Limão and Limao. A link that's spelled like neither, as Limâo is, drops its choice, and former names aren't tried.
+- A twin can't be renamed to a third spelling, as Limao to Limâo. The seller can merge the twins, rename one to something else, or change its case.
+- A link's name of only combining accents isn't blank, so it gets its second try, and may find a stored name of other accents.

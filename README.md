@@ -68,7 +68,7 @@ func main() {
 | `ReadLink` | Puts a selection into today's names, even if it has lost its accents, and says which choices it dropped |
 
 - **Edits** are `AddOption`, `RemoveOption`, `RenameOption`, `ReorderOptions`, `AddValue`, `RemoveValue`, `RenameValue`, `ReorderValues`, `MergeValues`, `Exclude` and `Allow`.
-- **Names.** An edit that adds or renames an option or value fails with `BadName` if the new name, once its outer spaces are trimmed, has a control or format character (Unicode's Cc and Cf), such as a byte-order mark. A stored listing with such names still loads, and can be shopped and edited by them, so that the seller can rename or merge them.
+- **Names.** An edit that adds or renames an option or value fails with `BadName` if the new name, once its outer spaces are trimmed, has a control or format character (Unicode's Cc and Cf), such as a byte-order mark, or if it has only combining accents and spaces. A stored listing with such names still loads, and can be shopped and edited by them, so that the seller can rename or merge them.
 - **Accents** are the acute, grave, circumflex, tilde, diaeresis and cedilla, however they're encoded. Other marks, such as the ring of å, always count. A new name that differs only in accents from another option's, or from that of another value of the same option, fails with `DuplicateName`, in a preview too. An option or value can still be renamed to correct its own accents, and a former name is free to use again. The shoppers' calls, and edits that refer to an existing option or value, need its accents. A stored listing that has both Limão and Limao still loads, and can be shopped and edited by those names, so that the seller can merge them or rename one to something else.
 - **Collisions.** If two stocked variants would become one, `Apply` fails with `UnresolvedCollision`. Show the seller the preview's `Collide`, and apply again with a `Resolution` for each stocked variant that goes. It names the survivor, and says whether the stock is transferred or written off.
 - **Write-offs.** `RemoveValue`, `Exclude` and a `WriteOff` resolution lose a variant's stock. That takes an `Agreement` in the same change, which names the variant and the most units that the seller agrees to lose. If one is missing, or the stock has grown past it, the preview marks the retirement with `NeedsAgreement`, and `Apply` fails with `UnagreedWriteOff`. Both calls refuse an agreement that's negative, or whose variant survives or has its stock transferred (`BadAgreement`), doesn't exist (`UnknownVariant`) or already has one (`RepeatedVariant`).
@@ -76,7 +76,7 @@ func main() {
 - **Old identifiers.** A merged identifier leads, through any later merges, to its survivor. If it or one that it collapsed into is removed or excluded, it's withdrawn for good. One that retired before the listing kept records is unrecorded. `Trace` fails with `UnknownVariant` for one that was never given out.
 - **Feeds.** Each current variant in a feed gets its own level, plus those of the identifiers that were merged into it with a `Transfer` at every step. The rest are skipped as unknown, unrecorded, withdrawn, not transferred or survivor missing, whichever fits first. If an identifier is given twice, its later level counts. A negative level (`NegativeStock`) or a sum that overflows (`TooMuchStock`) refuses the whole feed.
 - **Late transfers.** If feeds skip an identifier as not transferred, give any change, with or without edits, a `Transfer` from it into the variant that it leads to before that change. Feeds then count it as if every collapse on its way so far had been a `Transfer`. That doesn't hold for others that were merged into it, or for later collapses, even in the same change. It moves no stock, and adds nothing to the report. Any other resolution for a retired identifier fails with `UnknownVariant`, and the same one twice in a change with `RepeatedVariant`.
-- **Links.** A current name means what it means today, and a former name means what had it last, followed through later renames and merges. A value's former names stay with its option. A name that leads nowhere as it's spelled is tried again without regard to accents, the option's and the value's each by itself. That second try looks at current names, and then at former ones if no current one fits. A choice is dropped if a name still leads nowhere, the names that fit lead to different things, or an earlier choice that was kept has the same option. The other calls still refuse old identifiers and names, and a former name is free to use again.
+- **Links.** A current name means what it means today, and a former name means what had it last, followed through later renames and merges. A value's former names stay with its option. A name that leads nowhere as it's spelled is tried again without regard to accents, the option's and the value's each by itself. That second try looks at current names, and then at former ones if no current one fits. A choice is dropped if a name is blank or still leads nowhere, the names that fit lead to different things, or an earlier choice that was kept has the same option. The other calls still refuse old identifiers and names, and a former name is free to use again.
 - **Storage.** Store the whole `Listing`, including its `Records`. One that was stored without them loads with none, and records that can't be true fail with `BadListing`. An older build of this library drops them, so update every process that saves listings. Goroutines may share a `Product`. But if several processes load the same listing, save under a lock or a version check, or two of them could give out the same identifier.
 - **Waiting.** No call waits for a preview, and `Available`, `Nearest`, `ReadLink` and `Trace` wait for no other call. Each of those five answers for the product as it was when the call began, and keeps that state in memory until it ends.
 - **Size.** `Preview` and `Apply` fail with `TooManyVariants` if a change would leave more than 100,000 variants, and also more than there were. Excluded combinations don't count, and only the end of the change is judged. A stored listing that's larger still loads, and can be edited as long as it doesn't grow.
@@ -89,7 +89,7 @@ func main() {
 `go doc -all`, in go/, has the details, and NOTES.md has the finer rules. The logic is in core/, and variants.stet exports it.
 
 ## What's proved
-These rules are proved of the library, from the JSON that Go sends to the JSON that it gets. The Go code around it is only tested. So is the time that a call takes, and [REVIEWS.md](REVIEWS.md) has cases that take minutes.
+These rules are proved of the library, from the JSON that Go sends to the JSON that it gets. The Go code around it is only tested. So is the time that a call takes, and a change that renames each of 100,000 values takes minutes ([REVIEWS.md](REVIEWS.md)).
 
 No rule covers a call that fails with `TooLarge`, `Malformed` or `Internal`, even a rule that says the call is accepted. Nor do they cover a stored listing that the service has changed, or that's out of date.
 
@@ -147,7 +147,7 @@ The proofs take Stet's JSON and Unicode libraries as given. They treat Azul and 
 Long random sessions are compared with a plain model, which keeps every edit and collapse, and goes back through them for each trace, feed and link. They spell names in many ways, sometimes start from a stored listing whose names differ only in accents, and include wrong edits, resolutions, agreements, stock levels and selections. There are also examples in Stet and Go. The tests cover:
 - that `Preview` accepts valid edits, resolutions and agreements, that other invalid ones are refused, the code of each refusal, and which variant `UnagreedWriteOff` names
 - that `TooManyVariants` is given only for a change that's over the limit, and in place of `TooLarge` for one that's far over
-- that edits refuse names with control or format characters, and that a stored listing loads with such names, or with too many variants
+- that edits refuse names with control or format characters, or of only accents, and that a stored listing loads with such names, or with too many variants
 - that a name's own accents can be corrected, that a former name can be used again with any accents, and that a stored listing loads with names that differ only in accents
 - that every listing that's stored can be loaded, with the same options and exclusions, and under the same memory limit
 - which names count as the same, how they're spelled in answers, and the order of options, values and choices
@@ -156,7 +156,7 @@ Long random sessions are compared with a plain model, which keeps every edit and
 - that a collision with one stocked variant needs no resolution, which variant survives a collision that has none, and how ties for nearest are broken
 - the rest of the report: `Collide`, each retirement's `Into` and its share of what's written off, and the preview of a change that would be refused
 - the choices that `Trace` says a variant had, and the reason that's given for skipping an identifier
-- what a former name or one with other accents leads to, which choices of an old link are dropped, and that storing and loading changes neither
+- what a former name or one with other accents leads to, which choices of an old or blank link are dropped, and that storing and loading changes neither
 - that false records of choices, transfers or former names are refused, and that a listing with no records is stored as before
 - that records don't slow the shoppers' calls, and that former names that don't fit don't slow a link
 - that a change with many small edits is about as quick as one with none

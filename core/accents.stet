@@ -19,6 +19,11 @@ fn without_accents(key: NameKey) -> NameKey {
   key_for(bare)
 }
 
+// It has accents, and nothing else but spaces.
+pub fn is_only_accents(key: NameKey) -> Bool {
+  not key.is_empty() and without_accents(key).is_empty()
+}
+
 // Returns the key of the same name with no accents.
 fn bare_for(key: NameKey) -> NameKey {
   claim result == bare_of(key)
@@ -120,6 +125,9 @@ pub fn Spellings.follow<T: Plain + Equal>(
   former: fn(NameKey) -> T?,
 ) -> T? {
   if (current(key) else former(key)) is some(exact) { return exact }
+
+  // A blank name would fit a stored one that has only accents.
+  if key.is_empty() { return none }
 
   var fits = @current.alike(key).filter_map(current)
   if fits.is_empty() { fits = @former.alike(key).filter_map(former) }

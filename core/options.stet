@@ -13,7 +13,7 @@ part proofs/twins
 
 import json { Json }
 import unicode
-import ./accents { Spellings, are_twins, bare_of }
+import ./accents { Spellings, are_twins, bare_of, is_only_accents }
 import ./problem { Problem }
 
 // Unique among all of a product's options. It never leaves the library.
@@ -176,10 +176,12 @@ fn tidied(name: Str) -> Text {
   unicode.trim(name)
 }
 
-// Refuses a control or format character, which could make two names look alike. It's only for the
-// names that edits give, since a stored listing that has one still has to load.
+// Refuses a control or format character, which could make two names look alike, and accents with
+// nothing to go on. It's only for the names that edits give, since a stored listing still has to
+// load.
 pub fn check_visible(name: Str) {
-  if unicode.trim(name).chars.any(c => unicode.category(c) is :control | :format) {
+  if unicode.trim(name).chars.any(c => unicode.category(c) is :control | :format)
+      or is_only_accents(key_for(name)) {
     fail Problem.bad_name(name)
   }
 }

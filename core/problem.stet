@@ -26,8 +26,7 @@ pub type Problem =
 pub Problem is Shown {
   fn text(self) -> Text {
     match self {
-      :bad_name(name) =>
-        "the name \"{name}\" is blank, has a control or format character, or wasn't valid UTF-8"
+      :bad_name(name) => "the name \"{name}\" is blank or only accents, has a control or format character, or wasn't valid UTF-8"
       :duplicate_name(name) => "the name \"{name}\" is already in use"
       :unknown_option(name) => "there's no option \"{name}\""
       :unknown_value(option, value) => "the option \"{option}\" has no value \"{value}\""

@@ -17,7 +17,7 @@ type Code string
 func (c Code) Error() string { return string(c) }
 
 const (
-	BadName             Code = "bad_name"           // blank, not UTF-8, or with an invisible character
+	BadName             Code = "bad_name"           // blank, only accents, not UTF-8, or with an invisible character
 	DuplicateName       Code = "duplicate_name"     // in use, whatever its case or accents
 	UnknownOption       Code = "unknown_option"     // no option has that name
 	UnknownValue        Code = "unknown_value"      // the option has no value of that name

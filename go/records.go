@@ -87,8 +87,8 @@ type Link struct {
 //
 // An option's or a value's name that leads nowhere as it's spelled is tried again without regard to
 // accents, among current names and then, if none fits, among former ones. A choice is dropped if a
-// name still leads nowhere, if the names that fit lead to different things, or if an earlier choice
-// that was kept has the same option.
+// name is blank or still leads nowhere, if the names that fit lead to different things, or if an
+// earlier choice that was kept has the same option.
 func (p *Product) ReadLink(selection ...Choice) (Link, error) {
 	return read(p, func(v *version) (Link, error) { return v.readLink(selection) })
 }
