@@ -152,7 +152,5 @@ pub proof fn a_transfer_is_never_too_late(
     applied.report == plain.report and applied.product.matrix == plain.product.matrix
   }
 
-  prove product.history.is_late_transfer(late)
-
   late_transfer_is_left_out(product.history, change.resolutions, late, longer.resolutions)
 }

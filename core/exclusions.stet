@@ -176,19 +176,11 @@ fn RuleIndex.intersect(edit self, others: [Combination], labels: Labels) {
   for a in @remove_uncovered(RuleIndex.of(others)) {
     invariant every rule in both { is_joined(rule, old self, others, labels.options) }
 
-    for b in partners.overlapping(a, forks, labels) {
-      invariant every rule in both { is_joined(rule, old self, others, labels.options) }
-
-      both.push(union(a, b))
-    }
+    for b in partners.overlapping(a, forks, labels) { both.push(union(a, b)) }
   }
 
   both.sort_by(rule => rule.size)
   for rule in both {
-    invariant every kept: Combination {
-      if @has(kept) { is_joined(kept, old self, others, labels.options) }
-    }
-
     if not @excludes(rule) { @add(rule) }
   }
 }
@@ -456,12 +448,8 @@ fn RuleIndex.uncovered_nodes(self, others: RuleIndex) -> List<Size> {
       }
     }
 
-    spec before = found
     children = @nodes[found[done]].children
     for id, child in children {
-      invariant found.size >= before.size
-        and found[..before.size] == before
-        and @are_paths(paths, found)
       invariant every other, node in children {
         _rest.has(other) or found.has(node) or others.has_rule_in(@paths[node])
       }

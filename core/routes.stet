@@ -125,11 +125,7 @@ fn order_from(first: Size, ties: [Tie], size: Size) -> List<Size> {
 
   var order = List.filled_by(size, at => Size(at))
   order.swap(0, first)
-  for done in 1..size {
-    invariant is_order(order, size)
-
-    order.swap(done, done + most_excluding(order[done..], ties))
-  }
+  for done in 1..size { order.swap(done, done + most_excluding(order[done..], ties)) }
 
   order
 }

@@ -86,7 +86,6 @@ proof fn covered_below_the_edge(index: RuleIndex, others: RuleIndex, found: [Siz
     }
   } by {
     covered_below_the_edge(index, others, found, parent)
-    prove covers(index.paths[parent], index.paths[child])
   }
 }
 
