@@ -36,10 +36,25 @@ func (d *design) addDecided(by Option, size int, pick picker) Option {
 	return option
 }
 
+// excludeAtRandom excludes this share of the pairs of values, but none of two values named 0.
+func (d *design) excludeAtRandom(rng *rand.Rand, options []Option, share float64) {
+	for i, a := range options {
+		for _, b := range options[:i] {
+			for pair := 1; pair < len(a.Values)*len(b.Values); pair++ {
+				if rng.Float64() < share {
+					x, y := a.Values[pair%len(a.Values)], b.Values[pair/len(a.Values)]
+					d.excluded = append(d.excluded, []Choice{{a.Name, x}, {b.Name, y}})
+				}
+			}
+		}
+	}
+}
+
 // someDesign has a first option that decides at least six others, and may be the narrowest or the
 // widest. It also has some of the things that could hide which option that is.
 func someDesign(rng *rand.Rand) (d design) {
-	pick := atRandom(rng.Uint64())
+	// Model 0 has the value 0 of each option, so there's always a variant.
+	pick := func(model, size int) int { return min(model, 1) * rng.IntN(size) }
 	model := d.add([]int{3, 10, 60, 400}[rng.IntN(4)])
 	for range 6 + rng.IntN(8) {
 		d.addDecided(model, 2+rng.IntN(20), pick)
@@ -59,6 +74,12 @@ func someDesign(rng *rand.Rand) (d design) {
 	for range rng.IntN(3) { // A few models come in two values.
 		at := rng.IntN(len(d.excluded))
 		d.excluded = slices.Delete(d.excluded, at, at+1)
+	}
+	if rng.IntN(2) == 0 { // Some models are ruled out by their other values.
+		d.excludeAtRandom(rng, d.options[1:5], 0.1)
+	}
+	if len(model.Values) < 100 && rng.IntN(2) == 0 { // A few options have exclusions of their own.
+		d.excludeAtRandom(rng, []Option{d.add(6), d.add(6), d.add(6), d.add(6)}, 0.6)
 	}
 	if rng.IntN(2) == 0 { // Many more values are excluded outright.
 		for i, option := range d.options {
