@@ -534,8 +534,8 @@ fn combinations_within(limit: Size, edits: [Edit], draft: Draft) -> List<Combina
     }
   }
 
-  // A change that may add variants is counted first, since listing a runaway one's combinations
-  // would fill the memory.
+  // A change that may add variants is counted first, unless the route's trial has done that, since
+  // listing a runaway one's combinations would fill the memory.
   route = Route.of(draft.excluded, draft.options, limit)
   is_too_many = if route.count is some(count) {
     count > limit

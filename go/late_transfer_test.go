@@ -2,8 +2,8 @@ package variants
 
 import "testing"
 
-// afterTheMerge plays a case with and without reloads, like inShop. Grafite (3) has been merged into
-// Preto (2), which was sold out, so 3 has survived as Preto with no resolution.
+// afterTheMerge plays a case with and without reloads, like inShop. Grafite (3) has been merged
+// into Preto (2), which was sold out, so 3 has survived as Preto with no resolution.
 func afterTheMerge(t *testing.T, play func(*shop)) {
 	for _, reloads := range []bool{false, true} {
 		s := &shop{must(New()), t, reloads}

@@ -34,8 +34,8 @@ func withSharedRules(t *testing.T, listing Listing) Listing {
 	return must(p.Listing())
 }
 
-// Merging two values or removing an option should cost about as much as storing the exclusions that it
-// finds and leaves, whichever option it is, and however they're shaped and shown.
+// Merging two values or removing an option should cost about as much as storing the exclusions
+// that it finds and leaves, whichever option it is, and however they're shaped and shown.
 func TestSpeedOfPoolingExclusions(t *testing.T) {
 	for _, listing := range []Listing{
 		tiedListing(20_000, atRandom(1), 3),
