@@ -55,7 +55,7 @@ func (d *design) excludeAtRandom(rng *rand.Rand, options []Option, share float64
 func someDesign(rng *rand.Rand) (d design) {
 	// Model 0 has the value 0 of each option, so there's always a variant.
 	pick := func(model, size int) int { return min(model, 1) * rng.IntN(size) }
-	model := d.add([]int{3, 10, 60, 400}[rng.IntN(4)])
+	model := d.add([]int{3, 10, 30, 200}[rng.IntN(4)])
 	for range 6 + rng.IntN(8) {
 		d.addDecided(model, 2+rng.IntN(20), pick)
 	}

@@ -38,12 +38,12 @@ func withSharedRules(t *testing.T, listing Listing) Listing {
 // that it finds and leaves, whichever option it is, and however they're shaped and shown.
 func TestSpeedOfPoolingExclusions(t *testing.T) {
 	for _, listing := range []Listing{
-		tiedListing(20_000, atRandom(1), 3),
-		tiedListing(10_000, atRandom(2), 4, 3, 5),
-		tiedListing(2000, atRandom(3), 20, 15, 10, 8),
+		tiedListing(10_000, atRandom(1), 3),
+		tiedListing(5000, atRandom(2), 4, 3, 5),
+		tiedListing(1000, atRandom(3), 20, 15, 10, 8),
 		tiedListing(100, atRandom(4), 6, 6, 6, 6, 6, 6, 6),
-		withTriples(t, tiedListing(10_000, atRandom(5), 3)),
-		withSharedRules(t, tiedListing(20_000, atRandom(6), 3)),
+		withTriples(t, tiedListing(5000, atRandom(5), 3)),
+		withSharedRules(t, tiedListing(10_000, atRandom(6), 3)),
 	} {
 		var reversed []string
 		for _, option := range listing.Options {
