@@ -2,45 +2,15 @@ package variants
 
 import "testing"
 
-// inAccentShop plays a case with and without reloads, like inShop. Variants 1 to 3 are Branco, Limão
-// and Café at 127V, and 4 to 6 are the same at 220V.
-func inAccentShop(t *testing.T, play func(*shop)) {
-	for _, reloads := range []bool{false, true} {
-		s := &shop{must(New()), t, reloads}
-		s.apply(edits(AddOption("Cor", []string{"Branco", "Limão", "Café"}, "Branco")))
-		s.apply(edits(AddOption("Tensão", []string{"127V", "220V"}, "127V")))
-		equal(t, s.SetStock(StockLevel{2, 4}, StockLevel{5, 1}), nil)
-		s.endStep()
-		play(s)
-		s.Close()
-	}
-}
-
-func (s *shop) readsColor(given, today string) {
-	s.t.Helper()
-	s.reads([]Choice{color(given)}, []Choice{color(today)})
-}
-
-func (s *shop) dropsColor(given string) {
-	s.t.Helper()
-	s.reads([]Choice{color(given)}, nil, color(given))
-}
-
-func (s *shop) refuses(code Code, steps ...Edit) {
-	s.t.Helper()
-	s.refusesChange(code, edits(steps...))
-}
-
-func (s *shop) refusesChange(code Code, change Change) {
-	s.t.Helper()
-	_, err := s.Preview(change)
-	fails(s.t, err, code)
-	_, err = s.Apply(change)
-	fails(s.t, err, code)
+// fanWithAccents has Branco, Limão and Café at 127V (1 to 3), and the same at 220V (4 to 6).
+func fanWithAccents(s *shop) {
+	s.apply(edits(addColors("Branco", "Limão", "Café")))
+	s.apply(edits(AddOption("Tensão", []string{"127V", "220V"}, "127V")))
+	s.stocks(StockLevel{2, 4}, StockLevel{5, 1})
 }
 
 func TestLinkWithoutItsAccents(t *testing.T) {
-	inAccentShop(t, func(s *shop) {
+	inShop(t, fanWithAccents, func(s *shop) {
 		today := []Choice{{"Tensão", "220V"}, color("Limão")}
 		s.reads([]Choice{{"tensao", "220v"}, {"COR", "LIMAO"}}, today)
 		equal(t, must(s.Nearest(today...)).Variant.ID, 5)
@@ -55,7 +25,7 @@ func TestLinkWithoutItsAccents(t *testing.T) {
 }
 
 func TestLinkToFormerNamesWithOtherAccents(t *testing.T) {
-	inAccentShop(t, func(s *shop) {
+	inShop(t, fanWithAccents, func(s *shop) {
 		s.apply(edits(RenameOption("Tensão", "Voltagem"), MergeValues("Cor", "Café", "Branco")))
 		s.reads([]Choice{{"Tensao", "127V"}, color("Cafe")}, []Choice{voltage("127V"), color("Branco")})
 		s.apply(edits(AddValue("Cor", "Cafe")))
@@ -64,7 +34,7 @@ func TestLinkToFormerNamesWithOtherAccents(t *testing.T) {
 		s.readsColor("Cafè", "Cafe")
 	})
 
-	inAccentShop(t, func(s *shop) {
+	inShop(t, fanWithAccents, func(s *shop) {
 		s.apply(edits(RenameValue("Cor", "Limão", "Verde")))
 		s.apply(edits(AddValue("Cor", "Limao")))
 		s.apply(edits(RenameValue("Cor", "Limao", "Lima")))
@@ -77,36 +47,36 @@ func TestLinkToFormerNamesWithOtherAccents(t *testing.T) {
 }
 
 func TestNameThatDiffersOnlyInAccentsIsADuplicate(t *testing.T) {
-	inAccentShop(t, func(s *shop) {
-		s.refuses(DuplicateName, AddValue("Cor", "LIMAO"))
-		s.refuses(DuplicateName, RenameValue("Cor", "Branco", "Cafè"))
-		s.refuses(DuplicateName, AddOption("Tensao", []string{"Alta"}, "Alta"))
-		s.refuses(DuplicateName, RenameOption("Cor", "Tensao"))
-		s.refuses(DuplicateName, AddOption("Grade", []string{"Aço", "Aco"}, "Aço"))
+	inShop(t, fanWithAccents, func(s *shop) {
+		refuses(t, s.Product, DuplicateName, edits(AddValue("Cor", "LIMAO")))
+		refuses(t, s.Product, DuplicateName, edits(RenameValue("Cor", "Branco", "Cafè")))
+		refuses(t, s.Product, DuplicateName, edits(AddOption("Tensao", []string{"Alta"}, "Alta")))
+		refuses(t, s.Product, DuplicateName, edits(RenameOption("Cor", "Tensao")))
+		refuses(t, s.Product, DuplicateName, edits(AddOption("Grade", []string{"Aço", "Aco"}, "Aço")))
 		s.apply(edits(AddOption("Grade", []string{"Aço", "Cafe"}, "Aço")))
 	})
 }
 
 func TestCorrectingAndFreeingAName(t *testing.T) {
-	inAccentShop(t, func(s *shop) {
+	inShop(t, fanWithAccents, func(s *shop) {
 		s.apply(edits(RenameValue("Cor", "Café", "Cafe")))
 		s.traces(3, Current, &Variant{3, []Choice{color("Cafe"), {"Tensão", "127V"}}, 0})
 		s.traces(6, Current, &Variant{6, []Choice{color("Cafe"), {"Tensão", "220V"}}, 0})
 
 		rename, add := RenameValue("Cor", "Limão", "Verde"), AddValue("Cor", "Limao")
-		s.refuses(DuplicateName, add, rename)
+		refuses(t, s.Product, DuplicateName, edits(add, rename))
 		s.apply(edits(rename, add))
 	})
 }
 
 func TestOtherCallsStillNeedAccents(t *testing.T) {
-	inAccentShop(t, func(s *shop) {
+	inShop(t, fanWithAccents, func(s *shop) {
 		_, err := s.Available(color("Limao"))
 		fails(t, err, UnknownValue)
 		_, err = s.Nearest(color("Limao"))
 		fails(t, err, UnknownValue)
-		s.refuses(UnknownValue, RemoveValue("Cor", "Cafe"))
-		s.refuses(UnknownOption, AddValue("Tensao", "380V"))
+		refuses(t, s.Product, UnknownValue, edits(RemoveValue("Cor", "Cafe")))
+		refuses(t, s.Product, UnknownOption, edits(AddValue("Tensao", "380V")))
 	})
 }
 

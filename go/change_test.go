@@ -9,6 +9,8 @@ func edits(steps ...Edit) Change { return Change{Edits: steps} }
 
 func voltage(name string) Choice { return Choice{"Voltagem", name} }
 
+func addColors(names ...string) Edit { return AddOption("Cor", names, names[0]) }
+
 func addVoltage(exceptions ...Exception) Edit {
 	return AddOption("Voltagem", []string{"127V", "220V"}, "127V", exceptions...)
 }

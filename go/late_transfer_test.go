@@ -2,23 +2,18 @@ package variants
 
 import "testing"
 
-// afterTheMerge plays a case with and without reloads, like inShop. Grafite (3) has been merged
-// into Preto (2), which was sold out, so 3 has survived as Preto with no resolution.
-func afterTheMerge(t *testing.T, play func(*shop)) {
-	for _, reloads := range []bool{false, true} {
-		s := &shop{must(New()), t, reloads}
-		s.apply(edits(AddOption("Cor", []string{"Branco", "Preto", "Grafite"}, "Branco")))
-		equal(t, s.SetStock(StockLevel{1, 5}, StockLevel{3, 3}), nil)
-		s.apply(edits(MergeValues("Cor", "Grafite", "Preto")))
-		play(s)
-		s.Close()
-	}
+// fanMergedWhileSoldOut has had Grafite (3) merged into Preto (2), which was sold out, so 3 has
+// survived as Preto with no resolution.
+func fanMergedWhileSoldOut(s *shop) {
+	s.apply(edits(addColors("Branco", "Preto", "Grafite")))
+	s.stocks(StockLevel{1, 5}, StockLevel{3, 3})
+	s.apply(edits(MergeValues("Cor", "Grafite", "Preto")))
 }
 
 func resolving(resolutions ...Resolution) Change { return Change{Resolutions: resolutions} }
 
 func TestLateTransferLetsARestockArrive(t *testing.T) {
-	afterTheMerge(t, func(s *shop) {
+	inShop(t, fanMergedWhileSoldOut, func(s *shop) {
 		late := resolving(Resolution{2, 3, Transfer})
 		unchanged := must(s.Preview(Change{}))
 		equal(t, unchanged.Survive, []Variant{*inColor(1, "Branco", 5), *inColor(3, "Preto", 3)})
@@ -37,23 +32,23 @@ func TestLateTransferLetsARestockArrive(t *testing.T) {
 }
 
 func TestOtherResolutionsOfARetiredIdentifierAreRefused(t *testing.T) {
-	afterTheMerge(t, func(s *shop) {
+	inShop(t, fanMergedWhileSoldOut, func(s *shop) {
 		late := Resolution{2, 3, Transfer}
-		s.refusesChange(UnknownVariant, resolving(Resolution{2, 1, Transfer}))
-		s.refusesChange(UnknownVariant, resolving(Resolution{2, 3, WriteOff}))
-		s.refusesChange(RepeatedVariant, resolving(late, late))
-		s.refusesChange(UnknownValue, Change{Edits: []Edit{RemoveValue("Cor", "Verde")}, Resolutions: []Resolution{late}})
+		refuses(t, s.Product, UnknownVariant, resolving(Resolution{2, 1, Transfer}))
+		refuses(t, s.Product, UnknownVariant, resolving(Resolution{2, 3, WriteOff}))
+		refuses(t, s.Product, RepeatedVariant, resolving(late, late))
+		refuses(t, s.Product, UnknownValue, Change{Edits: []Edit{RemoveValue("Cor", "Verde")}, Resolutions: []Resolution{late}})
 		s.imports([]StockLevel{{2, 50}, {3, 3}}, Skipped{2, 50, SkipNotTransferred})
 
 		s.apply(Change{Edits: []Edit{RemoveValue("Cor", "Preto")}, Agreements: []Agreement{{3, 3}}})
-		s.refusesChange(UnknownVariant, resolving(late))
+		refuses(t, s.Product, UnknownVariant, resolving(late))
 	})
 }
 
 func TestLateTransferWithAnotherCollapse(t *testing.T) {
 	merge := []Edit{MergeValues("Cor", "Preto", "Branco")}
 	feed := []StockLevel{{1, 1}, {2, 2}, {3, 4}}
-	afterTheMerge(t, func(s *shop) {
+	inShop(t, fanMergedWhileSoldOut, func(s *shop) {
 		// It names 3, but says nothing of the new collision.
 		_, err := s.Apply(Change{Edits: merge, Resolutions: []Resolution{{2, 3, Transfer}}})
 		fails(t, err, UnresolvedCollision)
@@ -64,7 +59,7 @@ func TestLateTransferWithAnotherCollapse(t *testing.T) {
 		s.has(1, 7)
 	})
 
-	afterTheMerge(t, func(s *shop) {
+	inShop(t, fanMergedWhileSoldOut, func(s *shop) {
 		s.apply(Change{merge, []Resolution{{2, 3, Transfer}, {3, 1, WriteOff}}, []Agreement{{3, 3}}})
 		s.imports(feed, Skipped{2, 2, SkipNotTransferred}, Skipped{3, 4, SkipNotTransferred})
 		s.has(1, 1)
@@ -76,7 +71,7 @@ func TestLateTransferWithAnotherCollapse(t *testing.T) {
 }
 
 func TestLateTransferIntoAVariantThatTheChangeRemoves(t *testing.T) {
-	afterTheMerge(t, func(s *shop) {
+	inShop(t, fanMergedWhileSoldOut, func(s *shop) {
 		s.apply(Change{[]Edit{RemoveValue("Cor", "Preto")}, []Resolution{{2, 3, Transfer}}, []Agreement{{3, 3}}})
 		s.imports([]StockLevel{{1, 1}, {2, 2}}, Skipped{2, 2, SkipWithdrawn})
 	})

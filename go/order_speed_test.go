@@ -153,6 +153,6 @@ func TestSizeOfAModelWithoutTiesShownLast(t *testing.T) {
 	tied := tiedListing(2000, atRandom(1), slices.Repeat([]int{10}, 7)...)
 	p := loadQuickly(t, editQuickly(t, tied, modelLast(7)))
 	within5s(t, "refusing", func() time.Duration {
-		return timeOf(func() { expectTooMany(t, p, edits(AddValue("Modelo", "Novo"))) })
+		return timeOf(func() { refuses(t, p, TooManyVariants, edits(AddValue("Modelo", "Novo"))) })
 	})
 }

@@ -6,65 +6,12 @@ import (
 	"testing"
 )
 
-// A shop has the fan in Branco (1), Preto (2), Grafite (3) and Azul (4).
-type shop struct {
-	*Product
-	t       *testing.T
-	reloads bool
-}
-
-// inShop plays a case twice. The second time, the listing is stored and loaded after every step.
-func inShop(t *testing.T, play func(*shop)) {
-	for _, reloads := range []bool{false, true} {
-		s := &shop{must(New()), t, reloads}
-		s.apply(edits(AddOption("Cor", []string{"Branco", "Preto", "Grafite", "Azul"}, "Branco")))
-		equal(t, s.SetStock(StockLevel{1, 5}, StockLevel{2, 4}, StockLevel{3, 3}), nil)
-		s.endStep()
-		play(s)
-		s.Close()
-	}
-}
-
 func loadJSON(stored []byte) *Product {
 	var listing Listing
 	if err := json.Unmarshal(stored, &listing); err != nil {
 		panic(err)
 	}
 	return must(Load(listing))
-}
-
-func (s *shop) endStep() {
-	if s.reloads {
-		stored := must(json.Marshal(must(s.Listing())))
-		s.Close()
-		s.Product = loadJSON(stored)
-	}
-}
-
-func (s *shop) apply(change Change) {
-	must(s.Apply(change))
-	s.endStep()
-}
-
-func (s *shop) traces(id ID, status Status, variant *Variant, had ...Choice) {
-	s.t.Helper()
-	equal(s.t, must(s.Trace(id)), Trace{status, variant, list(had)})
-}
-
-func (s *shop) imports(feed []StockLevel, skipped ...Skipped) {
-	s.t.Helper()
-	equal(s.t, must(s.ImportFeed(feed...)), list(skipped))
-	s.endStep()
-}
-
-func (s *shop) has(id ID, stock int64) {
-	s.t.Helper()
-	equal(s.t, must(s.Trace(id)).Variant.Stock, stock)
-}
-
-func (s *shop) reads(link, selection []Choice, dropped ...Choice) {
-	s.t.Helper()
-	equal(s.t, must(s.ReadLink(link...)), Link{list(selection), list(dropped)})
 }
 
 func inColor(id ID, name string, stock int64) *Variant {
@@ -75,10 +22,16 @@ func transferring(value, into string, from, to ID) Change {
 	return Change{Edits: []Edit{MergeValues("Cor", value, into)}, Resolutions: []Resolution{{from, to, Transfer}}}
 }
 
+// fanWithGrafite has Branco (1), Preto (2), Grafite (3) and Azul (4).
+func fanWithGrafite(s *shop) {
+	s.apply(edits(addColors("Branco", "Preto", "Grafite", "Azul")))
+	s.stocks(StockLevel{1, 5}, StockLevel{2, 4}, StockLevel{3, 3})
+}
+
 func theMerge() Change { return transferring("Grafite", "Preto", 3, 2) }
 
 func TestMergedTwice(t *testing.T) {
-	inShop(t, func(s *shop) {
+	inShop(t, fanWithGrafite, func(s *shop) {
 		must(s.Preview(theMerge()))
 		_, err := s.Apply(Change{Edits: theMerge().Edits})
 		fails(t, err, UnresolvedCollision)
@@ -109,7 +62,7 @@ func TestMergedTwice(t *testing.T) {
 }
 
 func TestWithdrawnAndAddedAgain(t *testing.T) {
-	inShop(t, func(s *shop) {
+	inShop(t, fanWithGrafite, func(s *shop) {
 		s.apply(theMerge())
 		s.apply(Change{Edits: []Edit{RemoveValue("Cor", "Preto")}, Agreements: []Agreement{{2, 7}}})
 		s.apply(edits(AddValue("Cor", "Preto")))
@@ -126,7 +79,7 @@ func TestWithdrawnAndAddedAgain(t *testing.T) {
 }
 
 func TestFeedsAfterTheMerge(t *testing.T) {
-	inShop(t, func(s *shop) {
+	inShop(t, fanWithGrafite, func(s *shop) {
 		s.apply(theMerge())
 		s.imports(nil)
 		s.imports([]StockLevel{{3, 2}}, Skipped{3, 2, SkipSurvivorMissing})
@@ -153,7 +106,7 @@ func TestMergedWithoutATransfer(t *testing.T) {
 		Resolutions: []Resolution{{3, 2, WriteOff}},
 		Agreements:  []Agreement{{3, 3}},
 	}
-	inShop(t, func(s *shop) {
+	inShop(t, fanWithGrafite, func(s *shop) {
 		s.apply(change)
 		s.traces(3, Merged, inColor(2, "Preto", 4), color("Grafite"))
 		s.traces(4, Merged, inColor(2, "Preto", 4), color("Azul"))
@@ -162,7 +115,7 @@ func TestMergedWithoutATransfer(t *testing.T) {
 	})
 
 	change.Resolutions = append(change.Resolutions, Resolution{4, 2, Transfer})
-	inShop(t, func(s *shop) {
+	inShop(t, fanWithGrafite, func(s *shop) {
 		s.apply(change)
 		s.imports(feed, Skipped{3, 3, SkipNotTransferred})
 		s.has(2, 16)
@@ -172,7 +125,7 @@ func TestMergedWithoutATransfer(t *testing.T) {
 // Whichever comes first, the feed's units all end up with the survivor.
 func TestFeedAndAMergeAtOnce(t *testing.T) {
 	for range 100 {
-		inShop(t, func(s *shop) {
+		inShop(t, fanWithGrafite, func(s *shop) {
 			skipped := make(chan []Skipped)
 			go func() { skipped <- must(s.ImportFeed(StockLevel{2, 10}, StockLevel{3, 20})) }()
 			must(s.Apply(theMerge()))
@@ -196,7 +149,7 @@ func TestListingFromBeforeRecords(t *testing.T) {
 }
 
 func TestLinkAfterRenamesAndAMerge(t *testing.T) {
-	inShop(t, func(s *shop) {
+	inShop(t, fanWithGrafite, func(s *shop) {
 		s.apply(edits(addVoltage()))
 		s.apply(edits(RenameValue("Voltagem", "127V", "110V")))
 		s.apply(edits(RenameOption("Voltagem", "Tensão")))
@@ -218,7 +171,7 @@ func TestLinkAfterRenamesAndAMerge(t *testing.T) {
 }
 
 func TestLinkToANameThatIsUsedAgain(t *testing.T) {
-	inShop(t, func(s *shop) {
+	inShop(t, fanWithGrafite, func(s *shop) {
 		link := []Choice{color("Preto")}
 		s.apply(edits(RenameValue("Cor", "Preto", "Ônix")))
 		s.reads(link, []Choice{color("Ônix")})

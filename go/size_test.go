@@ -34,26 +34,18 @@ func TestSizeThatIsAcceptedCanBeEdited(t *testing.T) {
 	equal(t, err, nil)
 }
 
-func expectTooMany(t *testing.T, p *Product, change Change) {
-	t.Helper()
-	_, err := p.Preview(change)
-	fails(t, err, TooManyVariants)
-	_, err = p.Apply(change)
-	fails(t, err, TooManyVariants)
-}
-
 func TestSizeAtTheLimit(t *testing.T) {
 	p := newProduct(t)
-	expectTooMany(t, p, addOptions(11, 9091)) // 100,001
-	expectTooMany(t, p, addOptions(slices.Repeat([]int{10}, 9)...))
-	expectTooMany(t, p, addOptions(slices.Repeat([]int{2}, 64)...))
+	refuses(t, p, TooManyVariants, addOptions(11, 9091)) // 100,001
+	refuses(t, p, TooManyVariants, addOptions(slices.Repeat([]int{10}, 9)...))
+	refuses(t, p, TooManyVariants, addOptions(slices.Repeat([]int{2}, 64)...))
 	equal(t, len(must(p.Apply(addOptions(10, 10, 10, 10, 10))).Appear), 99_999)
 
 	eleventh := []Choice{{"4", "10"}}
-	expectTooMany(t, p, edits(AddValue("4", "10")))
+	refuses(t, p, TooManyVariants, edits(AddValue("4", "10")))
 	report := must(p.Apply(edits(AddValue("4", "10"), Exclude(eleventh))))
 	equal(t, len(report.Survive)+len(report.Appear), 100_000)
-	expectTooMany(t, p, edits(Allow(eleventh)))
+	refuses(t, p, TooManyVariants, edits(Allow(eleventh)))
 }
 
 func TestSizeFarOverByEachKindOfEdit(t *testing.T) {
@@ -69,9 +61,9 @@ func TestSizeFarOverByEachKindOfEdit(t *testing.T) {
 
 	p := newProduct(t)
 	must(p.Apply(addOptions(slices.Repeat([]int{1}, 9)...)))
-	expectTooMany(t, p, addValues)
+	refuses(t, p, TooManyVariants, addValues)
 	must(p.Apply(edits(append(addValues.Edits, Exclude(others...))...)))
-	expectTooMany(t, p, edits(Allow(others...)))
+	refuses(t, p, TooManyVariants, edits(Allow(others...)))
 }
 
 func TestSizeIsJudgedAtTheEnd(t *testing.T) {
@@ -99,6 +91,6 @@ func TestSizeOfAnOlderListingMayStay(t *testing.T) {
 	p := must(Load(listing))
 	defer p.Close()
 	equal(t, len(must(p.Apply(edits(RenameOption("0", "Cor")))).Survive), 110_000)
-	expectTooMany(t, p, edits(AddValue("Cor", "Verde")))
+	refuses(t, p, TooManyVariants, edits(AddValue("Cor", "Verde")))
 	equal(t, len(must(p.Apply(edits(AddValue("Cor", "Verde"), RemoveValue("Cor", "0")))).Appear), 10_000)
 }

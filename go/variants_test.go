@@ -28,6 +28,15 @@ func fails(t *testing.T, err error, want Code) {
 	}
 }
 
+// refuses expects the same code from Preview and from Apply.
+func refuses(t *testing.T, p *Product, want Code, change Change) {
+	t.Helper()
+	_, err := p.Preview(change)
+	fails(t, err, want)
+	_, err = p.Apply(change)
+	fails(t, err, want)
+}
+
 func color(name string) Choice { return Choice{"Cor", name} }
 
 func fanListing() Listing {
