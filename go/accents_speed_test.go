@@ -48,22 +48,14 @@ func TestSpeedOfLinksWithManyFormerNames(t *testing.T) {
 	must(many.Apply(change))
 
 	link := []Choice{{"Tensão", "220V"}, {"Opcao 0", "Café"}, {"Opcao 0", "Limao 0"}}
-	timeOf := func(p *Product) time.Duration {
-		start := time.Now()
+	readLinks := func(p *Product) {
 		for range 2000 {
 			equal(t, must(p.ReadLink(link...)).Dropped, link[:2])
 		}
-		return time.Since(start)
 	}
-
-	// It tries again if it's too slow, in case the machine was busy.
-	var with, without time.Duration
-	for range 5 {
-		if with, without = timeOf(many), timeOf(few); with < 3*without {
-			return
-		}
-	}
-	t.Errorf("links took %v with many former names, and %v with few", with, without)
+	inTime(t, "reading links with many former names", 5, func() (took, limit time.Duration) {
+		return timeOf(func() { readLinks(many) }), 3 * timeOf(func() { readLinks(few) })
+	})
 }
 
 func TestSizeOfAStoredListingOfTwins(t *testing.T) {
@@ -74,9 +66,9 @@ func TestSizeOfAStoredListingOfTwins(t *testing.T) {
 	}
 
 	var p *Product
-	within10s(t, "loading", func() { p = must(Load(listing)) })
+	within(t, "loading", 10*time.Second, func() { p = must(Load(listing)) })
 	defer p.Close()
-	within10s(t, "reading a link", func() {
+	within(t, "reading a link", 10*time.Second, func() {
 		link := []Choice{color(respelled(100_000)), color(respelled(99_999))}
 		equal(t, must(p.ReadLink(link...)), Link{link[1:], link[:1]})
 	})

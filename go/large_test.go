@@ -3,19 +3,12 @@ package variants
 import (
 	"flag"
 	"testing"
-	"time"
 )
 
 var lastOptionSize = flag.Int("thousands", 20, "thousands of combinations in the large listing (even)")
 
 // A feed excludes half of the combinations, one by one.
 func TestLargeListing(t *testing.T) {
-	timed := func(name string, work func()) {
-		start := time.Now()
-		work()
-		t.Log(name, time.Since(start))
-	}
-
 	p := must(New())
 	defer p.Close()
 	var change Change
@@ -24,7 +17,7 @@ func TestLargeListing(t *testing.T) {
 	}
 	change.Edits = append(change.Edits, AddOption("D", numbered(*lastOptionSize), "0"))
 	var all []Variant
-	timed("add options", func() { all = must(p.Apply(change)).Appear })
+	t.Log("add options", timeOf(func() { all = must(p.Apply(change)).Appear }))
 
 	var excluded [][]Choice
 	levels := []StockLevel{{1, 1}}
@@ -35,21 +28,25 @@ func TestLargeListing(t *testing.T) {
 			levels = append(levels, StockLevel{variant.ID, 1})
 		}
 	}
-	timed("exclude", func() { equal(t, len(must(p.Apply(edits(Exclude(excluded...)))).Retire), len(excluded)) })
-	timed("set stock", func() { equal(t, p.SetStock(levels...), nil) })
-	timed("available", func() { equal(t, len(must(p.Available(Choice{"A", "9"}))[3].Values), *lastOptionSize/2) })
-	timed("nearest", func() { equal(t, must(p.Nearest(Choice{"D", "3"})).Differs, []Choice{{"D", "2"}}) })
-	timed("store and load", func() { must(Load(must(p.Listing()))).Close() })
+	t.Log("exclude", timeOf(func() {
+		equal(t, len(must(p.Apply(edits(Exclude(excluded...)))).Retire), len(excluded))
+	}))
+	t.Log("set stock", timeOf(func() { equal(t, p.SetStock(levels...), nil) }))
+	t.Log("available", timeOf(func() {
+		equal(t, len(must(p.Available(Choice{"A", "9"}))[3].Values), *lastOptionSize/2)
+	}))
+	t.Log("nearest", timeOf(func() { equal(t, must(p.Nearest(Choice{"D", "3"})).Differs, []Choice{{"D", "2"}}) }))
+	t.Log("store and load", timeOf(func() { must(Load(must(p.Listing()))).Close() }))
 
 	removal := edits(RemoveOption("A"))
-	timed("preview", func() {
+	t.Log("preview", timeOf(func() {
 		for _, collision := range must(p.Preview(removal)).Collide {
 			for _, other := range collision.Variants[1:] {
 				removal.Resolutions = append(removal.Resolutions, Resolution{other.ID, collision.Variants[0].ID, Transfer})
 			}
 		}
-	})
-	timed("remove an option", func() { must(p.Apply(removal)) })
+	}))
+	t.Log("remove an option", timeOf(func() { must(p.Apply(removal)) }))
 
 	listing := must(p.Listing())
 	equal(t, len(listing.Variants), len(levels)/10)

@@ -134,16 +134,11 @@ func TestSpeedIsAboutTheSameInAnyDisplayOrder(t *testing.T) {
 				shuffle(rng, option.Values)
 			}
 
-			// It tries again if it's too slow, in case the machine was busy.
-			for range 3 {
+			inTime(t, "building it in another order", 3, func() (took, limit time.Duration) {
 				got, took := d.build(t)
 				equal(t, got, want)
-				t.Log(took)
-				if took < 3*first+20*time.Millisecond {
-					return
-				}
-			}
-			t.Errorf("with the model first, it took only %v", first)
+				return took, 3*first + 20*time.Millisecond
+			})
 		})
 	}
 }
@@ -152,7 +147,8 @@ func TestSizeOfAModelWithoutTiesShownLast(t *testing.T) {
 	limitMemory(t, 128<<20)
 	tied := tiedListing(2000, atRandom(1), slices.Repeat([]int{10}, 7)...)
 	p := loadQuickly(t, editQuickly(t, tied, modelLast(7)))
-	within5s(t, "refusing", func() time.Duration {
-		return timeOf(func() { refuses(t, p, TooManyVariants, edits(AddValue("Modelo", "Novo"))) })
+	change := edits(AddValue("Modelo", "Novo"))
+	inTime(t, "refusing", 2, func() (took, limit time.Duration) {
+		return timeOf(func() { refuses(t, p, TooManyVariants, change) }), 5 * time.Second
 	})
 }

@@ -5,6 +5,7 @@
 package variants
 
 import (
+	"fmt"
 	"testing"
 	"time"
 )
@@ -58,20 +59,15 @@ func TestSpeedOfPoolingExclusions(t *testing.T) {
 	}
 }
 
-// expectQuickPooling tries again if it's too slow, in case the machine was busy.
 func expectQuickPooling(t *testing.T, listing Listing, edit Edit) {
 	t.Helper()
-	var took, storage time.Duration
-	for range 3 {
+	name := fmt.Sprintf("%s among %d exclusions", edit.encoded, len(listing.Excluded))
+	inTime(t, name, 3, func() (took, limit time.Duration) {
 		var p *Product
-		storage = timeOf(func() { p = must(Load(listing)) })
+		storage := timeOf(func() { p = must(Load(listing)) })
+		defer p.Close()
 		took = timeOf(func() { must(p.Apply(edits(edit))) })
 		storage += timeOf(func() { must(Load(must(p.Listing()))).Close() })
-		p.Close()
-		t.Log(edit.encoded, took, storage)
-		if took < 4*storage+50*time.Millisecond {
-			return
-		}
-	}
-	t.Fatalf("with %d exclusions, it took %v, and storage took %v", len(listing.Excluded), took, storage)
+		return took, 4*storage + 50*time.Millisecond
+	})
 }

@@ -11,26 +11,15 @@ import (
 	"time"
 )
 
-func within10s(t *testing.T, name string, call func()) {
-	t.Helper()
-	start := time.Now()
-	call()
-	took := time.Since(start)
-	t.Log(name, took)
-	if took >= 10*time.Second {
-		t.Errorf("%s took %v", name, took)
-	}
-}
-
 func TestSizeOfARemovedOptionsRecords(t *testing.T) {
 	p := newProduct(t)
-	within10s(t, "adding", func() { must(p.Apply(addOptions(10, 10, 10, 10, 10))) })
-	within10s(t, "removing", func() { must(p.Apply(edits(RemoveOption("4")))) })
+	within(t, "adding", 10*time.Second, func() { must(p.Apply(addOptions(10, 10, 10, 10, 10))) })
+	within(t, "removing", 10*time.Second, func() { must(p.Apply(edits(RemoveOption("4")))) })
 
 	var listing Listing
-	within10s(t, "storing", func() { listing = must(p.Listing()) })
+	within(t, "storing", 10*time.Second, func() { listing = must(p.Listing()) })
 	stored := must(json.Marshal(listing))
-	within10s(t, "loading", func() { p = loadJSON(stored) })
+	within(t, "loading", 10*time.Second, func() { p = loadJSON(stored) })
 	defer p.Close()
 
 	// README.md gives this size.
@@ -47,7 +36,7 @@ func TestSizeOfARemovedOptionsRecords(t *testing.T) {
 	equal(t, statuses, map[Status]int{Current: 10_000, Merged: 90_000})
 
 	var skipped []Skipped
-	within10s(t, "importing", func() { skipped = must(p.ImportFeed(feed...)) })
+	within(t, "importing", 10*time.Second, func() { skipped = must(p.ImportFeed(feed...)) })
 	reasons, levels := map[Reason]int{}, map[int64]int{}
 	for _, line := range skipped {
 		reasons[line.Reason]++
@@ -59,7 +48,7 @@ func TestSizeOfARemovedOptionsRecords(t *testing.T) {
 	equal(t, levels, map[int64]int{1: 10_000})
 
 	// The records leave room for as many variants as before.
-	within10s(t, "adding again", func() {
+	within(t, "adding again", 10*time.Second, func() {
 		equal(t, len(must(p.Apply(edits(AddOption("4", numbered(10), "0")))).Appear), 90_000)
 	})
 }
@@ -82,21 +71,13 @@ func TestSpeedOfShoppersWithManyRecords(t *testing.T) {
 	bare := must(Load(listing))
 	defer bare.Close()
 
-	timeOf := func(p *Product) time.Duration {
-		start := time.Now()
+	browse := func(p *Product) {
 		for range 500 {
 			must(p.Available())
 			must(p.Nearest())
 		}
-		return time.Since(start)
 	}
-
-	// It tries again if it's too slow, in case the machine was busy.
-	var with, without time.Duration
-	for range 5 {
-		if with, without = timeOf(p), timeOf(bare); with < 3*without {
-			return
-		}
-	}
-	t.Errorf("shoppers took %v with records, and %v without", with, without)
+	inTime(t, "shopping with records", 5, func() (took, limit time.Duration) {
+		return timeOf(func() { browse(p) }), 3 * timeOf(func() { browse(bare) })
+	})
 }

@@ -11,12 +11,6 @@ import (
 	"time"
 )
 
-func timeOf(call func()) time.Duration {
-	start := time.Now()
-	call()
-	return time.Since(start)
-}
-
 // wideProduct has 40,000 combinations.
 func wideProduct(t *testing.T) *Product {
 	p := must(New())
@@ -29,19 +23,13 @@ func wideProduct(t *testing.T) *Product {
 	return p
 }
 
-// expectQuick compares a change with an empty one, which also has to report every variant. It tries
-// again if it's too slow, in case the machine was busy.
+// expectQuick compares a change with an empty one, which also has to report every variant.
 func expectQuick(t *testing.T, p *Product, change Change) {
 	t.Helper()
 	preview := func(change Change) time.Duration { return timeOf(func() { must(p.Preview(change)) }) }
-
-	var slow, empty time.Duration
-	for range 3 {
-		if slow, empty = preview(change), preview(Change{}); slow < 5*empty {
-			return
-		}
-	}
-	t.Errorf("%d edits took %v, and no edits took %v", len(change.Edits), slow, empty)
+	inTime(t, fmt.Sprintf("previewing %d edits", len(change.Edits)), 3, func() (took, limit time.Duration) {
+		return preview(change), 5 * preview(Change{})
+	})
 }
 
 func TestSpeedOfAnExcludeForEachCombination(t *testing.T) {

@@ -47,25 +47,12 @@ func tiedListing(models int, pick picker, sizes ...int) Listing {
 	return listing
 }
 
-// within5s tries again if it's too slow, in case the machine was busy.
-func within5s(t *testing.T, name string, try func() time.Duration) {
-	t.Helper()
-	took := try()
-	if took >= 5*time.Second {
-		took = try()
-	}
-	t.Log(name, took)
-	if took >= 5*time.Second {
-		t.Fatal("that's too slow")
-	}
-}
-
 func loadQuickly(t *testing.T, listing Listing) (p *Product) {
 	t.Helper()
-	within5s(t, "loading", func() time.Duration {
-		took := timeOf(func() { p = must(Load(listing)) })
+	inTime(t, "loading", 2, func() (took, limit time.Duration) {
+		took = timeOf(func() { p = must(Load(listing)) })
 		t.Cleanup(p.Close)
-		return took
+		return took, 5 * time.Second
 	})
 	return p
 }
@@ -73,15 +60,15 @@ func loadQuickly(t *testing.T, listing Listing) (p *Product) {
 // editQuickly makes an edit that has to keep every variant and add none, and returns what's stored.
 func editQuickly(t *testing.T, before Listing, edit Edit) (after Listing) {
 	t.Helper()
-	within5s(t, edit.encoded, func() time.Duration {
+	inTime(t, edit.encoded, 2, func() (took, limit time.Duration) {
 		p := must(Load(before))
 		defer p.Close()
 		var report Report
-		took := timeOf(func() { report = must(p.Apply(edits(edit))) })
+		took = timeOf(func() { report = must(p.Apply(edits(edit))) })
 		equal(t, len(report.Survive), len(before.Variants))
 		equal(t, len(report.Appear)+len(report.Retire)+len(report.Collide), 0)
 		after = must(p.Listing())
-		return took
+		return took, 5 * time.Second
 	})
 	return after
 }

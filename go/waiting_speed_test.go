@@ -37,13 +37,9 @@ func TestSpeedOfShoppersDuringAPreview(t *testing.T) {
 		"a feed":        func() { must(p.ImportFeed(StockLevel{1, 2})) },
 		"a change":      func() { must(p.Apply(edits(RenameOption("0", "0")))) },
 	} {
-		// It tries again if it's too slow, in case the machine was busy.
-		longest, preview := timeWith(arrive)
-		for try := 1; try < 3 && longest > preview/3; try++ {
-			longest, preview = timeWith(arrive)
-		}
-		if longest > preview/3 {
-			t.Errorf("with %s, a shopper waited %v during a preview of %v", name, longest, preview)
-		}
+		inTime(t, "shopping as "+name+" arrives", 3, func() (took, limit time.Duration) {
+			longest, preview := timeWith(arrive)
+			return longest, preview / 3
+		})
 	}
 }
