@@ -1,27 +1,9 @@
 package variants
 
 import (
-	"fmt"
+	"slices"
 	"testing"
 )
-
-func edits(steps ...Edit) Change { return Change{Edits: steps} }
-
-func voltage(name string) Choice { return Choice{"Voltagem", name} }
-
-func addColors(names ...string) Edit { return AddOption("Cor", names, names[0]) }
-
-func addVoltage(exceptions ...Exception) Edit {
-	return AddOption("Voltagem", []string{"127V", "220V"}, "127V", exceptions...)
-}
-
-func numbered(count int) []string {
-	names := make([]string, count)
-	for i := range names {
-		names[i] = fmt.Sprint(i)
-	}
-	return names
-}
 
 func TestEveryKindOfEdit(t *testing.T) {
 	p := fan(t)
@@ -141,13 +123,8 @@ func TestRefusedChangeLeavesNothingBehind(t *testing.T) {
 }
 
 func TestRunawayEditIsStopped(t *testing.T) {
-	SetMemoryLimit(16 << 20)
-	defer SetMemoryLimit(DefaultMemoryLimit)
-
-	var change Change
-	for _, name := range numbered(30) {
-		change.Edits = append(change.Edits, AddOption(name, numbered(10), "0"))
-	}
+	limitMemory(t, 16<<20)
+	change := addOptions(slices.Repeat([]int{10}, 30)...)
 	p := fan(t)
 	_, err := p.Apply(change)
 	fails(t, err, TooManyVariants)

@@ -9,13 +9,7 @@ var lastOptionSize = flag.Int("thousands", 20, "thousands of combinations in the
 
 // A feed excludes half of the combinations, one by one.
 func TestLargeListing(t *testing.T) {
-	p := must(New())
-	defer p.Close()
-	var change Change
-	for _, name := range []string{"A", "B", "C"} {
-		change.Edits = append(change.Edits, AddOption(name, numbered(10), "0"))
-	}
-	change.Edits = append(change.Edits, AddOption("D", numbered(*lastOptionSize), "0"))
+	p, change := newProduct(t), addOptions(10, 10, 10, *lastOptionSize)
 	var all []Variant
 	t.Log("add options", timeOf(func() { all = must(p.Apply(change)).Appear }))
 
@@ -33,12 +27,12 @@ func TestLargeListing(t *testing.T) {
 	}))
 	t.Log("set stock", timeOf(func() { equal(t, p.SetStock(levels...), nil) }))
 	t.Log("available", timeOf(func() {
-		equal(t, len(must(p.Available(Choice{"A", "9"}))[3].Values), *lastOptionSize/2)
+		equal(t, len(must(p.Available(Choice{"0", "9"}))[3].Values), *lastOptionSize/2)
 	}))
-	t.Log("nearest", timeOf(func() { equal(t, must(p.Nearest(Choice{"D", "3"})).Differs, []Choice{{"D", "2"}}) }))
+	t.Log("nearest", timeOf(func() { equal(t, must(p.Nearest(Choice{"3", "3"})).Differs, []Choice{{"3", "2"}}) }))
 	t.Log("store and load", timeOf(func() { must(Load(must(p.Listing()))).Close() }))
 
-	removal := edits(RemoveOption("A"))
+	removal := edits(RemoveOption("0"))
 	t.Log("preview", timeOf(func() {
 		for _, collision := range must(p.Preview(removal)).Collide {
 			for _, other := range collision.Variants[1:] {

@@ -10,8 +10,6 @@ func fanMergedWhileSoldOut(s *shop) {
 	s.apply(edits(MergeValues("Cor", "Grafite", "Preto")))
 }
 
-func resolving(resolutions ...Resolution) Change { return Change{Resolutions: resolutions} }
-
 func TestLateTransferLetsARestockArrive(t *testing.T) {
 	inShop(t, fanMergedWhileSoldOut, func(s *shop) {
 		late := resolving(Resolution{2, 3, Transfer})

@@ -9,15 +9,9 @@ import (
 	"testing"
 )
 
-func limitMemory(t *testing.T, bytes uint64) {
-	SetMemoryLimit(bytes)
-	t.Cleanup(func() { SetMemoryLimit(DefaultMemoryLimit) })
-}
-
 func TestListingNearTheLimitLoadsAgain(t *testing.T) {
 	limitMemory(t, 4<<20)
-	p := must(New())
-	defer p.Close()
+	p := newProduct(t)
 	must(p.Apply(edits(AddOption("Modelo", numbered(7000), "0"))))
 
 	loaded, err := Load(must(p.Listing()))

@@ -6,22 +6,6 @@ import (
 	"testing"
 )
 
-func loadJSON(stored []byte) *Product {
-	var listing Listing
-	if err := json.Unmarshal(stored, &listing); err != nil {
-		panic(err)
-	}
-	return must(Load(listing))
-}
-
-func inColor(id ID, name string, stock int64) *Variant {
-	return &Variant{id, []Choice{color(name)}, stock}
-}
-
-func transferring(value, into string, from, to ID) Change {
-	return Change{Edits: []Edit{MergeValues("Cor", value, into)}, Resolutions: []Resolution{{from, to, Transfer}}}
-}
-
 // fanWithGrafite has Branco (1), Preto (2), Grafite (3) and Azul (4).
 func fanWithGrafite(s *shop) {
 	s.apply(edits(addColors("Branco", "Preto", "Grafite", "Azul")))

@@ -78,11 +78,3 @@ func TestShoppersDoNotWaitForAChange(t *testing.T) {
 	equal(t, err, nil)
 	equal(t, must(p.Nearest()).Variant.Stock, 9)
 }
-
-// shopAround makes each of the calls that a shopper may be waiting on.
-func shopAround(p *Product) {
-	must(p.Available())
-	must(p.Nearest())
-	must(p.ReadLink(color("Preto")))
-	must(p.Trace(1))
-}

@@ -8,29 +8,7 @@ import (
 	"fmt"
 	"math/rand/v2"
 	"testing"
-	"time"
 )
-
-// wideProduct has 40,000 combinations.
-func wideProduct(t *testing.T) *Product {
-	p := must(New())
-	t.Cleanup(p.Close)
-	must(p.Apply(edits(
-		AddOption("A", numbered(20), "0"),
-		AddOption("B", numbered(20), "0"),
-		AddOption("C", numbered(100), "0"),
-	)))
-	return p
-}
-
-// expectQuick compares a change with an empty one, which also has to report every variant.
-func expectQuick(t *testing.T, p *Product, change Change) {
-	t.Helper()
-	preview := func(change Change) time.Duration { return timeOf(func() { must(p.Preview(change)) }) }
-	inTime(t, fmt.Sprintf("previewing %d edits", len(change.Edits)), 3, func() (took, limit time.Duration) {
-		return preview(change), 5 * preview(Change{})
-	})
-}
 
 func TestSpeedOfAnExcludeForEachCombination(t *testing.T) {
 	p := wideProduct(t)

@@ -1,66 +1,12 @@
 package variants
 
 import (
-	"errors"
 	"math"
-	"reflect"
 	"testing"
 )
 
-func must[T any](value T, err error) T {
-	if err != nil {
-		panic(err)
-	}
-	return value
-}
-
-func equal[T any](t *testing.T, got, want T) {
-	t.Helper()
-	if !reflect.DeepEqual(got, want) {
-		t.Errorf("got %+v, want %+v", got, want)
-	}
-}
-
-func fails(t *testing.T, err error, want Code) {
-	t.Helper()
-	if !errors.Is(err, want) {
-		t.Errorf("got the error %v, want %s", err, want)
-	}
-}
-
-// refuses expects the same code from Preview and from Apply.
-func refuses(t *testing.T, p *Product, want Code, change Change) {
-	t.Helper()
-	_, err := p.Preview(change)
-	fails(t, err, want)
-	_, err = p.Apply(change)
-	fails(t, err, want)
-}
-
-func color(name string) Choice { return Choice{"Cor", name} }
-
-func fanListing() Listing {
-	return Listing{
-		Options: []Option{{"Cor", []string{"Branco", "Preto", "Azul"}}},
-		Variants: []Variant{
-			{1, []Choice{color("Branco")}, 5},
-			{2, []Choice{color("Preto")}, 3},
-			{3, []Choice{color("Azul")}, 0},
-		},
-		NextID: 4,
-	}
-}
-
-func fan(t *testing.T) *Product {
-	p := must(Load(fanListing()))
-	t.Cleanup(p.Close)
-	return p
-}
-
 func TestNewProductHasOneVariant(t *testing.T) {
-	p := must(New())
-	defer p.Close()
-	equal(t, must(p.Listing()).Variants, []Variant{{1, []Choice{}, 0}})
+	equal(t, must(newProduct(t).Listing()).Variants, []Variant{{1, []Choice{}, 0}})
 }
 
 func TestLoadChecksTheListing(t *testing.T) {

@@ -1,6 +1,7 @@
 package variants
 
 import (
+	"fmt"
 	"testing"
 	"time"
 )
@@ -29,4 +30,13 @@ func inTime(t *testing.T, name string, tries int, try func() (took, limit time.D
 func within(t *testing.T, name string, limit time.Duration, call func()) {
 	t.Helper()
 	inTime(t, name, 1, func() (time.Duration, time.Duration) { return timeOf(call), limit })
+}
+
+// expectQuick compares a change with an empty one, which also has to report every variant.
+func expectQuick(t *testing.T, p *Product, change Change) {
+	t.Helper()
+	preview := func(change Change) time.Duration { return timeOf(func() { must(p.Preview(change)) }) }
+	inTime(t, fmt.Sprintf("previewing %d edits", len(change.Edits)), 3, func() (took, limit time.Duration) {
+		return preview(change), 5 * preview(Change{})
+	})
 }
