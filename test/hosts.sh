@@ -6,4 +6,6 @@ stet build variants.stet --lib c -o go/native
 cd go
 go vet ./...
 go test -race -count=1 ./...
-go test -count=1 -run 'Speed|Size' .
+
+# The race detector's run leaves out the files that are marked !race.
+go test -count=1 .
