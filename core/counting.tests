@@ -1,5 +1,5 @@
 import random
-import ./helpers { numbered_rule, options_of }
+import ./helpers { numbered_rule, options_of, some_exclusions }
 import ./routes { Route }
 
 fn Exclusions.add_numbered(edit self, options: Options, picks: [(Int, Int)]) {
@@ -12,14 +12,10 @@ fn expect_count(count: Size, excluded: Exclusions, options: Options) {
 }
 
 test "the count is the number of valid combinations, in any display order" (seed: u32) {
-  var rng = random.new(seed), excluded = Exclusions()
+  var rng = random.new(seed)
   sizes = List.filled_by(rng.below(7), _ => 1 + rng.below(4))
   var options = options_of(sizes)
-  for _ in 0..rng.below(20) {
-    picks = List.filled_by(sizes.size, at => (at, rng.below(sizes[at])))
-    rule = picks.filter(_ => rng.below(2) == 0)
-    if rule.size > 1 or rng.below(10) == 0 { excluded.add_numbered(options, rule) }
-  }
+  excluded = some_exclusions(edit rng, options, limit: 20)
 
   var order = options.list.map(option => option.name)
   rng.shuffle(edit order)

@@ -1,5 +1,5 @@
 import random
-import ./helpers { choices, fan_options, numbered_rule, options_of, spell }
+import ./helpers { choices, fan_options, numbered_rule, options_of, some_exclusions, spell }
 
 fn Exclusions.valid(self, options: Options) -> List<Combination> {
   @valid_combinations(options, Route.of(self, options, 100))
@@ -76,15 +76,11 @@ fn has_all(values: [ValueId], rule: [ValueId]) -> Bool { rule.all(id => values.h
 
 // The sessions have at most three options and few rules, which seldom need pairing.
 test "pooling leaves just the widest rules that each of the values had" (seed: u32) {
-  var rng = random.new(seed), excluded = Exclusions()
+  var rng = random.new(seed)
   sizes = List.filled_by(5, _ => 2 + rng.below(3))
   options = options_of(sizes)
   pooled = rng.below(5)
-  for _ in 0..rng.below(50) {
-    picks = List.filled_by(5, at => (at, rng.below(sizes[at])))
-    rule = picks.filter(pick => pick.0 == pooled or rng.below(5) < 2)
-    if rule.size > 1 or rng.below(10) == 0 { excluded.add(numbered_rule(options, rule)) }
-  }
+  var excluded = some_exclusions(edit rng, options, limit: 50, percent: 40, always: pooled)
 
   var rests: List<Combination> = [[]]
   for at, option in options.list {

@@ -1,5 +1,6 @@
 import random
 import ./edits { AddOption, Edit, MergeValues, OptionValue, RenameOption, RenameValue, Rules }
+import ./exclusions { Exclusions }
 import ./listing { Listing, NamedOption }
 import ./matrix { Resolution }
 import ./options { Choice, Combination, Options }
@@ -34,6 +35,25 @@ pub fn options_of(sizes: [Int]) -> Options {
 // Takes the number of each option and of its value.
 pub fn numbered_rule(options: Options, picks: [(Int, Int)]) -> Combination {
   picks.map(((option, value)) => options.list[option].values[value].id).sorted()
+}
+
+// Draws fewer than `limit` rules, of which few name less than two options. Each names the option at
+// `always`, and has this `percent` chance of naming each other one.
+pub fn some_exclusions(
+  edit rng: random.Rng,
+  options: Options,
+  limit: Int,
+  percent: Int = 50,
+  always: Int? = none,
+) -> Exclusions {
+  var excluded = Exclusions()
+  for _ in 0..rng.below(limit) {
+    picks = List.filled_by(options.list.size, at => (at, rng.below(options.list[at].values.size)))
+    rule = picks.filter(((at, _)) => at == always or rng.below(100) < percent)
+    if rule.size > 1 or rng.below(10) == 0 { excluded.add(numbered_rule(options, rule)) }
+  }
+
+  excluded
 }
 
 pub fn spell(named: [Choice]) -> Text {

@@ -1,5 +1,5 @@
 import random
-import ./helpers { numbered_rule, options_of }
+import ./helpers { numbered_rule, options_of, some_exclusions }
 
 // Tries every combination against every rule.
 fn plainly_valid(excluded: Exclusions, options: Options) -> List<Combination> {
@@ -24,14 +24,10 @@ fn Exclusions.tie(edit self, options: Options, decider: Int, decided: Int) {
 test "any route gives the valid combinations in display order, and a trial counts them" (
   seed: u32,
 ) {
-  var rng = random.new(seed), excluded = Exclusions()
+  var rng = random.new(seed)
   sizes = List.filled_by(rng.below(6), _ => 1 + rng.below(4))
   var options = options_of(sizes)
-  for _ in 0..rng.below(30) {
-    picks = List.filled_by(sizes.size, at => (at, rng.below(sizes[at])))
-    rule = picks.filter(_ => rng.below(2) == 0)
-    if rule.size > 1 or rng.below(10) == 0 { excluded.add(numbered_rule(options, rule)) }
-  }
+  excluded = some_exclusions(edit rng, options, limit: 30)
 
   var names = options.list.map(option => option.name)
   for at, name in names {
