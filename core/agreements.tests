@@ -1,4 +1,4 @@
-import ./helpers { exclude, fan_in_colors, merge, remove }
+import ./helpers { exclude, fan_in_colors, losing_blue, merge, remove, transfer }
 import ./product { Change, Product }
 
 const three_blue = Agreement { variant: 3, units: 3 }
@@ -12,17 +12,6 @@ fn stock_after(product: Product, change: Change) -> List<(Int, Int)> {
 fn write_offs(product: Product, change: Change) -> List<(Int, Int, Bool)> {
   product.preview(change).retire
     .map(gone => { (gone.variant.id, gone.written_off, gone.needs_agreement) })
-}
-
-fn losing_blue() -> Change {
-  each(
-    Change { edits: [remove("Cor", "Azul")] },
-    Change { edits: [exclude("Cor=Azul")] },
-    Change {
-      edits: [merge("Cor", "Azul", "Preto")],
-      resolutions: [Resolution { variant: 3, into: 2, stock: :write_off }],
-    },
-  )
 }
 
 test "a write-off needs an agreement, unless there's no stock" {
@@ -68,10 +57,7 @@ test "an agreement may be for either side of a collision, and doesn't resolve it
 }
 
 test "a transfer needs no agreement, and can't have one" {
-  var change = Change {
-    edits: [merge("Cor", "Azul", "Preto")],
-    resolutions: [Resolution { variant: 3, into: 2, stock: :transfer }],
-  }
+  var change = Change { edits: [merge("Cor", "Azul", "Preto")], resolutions: [transfer(3, 2)] }
 
   expect stock_after(fan(), change) == [(1, 5), (2, 7)]
   change.agreements = [three_blue]

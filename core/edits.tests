@@ -1,4 +1,4 @@
-import ./helpers { add_option, allow, exclude, merge, spell }
+import ./helpers { add_option, allow, exclude, merge, remove, remove_option, spell }
 
 // Returns where the edits take the variants of a fan in three colors, whose identifiers are 1 to 3.
 fn places_after(steps: [Edit]) -> List<Text> {
@@ -31,14 +31,12 @@ test "the seller says which value of a new option each variant has" {
 
 test "merging values or removing an option brings variants together" {
   expect places_after([merge("Cor", "Branco", "Azul")]) == ["Cor=Azul", "Cor=Preto", "Cor=Azul"]
-  expect places_after([add_voltage("127"), :remove_option(RemoveOption { option: "Cor" })])
-    == ["V=127", "V=127", "V=127"]
+  expect places_after([add_voltage("127"), remove_option("Cor")]) == ["V=127", "V=127", "V=127"]
   expect places_after([merge("Cor", "Azul", "azul")]) fails :merge_into_itself("Azul")
 }
 
 test "removing a value or excluding a combination retires its variants" {
-  expect places_after([:remove_value(OptionValue { option: "Cor", value: "Preto" })])
-    == ["Cor=Branco", "retired", "Cor=Azul"]
+  expect places_after([remove("Cor", "Preto")]) == ["Cor=Branco", "retired", "Cor=Azul"]
   expect places_after([
     add_option("V", ["127", "220"]),
     exclude("V=127 Cor=Azul"),

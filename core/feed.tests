@@ -1,7 +1,8 @@
 import ./agreements { Agreement }
-import ./helpers { add_value, edited, fan_with_grafite, merge, merged_fan, remove, transfer }
+import ./helpers {
+  add_value, edited, fan_with_grafite, merge, merged_fan, remove, transfer, write_off,
+}
 import ./listing { Listing }
-import ./matrix { Resolution }
 import ./product { Change }
 
 fn feed_of(levels: [(Int, Int)]) -> List<StockLevel> {
@@ -35,7 +36,7 @@ test "a level is added only if every collapse on its way was a transfer" {
   first = merged_fan()
     .apply(Change {
       edits,
-      resolutions: [Resolution { variant: 2, into: 1, stock: :write_off }],
+      resolutions: [write_off(2, 1)],
       agreements: [Agreement { variant: 2, units: 7 }],
     }).product
 
@@ -50,7 +51,7 @@ test "a level is added only if every collapse on its way was a transfer" {
 test "a variant with no stock is transferred only if a resolution says so" {
   var change = Change {
     edits: [merge("Cor", "Grafite", "Preto"), merge("Cor", "Azul", "Preto")],
-    resolutions: [Resolution { variant: 3, into: 2, stock: :write_off }],
+    resolutions: [write_off(3, 2)],
     agreements: [Agreement { variant: 3, units: 3 }],
   }
 

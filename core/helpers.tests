@@ -1,5 +1,7 @@
 import random
-import ./edits { AddOption, Edit, MergeValues, OptionValue, RenameOption, RenameValue, Rules }
+import ./edits {
+  AddOption, Edit, MergeValues, OptionValue, RemoveOption, RenameOption, RenameValue, Rules,
+}
 import ./exclusions { Exclusions }
 import ./listing { Listing, NamedOption }
 import ./matrix { Resolution }
@@ -65,6 +67,7 @@ pub fn add_option(option: Str, values: [Text]) -> Edit {
   :add_option(AddOption { option, values, existing: values[0] })
 }
 
+pub fn remove_option(option: Str) -> Edit { :remove_option(RemoveOption { option }) }
 pub fn add_value(option: Str, value: Str) -> Edit { :add_value(OptionValue { option, value }) }
 pub fn remove(option: Str, value: Str) -> Edit { :remove_value(OptionValue { option, value }) }
 
@@ -151,6 +154,19 @@ pub fn stored_with(option: Str, values: [Text]) -> Product {
 
 pub fn transfer(variant: Int, into: Int) -> Resolution {
   Resolution { variant, into, stock: :transfer }
+}
+
+pub fn write_off(variant: Int, into: Int) -> Resolution {
+  Resolution { variant, into, stock: :write_off }
+}
+
+// Each way to lose the stock of `fan_in_colors`'s Azul.
+pub fn losing_blue() -> Change {
+  each(
+    Change { edits: [remove("Cor", "Azul")] },
+    Change { edits: [exclude("Cor=Azul")] },
+    Change { edits: [merge("Cor", "Azul", "Preto")], resolutions: [write_off(3, 2)] },
+  )
 }
 
 pub fn the_merge() -> Change {

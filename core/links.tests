@@ -2,8 +2,8 @@ import random
 import ./edits { Edit, RemoveOption }
 import ./helpers {
   add_option, add_value, choices, edited, exclude, fan_with_accents, fan_with_grafite,
-  listing_with_twins, merge, merged_fan, remove, rename, rename_option, some_lone_accents, spaces,
-  spell, stocked, stored_with,
+  listing_with_twins, merge, merged_fan, remove, remove_option, rename, rename_option,
+  some_lone_accents, spaces, spell, stocked, stored_with,
 }
 import ./listing { Listing }
 import ./product { Product }
@@ -22,8 +22,6 @@ fn after(edits: [Edit], start: Product = fan_with_grafite()) -> Product {
   for step in edits { product = Listing.of(edited(product, [step])).load() }
   product
 }
-
-fn remove_option(option: Str) -> Edit { :remove_option(RemoveOption { option }) }
 
 test "a link follows renames and merges, and keeps one choice of each option" {
   product = edited(fan_with_grafite(), [

@@ -1,3 +1,4 @@
+import ./helpers { transfer, write_off }
 import ./options { ValueId }
 
 fn place(n: Int) -> Combination { [ValueId(n)] }
@@ -15,10 +16,6 @@ fn collapse(levels: [Stock], resolutions: [Resolution] = []) -> Plan {
 
 fn stock_by_id(plan: Plan) -> List<(Int, Int)> {
   plan.after.variants.map(v => (v.id, Int(v.stock)))
-}
-
-fn transfer(variant: Int, into: Int) -> Resolution {
-  Resolution { variant, into, stock: :transfer }
 }
 
 test "a variant keeps its identifier as it moves, and a retired identifier isn't reused" {
@@ -43,8 +40,7 @@ test "each stocked variant that collapses needs a resolution of its own" {
   expect collapse([1, 2, 3], [transfer(1, 3)]).unresolved == [2]
   expect collapse([0, 0, 3], [transfer(1, 2)]).unresolved == [3]
 
-  plan =
-    collapse([1, 2, 3], [transfer(1, 3), Resolution { variant: 2, into: 3, stock: :write_off }])
+  plan = collapse([1, 2, 3], [transfer(1, 3), write_off(2, 3)])
   expect plan.unresolved.is_empty() and stock_by_id(plan) == [(3, 4)]
   expect plan.retired.map(retired => Int(retired.written_off)) == [0, 2]
 }

@@ -2,8 +2,8 @@ import ./edits {
   OptionValue, RemoveOption, RenameOption, RenameValue, ReorderOptions, ReorderValues,
 }
 import ./helpers {
-  add_option, allow, edited, exclude, fan, fan_in_colors, merge, remove, spell, spell_variant,
-  stocked,
+  add_option, add_value, allow, edited, exclude, fan, fan_in_colors, losing_blue, merge, remove,
+  remove_option, rename, rename_option, spell, spell_variant, stocked, transfer, write_off,
 }
 
 test "a fan sold in three colors gets a choice of voltage" {
@@ -22,10 +22,10 @@ test "renaming and reordering change no variant, even when two values swap names
   before = fan([1, 2, 3, 4, 5, 6])
   applied = before.apply(Change {
     edits: [
-      :rename_value(RenameValue { option: "Cor", value: "Branco", to: "?" }),
-      :rename_value(RenameValue { option: "Cor", value: "Preto", to: "Branco" }),
-      :rename_value(RenameValue { option: "Cor", value: "?", to: "Preto" }),
-      :rename_option(RenameOption { option: "Voltagem", to: "Tensão" }),
+      rename("Cor", "Branco", "?"),
+      rename("Cor", "Preto", "Branco"),
+      rename("Cor", "?", "Preto"),
+      rename_option("Voltagem", "Tensão"),
       :reorder_options(ReorderOptions { order: ["Tensão", "Cor"] }),
       :reorder_values(ReorderValues { option: "Tensão", order: ["220V", "127V"] }),
     ],
@@ -46,14 +46,14 @@ test "a merge of two stocked variants is refused until the seller resolves it" {
   expect report.survive.map(variant => variant.id) == [1, 4, 6]
   expect report.retire.map(gone => spell_variant(gone.variant)) == ["5 Cor=Preto Voltagem=220V x0"]
 
-  change.resolutions.push(Resolution { variant: 2, into: 3, stock: :transfer })
+  change.resolutions.push(transfer(2, 3))
   expect spell_variant(product.apply(change).report.survive[1]) == "3 Cor=Preto Voltagem=127V x5"
 }
 
 test "stock that arrives after the preview still stops the change" {
   change = Change {
-    edits: [:remove_option(RemoveOption { option: "Cor" })],
-    resolutions: [Resolution { variant: 2, into: 1, stock: :write_off }],
+    edits: [remove_option("Cor")],
+    resolutions: [write_off(2, 1)],
     agreements: [Agreement { variant: 2, units: 1 }],
   }
 
@@ -62,22 +62,13 @@ test "stock that arrives after the preview still stops the change" {
 }
 
 test "the report says what stock a removal writes off" {
-  report = fan([0, 8])
-    .preview(Change { edits: [:remove_value(OptionValue { option: "Cor", value: "Preto" })] })
+  report = fan([0, 8]).preview(Change { edits: [remove("Cor", "Preto")] })
   expect report.retire.map(gone => (gone.variant.id, gone.written_off)) == [(2, 8), (5, 0)]
   expect report.retire.all(gone => gone.into is none)
 }
 
 test "stock that arrives after the preview isn't written off" {
-  change = each(
-    Change { edits: [remove("Cor", "Azul")] },
-    Change { edits: [exclude("Cor=Azul")] },
-    Change {
-      edits: [merge("Cor", "Azul", "Preto")],
-      resolutions: [Resolution { variant: 3, into: 2, stock: :write_off }],
-    },
-  )
-
+  change = losing_blue()
   expect fan_in_colors([5, 4, 0]).preview(change).retire[0].written_off == 0
   expect fan_in_colors([5, 4, 300]).apply(change) fails :unagreed_write_off(3, 300)
 }
@@ -89,9 +80,7 @@ test "an exclusion covers later options, and lifting it makes new variants" {
   expect report.appear.map(variant => variant.id) == [12, 13]
 }
 
-fn with_color(value: Str) -> Product {
-  edited(fan_in_colors([]), [:add_value(OptionValue { option: "Cor", value })])
-}
+fn with_color(value: Str) -> Product { edited(fan_in_colors([]), [add_value("Cor", value)]) }
 
 test "an invisible character can't make a second Azul, or a name of its own" {
   expect with_color(each("\u{FEFF}Azul", "\u{200B}", "\u{0}")) fails :bad_name(_)

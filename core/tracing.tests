@@ -1,9 +1,8 @@
 import ./agreements { Agreement }
 import ./helpers {
   add_option, add_value, allow, edited, exclude, fan_with_grafite, merge, merged_fan, remove,
-  rename, spell, spell_variant, the_merge, transfer,
+  rename, spell, spell_variant, the_merge, transfer, write_off,
 }
-import ./matrix { Resolution }
 import ./product { Change }
 
 fn traced(product: Product, id: Int) -> Text {
@@ -49,7 +48,7 @@ test "a variant is merged even if its stock is written off, or it needs no resol
   product = fan_with_grafite()
     .apply(Change {
       edits: [merge("Cor", "Grafite", "Preto"), merge("Cor", "Azul", "Preto")],
-      resolutions: [Resolution { variant: 3, into: 2, stock: :write_off }],
+      resolutions: [write_off(3, 2)],
       agreements: [Agreement { variant: 3, units: 3 }],
     }).product
 
