@@ -1,7 +1,7 @@
 // Rules about several calls, on the functions that Go calls.
 
 import json
-import ./core/goods { are_goods, choices_are_goods, goods_of, is_place_of }
+import ./core/goods { are_goods, choices_are_goods, goods_of }
 import ./core/history { is_retired, late_transfer_is_left_out }
 import ./core/listing { Listing }
 import ./core/matrix { Resolution, VariantId }

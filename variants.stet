@@ -4,7 +4,7 @@
 // side needs no code for each type. The claims here say that each call gives core's answer, so that
 // what's proved there holds of the JSON too.
 
-import json { Json }
+import json
 import ./core/feed
 import ./core/links
 import ./core/listing { Listing }

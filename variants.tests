@@ -1,3 +1,4 @@
+import json
 import unicode
 import ./core/listing { NamedOption }
 import ./core/report { NamedVariant }

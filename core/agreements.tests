@@ -1,4 +1,4 @@
-import ./helpers { exclude, fan_in_colors, losing_blue, merge, remove, transfer }
+import ./helpers { fan_in_colors, losing_blue, merge, remove, transfer }
 import ./product { Change, Product }
 
 const three_blue = Agreement { variant: 3, units: 3 }

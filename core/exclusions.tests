@@ -1,5 +1,5 @@
 import random
-import ./helpers { choices, fan_options, numbered_rule, options_of, some_exclusions, spell }
+import ./helpers { choices, fan_options, options_of, some_exclusions, spell }
 
 fn Exclusions.valid(self, options: Options) -> List<Combination> {
   @valid_combinations(options, Route.of(self, options, 100))

@@ -1,5 +1,5 @@
 import random
-import ./edits { Edit, RemoveOption }
+import ./edits { Edit }
 import ./helpers {
   add_option, add_value, choices, edited, exclude, fan_with_accents, fan_with_grafite,
   listing_with_twins, merge, merged_fan, remove, remove_option, rename, rename_option,

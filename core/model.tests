@@ -43,6 +43,8 @@ pub fn Model.all_picks(self, partial_too: Bool) -> List<Picks> {
   all
 }
 
+pub fn Model.ids(self) -> List<Int> { @rows.map(row => row.id) }
+
 pub fn Model.valid(self) -> List<Picks> {
   @all_picks(false).filter(picks => not @rules.any(rule => has_all(picks, rule)))
 }

@@ -1,6 +1,4 @@
-import ./edits {
-  OptionValue, RemoveOption, RenameOption, RenameValue, ReorderOptions, ReorderValues,
-}
+import ./edits { ReorderOptions, ReorderValues }
 import ./helpers {
   add_option, add_value, allow, edited, exclude, fan, fan_in_colors, losing_blue, merge, remove,
   remove_option, rename, rename_option, spell, spell_variant, stocked, transfer, write_off,

@@ -22,7 +22,7 @@ import ./report { NamedVariant, Report }
 import ./shopper
 import ./tracing { trace_id }
 import ./typing {
-  Refused, is_among, mistyped, option_names, read_choices, read_edit, resembles, value_names,
+  is_among, mistyped, option_names, read_choices, read_edit, resembles, value_names,
 }
 
 fn choices_of(picks: Picks) -> List<Choice> {
@@ -211,15 +211,40 @@ fn expect_refusal(product: Product, change: Change, codes: [Text]) -> Text {
   code
 }
 
-// `moved` has the rows after the edits, before their collisions were settled.
-fn check_report(
-  report: Report,
+// What the model makes of a change's edits and resolutions.
+data Prediction {
   before: Model,
-  moved: [Row],
+  moved: List<Row>,  // The rows after the edits, before their collisions are settled.
   after: Model,
-  change: Change,
-  undecided: [Int],
-) {
+  unresolved: List<Int>,  // The stocked variants that still need a resolution.
+  undecided: List<Int>,   // Those, and the variants that they collide with.
+  survivors: List<Int>,
+  lost: List<Row>,  // The old rows that neither survive nor are transferred.
+}
+
+// `edited` is `before` with the change's edits made.
+fn predict(before: Model, edited: Model, resolutions: [Resolution], past: Past) -> Prediction {
+  moved = edited.rows
+  var after = edited
+  unresolved = after.settle(resolutions.filter(word => not past.is_late_transfer(word)))
+  undecided = moved
+    .filter(row => moved.any(rival => rival.picks == row.picks and unresolved.has(rival.id)))
+    .map(row => row.id)
+  survivors =
+    before.ids().filter(id => after.rows.any(row => row.id == id) and not undecided.has(id))
+  lost =
+    before.rows.filter(row => not survivors.has(row.id) and not is_transferred(row.id, resolutions))
+  Prediction { before, moved, after, unresolved, undecided, survivors, lost }
+}
+
+// Returns the variant that has this one's place after the change, or none if it's withdrawn.
+fn Prediction.heir(self, id: Int) -> Int? {
+  place = @moved.first_where(row => row.id == id)?.picks
+  @after.rows.first_where(row => row.picks == place)?.id
+}
+
+fn check_report(report: Report, change: Change, predicted: Prediction) {
+  Prediction { before, moved, after, undecided, .. } = predicted
   decided = after.rows.filter(row => not undecided.has(row.id))
   expect report.survive.map(row_of) == decided.filter(row => row.id < before.next_id)
   expect report.appear.map(row_of) == decided.filter(row => row.id >= before.next_id)
@@ -229,8 +254,7 @@ fn check_report(
     == decided.sum(row => row.stock) + report.retire.sum(gone => gone.written_off)
 
   for gone in report.retire {
-    place = moved.first_where(row => row.id == gone.variant.id)?.picks
-    expect gone.into == after.rows.first_where(row => row.picks == place)?.id
+    expect gone.into == predicted.heir(gone.variant.id)
 
     is_lost = not is_transferred(gone.variant.id, change.resolutions)
     expect gone.written_off == if is_lost { gone.variant.stock } else { 0 }
@@ -247,6 +271,10 @@ fn check_report(
     .filter(collision => collision.2.size > 1)
   expect report.collide.map(c => (picks_of(c.choices), c.kept, c.variants.map(row_of)))
     == collisions
+
+  // Whatever becomes of the exclusions, only adding or allowing puts new goods on the listing.
+  expect report.appear.is_empty()
+    or change.edits.any(step => step is :add_option(_) | :add_value(_) | :allow(_))
 }
 
 fn check_shopper(product: Product, model: Model, typed: [Choice]) {
@@ -285,6 +313,100 @@ fn check_shopper(product: Product, model: Model, typed: [Choice]) {
   }
 }
 
+// Previews a valid change, and tries to apply it. Returns the code of the refusal, or "accepted".
+fn check_apply(edit product: Product, change: Change, predicted: Prediction) -> Text {
+  report = product.preview(change)
+  check_report(report, change, predicted)
+
+  if not predicted.unresolved.is_empty() {
+    expect product.apply(change) fails Problem.collision(predicted.unresolved)
+    return "collision"
+  }
+
+  unagreed = predicted.lost.filter(row => not is_agreed(row, change.agreements))
+  if unagreed.min_by(row => row.id) is some(row) {
+    expect product.apply(change) fails Problem.unagreed_write_off(row.id, row.stock)
+    return "unagreed_write_off"
+  }
+
+  applied = product.apply(change)
+  expect applied.report == report
+  product = applied.product
+  "accepted"
+}
+
+fn Past.record(edit self, steps: [Step], resolutions: [Resolution], predicted: Prediction) {
+  @steps.extend(steps)
+  for word in resolutions {
+    if @is_late_transfer(word) { @late[word.variant] = @way(word.variant).size }
+  }
+
+  Prediction { before, survivors, .. } = predicted
+  for row in before.rows.filter(row => not survivors.has(row.id)) {
+    @gone.push(Gone {
+      id: row.id,
+      had: before.options.map(option => Choice {
+        option: option.name,
+        value: row.picks[option.name],
+      }),
+      into: predicted.heir(row.id),
+      is_transfer: is_transferred(row.id, resolutions),
+    })
+  }
+}
+
+// What has been drawn of a change is already wrong, and should be refused with one of these codes.
+data Faults { codes: List<Text> }
+
+fn stop_at(codes: [Text]) {
+  if not codes.is_empty() { fail Faults { codes } }
+}
+
+// Returns the model with the edits made, and the steps that made them.
+fn Change.draw_edits(edit self, edit rng: random.Rng, model: Model) -> (Model, List<Step>) {
+  var edited = model, steps = List<Step>()
+  for _ in 0..1 + rng.below(3) {
+    step = some_edit(edit rng, edited) else continue
+    @edits.push(step)
+    made = read_edit(edited, step, model.ids()) catch refused {
+      fail Faults { codes: [refused.code] }
+    }
+
+    steps.push(Step { before: edited.options, made })
+    edited.change(made)
+  }
+
+  if edited.valid().is_empty() { fail Faults { codes: ["nothing_left"] } }
+  (edited, steps)
+}
+
+// If the late ones are wrong, `product` has to refuse them, and the seller tries again without
+// them.
+fn Change.draw_resolutions(
+  edit self,
+  edit rng: random.Rng,
+  model: Model,
+  edited: Model,
+  past: Past,
+  product: Product,
+) {
+  if rng.below(3) > 0 { @resolutions = some_resolutions(edit rng, edited) }
+  if rng.below(4) == 0 {
+    resolutions = @resolutions + some_late_resolutions(edit rng, model, past)
+    longer = Change { ..self, resolutions: shuffled(edit rng, resolutions) }
+    codes = resolution_faults(resolutions, edited, past, model.ids())
+    if codes.is_empty() { self = longer } else { _ = expect_refusal(product, longer, codes) }
+  }
+
+  stop_at(resolution_faults(@resolutions, edited, past, model.ids()))
+}
+
+fn Change.draw_agreements(edit self, edit rng: random.Rng, predicted: Prediction) {
+  Prediction { before, survivors, lost, .. } = predicted
+  @agreements = some_agreements(edit rng, lost, before)
+  stop_at(agreement_faults(@agreements, @resolutions, before.ids(), survivors))
+}
+
 // Returns the code of the refusal, or "accepted".
 fn try_a_change(
   edit rng: random.Rng,
@@ -292,88 +414,23 @@ fn try_a_change(
   edit model: Model,
   edit past: Past,
 ) -> Text {
-  ids = model.rows.map(row => row.id)
-  var next = model, change = Change {}, steps = List<Step>()
-  for _ in 0..1 + rng.below(3) {
-    step = some_edit(edit rng, next) else continue
-    change.edits.push(step)
-    made = read_edit(next, step, ids) catch refused {
-      return expect_refusal(product, change, [refused.code])
+  var change = Change {}
+  {
+    (edited, steps) = change.draw_edits(edit rng, model)
+    change.draw_resolutions(edit rng, model, edited, past, product)
+    predicted = predict(model, edited, change.resolutions, past)
+    change.draw_agreements(edit rng, predicted)
+
+    ending = check_apply(edit product, change, predicted)
+    if ending == "accepted" {
+      past.record(steps, change.resolutions, predicted)
+      model = predicted.after
     }
 
-    steps.push(Step { before: next.options, made })
-    next.change(made)
+    ending
+  } catch Faults(faults) {
+    expect_refusal(product, change, faults.codes)
   }
-
-  if next.valid().is_empty() { return expect_refusal(product, change, ["nothing_left"]) }
-
-  if rng.below(3) > 0 { change.resolutions = some_resolutions(edit rng, next) }
-  if rng.below(4) == 0 {
-    resolutions = change.resolutions + some_late_resolutions(edit rng, model, past)
-    longer = Change { ..change, resolutions: shuffled(edit rng, resolutions) }
-    codes = resolution_faults(resolutions, next, past, ids)
-
-    // If they're refused, the seller tries again without them.
-    if codes.is_empty() { change = longer } else { _ = expect_refusal(product, longer, codes) }
-  }
-
-  faults = resolution_faults(change.resolutions, next, past, ids)
-  if not faults.is_empty() { return expect_refusal(product, change, faults) }
-
-  moved = next.rows
-  unresolved = next.settle(change.resolutions.filter(word => not past.is_late_transfer(word)))
-  undecided = moved
-    .filter(row => moved.any(rival => rival.picks == row.picks and unresolved.has(rival.id)))
-    .map(row => row.id)
-  survivors = ids.filter(id => next.rows.any(row => row.id == id) and not undecided.has(id))
-  lost = model.rows.filter(
-    row => not survivors.has(row.id) and not is_transferred(row.id, change.resolutions)
-  )
-
-  change.agreements = some_agreements(edit rng, lost, model)
-  wrong = agreement_faults(change.agreements, change.resolutions, ids, survivors)
-  if not wrong.is_empty() { return expect_refusal(product, change, wrong) }
-
-  report = product.preview(change)
-  check_report(report, model, moved, next, change, undecided)
-
-  // Whatever becomes of the exclusions, only adding or allowing puts new goods on the listing.
-  expect report.appear.is_empty()
-    or change.edits.any(step => step is :add_option(_) | :add_value(_) | :allow(_))
-
-  if not unresolved.is_empty() {
-    expect product.apply(change) fails Problem.collision(unresolved)
-    return "collision"
-  }
-
-  if lost.filter(row => not is_agreed(row, change.agreements)).min_by(row => row.id) is some(row) {
-    expect product.apply(change) fails Problem.unagreed_write_off(row.id, row.stock)
-    return "unagreed_write_off"
-  }
-
-  applied = product.apply(change)
-  expect applied.report == report
-  past.steps.extend(steps)
-  for word in change.resolutions {
-    if past.is_late_transfer(word) { past.late[word.variant] = past.way(word.variant).size }
-  }
-
-  for row in model.rows.filter(row => not survivors.has(row.id)) {
-    place = moved.first_where(other => other.id == row.id)?.picks
-    past.gone.push(Gone {
-      id: row.id,
-      had: model.options.map(option => Choice {
-        option: option.name,
-        value: row.picks[option.name],
-      }),
-      into: next.rows.first_where(other => other.picks == place)?.id,
-      is_transfer: is_transferred(row.id, change.resolutions),
-    })
-  }
-
-  product = applied.product
-  model = next
-  "accepted"
 }
 
 fn try_stock_levels(edit rng: random.Rng, edit product: Product, edit model: Model) {
