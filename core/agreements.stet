@@ -1,7 +1,7 @@
 // How much stock the seller has agreed to lose in one change.
 
+import ./combinations { Combination }
 import ./matrix { Matrix, Plan, Resolution, Retired, VariantId }
-import ./options { Combination }
 import ./problem { Problem }
 
 // The seller's word that up to this many units of `variant` may be written off.

@@ -2,12 +2,13 @@
 
 part proofs/drafts, proofs/places, proofs/moves
 
-import ./exclusions { Exclusions, RuleIndex, are_alternatives, covers, is_merged, is_union, union }
+import ./combinations { Combination, covers, is_ascending, is_union, union }
+import ./exclusions { Exclusions, RuleIndex, are_alternatives, is_merged }
 import ./goods { Goods, after_edit, are_goods, first_value, has, has_all, is_place_of, replaced }
 import ./matrix { Matrix, Variant, VariantId }
 import ./options {
-  Choice, Combination, Labels, Meaning, NameKey, Options, ValueId, check_visible, is_ascending,
-  key_of, meaning, meanings_differ,
+  Choice, Labels, Meaning, NameKey, Options, ValueId, check_visible, key_of, meaning,
+  meanings_differ,
 }
 import ./problem { Problem }
 

@@ -5,17 +5,13 @@
 
 part proofs/exclusions
 
+import ./combinations { Combination, covers, is_ascending, is_union, union }
 import ./options {
-  Choice, Combination, Labels, Option, Options, Value, ValueId, has_same_items, is_ascending,
-  is_order, key_of,
+  Choice, Labels, Option, Options, Value, ValueId, has_same_items, is_order, key_of,
 }
 import ./routes { Route }
 
 pub type Exclusions { pub readonly rules: Set<Combination> = Set() }
-
-pub spec fn covers(rule: [ValueId], values: [ValueId]) -> Bool {
-  every id in rule { values.has(id) }
-}
 
 pub spec fn Exclusions.excludes(self, values: [ValueId]) -> Bool {
   any rule in @rules { covers(rule, values) }
@@ -183,19 +179,6 @@ fn RuleIndex.intersect(edit self, others: [Combination], labels: Labels) {
   for rule in both {
     if not @excludes(rule) { @add(rule) }
   }
-}
-
-pub spec fn is_union(both: [ValueId], a: [ValueId], b: [ValueId]) -> Bool {
-  is_ascending(both) and every id: ValueId { both.has(id) == (a.has(id) or b.has(id)) }
-}
-
-pub fn union(a: [ValueId], b: [ValueId]) -> Combination {
-  claim is_union(result, a, b)
-
-  var ids = a + b
-  ids.sort()
-  ids.dedup()
-  ids
 }
 
 // Returns each full combination that isn't excluded, in display order.

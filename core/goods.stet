@@ -1,11 +1,10 @@
 // What each edit means for a variant, in the names that its seller sees. It's all for claims, and
 // it's written from the edits' descriptions, so it shares no code with them.
 
+import ./combinations { Combination, is_ascending }
 import ./edits { AddOption, Edit }
 import ./matrix { VariantId }
-import ./options {
-  Choice, Combination, NameKey, Options, ValueId, is_ascending, key_of, meanings_differ,
-}
+import ./options { Choice, NameKey, Options, ValueId, key_of, meanings_differ }
 
 // What a variant is, such as a blue fan for 220V: a value's name for each option's name.
 pub type Goods = SpecMap<NameKey, NameKey>

@@ -1,11 +1,12 @@
 import random
+import ./combinations { Combination }
 import ./edits {
   AddOption, Edit, MergeValues, OptionValue, RemoveOption, RenameOption, RenameValue, Rules,
 }
 import ./exclusions { Exclusions }
 import ./listing { Listing, NamedOption }
 import ./matrix { Resolution }
-import ./options { Choice, Combination, Options }
+import ./options { Choice, Options }
 import ./product { Change, Product, StockLevel }
 import ./report { NamedVariant }
 

@@ -1,6 +1,6 @@
 // A product's variants, and what becomes of their identifiers and stock when they're rearranged.
 
-import ./options { Combination }
+import ./combinations { Combination }
 import ./problem { Problem }
 
 pub type VariantId = Int

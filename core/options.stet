@@ -14,6 +14,7 @@ part proofs/twins
 import json { Json }
 import unicode
 import ./accents { Spellings, are_twins, bare_of, is_only_accents }
+import ./combinations { Combination, is_ascending }
 import ./problem { Problem }
 
 // Unique among all of a product's options. It never leaves the library.
@@ -21,9 +22,6 @@ pub type ValueId = distinct Int
 
 // Unique among a product's options, and kept through renames. It never leaves the library either.
 pub type OptionId = distinct Int
-
-// Values of different options. They're sorted, so that equal combinations are equal lists.
-pub type Combination = List<ValueId>
 
 // One value of one option, by name.
 pub data Choice is Json { option: Text, value: Text }
@@ -437,12 +435,6 @@ pub fn Options.combination_of(self, choices: [Choice]) -> Combination {
   claim if succeeds { @is_combination(result) and @spells(choices, result) }
 
   @ids_of(choices).sorted()
-}
-
-pub spec fn is_ascending(ids: [ValueId]) -> Bool {
-  every j in 0..ids.size {
-    every i in 0..j { ids[i] < ids[j] }
-  }
 }
 
 // They're sorted values that exist, and no two are of the same option.

@@ -3,6 +3,7 @@
 
 import json { Json }
 import ./agreements { Agreed, Agreement, are_unambiguous, may_write_off }
+import ./combinations { Combination }
 import ./counting { leaves_more_than }
 import ./edits {
   Draft, Edit, all_placed, is_cosmetic, is_withdrawal, keeps_exclusions, may_add_variants,
@@ -15,7 +16,7 @@ import ./matrix {
   goes_as_resolved, has_stock_from, has_unchanged_stock, is_handled, is_named,
   survivors_lose_nothing, total_stock,
 }
-import ./options { Combination, Options }
+import ./options { Options }
 import ./problem { Problem }
 import ./report { Report, Retirement }
 import ./routes { Route }

@@ -2,8 +2,9 @@
 
 import json { Json }
 import ./agreements { Agreed, Agreement, may_write_off }
+import ./combinations { Combination }
 import ./matrix { Matrix, Plan, Retired, Variant, VariantId }
-import ./options { Choice, Combination, Labels, Options }
+import ./options { Choice, Labels, Options }
 
 pub data NamedVariant { id: VariantId, choices: List<Choice> = [], stock: Int }
 

@@ -4,8 +4,9 @@
 // decides the others came last, every combination of those would be listed first. A guess at a
 // better order could be just as bad, so each one gets a trial, which takes little memory.
 
+import ./combinations { Combination }
 import ./exclusions { Exclusions, RuleIndex }
-import ./options { Combination, Options, Value, ValueId, is_order }
+import ./options { Options, Value, ValueId, is_order }
 
 // `order` has the options' positions. If it passed a trial, `count` is how many valid combinations
 // there are, or one more than the limit.
