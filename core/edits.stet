@@ -3,7 +3,7 @@
 part proofs/drafts, proofs/places, proofs/moves
 
 import ./combinations { Combination, covers, is_ascending, is_union, union }
-import ./exclusions { Exclusions, RuleIndex, are_alternatives, is_merged }
+import ./exclusions { Exclusions, are_alternatives, is_merged }
 import ./goods { Goods, after_edit, are_goods, first_value, has, has_all, is_place_of, replaced }
 import ./matrix { Matrix, Variant, VariantId }
 import ./options {
@@ -11,6 +11,7 @@ import ./options {
   meanings_differ,
 }
 import ./problem { Problem }
+import ./rule_index { RuleIndex }
 
 pub type Edit =
   | add_option(AddOption)

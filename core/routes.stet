@@ -5,8 +5,9 @@
 // better order could be just as bad, so each one gets a trial, which takes little memory.
 
 import ./combinations { Combination }
-import ./exclusions { Exclusions, RuleIndex }
+import ./exclusions { Exclusions }
 import ./options { Options, Value, ValueId, is_order }
+import ./rule_index { RuleIndex }
 
 // `order` has the options' positions. If it passed a trial, `count` is how many valid combinations
 // there are, or one more than the limit.
