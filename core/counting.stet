@@ -3,6 +3,8 @@
 // It chooses a value of each option in turn, depth first, and stops once it's over the limit.
 // Choices that leave the same parts of the rules to be matched have the same number of endings, so
 // those are only counted once. That also keeps it from trying every path into a dead end.
+//
+// A route's trial counts them too, and `combinations_within` says when each is used.
 
 import ./exclusions { Exclusions }
 import ./options { Options, ValueId }

@@ -1,4 +1,5 @@
 import random
+import ./enumeration { valid_combinations }
 import ./helpers { numbered_rule, options_of, some_exclusions }
 import ./routes { Route }
 
@@ -21,7 +22,7 @@ test "the count is the number of valid combinations, in any display order" (seed
   rng.shuffle(edit order)
   options.reorder(order)
 
-  count = excluded.valid_combinations(options, Route.of(excluded, options, 100_000)).size
+  count = valid_combinations(excluded, options, Route.of(excluded, options, 100_000)).size
   expect_count(count, excluded, options)
   limit = rng.below(2 * count + 1)
   expect leaves_more_than(limit, excluded, options) == (count > limit)

@@ -5,12 +5,9 @@
 
 part proofs/exclusions
 
-import ./combinations { Combination, covers, is_ascending, is_union, union }
-import ./options {
-  Choice, Labels, Option, Options, Value, ValueId, has_same_items, is_order, key_of,
-}
-import ./routes { Route }
-import ./rule_index { RuleIndex, adds, agree, is_joined }
+import ./combinations { Combination, covers, is_union, union }
+import ./options { Choice, Labels, Options, ValueId }
+import ./rule_index { RuleIndex, agree, is_joined }
 
 pub type Exclusions { pub readonly rules: Set<Combination> = Set() }
 
@@ -155,77 +152,4 @@ pub spec fn is_pooled(
       every id in own { id == value or (id != merged and rule.has(id)) }
     }
   }
-}
-
-// Returns each full combination that isn't excluded, in display order.
-pub fn Exclusions.valid_combinations(self, options: Options, route: Route) -> List<Combination> {
-  proved require route.is_for(self, options)
-  claim if @fit(options) {
-    every values in result { @allow(options, values) }
-  }
-
-  claim every values: Combination {
-    if @allow(options, values) { result.has(values) }
-  }
-
-  Route { index, order, .. } = route
-  spec list = order.map(position => options.list[position])
-  proof order_keeps_options(options, order, list)
-
-  var valid: List<Combination> = if index.excludes([]) { [] } else { [[]] }
-  for at, position in order {
-    invariant every start in valid { is_start(start, list[..at]) }
-    invariant if @fit(options) {
-      every start in valid { not @excludes(start) }
-    }
-
-    invariant every values: Combination {
-      if @allow(options, values) {
-        any start in valid { covers(start, values) }
-      }
-    }
-
-    option = options.list[position]
-    longer = index.extended(valid, index.possible_values(option))
-    prove every next in longer { index.is_extension(next, valid, option.values) }
-    prove every start in valid { index.has_extensions(longer, start, option.values) }
-    prove every start in valid {
-      every value in option.values {
-        every next in longer {
-          if adds(next, start, value.id) { is_start(next, list[..at + 1]) }
-        }
-      }
-    } by {
-      starts_extend(list, at, start, value.id, next)
-    }
-
-    prove every values: Combination {
-      if @allow(options, values) {
-        any next in longer { covers(next, values) }
-      }
-    } by {
-      full_has_a_value(options, values, option)
-      prove not index.has_rule_in(values)
-      extensions_lead_on(index, valid, longer, option, values)
-    }
-
-    valid = longer
-  }
-
-  prove every start in valid { options.is_full(start) } by {
-    last_start_is_full(options, list, start)
-  }
-
-  prove every values: Combination {
-    if @allow(options, values) { valid.has(values) }
-  } by {
-    prove every start in valid {
-      if covers(start, values) { start == values }
-    } by {
-      full_is_widest(options, start, values)
-    }
-  }
-
-  if not order.is_sorted() { options.sort_as_displayed(edit valid) }
-  valid
 }

@@ -1,8 +1,10 @@
 import random
+import ./enumeration { valid_combinations }
 import ./helpers { choices, fan_options, options_of, some_exclusions, spell }
+import ./routes { Route }
 
 fn Exclusions.valid(self, options: Options) -> List<Combination> {
-  @valid_combinations(options, Route.of(self, options, 100))
+  valid_combinations(self, options, Route.of(self, options, 100))
 }
 
 fn excluding(fan: Options, rules: [Text]) -> Exclusions {

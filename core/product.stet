@@ -4,10 +4,10 @@
 import json { Json }
 import ./agreements { Agreed, Agreement, are_unambiguous, may_write_off }
 import ./combinations { Combination }
-import ./counting { leaves_more_than }
 import ./edits {
   Draft, Edit, all_placed, is_cosmetic, is_withdrawal, keeps_exclusions, may_add_variants,
 }
+import ./enumeration { combinations_within, valid_combinations }
 import ./exclusions { Exclusions }
 import ./goods { Goods, after_edits, are_goods, goods_of, is_place_of, places_are_goods }
 import ./history { History, is_retired }
@@ -72,7 +72,7 @@ pub fn Product.restore(
   }
 
   route = Route.of(excluded, options, matrix.variants.size)
-  valid = Set.of(excluded.valid_combinations(options, route))
+  valid = Set.of(valid_combinations(excluded, options, route))
   if valid.is_empty() { fail Problem.nothing_left }
   if matrix.variants.first_where(variant => not valid.has(variant.values)) is some(stray) {
     fail Problem.bad_listing("variant {stray.id} is excluded, or lacks a choice")
@@ -513,42 +513,14 @@ fn Product.plan(self, edits: [Edit], resolutions: [Resolution], draft: Draft) ->
     result.after.variants.size <= max(max_variants, @matrix.variants.size)
   }
 
-  valid = combinations_within(max(max_variants, @matrix.variants.size), edits, draft)
+  limit = max(max_variants, @matrix.variants.size)
+  valid = combinations_within(limit, draft.excluded, draft.options, edits.any(may_add_variants))
 
   // An exclusion with no choices, as a broken feed might send, would retire the whole listing.
   if valid.is_empty() { fail Problem.nothing_left }
   plan = @matrix.plan(draft.places, valid, resolutions)
   proof pigeonhole(plan.after.variants, variant => variant.values, valid)
   plan
-}
-
-// Returns the valid combinations of a draft that these edits made.
-fn combinations_within(limit: Size, edits: [Edit], draft: Draft) -> List<Combination> {
-  proved require draft.is_sound()
-  claim if succeeds {
-    result.size <= limit and every values in result { draft.excluded.allow(draft.options, values) }
-  }
-
-  claim if succeeds {
-    every values: Combination {
-      if draft.excluded.allow(draft.options, values) { result.has(values) }
-    }
-  }
-
-  // A change that may add variants is counted first, unless the route's trial has done that, since
-  // listing a runaway one's combinations would fill the memory.
-  route = Route.of(draft.excluded, draft.options, limit)
-  is_too_many = if route.count is some(count) {
-    count > limit
-  } else {
-    edits.any(may_add_variants) and leaves_more_than(limit, draft.excluded, draft.options)
-  }
-
-  if is_too_many { fail Problem.too_many_variants(limit) }
-
-  valid = draft.excluded.valid_combinations(draft.options, route)
-  if valid.size > limit { fail Problem.too_many_variants(limit) }
-  valid
 }
 
 fn Product.report(self, draft: Draft, plan: Plan, agreed: Agreed) -> Report {

@@ -1,4 +1,5 @@
 import random
+import ./enumeration { valid_combinations }
 import ./helpers { numbered_rule, options_of, some_exclusions }
 
 // Tries every combination against every rule.
@@ -43,10 +44,10 @@ test "any route gives the valid combinations in display order, and a trial count
   limit = rng.below(2 * valid.size + 1)
   var route = Route.of(excluded, options, limit)
   expect route.count is none or route.count == min(valid.size, limit + 1)
-  expect excluded.valid_combinations(options, route) == valid
+  expect valid_combinations(excluded, options, route) == valid
 
   rng.shuffle(edit route.order)
-  expect excluded.valid_combinations(options, route) == valid
+  expect valid_combinations(excluded, options, route) == valid
 }
 
 test "the option that decides the others is gone through first, and a free one last" {
@@ -74,5 +75,5 @@ test "an order that only looks better than the display order isn't taken" {
 
   route = Route.of(excluded, options, 1000)
   expect route.order[..3].has(1)
-  expect excluded.valid_combinations(options, route).size == 2
+  expect valid_combinations(excluded, options, route).size == 2
 }
