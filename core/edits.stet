@@ -3,7 +3,7 @@
 part proofs/drafts, proofs/places, proofs/moves
 
 import ./combinations { Combination, covers, is_ascending, is_union, union }
-import ./exclusions { Exclusions, are_alternatives, is_merged }
+import ./exclusions { Exclusions, are_alternatives, is_left_by_pooling }
 import ./goods { Goods, after_edit, are_goods, first_value, has, has_all, is_place_of, replaced }
 import ./matrix { Matrix, Variant, VariantId }
 import ./options {
@@ -290,7 +290,7 @@ fn Draft.remove_option(edit self, removed: RemoveOption) {
   }
 
   prove ids.has(ids[0])
-  @excluded.merge(ids, none, labels)
+  @excluded.pool(ids, none, labels)
   for at in 0..@places.size {
     invariant @places.size == old @places.size and @places[at..] == (old @places)[at..]
     invariant every i in 0..at { is_shortened((old @places)[i], @places[i], ids) }
@@ -342,7 +342,7 @@ fn Draft.merge_values(edit self, merged: MergeValues) {
   target = @options.id_of(merged.option, merged.into)
   if source == target { fail Problem.merge_into_itself(merged.value) }
 
-  @excluded.merge([source, target], target, @options.labels())
+  @excluded.pool([source, target], target, @options.labels())
   _ = @options.remove_value(merged.option, merged.value, heir: target)
   for at in 0..@places.size {
     invariant every i in 0..at { is_redirected((old @places)[i], @places[i], source, target) }

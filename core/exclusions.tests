@@ -42,7 +42,7 @@ test "a merged value is excluded only where both were" {
   fan.add("Pás", ["3", "6"])
   var excluded = excluding(fan, ["Cor=Azul Voltagem=220V", "Cor=Preto Pás=6", "Cor=Branco Pás=3"])
   black = fan.id_of("Cor", "Preto")
-  excluded.merge([fan.id_of("Cor", "Azul"), black], black, fan.labels())
+  excluded.pool([fan.id_of("Cor", "Azul"), black], black, fan.labels())
   expect spell_all(fan, excluded.rules.keys())
     == ["Cor=Branco Pás=3", "Cor=Preto Voltagem=220V Pás=6"]
 }
@@ -55,11 +55,11 @@ test "without an option, what's left excluded is what was excluded for all of it
     "Cor=Preto Voltagem=220V",
   ]
   var excluded = excluding(fan, rules)
-  excluded.merge(fan.list[1].values.map(value => value.id), none, fan.labels())
+  excluded.pool(fan.list[1].values.map(value => value.id), none, fan.labels())
   expect spell_all(fan, excluded.rules.keys()) == ["Cor=Azul"]
 }
 
-test "merging leaves no rule that another one covers" {
+test "pooling leaves no rule that another one covers" {
   var fan = fan_options()
   fan.add("Pás", ["3", "6"])
   var excluded = excluding(fan, [
@@ -69,7 +69,7 @@ test "merging leaves no rule that another one covers" {
     "Cor=Preto Voltagem=220V",
   ])
   black = fan.id_of("Cor", "Preto")
-  excluded.merge([fan.id_of("Cor", "Azul"), black], black, fan.labels())
+  excluded.pool([fan.id_of("Cor", "Azul"), black], black, fan.labels())
   expect spell_all(fan, excluded.rules.keys()).sorted()
     == ["Cor=Preto Pás=3", "Cor=Preto Voltagem=220V"]
 }
@@ -95,6 +95,6 @@ test "pooling leaves just the widest rules that each of the values had" (seed: u
     rests.filter(rest => values.all(id => excluded.rules.any(rule => has_all(rest + [id], rule))))
   widest = common.filter(rest => common.all(other => other == rest or not has_all(rest, other)))
 
-  excluded.merge(values, none, options.labels())
+  excluded.pool(values, none, options.labels())
   expect excluded.rules == Set.of(widest)
 }

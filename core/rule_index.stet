@@ -152,14 +152,14 @@ pub fn RuleIndex.extended(self, starts: [Combination], values: [Value]) -> List<
 // usually very few, so each of an option's values costs little, however many rules have built up.
 pub fn RuleIndex.intersect(edit self, others: [Combination], labels: Labels) {
   claim every rule: Combination {
-    if @has(rule) { is_joined(rule, old self, others, labels.options) }
+    if @has(rule) { is_in_intersection(rule, old self, others, labels.options) }
   }
 
   var both = others.filter(rule => @excludes(rule))
   partners = RuleIndex.of(others.filter(rule => not @excludes(rule)))
   forks = partners.forks(labels)
   for a in @remove_uncovered(RuleIndex.of(others)) {
-    invariant every rule in both { is_joined(rule, old self, others, labels.options) }
+    invariant every rule in both { is_in_intersection(rule, old self, others, labels.options) }
 
     for b in partners.overlapping(a, forks, labels) { both.push(union(a, b)) }
   }

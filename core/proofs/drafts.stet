@@ -75,7 +75,7 @@ proof fn option_removed(before: Draft, after: Draft, e: RemoveOption, ids: [Valu
   }
 
   require every rule in after.excluded.rules {
-    is_merged(rule, before.excluded, ids, none, before.options)
+    is_left_by_pooling(rule, before.excluded, ids, none, before.options)
   }
 
   require every at, place in before.places { is_shortened(place, after.places[at], ids) }
@@ -155,7 +155,7 @@ proof fn values_merged(
   }
 
   require every rule in after.excluded.rules {
-    is_merged(rule, before.excluded, [source, target], target, before.options)
+    is_left_by_pooling(rule, before.excluded, [source, target], target, before.options)
   }
 
   require every at, place in before.places {

@@ -79,7 +79,7 @@ proof fn removed_option_keeps_place(
   }
 
   require every rule in after.excluded.rules {
-    is_merged(rule, before.excluded, ids, none, before.options)
+    is_left_by_pooling(rule, before.excluded, ids, none, before.options)
   }
 
   require is_ascending(shorter),
@@ -93,7 +93,7 @@ proof fn removed_option_keeps_place(
 
   value = values.first_where(id => ids.has(id)) else return
   prove every rule in after.excluded.rules { not covers(rule, shorter) } by {
-    merged_rule_spares(rule, before.excluded, ids, none, before.options, values, value)
+    pooling_spares(rule, before.excluded, ids, none, before.options, values, value)
   }
 }
 
@@ -131,7 +131,7 @@ proof fn merge_keeps_place(
   }
 
   require every rule in after.excluded.rules {
-    is_merged(rule, before.excluded, [source, target], target, before.options)
+    is_left_by_pooling(rule, before.excluded, [source, target], target, before.options)
   }
 
   claim after.excluded.allow(after.options, moved)
@@ -160,33 +160,25 @@ proof fn merge_keeps_place(
   prove every rule in after.excluded.rules { not covers(rule, moved) } by {
     if values.has(source) or values.has(target) {
       value = if values.has(source) { source } else { target }
-      merged_rule_spares(
-        rule,
-        before.excluded,
-        [source, target],
-        target,
-        before.options,
-        values,
-        value,
-      )
+      pooling_spares(rule, before.excluded, [source, target], target, before.options, values, value)
     } else {
       prove covers(moved, values) and not moved.has(target)
     }
   }
 }
 
-// A rule that a merge leaves doesn't exclude a variant that had one of the merged values.
-proof fn merged_rule_spares(
+// A rule that pooling leaves doesn't exclude a variant that had one of the pooled values.
+proof fn pooling_spares(
   rule: [ValueId],
   before: Exclusions,
   ids: [ValueId],
-  merged: ValueId?,
+  into: ValueId?,
   options: Options,
   values: [ValueId],
   value: ValueId,
 ) {
-  require is_merged(rule, before, ids, merged, options),
-    merged is none or any id in ids { id == merged }
+  require is_left_by_pooling(rule, before, ids, into, options),
+    into is none or any id in ids { id == into }
   require ids.has(value), values.has(value), not before.excludes(values)
-  claim any id in rule { id != merged and not values.has(id) }
+  claim any id in rule { id != into and not values.has(id) }
 }

@@ -41,7 +41,7 @@ pub spec fn agree(a: [ValueId], b: [ValueId], options: Options) -> Bool {
 }
 
 // Both sides exclude it, and it's a rule of one of them, or the union of one of each.
-pub spec fn is_joined(
+pub spec fn is_in_intersection(
   rule: Combination,
   first: RuleIndex,
   second: [Combination],

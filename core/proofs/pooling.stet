@@ -1,8 +1,14 @@
-// Terms and lemmas for the proofs about merging rules and listing the valid combinations.
+// Terms and lemmas for the proofs about pooling rules.
 
 part of exclusions
 
-proof fn rests_join(both: [ValueId], a: [ValueId], b: [ValueId], value: ValueId, options: Options) {
+proof fn union_is_a_rest(
+  both: [ValueId],
+  a: [ValueId],
+  b: [ValueId],
+  value: ValueId,
+  options: Options,
+) {
   require is_union(both, a, b),
     agree(a, b, options),
     is_rest(a, value, options),
@@ -24,14 +30,14 @@ spec fn Exclusions.excludes_with(self, rest: [ValueId], value: ValueId) -> Bool 
   }
 }
 
-proof fn joined_rest_is_a_rest(
+proof fn intersection_has_rests(
   rule: Combination,
   first: RuleIndex,
   second: [Combination],
   value: ValueId,
   options: Options,
 ) {
-  require is_joined(rule, first, second, options)
+  require is_in_intersection(rule, first, second, options)
   require every a: Combination {
     if first.has(a) { is_rest(a, value, options) }
   }
@@ -46,6 +52,6 @@ proof fn joined_rest_is_a_rest(
       }
     }
   } by {
-    rests_join(rule, a, b, value, options)
+    union_is_a_rest(rule, a, b, value, options)
   }
 }
