@@ -32,7 +32,7 @@ pub fn Route.of(excluded: Exclusions, options: Options, limit: Size) -> Route {
 
   // No order is much quicker than one that meets each rule about once.
   values = options.list.map(option => index.possible_values(option))
-  if trial(displayed, values, index, limit, tally => tally.rejected - rules) is some(count) {
+  if trial(displayed, values, index, limit, Allowance.rejections(rules)) is some(count) {
     return Route { index, order: displayed, count }
   }
 
@@ -41,8 +41,8 @@ pub fn Route.of(excluded: Exclusions, options: Options, limit: Size) -> Route {
   ties = ties_of(excluded, values)
   for first in most_tied_first(ties) {
     order = order_from(first, ties, options.list.size)
-    allowed = values[first].size + rules / options.list.size
-    if trial(order, values, index, limit, tally => tally.dead_ends - allowed) is some(count) {
+    allowance = Allowance.dead_ends(values[first].size + rules / options.list.size)
+    if trial(order, values, index, limit, allowance) is some(count) {
       return Route { index, order, count }
     }
   }
@@ -58,17 +58,28 @@ fn all_combinations(options: Options) -> F64 {
   count
 }
 
-// `dead_ends` are partial combinations that are excluded with every value of the next option.
-data Tally { found: Size = 0, rejected: Size = 0, dead_ends: Size = 0 }
+// A rejection is a partial combination that's excluded, and a dead end is one that's excluded with
+// every value of the next option.
+data Tally { found: Size = 0, rejections: Size = 0, dead_ends: Size = 0 }
 
-// Counts the valid combinations of each option's `values`, depth first. Returns none as soon as
-// there's more `waste` than it has found.
+// How much work a trial may waste. Each valid combination that it finds allows it one more.
+type Allowance = rejections(Int) | dead_ends(Int)
+
+fn Tally.exceeds(self, allowance: Allowance) -> Bool {
+  match allowance {
+    :rejections(most) => @rejections > most + @found
+    :dead_ends(most) => @dead_ends > most + @found
+  }
+}
+
+// Counts the valid combinations of each option's `values`, depth first. Returns none as soon as it
+// exceeds its allowance.
 fn trial(
   order: [Size],
   values: [List<Value>],
   index: RuleIndex,
   limit: Size,
-  waste: fn(Tally) -> Int,
+  allowance: Allowance,
 ) -> Size? {
   var tally = Tally {}, pending: List<Combination> = [[]]
   while tally.found <= limit and pending.pop() is some(start) {
@@ -79,9 +90,9 @@ fn trial(
 
     tried = values[order[start.size]]
     longer = index.extended([start], tried)
-    tally.rejected += tried.size - longer.size
+    tally.rejections += tried.size - longer.size
     if longer.is_empty() { tally.dead_ends += 1 }
-    if waste(tally) > tally.found { return none }
+    if tally.exceeds(allowance) { return none }
     pending.append(longer)
   }
 
