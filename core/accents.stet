@@ -1,7 +1,7 @@
 // Finds the names that differ only in accents, such as Limão and Limao.
 
 import unicode
-import ./options { NameKey, key_for }
+import ./names { NameKey, key_for }
 
 // The grave, acute, circumflex, tilde, diaeresis and cedilla, which NFD makes separate characters.
 fn is_accent(c: Char) -> Bool {

@@ -7,6 +7,7 @@ import ./helpers {
 import ./listing { Listing }
 import ./product { Change, Product }
 import ./shopper
+import ./options
 
 fn are_alike(a: Str, b: Str) -> Bool { without_accents(key_for(a)) == without_accents(key_for(b)) }
 

@@ -6,10 +6,8 @@ import ./combinations { Combination, covers, is_ascending, is_union, union }
 import ./exclusions { Exclusions, are_alternatives, is_left_by_pooling }
 import ./goods { Goods, after_edit, are_goods, first_value, has, has_all, is_place_of, replaced }
 import ./matrix { Matrix, Variant, VariantId }
-import ./options {
-  Choice, Labels, Meaning, NameKey, Options, ValueId, check_visible, key_of, meaning,
-  meanings_differ,
-}
+import ./names { NameKey, check_visible, key_of }
+import ./options { Choice, Labels, Meaning, Options, ValueId, meaning, meanings_differ }
 import ./problem { Problem }
 import ./rule_index { RuleIndex }
 

@@ -5,7 +5,8 @@ part proofs/enumeration
 import ./combinations { Combination, covers, is_ascending }
 import ./counting { leaves_more_than }
 import ./exclusions { Exclusions }
-import ./options { Option, Options, ValueId, has_same_items, is_order, key_of }
+import ./names { key_of }
+import ./options { Option, Options, ValueId, has_same_items, is_order }
 import ./problem { Problem }
 import ./routes { Route }
 import ./rule_index { RuleIndex, adds }

@@ -4,7 +4,8 @@
 import ./combinations { Combination, is_ascending }
 import ./edits { AddOption, Edit }
 import ./matrix { VariantId }
-import ./options { Choice, NameKey, Options, ValueId, key_of, meanings_differ }
+import ./names { NameKey, key_of }
+import ./options { Choice, Options, ValueId, meanings_differ }
 
 // What a variant is, such as a blue fan for 220V: a value's name for each option's name.
 pub type Goods = SpecMap<NameKey, NameKey>

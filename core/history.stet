@@ -1,7 +1,8 @@
 // What has become of the variants that accepted changes retired.
 
 import ./matrix { Matrix, Resolution, VariantId, is_handled }
-import ./options { Choice, is_name, key_for }
+import ./names { is_name, key_for }
+import ./options { Choice }
 import ./problem { Problem }
 import ./report { Retirement }
 

@@ -1,7 +1,8 @@
 // Puts the selection of an advertised link into today's names.
 
 import json { Json }
-import ./options { Choice, Options, key_of, meaning }
+import ./names { key_of }
+import ./options { Choice, Options, meaning }
 
 // `dropped` has positions in the link. Go looks them up in its own copy, since a name that isn't
 // UTF-8 doesn't arrive here as it was given.

@@ -12,9 +12,9 @@
 part proofs/twins
 
 import json { Json }
-import unicode
-import ./accents { Spellings, are_twins, bare_of, is_only_accents }
+import ./accents { Spellings, are_twins, bare_of }
 import ./combinations { Combination, is_ascending }
+import ./names { NameKey, is_name, key_for, key_of, tidied }
 import ./problem { Problem }
 
 // Unique among all of a product's options. It never leaves the library.
@@ -30,24 +30,6 @@ pub data Value { id: ValueId, name: Text }
 
 // A name that's out of use, and what it leads to.
 pub data Former<Target> { name: Text, now: Target }
-
-// What a name is compared by. Names that have the same key are the same name.
-pub type NameKey = Text
-
-pub fn key_for(name: Str) -> NameKey {
-  claim result == key_of(name)
-
-  unicode.name_key(unicode.trim(name))
-}
-
-// The same for claims, which need a key for every text, even one that's too long to fit in memory.
-pub spec fn key_of(name: Str) -> NameKey {
-  opaque
-  if name.size > Size.max_items() { "" } else { folded(unicode.trim(name)) else "" }
-}
-
-// To a proof, this is none if the call doesn't return.
-fn folded(name: Str) -> NameKey? { unicode.name_key(name) }
 
 // A Choice as the seller means it, however it's spelled.
 pub data Meaning { option: NameKey, value: NameKey }
@@ -159,30 +141,6 @@ pub proof fn meanings_differ(options: Options) {
 }
 
 pub fn Options.new() -> Options { Options {} }
-
-// Go turns each byte that isn't UTF-8 into U+FFFD, so the names in a Latin-1 feed would be saved
-// with their accented letters lost.
-pub fn is_name(name: Str) -> Bool {
-  not unicode.trim(name).is_empty() and not name.contains("\u{FFFD}")
-}
-
-// Returns a new name as it will be shown.
-fn tidied(name: Str) -> Text {
-  claim if succeeds { key_of(result) == key_of(name) }
-
-  if not is_name(name) { fail Problem.bad_name(name) }
-  unicode.trim(name)
-}
-
-// Refuses a control or format character, which could make two names look alike, and accents with
-// nothing to go on. It's only for the names that edits give, since a stored listing still has to
-// load.
-pub fn check_visible(name: Str) {
-  if unicode.trim(name).chars.any(c => unicode.category(c) is :control | :format)
-      or is_only_accents(key_for(name)) {
-    fail Problem.bad_name(name)
-  }
-}
 
 pub fn Option.id_of(self, name: Str) -> ValueId {
   @ids_by_key.get(key_for(name)) else fail Problem.unknown_value(@name, name)

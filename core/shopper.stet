@@ -4,9 +4,8 @@ part proofs/shopper
 
 import json { Json }
 import ./matrix { Variant }
-import ./options {
-  Choice, Labels, Option, Options, Value, ValueId, key_of, meaning, meanings_differ,
-}
+import ./names { key_of }
+import ./options { Choice, Labels, Option, Options, Value, ValueId, meaning, meanings_differ }
 import ./product { Product }
 import ./report { NamedVariant, named }
 
