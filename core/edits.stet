@@ -5,9 +5,10 @@ part proofs/drafts, proofs/places, proofs/moves
 import ./combinations { Combination, covers, is_ascending, is_union, union }
 import ./exclusions { Exclusions, are_alternatives, is_left_by_pooling }
 import ./goods { Goods, after_edit, are_goods, first_value, has, has_all, is_place_of, replaced }
+import ./labels { Labels }
 import ./matrix { Matrix, Variant, VariantId }
 import ./names { NameKey, check_visible, key_of }
-import ./options { Choice, Labels, Meaning, Options, ValueId, meaning, meanings_differ }
+import ./options { Choice, Meaning, Options, ValueId, meaning, meanings_differ }
 import ./problem { Problem }
 import ./rule_index { RuleIndex }
 
@@ -281,7 +282,7 @@ fn Draft.remove_option(edit self, removed: RemoveOption) {
 
   claim if succeeds { @options.adds_no_twins(old @options) }
 
-  labels = @options.labels()
+  labels = Labels.of(@options)
   ids = @options.remove(removed.option).values.map(value => value.id)
   prove every id: ValueId {
     ids.has(id) == ((old @options).option_of(id) == key_of(removed.option))
@@ -340,7 +341,7 @@ fn Draft.merge_values(edit self, merged: MergeValues) {
   target = @options.id_of(merged.option, merged.into)
   if source == target { fail Problem.merge_into_itself(merged.value) }
 
-  @excluded.pool([source, target], target, @options.labels())
+  @excluded.pool([source, target], target, Labels.of(@options))
   _ = @options.remove_value(merged.option, merged.value, heir: target)
   for at in 0..@places.size {
     invariant every i in 0..at { is_redirected((old @places)[i], @places[i], source, target) }

@@ -10,7 +10,7 @@ fn places_after(steps: [Edit]) -> List<Text> {
   var draft = Draft { options, excluded: Exclusions(), places: colors.map(color => some(color)) }
   for step in steps { draft.apply(step, matrix) }
   draft.settle()
-  labels = draft.options.labels()
+  labels = Labels.of(draft.options)
   draft.places.map(place => place.map(values => spell(labels.choices(values))) else "retired")
 }
 

@@ -6,7 +6,8 @@
 part pooling, proofs/pooling
 
 import ./combinations { Combination, covers, is_union, union }
-import ./options { Choice, Labels, Options, ValueId }
+import ./labels { Labels }
+import ./options { Choice, Options, ValueId }
 import ./rule_index { RuleIndex, agree, is_in_intersection }
 
 pub type Exclusions { pub readonly rules: Set<Combination> = Set() }

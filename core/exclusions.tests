@@ -14,7 +14,7 @@ fn excluding(fan: Options, rules: [Text]) -> Exclusions {
 }
 
 fn spell_all(fan: Options, combinations: [Combination]) -> List<Text> {
-  combinations.map(combination => spell(fan.labels().choices(combination)))
+  combinations.map(combination => spell(Labels.of(fan).choices(combination)))
 }
 
 test "a rule excludes each combination that has all of its values" {
@@ -42,7 +42,7 @@ test "a merged value is excluded only where both were" {
   fan.add("Pás", ["3", "6"])
   var excluded = excluding(fan, ["Cor=Azul Voltagem=220V", "Cor=Preto Pás=6", "Cor=Branco Pás=3"])
   black = fan.id_of("Cor", "Preto")
-  excluded.pool([fan.id_of("Cor", "Azul"), black], black, fan.labels())
+  excluded.pool([fan.id_of("Cor", "Azul"), black], black, Labels.of(fan))
   expect spell_all(fan, excluded.rules.keys())
     == ["Cor=Branco Pás=3", "Cor=Preto Voltagem=220V Pás=6"]
 }
@@ -55,7 +55,7 @@ test "without an option, what's left excluded is what was excluded for all of it
     "Cor=Preto Voltagem=220V",
   ]
   var excluded = excluding(fan, rules)
-  excluded.pool(fan.list[1].values.map(value => value.id), none, fan.labels())
+  excluded.pool(fan.list[1].values.map(value => value.id), none, Labels.of(fan))
   expect spell_all(fan, excluded.rules.keys()) == ["Cor=Azul"]
 }
 
@@ -69,7 +69,7 @@ test "pooling leaves no rule that another one covers" {
     "Cor=Preto Voltagem=220V",
   ])
   black = fan.id_of("Cor", "Preto")
-  excluded.pool([fan.id_of("Cor", "Azul"), black], black, fan.labels())
+  excluded.pool([fan.id_of("Cor", "Azul"), black], black, Labels.of(fan))
   expect spell_all(fan, excluded.rules.keys()).sorted()
     == ["Cor=Preto Pás=3", "Cor=Preto Voltagem=220V"]
 }
@@ -95,6 +95,6 @@ test "pooling leaves just the widest rules that each of the values had" (seed: u
     rests.filter(rest => values.all(id => excluded.rules.any(rule => has_all(rest + [id], rule))))
   widest = common.filter(rest => common.all(other => other == rest or not has_all(rest, other)))
 
-  excluded.pool(values, none, options.labels())
+  excluded.pool(values, none, Labels.of(options))
   expect excluded.rules == Set.of(widest)
 }

@@ -3,8 +3,9 @@
 import json { Json }
 import ./exclusions { Exclusions }
 import ./history { History, Retiree }
+import ./labels { Labels }
 import ./matrix { Matrix, Stock, Variant, VariantId }
-import ./options { Choice, Former, Labels, Options }
+import ./options { Choice, Former, Options }
 import ./problem { Problem }
 import ./product { Product }
 import ./report { NamedVariant, named }
@@ -48,7 +49,7 @@ pub spec fn Listing.records_all(self, history: History) -> Bool {
 pub fn Listing.of(product: Product) -> Listing {
   claim result.shows(product) and result.records_all(product.history)
 
-  labels = product.options.labels()
+  labels = Labels.of(product.options)
   options = product.options.list.map(option => {
     NamedOption { name: option.name, values: option.values.map(value => value.name) }
   })

@@ -622,40 +622,3 @@ pub fn Options.sort_as_displayed(self, edit combinations: List<Combination>) {
 
   combinations.sort_by(values => values.map(id => ranks[id]).sorted())
 }
-
-// Turns values back into names. Make one for a whole job, since it has every value.
-pub type Labels { places: Map<ValueId, (Size, Choice)>, pub readonly options: ProofOnly<Options> }
-  claim every id, (at, choice) in @places {
-    at < @options.list.size
-      and @options.list[at].has(id)
-      and @options.meaning_of(id) == meaning(choice.option, choice.value)
-  }
-
-pub fn Options.labels(self) -> Labels {
-  claim identical(result.options, self)
-
-  var places = Map<ValueId, (Size, Choice)>()
-  for at, option in @list {
-    for value in option.values {
-      places[value.id] = (at, Choice { option: option.name, value: value.name })
-    }
-  }
-
-  Labels { places, options: proof_only(self) }
-}
-
-// Returns the position of a value's option.
-pub fn Labels.position(self, id: ValueId) -> Size { @places[id].0 }
-
-pub fn Labels.same_option(self, a: ValueId, b: ValueId) -> Bool {
-  claim result == (@options.option_of(a) == @options.option_of(b))
-
-  @places[a].0 == @places[b].0
-}
-
-// Returns the choices in the order that their options are displayed.
-pub fn Labels.choices(self, ids: [ValueId]) -> List<Choice> {
-  claim @options.spells(result, ids)
-
-  ids.sorted_by(id => @places[id].0).map(id => @places[id].1)
-}

@@ -1,10 +1,11 @@
 import ./helpers { choices, fan_options }
+import ./labels { Labels }
 
 test "names match whatever their case, outer spaces or way of writing an accent" {
   var fan = fan_options()
   fan.add(" Tensão ", ["Média"])
   id = fan.id_of("TENSA\u{303}O", " me\u{301}dia")
-  expect fan.labels().choices([id]) == choices("Tensão=Média")
+  expect Labels.of(fan).choices([id]) == choices("Tensão=Média")
   expect fan.id_of("Tensão", "Media") fails :unknown_value("Tensão", "Media")
   expect fan.id_of("Tensao", "Média") fails :unknown_option("Tensao")
 }
@@ -36,7 +37,7 @@ test "a combination is the same after renaming and reordering" {
   fan.reorder_values("Cor", ["Azul", "Branco", "Preto"])
 
   expect fan.combination_of(choices("Cor=Azul Tensão=110V")) == before
-  expect fan.labels().choices(before) == choices("Tensão=110V COR=Azul")
+  expect Labels.of(fan).choices(before) == choices("Tensão=110V COR=Azul")
   expect fan.list[1].values.map(value => value.name) == ["Azul", "Branco", "Preto"]
   expect fan.id_of("Tensão", "127V") fails :unknown_value(_, _)
 }

@@ -11,6 +11,7 @@ import ./enumeration { combinations_within, valid_combinations }
 import ./exclusions { Exclusions }
 import ./goods { Goods, after_edits, are_goods, goods_of, is_place_of, places_are_goods }
 import ./history { History, is_retired }
+import ./labels { Labels }
 import ./matrix {
   Matrix, Plan, Resolution, Stock, Variant, VariantId, may_become, collapse_by_consent, follows,
   goes_as_resolved, has_stock_from, has_unchanged_stock, is_handled, is_named,
@@ -524,7 +525,7 @@ fn Product.plan(self, edits: [Edit], resolutions: [Resolution], draft: Draft) ->
 }
 
 fn Product.report(self, draft: Draft, plan: Plan, agreed: Agreed) -> Report {
-  Report.of(@matrix, draft.places, plan, agreed, @options.labels(), draft.options.labels())
+  Report.of(@matrix, draft.places, plan, agreed, Labels.of(@options), Labels.of(draft.options))
 }
 
 // `after` has the variants that a change leaves, and `retire` has the others.

@@ -3,8 +3,9 @@
 import json { Json }
 import ./agreements { Agreed, Agreement, may_write_off }
 import ./combinations { Combination }
+import ./labels { Labels }
 import ./matrix { Matrix, Plan, Retired, Variant, VariantId }
-import ./options { Choice, Labels, Options }
+import ./options { Choice, Options }
 
 pub data NamedVariant { id: VariantId, choices: List<Choice> = [], stock: Int }
 

@@ -3,9 +3,10 @@
 part proofs/shopper
 
 import json { Json }
+import ./labels { Labels }
 import ./matrix { Variant }
 import ./names { key_of }
-import ./options { Choice, Labels, Option, Options, Value, ValueId, meaning, meanings_differ }
+import ./options { Choice, Option, Options, Value, ValueId, meaning, meanings_differ }
 import ./product { Product }
 import ./report { NamedVariant, named }
 
@@ -185,7 +186,7 @@ pub fn nearest(product: Product, selection: [Choice]) -> Nearest? {
   chosen = product.options.ids_of(selection)
   variant = try nearest_variant(product.options, product.matrix.variants, chosen)
 
-  labels = product.options.labels()
+  labels = Labels.of(product.options)
   differs = unasked(variant.values, chosen, labels)
   found = Nearest { variant: named(variant, labels), differs: labels.choices(differs) }
   proof kept_by_name(product, selection, chosen, variant, found.variant.choices)

@@ -1,6 +1,7 @@
 // Finds the variant for an identifier on an old order.
 
 import json { Json }
+import ./labels { Labels }
 import ./matrix { VariantId }
 import ./options { Choice }
 import ./problem { Problem }
@@ -42,5 +43,5 @@ pub fn trace_id(product: Product, id: VariantId) -> Trace {
 }
 
 fn today(product: Product, id: VariantId) -> NamedVariant {
-  named(product.matrix.variants[product.matrix.position(id)], product.options.labels())
+  named(product.matrix.variants[product.matrix.position(id)], Labels.of(product.options))
 }
