@@ -43,21 +43,26 @@ fn stripped(key: NameKey) -> NameKey? { without_accents(key) }
 // They're different names, but only by their accents.
 pub spec fn are_twins(a: NameKey, b: NameKey) -> Bool { a != b and bare_of(a) == bare_of(b) }
 
-// Keys by what they are without accents. One that has none takes no room.
-type Index { accented: Map<NameKey, Set<NameKey>> = Map() }
+// Keys by what they are without accents, so that finding a name's other spellings doesn't go
+// through them all. One that has no accents takes no room.
+pub type Spellings { accented: Map<NameKey, Set<NameKey>> = Map() }
 
-spec fn Index.has(self, key: NameKey) -> Bool {
+pub fn Spellings.new() -> Spellings { Spellings {} }
+
+// `alike` will find this name.
+pub spec fn Spellings.has(self, key: NameKey) -> Bool {
+  opaque
   key == bare_of(key) or (@accented.get(bare_of(key)) is some(keys) and keys.has(key))
 }
 
-fn Index.add(edit self, key: NameKey) {
+pub fn Spellings.add(edit self, key: NameKey) {
   claim every other: NameKey { @has(other) == (other == key or (old self).has(other)) }
 
   bare = bare_for(key)
   if bare != key { @accented.get_or_insert(bare, Set()).add(key) }
 }
 
-fn Index.remove(edit self, key: NameKey) {
+pub fn Spellings.remove(edit self, key: NameKey) {
   claim every other: NameKey {
     if other != key and (old self).has(other) { @has(other) }
   }
@@ -69,7 +74,7 @@ fn Index.remove(edit self, key: NameKey) {
 }
 
 // Returns the name with no accents, and each way of accenting it that has been added.
-fn Index.alike(self, key: NameKey) -> List<NameKey> {
+pub fn Spellings.alike(self, key: NameKey) -> List<NameKey> {
   claim every other: NameKey {
     if @has(other) and bare_of(other) == bare_of(key) { result.has(other) }
   }
@@ -78,60 +83,4 @@ fn Index.alike(self, key: NameKey) -> List<NameKey> {
   var keys = @accented.get(bare)?.keys() else []
   keys.push(bare)
   keys
-}
-
-// How the names of a product's options, or of an option's values, have been accented, so that
-// nothing has to go through them all. It only suggests names, and the caller looks each one up.
-pub type Spellings { current: Index = Index {}, former: Index = Index {} }
-
-pub fn Spellings.new() -> Spellings { Spellings {} }
-
-// `of` will find this name.
-pub spec fn Spellings.has(self, key: NameKey) -> Bool {
-  opaque
-  @current.has(key)
-}
-
-pub fn Spellings.add(edit self, key: NameKey) {
-  claim every other: NameKey { @has(other) == (other == key or (old self).has(other)) }
-
-  @current.add(key)
-}
-
-pub fn Spellings.retire(edit self, key: NameKey) {
-  claim every other: NameKey {
-    if other != key and (old self).has(other) { @has(other) }
-  }
-
-  @current.remove(key)
-  @former.add(key)
-}
-
-// Has each current name that's this one with any accents or none.
-pub fn Spellings.of(self, key: NameKey) -> List<NameKey> {
-  claim every other: NameKey {
-    if @has(other) and bare_of(other) == bare_of(key) { result.has(other) }
-  }
-
-  @current.alike(key)
-}
-
-// Returns what a link's name leads to, given what each name does as a current or a former one. If
-// that's nothing, it tries the other spellings, and returns none sooner than choose between two.
-pub fn Spellings.follow<T: Plain + Equal>(
-  self,
-  key: NameKey,
-  current: fn(NameKey) -> T?,
-  former: fn(NameKey) -> T?,
-) -> T? {
-  if (current(key) else former(key)) is some(exact) { return exact }
-
-  // A blank name would fit a stored one that has only accents.
-  if key.is_empty() { return none }
-
-  var fits = @current.alike(key).filter_map(current)
-  if fits.is_empty() { fits = @former.alike(key).filter_map(former) }
-
-  first = try fits.first()
-  if fits.all(fit => fit == first) { first } else { none }
 }

@@ -5,7 +5,8 @@ import ./exclusions { Exclusions }
 import ./history { History, Retiree }
 import ./labels { Labels }
 import ./matrix { Matrix, Stock, Variant, VariantId }
-import ./options { Choice, Former, Options }
+import ./namespace { Former }
+import ./options { Choice, Options }
 import ./problem { Problem }
 import ./product { Product }
 import ./report { NamedVariant, named }
@@ -74,14 +75,16 @@ fn records_of(product: Product, labels: Labels) -> Records? {
   records = Records {
     retired: product.history.retirees.values(),
     choices: product.history.choices,
-    former_options: options.former.map((_, former) => Former {
+    former_options: options.names.former.map((_, former) => Former {
       name: former.name,
       now: names[former.now],
     }),
-    former_values: options.list.flat_map(option => option.former.map((_, former) => Former {
-      name: former.name,
-      now: labels.choices([former.now])[0],
-    })),
+    former_values: options.list.flat_map(
+      option => option.value_names.former.map((_, former) => Former {
+        name: former.name,
+        now: labels.choices([former.now])[0],
+      })
+    ),
   }
 
   if records == Records {} { none } else { records }

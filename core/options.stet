@@ -2,19 +2,14 @@
 //
 // Callers speak in names, and everything else in the library speaks in ValueIds. Names and display
 // order are kept only here, so changing them can't touch a variant.
-//
-// Former names are kept here too, for old links. Each leads straight to a current option or value,
-// and gives way when that's removed or something takes the name again.
-//
-// Names that differ only in accents are twins. No edit makes any, but a stored listing may have
-// some, so they're still different names.
 
 part proofs/twins
 
 import json { Json }
-import ./accents { Spellings, are_twins, bare_of }
+import ./accents { are_twins, bare_of }
 import ./combinations { Combination, is_ascending }
-import ./names { NameKey, is_name, key_for, key_of, tidied }
+import ./names { NameKey, key_for, key_of, tidied }
+import ./namespace { Namespace }
 import ./problem { Problem }
 
 // Unique among all of a product's options. It never leaves the library.
@@ -28,9 +23,6 @@ pub data Choice is Json { option: Text, value: Text }
 
 pub data Value { id: ValueId, name: Text }
 
-// A name that's out of use, and what it leads to.
-pub data Former<Target> { name: Text, now: Target }
-
 // A Choice as the seller means it, however it's spelled.
 pub data Meaning { option: NameKey, value: NameKey }
 
@@ -42,26 +34,22 @@ pub type Option {
   pub readonly id: OptionId,
   pub readonly name: Text,
   pub readonly values: List<Value> = [],
-  pub readonly former: Map<NameKey, Former<ValueId>> = Map(),
+  pub readonly value_names: Namespace<ValueId> = Namespace(),
   key: NameKey,
-  ids_by_key: Map<NameKey, ValueId> = Map(),
-  spellings: Spellings = Spellings(),
 }
   claim @key == key_of(@name)
   claim every j, b in @values {
     every i, a in @values { i == j or a.id != b.id }
   }
-  claim every value in @values { @ids_by_key.get(key_of(value.name)) == value.id }
-  claim every key, id in @ids_by_key {
+  claim every value in @values { @value_names.current.get(key_of(value.name)) == value.id }
+  claim every key, id in @value_names.current {
     any value in @values { value.id == id and key_of(value.name) == key }
   }
-  claim every key, _ in @ids_by_key { @spellings.has(key) }
 
 pub type Options {
   pub readonly list: List<Option> = [],
-  pub readonly former: Map<NameKey, Former<OptionId>> = Map(),
+  pub readonly names: Namespace<OptionId> = Namespace(),
   values_made: Int = 0,
-  spellings: Spellings = Spellings(),
 }
   claim every option in @list {
     not option.values.is_empty() and every value in option.values { Int(value.id) < @values_made }
@@ -69,10 +57,11 @@ pub type Options {
   claim every j, b in @list {
     every i, a in @list { i == j or are_apart(a, b) }
   }
-  claim every option in @list { @spellings.has(option.key) }
+  claim every option in @list { Int(option.id) < @values_made }
+  claim every option in @list { @names.current.get(option.key) == option.id }
 
 spec fn are_apart(a: Option, b: Option) -> Bool {
-  a.key != b.key and every x in a.values {
+  a.id != b.id and a.key != b.key and every x in a.values {
     every y in b.values { x.id != y.id }
   }
 }
@@ -143,13 +132,10 @@ pub proof fn meanings_differ(options: Options) {
 pub fn Options.new() -> Options { Options {} }
 
 pub fn Option.id_of(self, name: Str) -> ValueId {
-  @ids_by_key.get(key_for(name)) else fail Problem.unknown_value(@name, name)
+  @value_names.current.get(key_for(name)) else fail Problem.unknown_value(@name, name)
 }
 
 pub fn Option.has(self, id: ValueId) -> Bool { @values.any(value => value.id == id) }
-
-// Whether it's a current or former name of a value, accents and all.
-fn Option.knows(self, key: NameKey) -> Bool { @ids_by_key.has(key) or @former.has(key) }
 
 // Returns the value that a current or former name means today, if need be with other accents.
 pub fn Option.follow(self, name: Str) -> Value? {
@@ -158,21 +144,8 @@ pub fn Option.follow(self, name: Str) -> Value? {
     if key_of(value.name) == key_of(name) { result == value }
   }
 
-  id = try @spellings.follow(
-    key_for(name),
-    key => @ids_by_key.get(key),
-    key => @former.get(key)?.now,
-  )
+  id = try @value_names.follow(name)
   @values.first_where(value => value.id == id) else panic("each name leads to a value")
-}
-
-// Whether a value has this name with any accents or none, apart from the one that's called `own`.
-fn Option.is_taken(self, key: NameKey, own: NameKey? = none) -> Bool {
-  claim result or every value in @values {
-    key_of(value.name) == own or bare_of(key_of(value.name)) != bare_of(key)
-  }
-
-  @spellings.of(key).any(alike => alike != own and @ids_by_key.has(alike))
 }
 
 fn Option.add(edit self, id: ValueId, name: Str, allows_twins: Bool = false) {
@@ -186,14 +159,12 @@ fn Option.add(edit self, id: ValueId, name: Str, allows_twins: Bool = false) {
 
   value = Value { id, name: tidied(name) }
   key = key_for(name)
-  if @ids_by_key.has(key) or (not allows_twins and @is_taken(key)) {
+  if @value_names.current.has(key) or (not allows_twins and @value_names.is_taken(key)) {
     fail Problem.duplicate_name(name)
   }
 
-  @spellings.add(key)
+  @value_names.add(key, id)
   @values.push(value)
-  @former.swap_remove(key)
-  @ids_by_key[key] = id
 }
 
 // The value's names pass to `heir`, or else go with it.
@@ -201,20 +172,8 @@ fn Option.remove(edit self, id: ValueId, heir: ValueId?) {
   claim @name == old @name and @values == (old @values).filter(value => value.id != id)
 
   name = (@values.first_where(value => value.id == id) else panic("it's a value")).name
-  key = key_for(name)
-  if heir is some(now) {
-    for _, edit former in @former {
-      if former.now == id { former.now = now }
-    }
-
-    @former[key] = Former { name, now }
-  } else {
-    @former.retain((_, former) => former.now != id)
-  }
-
-  @spellings.retire(key)
+  @value_names.remove(key_for(name), name, heir)
   @values.retain(value => value.id != id)
-  @ids_by_key.retain((_, other) => other != id)
 }
 
 fn Option.rename(edit self, name: Str, new_name: Str) {
@@ -242,16 +201,11 @@ fn Option.rename(edit self, name: Str, new_name: Str) {
   shown = tidied(new_name)
   key = key_for(new_name)
   own = key_for(name)
-  if key != own and @is_taken(key, own) { fail Problem.duplicate_name(new_name) }
+  if key != own and @value_names.is_taken(key, own) { fail Problem.duplicate_name(new_name) }
 
   at = @values.find_where(value => value.id == id) else panic("each key is a value's")
-  @former[own] = Former { name: @values[at].name, now: id }
-  @former.swap_remove(key)
-  @spellings.retire(own)
-  @spellings.add(key)
+  @value_names.rename(own, @values[at].name, key)
   @values[at].name = shown
-  @ids_by_key.retain((_, other) => other != id)
-  @ids_by_key[key] = id
 }
 
 fn Option.reorder(edit self, names: [Text]) {
@@ -315,11 +269,6 @@ pub fn Options.find(self, name: Str) -> Size {
   at
 }
 
-// Whether it's a current or former name of an option, accents and all.
-fn Options.knows(self, key: NameKey) -> Bool {
-  @list.any(option => option.key == key) or @former.has(key)
-}
-
 // Returns the position of the option that a current or former name means today, if need be with
 // other accents.
 pub fn Options.follow(self, name: Str) -> Size? {
@@ -328,14 +277,8 @@ pub fn Options.follow(self, name: Str) -> Size? {
     if key_of(option.name) == key_of(name) { result == at }
   }
 
-  @spellings.follow(
-    key_for(name),
-    key => @list.find_where(option => option.key == key),
-    key => {
-      id = (try @former.get(key)).now
-      @list.find_where(option => option.id == id) else panic("each former name leads to an option")
-    },
-  )
+  id = try @names.follow(name)
+  @list.find_where(option => option.id == id) else panic("each name leads to an option")
 }
 
 pub fn Options.id_of(self, option: Str, value: Str) -> ValueId {
@@ -420,13 +363,6 @@ pub spec fn Options.spells(self, choices: [Choice], ids: [ValueId]) -> Bool {
     }
 }
 
-// Whether an option has this name with any accents or none, apart from the one that's called `own`.
-fn Options.is_taken(self, key: NameKey, own: NameKey? = none) -> Bool {
-  claim result or every option in @list { option.key == own or bare_of(option.key) != bare_of(key) }
-
-  @spellings.of(key).any(alike => alike != own and @list.any(option => option.key == alike))
-}
-
 pub fn Options.add(edit self, name: Str, values: [Text], allows_twins: Bool = false) {
   claim if succeeds and not allows_twins { @adds_no_twins(old self) }
   claim if succeeds {
@@ -438,7 +374,7 @@ pub fn Options.add(edit self, name: Str, values: [Text], allows_twins: Bool = fa
   }
 
   var option = Option { id: OptionId(@values_made), name: tidied(name), key: key_for(name) }
-  if @list.any(other => other.key == option.key) or (not allows_twins and @is_taken(option.key)) {
+  if @names.current.has(option.key) or (not allows_twins and @names.is_taken(option.key)) {
     fail Problem.duplicate_name(name)
   }
 
@@ -455,8 +391,7 @@ pub fn Options.add(edit self, name: Str, values: [Text], allows_twins: Bool = fa
   }
 
   @values_made += values.size
-  @former.swap_remove(option.key)
-  @spellings.add(option.key)
+  @names.add(option.key, option.id)
   @list.push(option)
 }
 
@@ -471,8 +406,7 @@ pub fn Options.remove(edit self, name: Str) -> Option {
   claim if succeeds { @adds_no_twins(old self) } by { nothing_new_has_no_twins(old self, self) }
 
   removed = @list.remove(@find(name))
-  @former.retain((_, former) => former.now != removed.id)
-  @spellings.retire(removed.key)
+  @names.remove(removed.key, removed.name)
   removed
 }
 
@@ -496,14 +430,11 @@ pub fn Options.rename(edit self, name: Str, new_name: Str) {
   at = @find(name)
   shown = tidied(new_name)
   key = key_for(new_name)
-  if key != @list[at].key and @is_taken(key, own: @list[at].key) {
+  if key != @list[at].key and @names.is_taken(key, own: @list[at].key) {
     fail Problem.duplicate_name(new_name)
   }
 
-  @former[@list[at].key] = Former { name: @list[at].name, now: @list[at].id }
-  @former.swap_remove(key)
-  @spellings.retire(@list[at].key)
-  @spellings.add(key)
+  @names.rename(@list[at].key, @list[at].name, key)
   @list[at].name = shown
   @list[at].key = key
 }
@@ -593,22 +524,14 @@ pub fn Options.reorder_values(edit self, option: Str, names: [Text]) {
 // or if there's no option `now`.
 pub fn Options.restore_former(edit self, name: Str, now: Str) -> Bool {
   id = @list[@find(now) catch _ { return false }].id
-  key = key_for(name)
-  if not is_name(name) or @knows(key) { return false }
-  @spellings.retire(key)
-  @former[key] = Former { name, now: id }
-  true
+  @names.restore_former(name, id)
 }
 
 // The same for a former name of a value.
 pub fn Options.restore_former_value(edit self, name: Str, now: Choice) -> Bool {
   edit option = @list[@find(now.option) catch _ { return false }]
   id = option.id_of(now.value) catch _ { return false }
-  key = key_for(name)
-  if not is_name(name) or option.knows(key) { return false }
-  option.spellings.retire(key)
-  option.former[key] = Former { name, now: id }
-  true
+  option.value_names.restore_former(name, id)
 }
 
 // Takes combinations that have a value of each option.
