@@ -110,7 +110,7 @@ pub fn Listing.load(self) -> Product {
 
   records = @records else Records {}
   var options = Options(), excluded = Exclusions()
-  for option in @options { options.add(option.name, option.values, allows_twins: true) }
+  for option in @options { options.restore(option.name, option.values) }
   restore_former_names(edit options, records)
   for at, rule in @excluded {
     invariant excluded.fit(options) and excluded.are_named(@excluded[..at], options)

@@ -28,12 +28,15 @@ pub fn is_name(name: Str) -> Bool {
   not unicode.trim(name).is_empty() and not name.contains("\u{FFFD}")
 }
 
-// Returns a new name as it will be shown.
-pub fn tidied(name: Str) -> Text {
-  claim if succeeds { key_of(result) == key_of(name) }
+// A name that an option or a value is about to get.
+pub type Name { pub readonly shown: Text, pub readonly key: NameKey }
+  claim @key == key_of(@shown)
 
-  if not is_name(name) { fail Problem.bad_name(name) }
-  unicode.trim(name)
+pub fn Name.of(typed: Str) -> Name {
+  claim if succeeds { result.key == key_of(typed) }
+
+  if not is_name(typed) { fail Problem.bad_name(typed) }
+  Name { shown: unicode.trim(typed), key: key_for(typed) }
 }
 
 // Refuses a control or format character, which could make two names look alike, and accents with

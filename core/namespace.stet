@@ -7,7 +7,8 @@
 // some, so they're still different names.
 
 import ./accents { Spellings, bare_of }
-import ./names { NameKey, is_name, key_for, key_of }
+import ./names { Name, NameKey, is_name, key_for, key_of }
+import ./problem { Problem }
 
 // A name that's out of use, and what it leads to.
 pub data Former<Target> { name: Text, now: Target }
@@ -23,11 +24,30 @@ pub type Namespace<Id: Plain + Equal> {
 
 pub fn Namespace.new() -> Namespace<Id> { Namespace {} }
 
-// Whether a current name is this one with any accents or none, apart from `own`.
-pub fn Namespace.is_taken(self, key: NameKey, own: NameKey? = none) -> Bool {
-  claim result or every other, _ in @current { other == own or bare_of(other) != bare_of(key) }
+// Checks a name that an edit gives, which no other current name may match with any accents or none.
+// For a rename, `own` is the name that it replaces.
+pub fn Namespace.new_name(self, typed: Str, own: NameKey? = none) -> Name {
+  claim if succeeds { result.key == key_of(typed) }
+  claim if succeeds and result.key != own {
+    every other, _ in @current { other == own or bare_of(other) != bare_of(result.key) }
+  }
 
-  @current_spellings.alike(key).any(alike => alike != own and @current.has(alike))
+  name = Name.of(typed)
+  if name.key != own
+      and @current_spellings.alike(name.key).any(alike => alike != own and @current.has(alike)) {
+    fail Problem.duplicate_name(typed)
+  }
+
+  name
+}
+
+// Checks a name from a stored listing, which may be another's twin.
+pub fn Namespace.stored_name(self, typed: Str) -> Name {
+  claim if succeeds { result.key == key_of(typed) and not @current.has(result.key) }
+
+  name = Name.of(typed)
+  if @current.has(name.key) { fail Problem.duplicate_name(typed) }
+  name
 }
 
 // Returns what a link's name leads to, as a current name or else a former one. If that's nothing,

@@ -8,7 +8,7 @@ part proofs/twins
 import json { Json }
 import ./accents { are_twins, bare_of }
 import ./combinations { Combination, is_ascending }
-import ./names { NameKey, key_for, key_of, tidied }
+import ./names { Name, NameKey, key_for, key_of }
 import ./namespace { Namespace }
 import ./problem { Problem }
 
@@ -131,6 +131,10 @@ pub proof fn meanings_differ(options: Options) {
 
 pub fn Options.new() -> Options { Options {} }
 
+fn Option.new(id: OptionId, take name: Name) -> Option {
+  Option { id, name: name.shown, key: name.key }
+}
+
 pub fn Option.id_of(self, name: Str) -> ValueId {
   @value_names.current.get(key_for(name)) else fail Problem.unknown_value(@name, name)
 }
@@ -148,23 +152,12 @@ pub fn Option.follow(self, name: Str) -> Value? {
   @values.first_where(value => value.id == id) else panic("each name leads to a value")
 }
 
-fn Option.add(edit self, id: ValueId, name: Str, allows_twins: Bool = false) {
-  proved require every value in @values { value.id != id }
-  claim @name == old @name
-  claim @values
-    == if succeeds { old @values + [Value { id, name: tidied(name) }] } else { old @values }
-  claim if succeeds and not allows_twins {
-    every value in old @values { not are_twins(key_of(value.name), key_of(name)) }
-  }
+fn Option.add(edit self, id: ValueId, take name: Name) {
+  proved require not @has(id) and not @value_names.current.has(name.key)
+  claim @name == old @name and @values == old @values + [Value { id, name: name.shown }]
 
-  value = Value { id, name: tidied(name) }
-  key = key_for(name)
-  if @value_names.current.has(key) or (not allows_twins and @value_names.is_taken(key)) {
-    fail Problem.duplicate_name(name)
-  }
-
-  @value_names.add(key, id)
-  @values.push(value)
+  @value_names.add(name.key, id)
+  @values.push(Value { id, name: name.shown })
 }
 
 // The value's names pass to `heir`, or else go with it.
@@ -198,14 +191,11 @@ fn Option.rename(edit self, name: Str, new_name: Str) {
   }
 
   id = @id_of(name)
-  shown = tidied(new_name)
-  key = key_for(new_name)
   own = key_for(name)
-  if key != own and @value_names.is_taken(key, own) { fail Problem.duplicate_name(new_name) }
-
+  renamed = @value_names.new_name(new_name, own)
   at = @values.find_where(value => value.id == id) else panic("each key is a value's")
-  @value_names.rename(own, @values[at].name, key)
-  @values[at].name = shown
+  @value_names.rename(own, @values[at].name, renamed.key)
+  @values[at].name = renamed.shown
 }
 
 fn Option.reorder(edit self, names: [Text]) {
@@ -363,34 +353,61 @@ pub spec fn Options.spells(self, choices: [Choice], ids: [ValueId]) -> Bool {
     }
 }
 
-pub fn Options.add(edit self, name: Str, values: [Text], allows_twins: Bool = false) {
-  claim if succeeds and not allows_twins { @adds_no_twins(old self) }
-  claim if succeeds {
-    every id: ValueId {
-      (old self).option_of(id) != key_of(name)
-        and (@meaning_of(id) == (old self).meaning_of(id)
-          or ((old self).meaning_of(id) is none and @option_of(id) == key_of(name)))
-    }
-  }
+pub fn Options.add(edit self, name: Str, values: [Text]) {
+  claim if succeeds { @adds_no_twins(old self) }
+  claim if succeeds { @has_added(old self, key_of(name)) }
 
-  var option = Option { id: OptionId(@values_made), name: tidied(name), key: key_for(name) }
-  if @names.current.has(option.key) or (not allows_twins and @names.is_taken(option.key)) {
-    fail Problem.duplicate_name(name)
-  }
-
+  var option = Option(OptionId(@values_made), @names.new_name(name))
   if values.is_empty() { fail Problem.last_value(name) }
 
   for at, value in values {
-    invariant option.values.size == at and option.key == key_of(name)
-    invariant every added in option.values { @values_made <= Int(added.id) < @values_made + at }
-    invariant allows_twins or every a in option.values {
+    invariant option.values.size == at and option.key == key_of(name) and @has_next_ids(option)
+    invariant every a in option.values {
       every b in option.values { not are_twins(key_of(a.name), key_of(b.name)) }
     }
 
-    option.add(ValueId(@values_made + at), value, allows_twins)
+    option.add(ValueId(@values_made + at), option.value_names.new_name(value))
   }
 
-  @values_made += values.size
+  @push(option)
+}
+
+// Takes up a stored option, whose names may have twins.
+pub fn Options.restore(edit self, name: Str, values: [Text]) {
+  claim if succeeds { @has_added(old self, key_of(name)) }
+
+  var option = Option(OptionId(@values_made), @names.stored_name(name))
+  if values.is_empty() { fail Problem.last_value(name) }
+
+  for at, value in values {
+    invariant option.values.size == at and option.key == key_of(name) and @has_next_ids(option)
+
+    option.add(ValueId(@values_made + at), option.value_names.stored_name(value))
+  }
+
+  @push(option)
+}
+
+// There's a new option with this key, and the others are as they were.
+spec fn Options.has_added(self, before: Options, key: NameKey) -> Bool {
+  every id: ValueId {
+    before.option_of(id) != key
+      and (@meaning_of(id) == before.meaning_of(id)
+        or (before.meaning_of(id) is none and @option_of(id) == key))
+  }
+}
+
+spec fn Options.has_next_ids(self, option: Option) -> Bool {
+  Int(option.id) == @values_made and every value in option.values {
+    @values_made <= Int(value.id) < @values_made + option.values.size
+  }
+}
+
+fn Options.push(edit self, take option: Option) {
+  proved require @has_next_ids(option)
+  proved require not option.values.is_empty() and not @names.current.has(option.key)
+
+  @values_made += option.values.size
   @names.add(option.key, option.id)
   @list.push(option)
 }
@@ -428,15 +445,10 @@ pub fn Options.rename(edit self, name: Str, new_name: Str) {
   }
 
   at = @find(name)
-  shown = tidied(new_name)
-  key = key_for(new_name)
-  if key != @list[at].key and @names.is_taken(key, own: @list[at].key) {
-    fail Problem.duplicate_name(new_name)
-  }
-
-  @names.rename(@list[at].key, @list[at].name, key)
-  @list[at].name = shown
-  @list[at].key = key
+  renamed = @names.new_name(new_name, own: @list[at].key)
+  @names.rename(@list[at].key, @list[at].name, renamed.key)
+  @list[at].name = renamed.shown
+  @list[at].key = renamed.key
 }
 
 pub fn Options.reorder(edit self, names: [Text]) {
@@ -463,7 +475,9 @@ pub fn Options.add_value(edit self, option: Str, name: Str) {
 
   claim if succeeds { @adds_no_twins(old self) }
 
-  @list[@find(option)].add(ValueId(@values_made), name)
+  at = @find(option)
+  added = @list[at].value_names.new_name(name)
+  @list[at].add(ValueId(@values_made), added)
   @values_made += 1
 }
 

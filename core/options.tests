@@ -20,6 +20,15 @@ test "a name can't be blank, garbled or in use" {
   expect fan.add("Pás", ["3", "3"]) fails :duplicate_name("3")
 }
 
+test "a stored option may have twins, but is otherwise checked like a new one" {
+  var fan = fan_options()
+  fan.restore("Côr", ["Limão", "Limao"])
+  expect fan.restore("cor", ["Verde"]) fails :duplicate_name("cor")
+  expect fan.restore("Pás", ["Aço", "AÇO"]) fails :duplicate_name("AÇO")
+  expect fan.restore("Pás", [" "]) fails :bad_name(" ")
+  expect fan.restore("Pás", []) fails :last_value("Pás")
+}
+
 test "an option always has a value" {
   var fan = fan_options()
   expect fan.add("Pás", []) fails :last_value("Pás")
