@@ -7,7 +7,7 @@ import ./helpers {
 import ./listing { Listing }
 import ./product { Change, Product }
 import ./shopper
-import ./options
+import ./options { Choice }
 
 fn are_alike(a: Str, b: Str) -> Bool { without_accents(key_for(a)) == without_accents(key_for(b)) }
 
@@ -150,7 +150,7 @@ test "each edit that gives a name needs something in it besides accents and spac
 
 test "a stored name of only accents loads, and can be shopped and edited by it" (seed: u32) {
   var rng = random.new(seed)
-  own = options.Choice { option: some_lone_accents(edit rng), value: some_lone_accents(edit rng) }
+  own = Choice { option: some_lone_accents(edit rng), value: some_lone_accents(edit rng) }
   fan = stored_with(own.option, ["Branco", own.value])
   expect shopper.nearest(fan, [own])?.variant.id == 2
 

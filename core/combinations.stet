@@ -1,6 +1,6 @@
 // Sets of values, which is what variants and exclusions are both made of.
 
-import ./options { ValueId }
+import ./option { ValueId }
 
 // Values of different options. They're sorted, so that equal combinations are equal lists.
 pub type Combination = List<ValueId>

@@ -7,7 +7,8 @@
 // A route's trial counts them too, and `combinations_within` says when each is used.
 
 import ./exclusions { Exclusions }
-import ./options { Options, ValueId }
+import ./option { ValueId }
+import ./options { Options }
 
 // What's left to match of a rule: a value of the option at this position, and then any more of it.
 data Tail { option: Size, value: ValueId, next: TailId? }

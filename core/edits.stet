@@ -8,7 +8,8 @@ import ./goods { Goods, after_edit, are_goods, first_value, has, has_all, is_pla
 import ./labels { Labels }
 import ./matrix { Matrix, Variant, VariantId }
 import ./names { NameKey, check_visible, key_of }
-import ./options { Choice, Meaning, Options, ValueId, meaning, meanings_differ }
+import ./option { ValueId }
+import ./options { Choice, Meaning, Options, meaning, meanings_differ }
 import ./problem { Problem }
 import ./rule_index { RuleIndex }
 

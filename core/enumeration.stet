@@ -6,7 +6,9 @@ import ./combinations { Combination, covers, is_ascending }
 import ./counting { leaves_more_than }
 import ./exclusions { Exclusions }
 import ./names { key_of }
-import ./options { Option, Options, ValueId, has_same_items, is_order }
+import ./option { Option, ValueId }
+import ./options { Options }
+import ./orders { has_same_items, is_order }
 import ./problem { Problem }
 import ./routes { Route }
 import ./rule_index { RuleIndex, adds }

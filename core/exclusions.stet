@@ -7,7 +7,8 @@ part pooling, proofs/pooling
 
 import ./combinations { Combination, covers, is_union, union }
 import ./labels { Labels }
-import ./options { Choice, Options, ValueId }
+import ./option { ValueId }
+import ./options { Choice, Options }
 import ./rule_index { RuleIndex, agree, is_in_intersection }
 
 pub type Exclusions { pub readonly rules: Set<Combination> = Set() }

@@ -5,7 +5,8 @@ import ./combinations { Combination, is_ascending }
 import ./edits { AddOption, Edit }
 import ./matrix { VariantId }
 import ./names { NameKey, key_of }
-import ./options { Choice, Options, ValueId, meanings_differ }
+import ./option { ValueId }
+import ./options { Choice, Options, meanings_differ }
 
 // What a variant is, such as a blue fan for 220V: a value's name for each option's name.
 pub type Goods = SpecMap<NameKey, NameKey>

@@ -1,6 +1,7 @@
 // Turns values back into names.
 
-import ./options { Choice, Options, ValueId, meaning }
+import ./option { ValueId }
+import ./options { Choice, Options, meaning }
 
 // `position` is that of the value's option.
 data Label { position: Size, choice: Choice }

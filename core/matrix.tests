@@ -1,5 +1,5 @@
 import ./helpers { transfer, write_off }
-import ./options { ValueId }
+import ./option { ValueId }
 
 fn place(n: Int) -> Combination { [ValueId(n)] }
 

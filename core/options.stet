@@ -1,27 +1,21 @@
 // A product's options, such as color and voltage, and their values.
 //
 // Callers speak in names, and everything else in the library speaks in ValueIds. Names and display
-// order are kept only here, so changing them can't touch a variant.
+// order are kept only in Options, so changing them can't touch a variant.
 
 part proofs/twins
 
 import json { Json }
 import ./accents { are_twins, bare_of }
 import ./combinations { Combination, is_ascending }
-import ./names { Name, NameKey, key_for, key_of }
+import ./names { NameKey, key_for, key_of }
 import ./namespace { Namespace }
+import ./option { Option, OptionId, ValueId }
+import ./orders { check_order }
 import ./problem { Problem }
-
-// Unique among all of a product's options. It never leaves the library.
-pub type ValueId = distinct Int
-
-// Unique among a product's options, and kept through renames. It never leaves the library either.
-pub type OptionId = distinct Int
 
 // One value of one option, by name.
 pub data Choice is Json { option: Text, value: Text }
-
-pub data Value { id: ValueId, name: Text }
 
 // A Choice as the seller means it, however it's spelled.
 pub data Meaning { option: NameKey, value: NameKey }
@@ -29,22 +23,6 @@ pub data Meaning { option: NameKey, value: NameKey }
 pub spec fn meaning(option: Str, value: Str) -> Meaning {
   Meaning { option: key_of(option), value: key_of(value) }
 }
-
-pub type Option {
-  pub readonly id: OptionId,
-  pub readonly name: Text,
-  pub readonly values: List<Value> = [],
-  pub readonly value_names: Namespace<ValueId> = Namespace(),
-  key: NameKey,
-}
-  claim @key == key_of(@name)
-  claim every j, b in @values {
-    every i, a in @values { i == j or a.id != b.id }
-  }
-  claim every value in @values { @value_names.current.get(key_of(value.name)) == value.id }
-  claim every key, id in @value_names.current {
-    any value in @values { value.id == id and key_of(value.name) == key }
-  }
 
 pub type Options {
   pub readonly list: List<Option> = [],
@@ -130,120 +108,6 @@ pub proof fn meanings_differ(options: Options) {
 }
 
 pub fn Options.new() -> Options { Options {} }
-
-fn Option.new(id: OptionId, take name: Name) -> Option {
-  Option { id, name: name.shown, key: name.key }
-}
-
-pub fn Option.id_of(self, name: Str) -> ValueId {
-  @value_names.current.get(key_for(name)) else fail Problem.unknown_value(@name, name)
-}
-
-pub fn Option.has(self, id: ValueId) -> Bool { @values.any(value => value.id == id) }
-
-// Returns the value that a current or former name means today, if need be with other accents.
-pub fn Option.follow(self, name: Str) -> Value? {
-  claim if result is some(found) { @values.has(found) }
-  claim every value in @values {
-    if key_of(value.name) == key_of(name) { result == value }
-  }
-
-  id = try @value_names.follow(name)
-  @values.first_where(value => value.id == id) else panic("each name leads to a value")
-}
-
-fn Option.add(edit self, id: ValueId, take name: Name) {
-  proved require not @has(id) and not @value_names.current.has(name.key)
-  claim @name == old @name and @values == old @values + [Value { id, name: name.shown }]
-
-  @value_names.add(name.key, id)
-  @values.push(Value { id, name: name.shown })
-}
-
-// The value's names pass to `heir`, or else go with it.
-fn Option.remove(edit self, id: ValueId, heir: ValueId?) {
-  claim @name == old @name and @values == (old @values).filter(value => value.id != id)
-
-  name = (@values.first_where(value => value.id == id) else panic("it's a value")).name
-  @value_names.remove(key_for(name), name, heir)
-  @values.retain(value => value.id != id)
-}
-
-fn Option.rename(edit self, name: Str, new_name: Str) {
-  claim @name == old @name and @values.size == old @values.size
-  claim if fails { @values == old @values }
-  claim if succeeds {
-    every at, before in old @values {
-      @values[at].id == before.id
-        and key_of(@values[at].name)
-          == if key_of(before.name) == key_of(name) {
-            key_of(new_name)
-          } else {
-            key_of(before.name)
-          }
-    }
-  }
-
-  claim if succeeds and key_of(new_name) != key_of(name) {
-    every value in old @values {
-      key_of(value.name) == key_of(name) or not are_twins(key_of(value.name), key_of(new_name))
-    }
-  }
-
-  id = @id_of(name)
-  own = key_for(name)
-  renamed = @value_names.new_name(new_name, own)
-  at = @values.find_where(value => value.id == id) else panic("each key is a value's")
-  @value_names.rename(own, @values[at].name, renamed.key)
-  @values[at].name = renamed.shown
-}
-
-fn Option.reorder(edit self, names: [Text]) {
-  claim @name == old @name and has_same_items(@values, old @values)
-
-  positions = Map.of_pairs(List.filled_by(@values.size, at => (@values[at].id, at)))
-  order = names.map(name => Size(positions[@id_of(name)]))
-  check_order(order, @values.size)
-  @values = order.map(at => @values[at])
-}
-
-pub spec fn has_same_items<T: Exact>(a: [T], b: [T]) -> Bool {
-  (every x in a {
-    any y in b { identical(x, y) }
-  })
-    and every y in b {
-      any x in a { identical(x, y) }
-    }
-}
-
-// It has each position exactly once.
-pub spec fn is_order(order: [Size], size: Int) -> Bool {
-  order.size == size
-    and (every j, b in order {
-      b < size and every i, a in order { i == j or a != b }
-    })
-    and every at in 0..size { order.has(at) }
-}
-
-fn check_order(order: [Size], size: Size) {
-  claim if succeeds { is_order(order, size) }
-
-  var is_listed = List.filled(size, false)
-  for i, at in order {
-    invariant every j in 0..i {
-      order[j] < size and is_listed[order[j]] and every k in 0..j { order[k] != order[j] }
-    }
-
-    invariant every k in 0..size {
-      if is_listed[k] { order.has(k) }
-    }
-
-    if is_listed[at] { fail Problem.bad_order }
-    is_listed[at] = true
-  }
-
-  if order.size != size or is_listed.has(false) { fail Problem.bad_order }
-}
 
 // Returns an option's position in `list`.
 pub fn Options.find(self, name: Str) -> Size {
@@ -447,8 +311,7 @@ pub fn Options.rename(edit self, name: Str, new_name: Str) {
   at = @find(name)
   renamed = @names.new_name(new_name, own: @list[at].key)
   @names.rename(@list[at].key, @list[at].name, renamed.key)
-  @list[at].name = renamed.shown
-  @list[at].key = renamed.key
+  @list[at].set_name(renamed)
 }
 
 pub fn Options.reorder(edit self, names: [Text]) {
@@ -543,9 +406,8 @@ pub fn Options.restore_former(edit self, name: Str, now: Str) -> Bool {
 
 // The same for a former name of a value.
 pub fn Options.restore_former_value(edit self, name: Str, now: Choice) -> Bool {
-  edit option = @list[@find(now.option) catch _ { return false }]
-  id = option.id_of(now.value) catch _ { return false }
-  option.value_names.restore_former(name, id)
+  at = @find(now.option) catch _ { return false }
+  @list[at].restore_former(name, now.value)
 }
 
 // Takes combinations that have a value of each option.

@@ -6,7 +6,9 @@
 
 import ./combinations { Combination }
 import ./exclusions { Exclusions }
-import ./options { Options, Value, ValueId, is_order }
+import ./option { Value, ValueId }
+import ./options { Options }
+import ./orders { is_order }
 import ./rule_index { RuleIndex }
 
 // `order` has the options' positions. If it passed a trial, `count` is how many valid combinations

@@ -5,7 +5,8 @@ part proofs/rule_index
 
 import ./combinations { Combination, covers, is_ascending, is_union, union }
 import ./labels { Labels }
-import ./options { Option, Options, Value, ValueId }
+import ./option { Option, Value, ValueId }
+import ./options { Options }
 
 // The root is the first node, and `paths` has the way to each node.
 pub type RuleIndex { nodes: List<Node>, paths: ProofOnly<List<Combination>> }

@@ -6,7 +6,8 @@ import json { Json }
 import ./labels { Labels }
 import ./matrix { Variant }
 import ./names { key_of }
-import ./options { Choice, Option, Options, Value, ValueId, meaning, meanings_differ }
+import ./option { Option, Value, ValueId }
+import ./options { Choice, Options, meaning, meanings_differ }
 import ./product { Product }
 import ./report { NamedVariant, named }
 
