@@ -91,7 +91,7 @@ pub fn History.is_late_transfer(self, word: Resolution) -> Bool {
 }
 
 // Returns the resolutions that aren't late transfers, and so have to fit the change's collisions.
-pub fn History.timely(self, resolutions: [Resolution]) -> List<Resolution> {
+pub fn History.without_late_transfers(self, resolutions: [Resolution]) -> List<Resolution> {
   claim succeeds == every j, b in resolutions {
     every i in 0..j { resolutions[i] != b or not @is_late_transfer(b) }
   }
@@ -117,8 +117,8 @@ pub proof fn late_transfer_is_left_out(
   longer: List<Resolution>,
 ) {
   require history.is_late_transfer(late), not given.has(late), longer == given + [late]
-  claim if history.timely(given) returns timely {
-    history.timely(longer) returns same and same == timely
+  claim if history.without_late_transfers(given) returns kept {
+    history.without_late_transfers(longer) returns same and same == kept
   }
 }
 

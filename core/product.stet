@@ -50,6 +50,9 @@ pub data Change is Json {
   agreements: List<Agreement> = [],
 }
 
+// A valid change, worked out. It may still lack resolutions or agreements.
+data Proposal { draft: Draft, plan: Plan, agreed: Agreed }
+
 pub data Applied { product: Product, report: Report }
 pub data StockLevel is Json { variant: VariantId, stock: Int }
 
@@ -90,10 +93,8 @@ pub fn Product.restore(
 pub fn Product.preview(self, change: Change) -> Report {
   claim if succeeds { result.marks_unagreed(change.agreements) }
 
-  draft = @draft(change.edits)
-  resolutions = @history.timely(change.resolutions)
-  plan = @plan(change.edits, resolutions, draft)
-  @report(draft, plan, Agreed.of(change.agreements, resolutions, @matrix, draft.places, plan))
+  Proposal { draft, plan, agreed } = @propose(change)
+  @report(draft, plan, agreed)
 }
 
 // What the edits make of one of this product's variants, or none if they withdraw it.
@@ -141,7 +142,7 @@ pub spec fn Product.counts_for(self, id: VariantId) -> VariantId? {
 }
 
 pub fn Product.apply(self, change: Change) -> Applied {
-  spec timely = change.resolutions.filter(word => not @history.is_late_transfer(word))
+  spec for_collisions = change.resolutions.filter(word => not @history.is_late_transfer(word))
 
   // An identifier is never put on other goods, whatever edits the change has.
   claim if succeeds {
@@ -194,7 +195,7 @@ pub fn Product.apply(self, change: Change) -> Applied {
       and @has_every_agreement(change)
       and every a in @matrix.variants {
         every b in @matrix.variants {
-          if a.stock > 0 and @collide(a, b, change.edits) { is_named(a.id, timely) }
+          if a.stock > 0 and @collide(a, b, change.edits) { is_named(a.id, for_collisions) }
         }
       } {
     succeeds
@@ -226,7 +227,7 @@ pub fn Product.apply(self, change: Change) -> Applied {
   // Unless the seller withdraws or resolves something, no stocked variant goes or changes its
   // stock.
   claim if succeeds
-      and timely.is_empty()
+      and for_collisions.is_empty()
       and every step in change.edits { not is_withdrawal(step) } {
     every before in @matrix.variants {
       if before.stock > 0 { has_unchanged_stock(result.product.matrix.variants, before) }
@@ -249,9 +250,9 @@ pub fn Product.apply(self, change: Change) -> Applied {
   }
 
   // Each resolution of a collision is carried out, and no other stock moves.
-  claim if succeeds { follows(timely, result.product.matrix.variants) }
+  claim if succeeds { follows(for_collisions, result.product.matrix.variants) }
   claim if succeeds {
-    has_stock_from(result.product.matrix.variants, @matrix.variants, timely)
+    has_stock_from(result.product.matrix.variants, @matrix.variants, for_collisions)
   }
 
   // Every unit is still in stock, or the report says that it's written off.
@@ -334,20 +335,17 @@ pub fn Product.apply(self, change: Change) -> Applied {
     }
   }
 
-  draft = @draft(change.edits)
-  resolutions = @history.timely(change.resolutions)
-  plan = @plan(change.edits, resolutions, draft)
-  agreed = Agreed.of(change.agreements, resolutions, @matrix, draft.places, plan)
+  Proposal { draft, plan, agreed } = @propose(change)
   proof unfold Product.plan
   proof collisions_share_places(self, draft, change.edits)
-  prove resolutions == timely and every word in resolutions { change.resolutions.has(word) }
+  prove every word in for_collisions { change.resolutions.has(word) }
   prove every word in change.resolutions {
-    @history.is_late_transfer(word) or resolutions.has(word)
+    @history.is_late_transfer(word) or for_collisions.has(word)
   }
 
   if not plan.unresolved.is_empty() {
     spec id = plan.unresolved[0]
-    prove not is_named(id, resolutions)
+    prove not is_named(id, for_collisions)
 
     fail Problem.collision(plan.unresolved)
   }
@@ -358,12 +356,12 @@ pub fn Product.apply(self, change: Change) -> Applied {
     fail Problem.unagreed_write_off(gone.variant.id, gone.variant.stock)
   }
 
-  proof survivors_lose_nothing(@matrix, plan.after.variants, resolutions)
+  proof survivors_lose_nothing(@matrix, plan.after.variants, for_collisions)
 
   prove if every step in change.edits { is_cosmetic(step) } {
     every before in @matrix.variants { plan.after.variants.has(before) }
   } by {
-    prove resolutions.is_empty()
+    prove for_collisions.is_empty()
   }
 
   prove every kept in plan.after.variants {
@@ -465,6 +463,14 @@ proof fn collisions_share_places(product: Product, draft: Draft, edits: [Edit]) 
       places_are_goods(draft.options, first, second, a_goods, b_goods)
     }
   }
+}
+
+fn Product.propose(self, change: Change) -> Proposal {
+  draft = @draft(change.edits)
+  for_collisions = @history.without_late_transfers(change.resolutions)
+  plan = @plan(change.edits, for_collisions, draft)
+  agreed = Agreed.of(change.agreements, for_collisions, @matrix, draft.places, plan)
+  Proposal { draft, plan, agreed }
 }
 
 fn Product.draft(self, edits: [Edit]) -> Draft {
