@@ -144,6 +144,8 @@ pub spec fn Product.counts_for(self, id: VariantId) -> VariantId? {
 pub fn Product.apply(self, change: Change) -> Applied {
   spec for_collisions = change.resolutions.filter(word => not @history.is_late_transfer(word))
 
+  // --- Identifiers ---
+
   // An identifier is never put on other goods, whatever edits the change has.
   claim if succeeds {
     every before in @matrix.variants {
@@ -165,19 +167,21 @@ pub fn Product.apply(self, change: Change) -> Applied {
     }
   }
 
-  // Otherwise it goes only to an existing variant with those goods, and if it has stock, only by a
-  // resolution that names them both.
+  // Renaming and reordering leave each variant as it was, and add none.
+  claim if succeeds and every step in change.edits { is_cosmetic(step) } {
+    result.product.matrix.next_id == @matrix.next_id
+      and every before in @matrix.variants { result.product.matrix.variants.has(before) }
+  }
+
+  // A retired identifier never comes back.
+  claim if succeeds { result.product.matrix.next_id >= @matrix.next_id }
   claim if succeeds {
-    every before in @matrix.variants {
-      if @goods_after(before, change.edits) is some(goods) {
-        any kept in result.product.matrix.variants {
-          are_goods(result.product.options, kept.values, goods)
-            and kept.id < @matrix.next_id
-            and may_become(before, kept.id, change.resolutions)
-        }
-      }
+    every after in result.product.matrix.variants {
+      after.id >= @matrix.next_id or any before in @matrix.variants { before.id == after.id }
     }
   }
+
+  // --- Collisions ---
 
   // Two stocked variants never become the same goods without the seller's word.
   claim if succeeds {
@@ -190,47 +194,22 @@ pub fn Product.apply(self, change: Change) -> Applied {
     }
   }
 
-  // Only that and a write-off stop a change that has a preview, and the seller's word ends both.
-  claim if @preview(change) returns _
-      and @has_every_agreement(change)
-      and every a in @matrix.variants {
-        every b in @matrix.variants {
-          if a.stock > 0 and @collide(a, b, change.edits) { is_named(a.id, for_collisions) }
-        }
-      } {
-    succeeds
-  }
-
-  // Renaming and reordering leave each variant as it was, and add none.
-  claim if succeeds and every step in change.edits { is_cosmetic(step) } {
-    result.product.matrix.next_id == @matrix.next_id
-      and every before in @matrix.variants { result.product.matrix.variants.has(before) }
-  }
-
-  // Renaming, reordering and adding leave the exclusions alone, and a new one is recorded.
-  claim if succeeds and every step in change.edits { keeps_exclusions(step) } {
-    identical(result.product.excluded, @excluded)
-  }
-
-  claim if succeeds and change.edits.last() is some(:exclude(rules)) {
-    result.product.excluded.include(rules.combinations, result.product.options)
-  }
-
-  // No edit makes two options, or two values of an option, that differ only in accents.
-  claim if succeeds { result.product.options.adds_no_twins(@options) }
-
-  // Two stocked variants are never collapsed into one without a resolution.
+  // The same, of the draft.
   claim if succeeds {
     collapse_by_consent(@matrix.variants, @draft(change.edits).places, change.resolutions)
   }
 
-  // Unless the seller withdraws or resolves something, no stocked variant goes or changes its
-  // stock.
-  claim if succeeds
-      and for_collisions.is_empty()
-      and every step in change.edits { not is_withdrawal(step) } {
+  // A variant goes only to an existing one with its goods, and if it has stock, only to the one
+  // that the seller chose.
+  claim if succeeds {
     every before in @matrix.variants {
-      if before.stock > 0 { has_unchanged_stock(result.product.matrix.variants, before) }
+      if @goods_after(before, change.edits) is some(goods) {
+        any kept in result.product.matrix.variants {
+          are_goods(result.product.options, kept.values, goods)
+            and kept.id < @matrix.next_id
+            and may_become(before, kept.id, change.resolutions)
+        }
+      }
     }
   }
 
@@ -249,8 +228,33 @@ pub fn Product.apply(self, change: Change) -> Applied {
     }
   }
 
-  // Each resolution of a collision is carried out, and no other stock moves.
+  // Each resolution of a collision is carried out.
   claim if succeeds { follows(for_collisions, result.product.matrix.variants) }
+
+  // Only collisions and write-offs stop a change that has a preview. The seller's word ends both.
+  claim if @preview(change) returns _
+      and @has_every_agreement(change)
+      and every a in @matrix.variants {
+        every b in @matrix.variants {
+          if a.stock > 0 and @collide(a, b, change.edits) { is_named(a.id, for_collisions) }
+        }
+      } {
+    succeeds
+  }
+
+  // --- Stock ---
+
+  // Unless the seller withdraws or resolves something, no stocked variant goes or changes its
+  // stock.
+  claim if succeeds
+      and for_collisions.is_empty()
+      and every step in change.edits { not is_withdrawal(step) } {
+    every before in @matrix.variants {
+      if before.stock > 0 { has_unchanged_stock(result.product.matrix.variants, before) }
+    }
+  }
+
+  // Stock moves only as the resolutions say.
   claim if succeeds {
     has_stock_from(result.product.matrix.variants, @matrix.variants, for_collisions)
   }
@@ -272,13 +276,45 @@ pub fn Product.apply(self, change: Change) -> Applied {
     }
   }
 
+  // No agreement is negative, and no variant has two.
   claim if succeeds { are_unambiguous(change.agreements) }
 
-  // The report has the variants that are on sale, and retires just the others.
+  // --- Options and exclusions ---
+
+  // No edit makes two options, or two values of an option, that differ only in accents.
+  claim if succeeds { result.product.options.adds_no_twins(@options) }
+
+  // Renaming, reordering and adding leave the exclusions alone.
+  claim if succeeds and every step in change.edits { keeps_exclusions(step) } {
+    identical(result.product.excluded, @excluded)
+  }
+
+  // A new exclusion is recorded.
+  claim if succeeds and change.edits.last() is some(:exclude(rules)) {
+    result.product.excluded.include(rules.combinations, result.product.options)
+  }
+
+  // Whatever edits it has, a change doesn't grow a listing past 100,000 variants.
+  claim if succeeds {
+    result.product.matrix.variants.size <= max(100_000, @matrix.variants.size)
+  }
+
+  // --- The report and the records ---
+
+  // The report has the variants that are on sale.
   claim if succeeds {
     result.report.lists(result.product.matrix.variants, result.product.options)
   }
 
+  // A feed that follows it never creates a variant that it has, or updates one that it hasn't.
+  claim if succeeds {
+    (every added in result.report.appear { added.id >= @matrix.next_id })
+      and (every kept in result.report.survive { kept.id < @matrix.next_id })
+      and result.report.survive.size + result.report.appear.size
+        == result.product.matrix.variants.size
+  }
+
+  // It retires just the old variants that are gone.
   claim if succeeds {
     every before in @matrix.variants {
       (any gone in result.report.retire { gone.variant.shows(before, @options) })
@@ -286,20 +322,12 @@ pub fn Product.apply(self, change: Change) -> Applied {
     }
   }
 
-  // A feed that follows the report never takes down a variant that's on sale, creates one that it
-  // already has, or updates one that it hasn't got.
+  // Each retirement is of an old variant, so a feed never takes down one that's on sale.
   claim if succeeds {
     every gone in result.report.retire {
       gone.variant.is_among(@matrix.variants, @options)
         and every after in result.product.matrix.variants { after.id != gone.variant.id }
     }
-  }
-
-  claim if succeeds {
-    (every added in result.report.appear { added.id >= @matrix.next_id })
-      and (every kept in result.report.survive { kept.id < @matrix.next_id })
-      and result.report.survive.size + result.report.appear.size
-        == result.product.matrix.variants.size
   }
 
   // A retirement's `into` is the variant with the goods that the edits make of it, if any.
@@ -312,27 +340,16 @@ pub fn Product.apply(self, change: Change) -> Applied {
     }
   }
 
+  // That's also the one that its resolution names.
   claim if succeeds {
     every gone in result.report.retire {
       goes_as_resolved(gone.variant.id, gone.into, change.resolutions)
     }
   }
 
+  // The history gains those retirements, and the change's late transfers.
   claim if succeeds {
     result.product.history.continues(@history, result.report.retire, change.resolutions)
-  }
-
-  // Whatever edits it has, a change doesn't grow a listing past 100,000 variants.
-  claim if succeeds {
-    result.product.matrix.variants.size <= max(100_000, @matrix.variants.size)
-  }
-
-  // A retired identifier never comes back.
-  claim if succeeds { result.product.matrix.next_id >= @matrix.next_id }
-  claim if succeeds {
-    every after in result.product.matrix.variants {
-      after.id >= @matrix.next_id or any before in @matrix.variants { before.id == after.id }
-    }
   }
 
   Proposal { draft, plan, agreed } = @propose(change)
