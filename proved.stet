@@ -88,6 +88,14 @@ pub proof fn old_identifiers_follow_their_goods(product: Product, change: Change
         }
       }
   }
+
+  if product.apply(change) returns applied and product.leads_to(id) is some(from) {
+    // The identifier goes wherever its current variant does. Without this, the search is long.
+    prove product.matrix.is_current(from) and not product.history.retirees.has(from)
+    prove is_retired(from, applied.report.retire) == not applied.product.matrix.is_current(from)
+    prove id == from or not is_retired(id, applied.report.retire)
+    prove applied.product.leads_to(id) == applied.product.leads_to(from)
+  }
 }
 
 // A change records each variant that it retires, and forgets no record.

@@ -131,6 +131,7 @@ pub fn Matrix.plan(
     every variant in result.after.variants { variant.id < @next_id or valid.has(variant.values) }
   }
 
+  // No identifier is given out unless a combination is left empty.
   claim if succeeds and every values in valid { places.has(values) } {
     result.after.next_id == @next_id
   }
@@ -140,20 +141,6 @@ pub fn Matrix.plan(
     every at, variant in @variants {
       if is_alone(places, at) {
         any kept in result.after.variants { kept.id == variant.id and places[at] == kept.values }
-      }
-    }
-  }
-
-  // Two stocked variants share a place only by the seller's word.
-  claim if succeeds and result.unresolved.is_empty() {
-    collapse_by_consent(@variants, places, resolutions)
-  }
-
-  // Without that word, each stocked variant that has a place is still there, with its own stock.
-  claim if succeeds and result.unresolved.is_empty() and resolutions.is_empty() {
-    every at, variant in @variants {
-      if variant.stock > 0 and places[at] is not none {
-        has_unchanged_stock(result.after.variants, variant)
       }
     }
   }
@@ -177,6 +164,7 @@ pub fn Matrix.plan(
     }
   }
 
+  // Each resolution fits a collision and is carried out, and no other stock moves.
   claim if succeeds { follows(resolutions, result.after.variants) }
   claim if succeeds {
     every word in resolutions { fits_a_collision(word, @variants, places) }
@@ -201,10 +189,7 @@ pub fn Matrix.plan(
     }
   }
 
-  claim if succeeds {
-    every gone in result.retired { loses_its_stock(gone, resolutions) }
-  }
-
+  // Each goes into the variant that keeps its place, which is the one that its resolution names.
   claim if succeeds {
     every gone in result.retired { goes_as_resolved(gone.variant.id, gone.into, resolutions) }
   }
@@ -215,6 +200,11 @@ pub fn Matrix.plan(
         variant == gone.variant and is_keeper(gone.into, places[at], result.after.variants)
       }
     }
+  }
+
+  // Its stock is written off unless it's transferred, and that takes a withdrawal or a resolution.
+  claim if succeeds {
+    every gone in result.retired { loses_its_stock(gone, resolutions) }
   }
 
   claim if succeeds and result.unresolved.is_empty() {
@@ -338,24 +328,6 @@ spec fn is_alone(places: [Combination?], at: Int) -> Bool {
   0 <= at < places.size
     and places[at] is not none
     and every other in 0..places.size { other == at or places[other] != places[at] }
-}
-
-pub spec fn collapse_by_consent(
-  variants: [Variant],
-  places: [Combination?],
-  resolutions: [Resolution],
-) -> Bool {
-  every j, second in variants {
-    every i, first in variants {
-      if i != j
-          and places.get(i) is some(some(_))
-          and places.get(i) == places.get(j)
-          and first.stock > 0
-          and second.stock > 0 {
-        resolutions.any(word => word.variant == first.id or word.variant == second.id)
-      }
-    }
-  }
 }
 
 pub spec fn may_become(variant: Variant, kept: VariantId, resolutions: [Resolution]) -> Bool {

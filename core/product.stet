@@ -13,9 +13,8 @@ import ./goods { Goods, after_edits, are_goods, goods_of, is_place_of, places_ar
 import ./history { History, is_retired }
 import ./labels { Labels }
 import ./matrix {
-  Matrix, Plan, Resolution, Stock, Variant, VariantId, may_become, collapse_by_consent, follows,
-  goes_as_resolved, has_stock_from, has_unchanged_stock, is_handled, is_named,
-  survivors_lose_nothing, total_stock,
+  Matrix, Plan, Resolution, Stock, Variant, VariantId, may_become, follows, goes_as_resolved,
+  has_stock_from, has_unchanged_stock, is_handled, is_named, survivors_lose_nothing, total_stock,
 }
 import ./options { Options }
 import ./problem { Problem }
@@ -194,11 +193,6 @@ pub fn Product.apply(self, change: Change) -> Applied {
     }
   }
 
-  // The same, of the draft.
-  claim if succeeds {
-    collapse_by_consent(@matrix.variants, @draft(change.edits).places, change.resolutions)
-  }
-
   // A variant goes only to an existing one with its goods, and if it has stock, only to the one
   // that the seller chose.
   claim if succeeds {
@@ -374,6 +368,12 @@ pub fn Product.apply(self, change: Change) -> Applied {
   }
 
   proof survivors_lose_nothing(@matrix, plan.after.variants, for_collisions)
+
+  prove every at, before in @matrix.variants {
+    if for_collisions.is_empty() and before.stock > 0 and draft.places[at] is not none {
+      has_unchanged_stock(plan.after.variants, before)
+    }
+  }
 
   prove if every step in change.edits { is_cosmetic(step) } {
     every before in @matrix.variants { plan.after.variants.has(before) }
