@@ -102,16 +102,16 @@ nearest to Branco: 2 [{Cor Preto}]
 - `Nearest` returns the variant in stock that changes the fewest of their choices, and says which it changes.
 - `Trace` says what has become of an identifier, such as one on an old order, and which variant it leads to.
 - `ImportFeed` sets stock from a feed that may use old identifiers, and returns those that it skipped.
-- `ReadLink` puts an old link's selection into today's names, and says which choices it dropped. The other calls refuse old or unknown names.
+- `ReadLink` puts an old link's selection into today's names, and says which choices it dropped.
 
-Goroutines may share a `Product`. `go doc -all`, in go/, describes every call, edit and error.
+Apart from those last three, and [late transfers](#finer-points), calls refuse old names and identifiers as unknown. Goroutines may share a `Product`. `go doc -all`, in go/, describes every call, edit and error.
 
 ## What's proved
 Stet's prover checks the rules below for every input, from the JSON that Go sends to the JSON that it gets. They don't cover a call that fails with `TooLarge`, `Malformed` or `Internal`, even where they say that it's accepted, or a stored listing that's been altered or is out of date. They take Stet's JSON and Unicode libraries as given.
 
 **Identifiers.** A variant keeps its identifier through any change, unless it collides or is *withdrawn* by `RemoveValue` or `Exclude`. Its choices alter only as [the edits say](core/goods.stet). Renaming and reordering keep every variant with its stock, and add none. No identifier is shared, given out again or 0. If a stored listing loads, it has the same identifiers, choices, stock, `NextID` and records of retired identifiers.
 
-**Collisions.** A variant is only merged into one that it collides with, and if it has stock, only by a resolution that names them both. Apart from [late transfers](#finer-points), every resolution that's accepted is for a collision, and is carried out. `Apply` accepts any change that `Preview` does, once such resolutions name every stocked variant that collides, and agreements cover every write-off.
+**Collisions.** A variant is only merged into one that it collides with, and if it has stock, only by a resolution that names them both. Apart from late transfers, every resolution that's accepted is for a collision, and is carried out. `Apply` accepts any change that `Preview` does, once such resolutions name every stocked variant that collides, and agreements cover every write-off.
 
 **Stock.** After a change, each variant has the stock that it had, plus what was transferred to it. The rest equals the total that the report writes off, and none is written off without an agreement for all of it. `SetStock` is accepted exactly when every level is for a current variant and isn't negative, and it changes just those levels.
 
@@ -183,6 +183,8 @@ Indexes and arithmetic that aren't proved are checked at run time. A bug there w
 **Links.** A current name means what it means today, and a former name means what had it last, followed through later renames and merges. A value's former names stay with its option. An option's or a value's name that leads nowhere gets a second try without regard to accents, among current names, and then among former ones if no current one fits. A choice is dropped if a name is blank or still leads nowhere, if the names that fit lead to different things, or if an earlier choice that was kept has the same option.
 
 **Agreements.** An agreement fails with `BadAgreement` if it's negative, or if its variant survives or has its stock transferred. It fails with `UnknownVariant` if there's no such variant, and with `RepeatedVariant` if that already has one.
+
+**Waiting.** No call waits for a preview, and `Available`, `Nearest`, `ReadLink` and `Trace` wait for no other call. Each of those five answers for the product as it was when the call began, and keeps that state in memory until it ends.
 
 **Saved changes.** A `Change` can be saved as JSON while the seller decides, and reads back the same. An edit of an unknown kind or shape fails with `Malformed` when it's used.
 
