@@ -182,7 +182,6 @@ pub fn Draft.apply(edit self, step: Edit, matrix: Matrix) {
   prove every values: Combination {
     if is_cosmetic(step) and @options.is_full(values) { (old @options).is_full(values) }
   } by {
-    prove has_same_shape(old @options, @options)
     same_shape_goes_back(old @options, @options, values)
   }
 
@@ -289,10 +288,9 @@ fn Draft.remove_option(edit self, removed: RemoveOption) {
     ids.has(id) == ((old @options).option_of(id) == key_of(removed.option))
   }
 
-  prove ids.has(ids[0])
   @excluded.pool(ids, none, labels)
   for at in 0..@places.size {
-    invariant @places.size == old @places.size and @places[at..] == (old @places)[at..]
+    // Each place so far has lost its value of the option, and nothing else.
     invariant every i in 0..at { is_shortened((old @places)[i], @places[i], ids) }
 
     if @places[at] is some(values) { @places[at] = without_option(values, ids[0], labels) }

@@ -261,6 +261,7 @@ spec fn Options.has_added(self, before: Options, key: NameKey) -> Bool {
   }
 }
 
+// A new option's values are numbered on from `values_made`, and it has the first one's number.
 spec fn Options.has_next_ids(self, option: Option) -> Bool {
   Int(option.id) == @values_made and every value in option.values {
     @values_made <= Int(value.id) < @values_made + option.values.size
