@@ -133,6 +133,12 @@ pub proof fn units_move_only_by_transfer(
     }
 
     prove is_retired(from, applied.report.retire) == not applied.product.matrix.is_current(from)
+
+    // It goes where its resolution says. Without this, the search is long.
+    prove every word in change.resolutions {
+      if word.variant == from { applied.product.leads_to(from) == word.into }
+    }
+
     prove (applied.product.counts_for(from) == to)
       == ((from == to and applied.product.matrix.is_current(to))
         or change.resolutions.has(Resolution { variant: from, into: to, stock: :transfer }))
